@@ -1,0 +1,116 @@
+// Whether two dents fit together. A vehicle is a rectangle, and two can touch only if the touched
+// parts face each other and the vehicles' movement could have brought them together.
+import ./compass { Direction, Eighths, Point }
+
+// A part of a vehicle's body. `angle` is where it lies, clockwise from that vehicle's own heading.
+pub table Zone | angle: Eighths {
+  front        | 0
+  front_right  | 1
+  right        | 2
+  rear_right   | 3
+  rear         | 4
+  rear_left    | 5
+  left         | 6
+  front_left   | 7
+}
+
+pub type Motion = forward | stopped | reversing
+
+// `at` is the point of contact, `heading` is where the vehicle points, and `travel` is the way that
+// its path goes there. Those two differ while it turns or moves across a lane.
+pub data Pose { at: Point, heading: Direction, travel: Direction }
+
+// One vehicle at the moment of contact.
+pub data Body { pose: Pose, motion: Motion, zone: Zone }
+
+// A side faces one way, and a corner faces every way between its two sides.
+fn Body.faces(self, direction: Direction) -> Bool {
+  off = direction.seen_from(@pose.heading.turned(@zone.angle))
+  off == 0 or (@zone.angle % 2 == 1 and off is 1 | 7)
+}
+
+// How a vehicle moves relative to a surface that it touches.
+type Approach = still | toward | along | away
+
+fn Body.approach(self, direction: Direction) -> Approach {
+  moving = match @motion {
+    :stopped => return :still
+    :forward => @pose.travel
+    :reversing => @pose.travel.opposite()
+  }
+
+  match direction.seen_from(moving) {
+    7 | 0 | 1 => :toward
+    2 | 6 => :along
+    else => :away
+  }
+}
+
+// Speeds aren't known, so a vehicle can always catch up with one that's moving away.
+table can_meet(one: Approach, other: Approach) -> Bool {
+  :toward | _                => true
+  _       | :toward          => true
+  :along  | :along or :still => true  // a scrape
+  :still  | :along           => true
+  _       | _                => false
+}
+
+fn touch_across(one: Body, other: Body, direction: Direction) -> Bool {
+  back = direction.opposite()
+  one.faces(direction)
+    and other.faces(back)
+    and can_meet(one.approach(direction), other.approach(back))
+}
+
+pub fn can_touch(one: Body, other: Body) -> Bool {
+  // Two vehicles that are standing still don't collide.
+  claim if result { one.motion is not :stopped or other.motion is not :stopped }
+
+  // Two that point the same way can't both be touched on the left, or both on the right.
+  claim if result and one.pose.heading == other.pose.heading and one.zone == other.zone {
+    one.zone is not (:left | :right)
+  }
+
+  // They can't meet rear to rear if each is stopped or driving straight ahead.
+  claim if result and one.zone is :rear and other.zone is :rear {
+    [one, other].any(body => body.motion is :reversing or body.pose.travel != body.pose.heading)
+  }
+
+  one.pose.at == other.pose.at and Direction.all.any(way => touch_across(one, other, way))
+}
+
+fn Body.turned(self, eighths: Eighths) -> Body {
+  pose = Pose {
+    ..@pose,
+    heading: @pose.heading.turned(eighths),
+    travel: @pose.travel.turned(eighths),
+  }
+
+  Body { ..self, pose }
+}
+
+// Left and right belong to the vehicle, so turning the whole scene changes nothing.
+pub proof fn turning_changes_nothing(one: Body, other: Body, eighths: Eighths) {
+  claim can_touch(one.turned(eighths), other.turned(eighths)) == can_touch(one, other)
+
+  prove every way: Direction {
+    touch_across(one.turned(eighths), other.turned(eighths), way.turned(eighths))
+      == touch_across(one, other, way)
+  } by {
+    turns_with_body(one, way, eighths)
+    turns_with_body(other, way.opposite(), eighths)
+    prove way.turned(eighths).opposite() == way.opposite().turned(eighths)
+  }
+
+  prove every way: Direction { way.turned(-eighths).turned(eighths) == way }
+}
+
+proof fn turns_with_body(body: Body, way: Direction, eighths: Eighths) {
+  claim body.turned(eighths).faces(way.turned(eighths)) == body.faces(way)
+  claim body.turned(eighths).approach(way.turned(eighths)) == body.approach(way)
+}
+
+// The member's vehicle and the other are judged alike.
+pub proof fn neither_is_favoured(one: Body, other: Body) {
+  claim can_touch(one, other) == can_touch(other, one)
+}

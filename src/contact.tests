@@ -1,0 +1,36 @@
+fn body(heading: Direction, zone: Zone, motion: Motion = :forward) -> Body {
+  Body { pose: Pose { at: compass.centre, heading, travel: heading }, motion, zone }
+}
+
+test "a vehicle that comes from the right touches the right side" {
+  heading = each(Direction.all)
+  from_the_right = body(heading.turned(-2), :front)
+  expect can_touch(body(heading, :right), from_the_right)
+  expect can_touch(body(heading, :front_right), from_the_right)
+  expect not can_touch(body(heading, :left), from_the_right)
+  expect not can_touch(body(heading, :front_left), from_the_right)
+}
+
+test "front meets rear unless the vehicles are drawing apart" {
+  expect can_touch(body(:north, :front), body(:north, :rear))
+  expect can_touch(body(:north, :front, :stopped), body(:north, :rear, :reversing))
+  expect not can_touch(body(:north, :front, :stopped), body(:north, :rear))
+}
+
+test "a moving vehicle can scrape a stopped one" {
+  expect can_touch(body(:north, :left), body(:north, :right, :stopped))
+  expect can_touch(body(:north, :right), body(:south, :right, :stopped))
+  expect not can_touch(body(:north, :left, :stopped), body(:north, :right, :stopped))
+}
+
+test "a vehicle that moves to its right doesn't scrape with its left side" {
+  pose = Pose { at: compass.centre, heading: :north, travel: :north_east }
+  expect can_touch(Body { pose, motion: :forward, zone: :right }, body(:north, :left))
+  expect not can_touch(Body { pose, motion: :forward, zone: :left }, body(:north, :right))
+}
+
+test "vehicles in different places don't touch" {
+  var ahead = body(:north, :rear)
+  ahead.pose.at.y = 2
+  expect not can_touch(body(:north, :front), ahead)
+}
