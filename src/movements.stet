@@ -1,0 +1,191 @@
+// Every way through a junction, worked out from its roads and lanes. Movements that break the
+// rules of the road are included, since the service doesn't judge who was right.
+import ./compass { Direction, Point, point_at }
+import ./contact { Pose }
+import ./junction { Junction, Lane, LanePosition }
+
+pub type Manoeuvre =
+  | going_straight
+  | turning_left
+  | turning_right
+  | turning_back
+  | moving_left
+  | moving_right
+
+// `lane` is the lane before the manoeuvre, and `next_lane` is the one after it.
+pub data Movement {
+  from: Direction,
+  lane: Lane,
+  manoeuvre: Manoeuvre,
+  to: Direction,
+  next_lane: Lane,
+}
+
+// One way to drive a movement. `path` has its corners, and `poses` are where it could be touched.
+pub data Track { movement: Movement, path: List<Point>, poses: List<Pose> }
+
+// A straight stretch of a path. A diagonal one of no length is a tight turn.
+data Leg { travel: Direction, cells: Int }
+
+fn leg(travel: Direction, cells: Int) -> Leg { Leg { travel, cells } }
+
+// Paths go from cell to cell of a grid whose cells are one lane wide. They begin and end this many
+// cells outside the junction.
+const road_cells = 2
+
+fn follow(movement: Movement, start: Point, legs: [Leg]) -> Track {
+  var track = Track { movement, path: [start], poses: [] }, at = start
+  for index, Leg { travel, cells } in legs {
+    if travel.eighths % 2 == 0 {
+      for cell in 0..=cells {
+        track.poses.push(Pose { at: at.moved(travel, 2 * cell), heading: travel, travel })
+      }
+    } else {
+      // Diagonals also cross at the corners of cells. On one, a vehicle may have any amount of its
+      // turn still to make.
+      for step in 0..=2 * cells {
+        for heading in [travel, legs[index - 1].travel, legs[index + 1].travel] {
+          track.poses.push_unique(Pose { at: at.moved(travel, step), heading, travel })
+        }
+      }
+    }
+
+    at = at.moved(travel, 2 * cells)
+    track.path.push(at)
+  }
+
+  track.path.dedup()
+  track
+}
+
+// The number of cells from the first one inside the junction to the one that's `ahead` of its
+// centre.
+fn cells_to(junction: Junction, road: Direction, ahead: Int) -> Int {
+  (junction.layout.reach(road) - 1 + ahead) / 2
+}
+
+// How far a road's last cell is from the centre.
+pub fn road_end(junction: Junction, road: Direction) -> Int {
+  junction.layout.reach(road) - 1 + 2 * road_cells
+}
+
+table manoeuvre_of(exit: compass.Eighths) -> Manoeuvre {
+  0     => :going_straight
+  1..=3 => :turning_right
+  4     => :turning_back
+  5..=7 => :turning_left
+}
+
+// The ways from one lane into a lane of some road, apart from changes of lane.
+fn through_legs(
+  junction: Junction,
+  movement: Movement,
+  entry: LanePosition,
+  exit: LanePosition,
+) -> List<List<Leg>> {
+  Movement { from, to, .. } = movement
+  heading = from.opposite()
+  if junction.layout is :roundabout { return [roundabout_legs(junction, heading, to)] }
+
+  if to == heading {
+    return if entry == exit { [[leg(heading, road_end(junction, from))]] } else { [] }
+  }
+
+  if to == from {
+    if entry.lane is :oncoming_side or exit.lane is :oncoming_side { return [] }
+    side = -junction.kerb()
+    return List.filled_by(junction.layout.reach(from), row => [
+      leg(heading, road_cells + row),
+      leg(heading.turned(side), 0),
+      leg(heading.turned(2 * side), (entry.right + exit.right).abs() / 2),
+      leg(heading.turned(3 * side), 0),
+      leg(to, road_cells + row),
+    ])
+  }
+
+  // A turn cuts across the corner where its two lanes meet, as far as the junction has room.
+  side = if movement.manoeuvre is :turning_right { 1 } else { -1 }
+  before = cells_to(junction, from, -side * exit.right)
+  after = cells_to(junction, to, -side * entry.right)
+  cut = min(before, after)
+  [
+    [
+      leg(heading, road_cells + before - cut),
+      leg(heading.turned(side), cut),
+      leg(to, road_cells + after - cut),
+    ],
+  ]
+}
+
+// The ring is an octagon, and a road leaves from the end of each of its diagonal sides.
+fn roundabout_legs(junction: Junction, heading: Direction, to: Direction) -> List<Leg> {
+  kerb = junction.kerb()
+  var diagonal = heading.turned(kerb)
+  var legs: List<Leg> = [leg(heading, road_cells), leg(diagonal, 1)]
+  while diagonal.turned(kerb) != to {
+    legs.push(leg(diagonal.turned(-kerb), 1))
+    diagonal = diagonal.turned(-2 * kerb)
+    legs.push(leg(diagonal, 1))
+  }
+
+  legs + [leg(to, road_cells)]
+}
+
+pub fn tracks(junction: Junction) -> List<Track> {
+  var found = List<Track>()
+  for from in junction.layout.roads() {
+    for to in junction.layout.roads() {
+      found.append(through_tracks(junction, from, to))
+      if to != from { found.append(lane_changes(junction, from, to)) }
+    }
+  }
+
+  found
+}
+
+fn through_tracks(junction: Junction, from: Direction, to: Direction) -> List<Track> {
+  heading = from.opposite()
+  manoeuvre = manoeuvre_of(to.seen_from(heading))
+  var found = List<Track>()
+  for entry in junction.lanes(from) {
+    start = point_at(heading, -road_end(junction, from), entry.right)
+    for exit in junction.lanes(to) {
+      movement = Movement { from, lane: entry.lane, manoeuvre, to, next_lane: exit.lane }
+      for legs in through_legs(junction, movement, entry, exit) {
+        found.push(follow(movement, start, legs))
+      }
+    }
+  }
+
+  found
+}
+
+// A vehicle can change lanes on either road, and inside the junction if it's going straight over.
+fn lane_changes(junction: Junction, from: Direction, to: Direction) -> List<Track> {
+  var starts: List<(Direction, Int)> = [(from.opposite(), -road_end(junction, from))]
+  if to == from.opposite() {
+    for row in 1..road_end(junction, from) - 1 {
+      starts.push((to, 2 * row - road_end(junction, from)))
+    }
+  }
+
+  starts.push((to, road_end(junction, to) - 2))
+
+  var found = List<Track>()
+  for (heading, ahead) in starts {
+    for vacated in junction.lanes(heading) {
+      for entered in junction.lanes(heading) {
+        side = (entered.right - vacated.right) / 2
+        if side.abs() != 1 { continue }
+        manoeuvre: Manoeuvre = if side > 0 { :moving_right } else { :moving_left }
+        movement = Movement { from, lane: vacated.lane, manoeuvre, to, next_lane: entered.lane }
+        legs = [leg(heading, 0), leg(heading.turned(side), 1), leg(heading, 0)]
+        var track = follow(movement, point_at(heading, ahead, vacated.right), legs)
+        track.poses.retain(pose => pose.travel != heading)  // It was touched as it moved across.
+        found.push(track)
+      }
+    }
+  }
+
+  found
+}
