@@ -79,6 +79,26 @@ pub fn can_touch(one: Body, other: Body) -> Bool {
   one.pose.at == other.pose.at and Direction.all.any(way => touch_across(one, other, way))
 }
 
+// Sums up any number of bodies at one point, so that one test tells whether any of them can be
+// touched. It records which directions they face, and how they move in each.
+pub type Surfaces { has: [[Bool; 4]; 8] }
+
+pub fn Surfaces.new() -> Surfaces { Surfaces { has: [[false; 4]; 8] } }
+
+pub fn Surfaces.add(edit self, body: Body) {
+  for way in Direction.all {
+    if body.faces(way) { @has[way.eighths][Int(body.approach(way))] = true }
+  }
+}
+
+pub fn Surfaces.meet(self, body: Body) -> Bool {
+  Direction.all.any(way => {
+    body.faces(way) and Approach.all.any(approach => {
+      @has[way.opposite().eighths][Int(approach)] and can_meet(body.approach(way), approach)
+    })
+  })
+}
+
 fn Body.turned(self, eighths: Eighths) -> Body {
   pose = Pose {
     ..@pose,

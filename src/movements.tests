@@ -1,8 +1,5 @@
-import ./junction { DrivingSide, Layout }
-
-fn any_junction() -> Junction {
-  Junction { layout: each(Layout.all), drives_on: each(DrivingSide.all) }
-}
+import ./examples { any_junction }
+import ./junction { DrivingSide }
 
 fn path(junction: Junction, manoeuvre: Manoeuvre) -> List<(Int, Int)> {
   track = tracks(junction).first_where(track => {

@@ -1,0 +1,32 @@
+// Helpers that several modules' tests share.
+import ./facts { Fact, Question, Topic, Value, Vehicle }
+import ./junction { DrivingSide, Junction, Layout }
+import ./compass { Direction }
+import ./contact { Motion, Zone }
+import ./movements { Manoeuvre }
+
+pub const crossroads = Junction { layout: :crossroads, drives_on: :left }
+
+pub fn any_junction() -> Junction {
+  Junction { layout: each(Layout.all), drives_on: each(DrivingSide.all) }
+}
+
+pub fn fact(vehicle: Vehicle, topic: Topic, value: Value) -> Fact {
+  Fact { question: Question { vehicle, topic }, value }
+}
+
+// The answers to the main questions about one vehicle.
+pub fn account(
+  vehicle: Vehicle,
+  from: Direction,
+  manoeuvre: Manoeuvre,
+  zone: Zone,
+  motion: Motion = :forward,
+) -> List<Fact> {
+  [
+    fact(vehicle, :from, :road(from)),
+    fact(vehicle, :manoeuvre, :manoeuvre(manoeuvre)),
+    fact(vehicle, :motion, :motion(motion)),
+    fact(vehicle, :touched, :zone(zone)),
+  ]
+}

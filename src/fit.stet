@@ -1,0 +1,109 @@
+// Keeps the lane movements that fit a set of facts.
+//
+// A collision is a pair of parts, one for each vehicle. There are millions of such pairs, so this
+// keeps just each vehicle's parts, and drops those that pair with none of the other's.
+import ./compass { Direction, Point }
+import ./contact { Body, Motion, Surfaces, Zone }
+import ./facts { Fact, Question, Side, Topic, Value, Vehicle }
+import ./junction { Junction, Place }
+import ./movements { Movement, Track }
+
+// One vehicle's part in a collision, which answers every question about that vehicle.
+pub data Part { movement: Movement, body: Body, place: Place, other_side: Side }
+
+pub fn Part.value(self, topic: Topic) -> Value {
+  match topic {
+    :from => :road(@movement.from)
+    :manoeuvre => :manoeuvre(@movement.manoeuvre)
+    :motion => :motion(@body.motion)
+    :touched => :zone(@body.zone)
+    :other_side => :side(@other_side)
+    :to => :road(@movement.to)
+    :lane => :lane(@movement.lane)
+    :next_lane => :lane(@movement.next_lane)
+    :place => :place(@place)
+  }
+}
+
+// The road that the second vehicle came from.
+fn Part.other_road(self) -> Direction { @movement.from.opposite().turned(@other_side.angle) }
+
+// The parts that each vehicle can have had.
+pub data Fit { member: List<Part>, other: List<Part> }
+
+pub fn Fit.parts(self, vehicle: Vehicle) -> [Part] {
+  if vehicle is :member { @member } else { @other }
+}
+
+pub fn Fit.is_empty(self) -> Bool { @member.is_empty() or @other.is_empty() }
+
+// The answers to a question that are still possible.
+pub fn Fit.values(self, question: Question) -> List<Value> {
+  parts = @parts(question.vehicle)
+  question.topic.values().filter(value => parts.any(part => part.value(question.topic) == value))
+}
+
+pub fn fit(junction: Junction, given: [Fact]) -> Fit {
+  tracks = movements.tracks(junction)
+  member = candidates(junction, tracks, given.filter(fact => fact.question.vehicle is :member))
+  other = candidates(junction, tracks, given.filter(fact => fact.question.vehicle is :other))
+  Fit { member: with_a_partner(member, other), other: with_a_partner(other, member) }
+}
+
+fn allows(given: [Fact], topic: Topic, value: Value) -> Bool {
+  given.all(fact => fact.question.topic != topic or fact.value == value)
+}
+
+fn allows_movement(given: [Fact], movement: Movement) -> Bool {
+  allows(given, :from, :road(movement.from))
+    and allows(given, :lane, :lane(movement.lane))
+    and allows(given, :manoeuvre, :manoeuvre(movement.manoeuvre))
+    and allows(given, :to, :road(movement.to))
+    and allows(given, :next_lane, :lane(movement.next_lane))
+}
+
+// The parts that agree with what's given about one vehicle.
+fn candidates(junction: Junction, tracks: [Track], given: [Fact]) -> List<Part> {
+  motions = Motion.all.filter(motion => allows(given, :motion, :motion(motion)))
+  zones = Zone.all.filter(zone => allows(given, :touched, :zone(zone)))
+  sides = Side.all.filter(side => allows(given, :other_side, :side(side)))
+
+  var parts = List<Part>()
+  for Track { movement, poses, .. } in tracks {
+    if not allows_movement(given, movement) { continue }
+    for pose in poses {
+      place = junction.layout.place(pose.at, pose.travel)
+      if not allows(given, :place, :place(place)) { continue }
+      for other_side in sides {
+        for motion in motions {
+          for zone in zones {
+            parts.push(Part { movement, body: Body { pose, motion, zone }, place, other_side })
+          }
+        }
+      }
+    }
+  }
+
+  parts
+}
+
+// Two parts can pair only if they agree on the point of contact and on where each vehicle came
+// from.
+data Meeting { at: Point, own_road: Direction, other_road: Direction }
+
+fn Part.meeting(self) -> Meeting {
+  Meeting { at: @body.pose.at, own_road: @movement.from, other_road: @other_road() }
+}
+
+fn Meeting.swapped(self) -> Meeting {
+  Meeting { at: @at, own_road: @other_road, other_road: @own_road }
+}
+
+fn with_a_partner(parts: [Part], partners: [Part]) -> List<Part> {
+  var offered = Map<Meeting, Surfaces>()
+  for partner in partners {
+    offered.get_or_insert(partner.meeting().swapped(), Surfaces.new()).add(partner.body)
+  }
+
+  parts.filter(part => offered.get(part.meeting()) is some(surfaces) and surfaces.meet(part.body))
+}

@@ -1,0 +1,182 @@
+import random
+import ./examples { account, any_junction, crossroads, fact }
+import ./facts { all_questions }
+import ./junction { Layout }
+
+fn fits(junction: Junction, given: [Fact]) -> Bool { not fit(junction, given).is_empty() }
+
+test "crossing paths: the dent has to be on the side that the other came from" {
+  other = account(:other, :east, :going_straight, :front)
+  expect fits(crossroads, account(:member, :south, :going_straight, :right) + other)
+  expect not fits(crossroads, account(:member, :south, :going_straight, :left) + other)
+
+  // Coming the other way, the same vehicle is on the member's left.
+  expect fits(crossroads, account(:member, :north, :going_straight, :left) + other)
+  expect not fits(crossroads, account(:member, :north, :going_straight, :right) + other)
+}
+
+test "everyday collisions fit" {
+  (member, other) = each(
+    // a shunt while waiting to turn
+    (
+      account(:member, :west, :turning_right, :rear, :stopped),
+      account(:other, :west, :going_straight, :front),
+    ),
+    // rolling back in a queue
+    (
+      account(:member, :west, :going_straight, :front, :stopped),
+      account(:other, :west, :going_straight, :rear, :reversing),
+    ),
+    // turning across oncoming traffic
+    (
+      account(:member, :west, :turning_right, :left),
+      account(:other, :east, :going_straight, :front),
+    ),
+    (
+      account(:member, :west, :turning_right, :front),
+      account(:other, :east, :going_straight, :front),
+    ),
+    // pulling out of the side road
+    (
+      account(:member, :south, :turning_left, :front_right),
+      account(:other, :east, :going_straight, :front_left),
+    ),
+    // overtaking a vehicle that turns
+    (
+      account(:member, :west, :turning_right, :right),
+      account(:other, :west, :going_straight, :front_left),
+    ),
+    // cutting the corner
+    (
+      account(:member, :south, :turning_left, :front_right, :stopped),
+      account(:other, :west, :turning_right, :right),
+    ),
+    // a sideswipe
+    (
+      account(:member, :west, :moving_right, :right),
+      account(:other, :west, :going_straight, :left),
+    ),
+    // a U-turn
+    (
+      account(:member, :west, :turning_back, :left),
+      account(:other, :east, :going_straight, :front),
+    ),
+  )
+
+  layout = each(Layout.all.filter(it => it is not :roundabout))
+  expect fits(Junction { layout, drives_on: :left }, member + other)
+}
+
+test "which paths meet on a roundabout depends on which way its traffic goes" {
+  // Going clockwise, these two use opposite quarters of the ring.
+  given =
+    account(:member, :south, :turning_left, :right) + account(:other, :north, :turning_left, :front)
+  expect not fits(Junction { layout: :roundabout, drives_on: :left }, given)
+  expect fits(Junction { layout: :roundabout, drives_on: :right }, given)
+}
+
+test "of two that meet head on, one is over the centre line" {
+  head_on = account(:member, :south, :going_straight, :front)
+    + account(:other, :north, :going_straight, :front)
+  found = fit(crossroads, head_on + [fact(:member, :lane, :lane(:own_side))])
+  expect found.values(Question { vehicle: :other, topic: :lane }) == [:lane(:oncoming_side)]
+}
+
+// Up to `count` facts, each of which is true of some part, though they may not fit together.
+fn random_facts(junction: Junction, count: Int, edit rng: random.Rng) -> List<Fact> {
+  parts = candidates(junction, movements.tracks(junction), [])
+  (member, other) = (parts[rng.below(parts.size)], parts[rng.below(parts.size)])
+  var questions = copy all_questions
+  rng.shuffle(edit questions)
+  questions.first_items(count).map(question => {
+    part = if question.vehicle is :member { member } else { other }
+    Fact { question, value: part.value(question.topic) }
+  })
+}
+
+// The side on which the second road lies for a vehicle that comes from the first, by the sign of
+// a cross product.
+fn plain_side(own: Direction, other: Direction) -> Side {
+  if own == other { return :same_road }
+  cross = own.x * other.y - own.y * other.x
+  if cross > 0 { :right } else if cross < 0 { :left } else { :ahead }
+}
+
+// Tries every pair of parts at each point.
+fn plain_fit(junction: Junction, given: [Fact], vehicle: Vehicle) -> List<Part> {
+  every_part = candidates(junction, movements.tracks(junction), [])
+  agreeing = Vehicle.all.map(whose => every_part.filter(part => {
+    given.all(it => it.question.vehicle != whose or part.value(it.question.topic) == it.value)
+  }))
+
+  partners = agreeing[Int(vehicle.counterpart())].group_by(part => part.body.pose.at)
+  agreeing[Int(vehicle)].filter(part => {
+    partners.get(part.body.pose.at) is some(here) and here.any(partner => {
+      part.other_side == plain_side(part.movement.from, partner.movement.from)
+        and partner.other_side == plain_side(partner.movement.from, part.movement.from)
+        and contact.can_touch(part.body, partner.body)
+    })
+  })
+}
+
+test "it keeps just the parts that a search of every pair keeps" {
+  set_time_limit(120s)
+  junction = any_junction()
+  var rng = random.new(7)
+  for count in [2, 3, 4, 4, 5, 5, 6, 6, 7, 8, 10] {
+    given = random_facts(junction, count, edit rng)
+    found = fit(junction, given)
+    for vehicle in Vehicle.all {
+      expect found.parts(vehicle) == plain_fit(junction, given, vehicle)
+    }
+  }
+}
+
+// A quarter turn of the plan, and its image in a mirror that runs from north to south.
+fn turned(value: Value) -> Value {
+  if value is :road(road) { :road(road.turned(2)) } else { value }
+}
+
+fn mirrored(value: Value) -> Value {
+  match value {
+    :road(road) => :road(Direction.north.turned(-road.eighths))
+    :zone(zone) => :zone(Zone.all[(8 - zone.angle) % 8])
+    :side(:left) => :side(:right)
+    :side(:right) => :side(:left)
+    :lane(:left_lane) => :lane(:right_lane)
+    :lane(:right_lane) => :lane(:left_lane)
+    :manoeuvre(:turning_left) => :manoeuvre(:turning_right)
+    :manoeuvre(:turning_right) => :manoeuvre(:turning_left)
+    :manoeuvre(:moving_left) => :manoeuvre(:moving_right)
+    :manoeuvre(:moving_right) => :manoeuvre(:moving_left)
+    else => value
+  }
+}
+
+fn expect_same_conclusions(junction: Junction, image: Junction, change: fn(Value) -> Value) {
+  var rng = random.new(11)
+  for count in [2, 3, 4, 4, 5, 5, 6, 6, 7, 8] {
+    given = random_facts(junction, count, edit rng)
+    found = fit(junction, given)
+    found_in_image = fit(image, given.map(it => Fact { ..it, value: change(it.value) }))
+    for question in all_questions {
+      expect Set.of(found.values(question).map(value => change(value)))
+        == Set.of(found_in_image.values(question))
+    }
+  }
+}
+
+test "moving every vehicle round by one road changes no conclusion" {
+  layout: Layout = each(:crossroads, :wide_crossroads, :roundabout)
+  junction = Junction { layout, drives_on: each(:left, :right) }
+  expect_same_conclusions(junction, junction, turned)
+}
+
+test "driving on the right is the mirror image of driving on the left" {
+  layout = each(Layout.all)
+  expect_same_conclusions(
+    Junction { layout, drives_on: :left },
+    Junction { layout, drives_on: :right },
+    mirrored,
+  )
+}
