@@ -1,4 +1,5 @@
 // Helpers that several modules' tests share.
+import ./answers { Answers }
 import ./facts { Fact, Question, Topic, Value, Vehicle }
 import ./junction { DrivingSide, Junction, Layout }
 import ./compass { Direction }
@@ -29,4 +30,10 @@ pub fn account(
     fact(vehicle, :motion, :motion(motion)),
     fact(vehicle, :touched, :zone(zone)),
   ]
+}
+
+pub fn answers_of(given: [Fact]) -> Answers {
+  var answers = Answers.new()
+  for Fact { question, value } in given { answers.set(question, :said(value)) }
+  answers
 }

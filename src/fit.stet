@@ -39,6 +39,8 @@ pub fn Fit.is_empty(self) -> Bool { @member.is_empty() or @other.is_empty() }
 
 // The answers to a question that are still possible.
 pub fn Fit.values(self, question: Question) -> List<Value> {
+  claim every part in @parts(question.vehicle) { result.has(part.value(question.topic)) }
+
   parts = @parts(question.vehicle)
   question.topic.values().filter(value => parts.any(part => part.value(question.topic) == value))
 }
@@ -48,6 +50,14 @@ pub fn fit(junction: Junction, given: [Fact]) -> Fit {
   member = candidates(junction, tracks, given.filter(fact => fact.question.vehicle is :member))
   other = candidates(junction, tracks, given.filter(fact => fact.question.vehicle is :other))
   Fit { member: with_a_partner(member, other), other: with_a_partner(other, member) }
+}
+
+// The answers to a question that this junction allows, whatever else has been said.
+pub fn options(junction: Junction, question: Question) -> List<Value> {
+  tracks = movements.tracks(junction)
+  question.topic.values().filter(value => {
+    tracks.any(track => allows_movement([Fact { question, value }], track.movement))
+  })
 }
 
 fn allows(given: [Fact], topic: Topic, value: Value) -> Bool {

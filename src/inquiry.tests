@@ -1,0 +1,81 @@
+import random
+import ./contact
+import ./examples { account, answers_of, any_junction, crossroads }
+import ./facts { Fact, Topic, Vehicle }
+
+fn about(vehicle: Vehicle, topic: Topic) -> Question { Question { vehicle, topic } }
+
+fn ask(answers: Answers) -> Question? {
+  next_question(fit.fit(crossroads, answers.facts()), answers)
+}
+
+test "the questions and their options come from the layout" {
+  t_junction = Junction { layout: :t_junction, drives_on: :left }
+  expect fit.options(t_junction, about(:member, :from))
+    == [:road(:east), :road(:south), :road(:west)]
+  expect fit.options(t_junction, about(:member, :lane)) == [:lane(:own_side), :lane(:oncoming_side)]
+
+  roundabout = Junction { layout: :roundabout, drives_on: :left }
+  expect not questions(roundabout).has(about(:member, :lane))
+  expect not fit.options(roundabout, about(:member, :manoeuvre)).has(:manoeuvre(:moving_left))
+}
+
+test "after the main questions, it asks only what separates the movements" {
+  expect ask(Answers.new()) == about(:member, :from)
+
+  // Two that meet head on can be anywhere along the road, and on either side of it.
+  var answers = answers_of(
+    account(:member, :south, :going_straight, :front)
+      + account(:other, :north, :going_straight, :front)
+  )
+  expect ask(answers) == about(:member, :place)
+  answers.set(about(:member, :place), :said(:place(:before_junction)))
+  expect ask(answers) == about(:member, :lane)
+  answers.set(about(:member, :lane), :said(:lane(:own_side)))
+  expect ask(answers) is none
+
+  fitting = fit.fit(crossroads, answers.facts())
+  expect finding(fitting, answers, about(:member, :lane)) == :stated(:lane(:own_side))
+  expect finding(fitting, answers, about(:other, :lane)) == :inferred(:lane(:oncoming_side))
+}
+
+test "what an unsure member leaves open is unknown" {
+  var answers = Answers.new()
+  answers.set(about(:member, :motion), :unsure)
+  expect finding(fit.fit(crossroads, []), answers, about(:member, :motion))
+    == :unknown([:motion(:forward), :motion(:stopped), :motion(:reversing)])
+}
+
+// A collision, as the true answer to every question.
+fn random_collision(junction: Junction, edit rng: random.Rng) -> List<Fact> {
+  var truth = List<Fact>()
+  for question in all_questions {
+    values = fit.fit(junction, truth).values(question)
+    truth.push(Fact { question, value: values[rng.below(values.size)] })
+  }
+
+  truth
+}
+
+test "a truthful member meets no conflict, and nothing false is inferred" {
+  set_time_limit(120s)
+  junction = any_junction()
+  var rng = random.new(each(1, 2, 3))
+  truth = random_collision(junction, edit rng)
+  var answers = Answers.new(), fitting = fit.fit(junction, [])
+  while next_question(fitting, answers) is some(question) {
+    expect questions(junction).has(question)
+    value = (truth.first_where(it => it.question == question) else panic("no such fact")).value
+    expect fit.options(junction, question).has(value)
+    answers.set(question, if rng.below(4) == 0 { :unsure } else { :said(value) })
+    fitting = fit.fit(junction, answers.facts())
+    expect not fitting.is_empty()
+  }
+
+  for Fact { question, value } in truth {
+    match finding(fitting, answers, question) {
+      :stated(found) | :inferred(found) => expect found == value
+      :unknown(possible) => expect possible.has(value) and answers.get(question) == Answer.unsure
+    }
+  }
+}
