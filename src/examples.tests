@@ -1,6 +1,8 @@
 // Helpers that several modules' tests share.
+import random
 import ./answers { Answers }
-import ./facts { Fact, Question, Topic, Value, Vehicle }
+import ./facts { all_questions, Fact, Question, Topic, Value, Vehicle }
+import ./fit
 import ./junction { DrivingSide, Junction, Layout }
 import ./compass { Direction }
 import ./contact { Motion, Zone }
@@ -36,4 +38,15 @@ pub fn answers_of(given: [Fact]) -> Answers {
   var answers = Answers.new()
   for Fact { question, value } in given { answers.set(question, :said(value)) }
   answers
+}
+
+// A collision, as the true answer to every question.
+pub fn random_collision(junction: Junction, edit rng: random.Rng) -> List<Fact> {
+  var truth = List<Fact>()
+  for question in all_questions {
+    values = fit.fit(junction, truth).values(question)
+    truth.push(Fact { question, value: values[rng.below(values.size)] })
+  }
+
+  truth
 }

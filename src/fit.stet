@@ -49,6 +49,11 @@ pub fn fit(junction: Junction, given: [Fact]) -> Fit {
   tracks = movements.tracks(junction)
   member = candidates(junction, tracks, given.filter(fact => fact.question.vehicle is :member))
   other = candidates(junction, tracks, given.filter(fact => fact.question.vehicle is :other))
+  paired(member, other)
+}
+
+// Keeps the parts that pair with one of the other vehicle's.
+pub fn paired(member: [Part], other: [Part]) -> Fit {
   Fit { member: with_a_partner(member, other), other: with_a_partner(other, member) }
 }
 

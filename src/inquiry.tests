@@ -1,6 +1,6 @@
 import random
 import ./contact
-import ./examples { account, answers_of, any_junction, crossroads }
+import ./examples { account, answers_of, any_junction, crossroads, random_collision }
 import ./facts { Fact, Topic, Vehicle }
 
 fn about(vehicle: Vehicle, topic: Topic) -> Question { Question { vehicle, topic } }
@@ -44,17 +44,6 @@ test "what an unsure member leaves open is unknown" {
   answers.set(about(:member, :motion), :unsure)
   expect finding(fit.fit(crossroads, []), answers, about(:member, :motion))
     == :unknown([:motion(:forward), :motion(:stopped), :motion(:reversing)])
-}
-
-// A collision, as the true answer to every question.
-fn random_collision(junction: Junction, edit rng: random.Rng) -> List<Fact> {
-  var truth = List<Fact>()
-  for question in all_questions {
-    values = fit.fit(junction, truth).values(question)
-    truth.push(Fact { question, value: values[rng.below(values.size)] })
-  }
-
-  truth
 }
 
 test "a truthful member meets no conflict, and nothing false is inferred" {

@@ -1,0 +1,88 @@
+import random
+import ./contact { Zone }
+import ./examples { account, any_junction, crossroads, fact, random_collision }
+import ./facts { Fact }
+
+fn sketch_of(site: Site, given: [Fact]) -> Sketch? {
+  diagram(site, fit.fit(site.junction, given)).sketch
+}
+
+test "a vehicle from the east meets the right side of one from the south" {
+  given = account(:member, :south, :going_straight, :right)
+    + account(:other, :east, :going_straight, :front)
+    + [fact(:member, :lane, :lane(:own_side))]
+  drawn = sketch_of(Site { junction: crossroads }, given) else panic("no sketch")
+  expect drawn.contact == Xy { x: -180, y: -180 }
+  expect drawn.member.centre == Xy { x: -270, y: -180 } and drawn.member.heading == 0
+  expect drawn.other.centre == Xy { x: 40, y: -180 } and drawn.other.heading == 270
+  expect drawn.member.path == [Xy { x: -180, y: -900 }, Xy { x: -180, y: 900 }]
+  expect drawn.other.path is none  // Its lane isn't known.
+
+  turned = sketch_of(Site { junction: crossroads, rotation: 90 }, given) else panic("no sketch")
+  expect turned.other.centre == Xy { x: -180, y: -40 } and turned.other.heading == 0
+}
+
+test "it doesn't guess which vehicle was over the centre line" {
+  site = Site { junction: crossroads }
+  head_on = account(:member, :south, :going_straight, :front)
+    + account(:other, :north, :going_straight, :front)
+  expect sketch_of(site, head_on) is none
+  expect sketch_of(site, head_on + [fact(each(Vehicle.all), :lane, :lane(:own_side))]) is not none
+}
+
+// How far a point is ahead of a figure's centre and to its right, from its heading alone.
+fn Figure.locate(self, point: Xy) -> (F64, F64) {
+  (east, north) = (F64(point.x - @centre.x), F64(point.y - @centre.y))
+  bearing = east.atan2(north) - F64(@heading).to_radians()
+  distance = (east * east + north * north).sqrt()
+  (distance * bearing.cos(), distance * bearing.sin())
+}
+
+// Coordinates are rounded to whole centimetres.
+const slack = 2.0
+
+fn Figure.is_touched_at(self, point: Xy, zone: Zone) -> Bool {
+  (ahead, right) = @locate(point)
+  name = zone.name
+  expected_ahead = if name.contains("front") {
+    220.0
+  } else if name.contains("rear") {
+    -220.0
+  } else {
+    0.0
+  }
+
+  expected_right = if name.contains("right") {
+    90.0
+  } else if name.contains("left") {
+    -90.0
+  } else {
+    0.0
+  }
+
+  (ahead - expected_ahead).abs() < slack and (right - expected_right).abs() < slack
+}
+
+// Whether all of the other figure lies beyond one of this one's sides.
+fn Figure.keeps_out(self, other: Figure) -> Bool {
+  corners = other.outline.map(corner => @locate(corner))
+  [1.0, -1.0].any(sign => {
+    corners.all(it => sign * it.0 > 220.0 - slack) or corners.all(it => sign * it.1 > 90.0 - slack)
+  })
+}
+
+test "the drawn vehicles touch at the dents, and don't overlap" {
+  set_time_limit(120s)
+  junction = any_junction()
+  var rng = random.new(each(4, 5, 6))
+  truth = random_collision(junction, edit rng)
+  for rotation in [0, 17, 90, 225, 359] {
+    drawn = sketch_of(Site { junction, rotation }, truth) else panic("no sketch")
+    for Fact { question, value } in truth {
+      shape = if question.vehicle is :member { drawn.member } else { drawn.other }
+      if value is :zone(zone) { expect shape.is_touched_at(drawn.contact, zone) }
+    }
+
+    expect drawn.member.keeps_out(drawn.other) or drawn.other.keeps_out(drawn.member)
+  }
+}
