@@ -1,0 +1,86 @@
+// The plain statement that the member approves and a claims handler reads.
+import json { Json }
+import ./answers { Answers }
+import ./diagram { Diagram }
+import ./facts { Fact, Question, Vehicle }
+import ./fit { Fit }
+import ./inquiry { Finding }
+import ./site { Site }
+import ./wording
+
+pub type Basis = stated | inferred | unknown
+
+// `values` has the stated or inferred answer's id, or those that still fit if it's unknown.
+pub data Line { question: Text, basis: Basis, values: List<Text>, text: Text }
+
+// `text` is the whole statement, and `lines` has its sentences about the vehicles one by one.
+pub data Statement { text: Text, lines: List<Line>, diagram: Diagram }
+pub Statement is Json { writes_null = true }
+
+const inference_mark = "[Inferred]"
+
+// Returns none until the answers fit together and no question is left. `fitting` is what fits them.
+pub fn draft(site: Site, answers: Answers, fitting: Fit) -> Statement? {
+  claim (result is none)
+    == (fitting.is_empty() or inquiry.next_question(fitting, answers) is not none)
+
+  if fitting.is_empty() or inquiry.next_question(fitting, answers) is not none { return none }
+
+  picture = diagram.diagram(site, fitting)
+  var lines = List<Line>(), paragraphs: List<Text> = [introduction(site)]
+  for vehicle in Vehicle.all {
+    about_vehicle = inquiry.questions(site.junction)
+      .filter(question => question.vehicle == vehicle)
+      .map(question => line(site, question, inquiry.finding(fitting, answers, question)))
+    paragraphs.push(about_vehicle.map(it => it.text).join("\n"))
+    lines.append(about_vehicle)
+  }
+
+  paragraphs.push(diagram_note(picture))
+  Statement { text: paragraphs.join("\n\n"), lines, diagram: picture }
+}
+
+fn line(site: Site, question: Question, finding: Finding) -> Line {
+  claim (result.basis is :stated) == (finding is :stated(_))
+  claim (result.basis is :inferred) == (finding is :inferred(_))
+  claim if finding is :inferred(_) { result.text.starts_with("[Inferred]") }
+
+  id = wording.question_id(question)
+  match finding {
+    :stated(value) => {
+      text = wording.sentence(site, :statement, Fact { question, value })
+      Line { question: id, basis: :stated, values: [wording.value_id(site, value)], text }
+    }
+    :inferred(value) => {
+      text = "{inference_mark} {wording.sentence(site, :statement, Fact { question, value })}"
+      Line { question: id, basis: :inferred, values: [wording.value_id(site, value)], text }
+    }
+    :unknown(possible) => {
+      values = possible.map(value => wording.value_id(site, value))
+      Line {
+        question: id,
+        basis: :unknown,
+        values,
+        text: "It isn't known {wording.subject(question)}.",
+      }
+    }
+  }
+}
+
+fn introduction(site: Site) -> Text {
+  junction = site.junction
+  """
+    The club's agent recorded the place as {junction.layout.description}, where traffic drives on the {junction.drives_on.name}.
+    This is the member's account of movements and contact. It makes no finding about responsibility.
+    Left and right are as seen from the driving seat of the vehicle that's named.
+    A sentence marked {inference_mark} wasn't said by the member. It's the only possibility that fits their answers, among the lane movements of this layout.
+    """
+}
+
+fn diagram_note(picture: Diagram) -> Str {
+  if picture.sketch is none {
+    "The diagram shows only the roads, since the answers don't settle which side of the road each vehicle was on."
+  } else {
+    "The diagram is inferred too. It shows one position that fits the answers, isn't measured, and settles nothing that isn't known above."
+  }
+}

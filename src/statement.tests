@@ -1,0 +1,96 @@
+import random
+import ./compass { Direction }
+import ./junction { Junction }
+import ./examples { account, answers_of, any_junction, crossroads, fact, random_collision }
+
+fn draft_of(site: Site, answers: Answers) -> Statement? {
+  draft(site, answers, fit.fit(site.junction, answers.facts()))
+}
+
+// Answers "unsure" to each question that's still to be asked.
+fn finished(site: Site, given: [Fact]) -> Answers {
+  var answers = answers_of(given)
+  fitting = fit.fit(site.junction, given)
+  while inquiry.next_question(fitting, answers) is some(question) { answers.set(question, :unsure) }
+  answers
+}
+
+test "a statement, word for word" {
+  site = Site { junction: Junction { layout: :t_junction, drives_on: :left } }
+  given = account(:member, :west, :going_straight, :right) + [
+    fact(:member, :lane, :lane(:own_side)),
+    fact(:other, :from, :road(:south)),
+    fact(:other, :manoeuvre, :manoeuvre(:turning_right)),
+    fact(:other, :touched, :zone(:front)),
+  ]
+
+  drafted = draft_of(site, finished(site, given)) else panic("no statement")
+  expect drafted.text == """
+    The club's agent recorded the place as a T-junction with one lane each way, where traffic drives on the left.
+    This is the member's account of movements and contact. It makes no finding about responsibility.
+    Left and right are as seen from the driving seat of the vehicle that's named.
+    A sentence marked [Inferred] wasn't said by the member. It's the only possibility that fits their answers, among the lane movements of this layout.
+
+    The member's vehicle came from the road to the west.
+    The member's vehicle was going straight on.
+    At the moment of contact, the member's vehicle was moving forward.
+    The member's vehicle was touched on its right side.
+    [Inferred] Seen from the member's vehicle as it neared the junction, the other vehicle came from the road on the right.
+    [Inferred] The member's vehicle was bound for the road to the east.
+    The member's vehicle started from the single lane on its own side of the road.
+    [Inferred] The member's vehicle was bound for the single lane on its own side of the road.
+    [Inferred] The member's vehicle was touched in the junction.
+
+    The other vehicle came from the road to the south.
+    The other vehicle was making a turn to its right.
+    It isn't known how the other vehicle was moving at the moment of contact.
+    The other vehicle was touched on its front.
+    [Inferred] Seen from the other vehicle as it neared the junction, the member's vehicle came from the road on the left.
+    [Inferred] The other vehicle was bound for the road to the east.
+    It isn't known which lane the other vehicle started from.
+    [Inferred] The other vehicle was bound for the single lane on its own side of the road.
+    [Inferred] The other vehicle was touched in the junction.
+
+    The diagram is inferred too. It shows one position that fits the answers, isn't measured, and settles nothing that isn't known above.
+    """
+}
+
+test "there's no statement while a question is open, or while answers conflict" {
+  site = Site { junction: crossroads }
+  other = account(:other, :east, :going_straight, :front)
+  expect draft_of(site, answers_of(account(:member, :south, :going_straight, :right) + other))
+    is none
+  expect draft_of(site, finished(site, account(:member, :south, :going_straight, :left) + other))
+    is none
+}
+
+test "a member who is unsure of everything has nothing inferred" {
+  site = Site { junction: crossroads }
+  drafted = draft_of(site, finished(site, [])) else panic("no statement")
+  expect drafted.lines.all(it => it.basis is :unknown)
+}
+
+test "rotating the junction changes only the names of its roads" {
+  set_time_limit(120s)
+  junction = any_junction()
+  var rng = random.new(8)
+  site = Site { junction }
+  answers =
+    finished(site, random_collision(junction, edit rng).filter(it => it.question.topic.is_main))
+  upright = draft_of(site, answers) else panic("no statement")
+  for (rotation, eighths) in [(20, 0), (90, 2), (140, 3), (340, 0)] {
+    turned = draft_of(Site { junction, rotation }, answers) else panic("no statement")
+    expect turned.lines.size == upright.lines.size
+    for at, before in upright.lines {
+      after = turned.lines[at]
+      expect after.basis == before.basis
+      if before.question.ends_with(".from") or before.question.ends_with(".to") {
+        expect after.values == before.values.filter_map(
+          id => Direction.from_name(id).map(it => Text(it.turned(eighths).name))
+        )
+      } else {
+        expect after == before
+      }
+    }
+  }
+}
