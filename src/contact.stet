@@ -80,23 +80,42 @@ pub fn can_touch(one: Body, other: Body) -> Bool {
 }
 
 // Sums up any number of bodies at one point, so that one test tells whether any of them can be
-// touched. It records which directions they face, and how they move in each.
-pub type Surfaces { has: [[Bool; 4]; 8] }
+// touched. It has a bit for each direction that one of them faces and way that it moves there.
+pub type Surfaces { bits: u32 }
 
-pub fn Surfaces.new() -> Surfaces { Surfaces { has: [[false; 4]; 8] } }
+pub fn Surfaces.new() -> Surfaces { Surfaces { bits: 0 } }
 
-pub fn Surfaces.add(edit self, body: Body) {
-  for way in Direction.all {
-    if body.faces(way) { @has[way.eighths][Int(body.approach(way))] = true }
+pub fn Surfaces.add(edit self, body: Body) { @bits |= body.masks().offers }
+
+pub fn Surfaces.meet(self, body: Body) -> Bool { (@bits & body.masks().accepts) != 0 }
+
+// A body's own bits, and those of the bodies that it can touch.
+data Masks { offers: u32 = 0, accepts: u32 = 0 }
+
+fn bit(way: Direction, approach: Approach) -> u32 { u32(1) << (4 * way.eighths + Int(approach)) }
+
+fn masks_of(body: Body) -> Masks {
+  var masks = Masks {}
+  for way in Direction.all.filter(it => body.faces(it)) {
+    masks.offers |= bit(way, body.approach(way))
+    for approach in Approach.all {
+      if can_meet(body.approach(way), approach) { masks.accepts |= bit(way.opposite(), approach) }
+    }
   }
+
+  masks
 }
 
-pub fn Surfaces.meet(self, body: Body) -> Bool {
-  Direction.all.any(way => {
-    body.faces(way) and Approach.all.any(approach => {
-      @has[way.opposite().eighths][Int(approach)] and can_meet(body.approach(way), approach)
-    })
-  })
+const every_body: List<Body> = Direction.all.flat_map(heading => Direction.all.flat_map(travel => {
+  pose = Pose { at: compass.centre, heading, travel }
+  Motion.all.flat_map(motion => Zone.all.map(zone => Body { pose, motion, zone }))
+}))
+
+const every_mask: List<Masks> = every_body.map(masks_of)
+
+fn Body.masks(self) -> Masks {
+  pose_index = Int(@pose.heading) * Direction.all.size + Int(@pose.travel)
+  every_mask[(pose_index * Motion.all.size + Int(@motion)) * Zone.all.size + Int(@zone)]
 }
 
 fn Body.turned(self, eighths: Eighths) -> Body {

@@ -34,3 +34,11 @@ test "vehicles in different places don't touch" {
   ahead.pose.at.y = 2
   expect not can_touch(body(:north, :front), ahead)
 }
+
+test "Surfaces agrees with can_touch for every pair of bodies" {
+  for one in every_body {
+    var surfaces = Surfaces.new()
+    surfaces.add(one)
+    expect every_body.all(other => surfaces.meet(other) == can_touch(other, one))
+  }
+}

@@ -6,7 +6,9 @@ import ./movements { Manoeuvre }
 
 pub type Vehicle = member | other
 
-pub fn Vehicle.counterpart(self) -> Vehicle { if self is :member { :other } else { :member } }
+pub fn Vehicle.counterpart(self) -> Vehicle {
+  if self is :member { :other } else { :member }
+}
 
 // A main topic is always asked about, so that the answers check one another. The others are asked
 // about only if the answer would rule something out.

@@ -115,10 +115,20 @@ fn Meeting.swapped(self) -> Meeting {
 }
 
 fn with_a_partner(parts: [Part], partners: [Part]) -> List<Part> {
+  // Parts come in runs that share a meeting, so each run needs just one lookup.
   var offered = Map<Meeting, Surfaces>()
-  for partner in partners {
-    offered.get_or_insert(partner.meeting().swapped(), Surfaces.new()).add(partner.body)
+  for run in partners.chunks_by(partner => partner.meeting()) {
+    edit surfaces = offered.get_or_insert(run[0].meeting().swapped(), Surfaces.new())
+    for partner in run { surfaces.add(partner.body) }
   }
 
-  parts.filter(part => offered.get(part.meeting()) is some(surfaces) and surfaces.meet(part.body))
+  var kept = List<Part>()
+  for run in parts.chunks_by(part => part.meeting()) {
+    surfaces = offered.get(run[0].meeting()) else continue
+    for part in run {
+      if surfaces.meet(part.body) { kept.push(part) }
+    }
+  }
+
+  kept
 }

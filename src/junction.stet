@@ -2,13 +2,13 @@
 import ./compass { Direction, Point }
 
 // The main road runs across the plan, from west to east. Lanes are counted in each direction.
-pub table Layout | main_lanes: Int | side_lanes: Int | description: Str {
-  t_junction | 1 | 1 | "a T-junction with one lane each way"
-  wide_t_junction | 2 | 1 | "a T-junction whose main road has two lanes each way"
-  crossroads | 1 | 1 | "a crossroads with one lane each way"
-  main_road_crossroads | 2 | 1 | "a crossroads whose main road has two lanes each way"
-  wide_crossroads | 2 | 2 | "a crossroads with two lanes each way"
-  roundabout | 1 | 1 | "a roundabout with one lane and four roads"
+pub table Layout       | main_lanes: Int | side_lanes: Int | description: Str {
+  t_junction           | 1               | 1               | "a T-junction with one lane each way"
+  wide_t_junction      | 2               | 1               | "a T-junction whose main road has two lanes each way"
+  crossroads           | 1               | 1               | "a crossroads with one lane each way"
+  main_road_crossroads | 2               | 1               | "a crossroads whose main road has two lanes each way"
+  wide_crossroads      | 2               | 2               | "a crossroads with two lanes each way"
+  roundabout           | 1               | 1               | "a roundabout with one lane and four roads"
 }
 
 pub type DrivingSide = left | right
@@ -26,8 +26,12 @@ pub data Junction { layout: Layout, drives_on: DrivingSide }
 pub fn Layout.roads(self) -> List<Direction> {
   match self {
     :t_junction | :wide_t_junction => [:east, :south, :west]
-    :crossroads | :main_road_crossroads | :wide_crossroads | :roundabout =>
-      [:north, :east, :south, :west]
+    :crossroads | :main_road_crossroads | :wide_crossroads | :roundabout => [
+      :north,
+      :east,
+      :south,
+      :west,
+    ]
   }
 }
 
@@ -54,7 +58,9 @@ pub fn Layout.place(self, at: Point, travel: Direction) -> Place {
 }
 
 // 1 if the kerb is on a driver's right, and -1 if it's on their left.
-pub fn Junction.kerb(self) -> Int { if @drives_on is :right { 1 } else { -1 } }
+pub fn Junction.kerb(self) -> Int {
+  if @drives_on is :right { 1 } else { -1 }
+}
 
 // `right` is how far the lane's middle is to the right of the centre line, as its driver sees it.
 pub data LanePosition { lane: Lane, right: Int }
