@@ -7,14 +7,21 @@ import server/auth
 import server/config
 import server/http
 import server/members
+import server/private_rows
 import server/saved_state
+import ./access
 import ./accounts
+import ./interviews
 import ./staff
 import ./state { admin_role, database }
+
+// A saved interview can be read only by these, and src/access.stet claims whom it lets in.
+claim never uses private_rows.read_as except [access.read_interview, state.State.rules]
 
 fn add_routes(edit router: http.Router<Text>) {
   accounts.add_routes(edit router)
   staff.add_routes(edit router)
+  interviews.add_routes(edit router)
   router.health("/healthz", () => true)
 }
 

@@ -1,6 +1,9 @@
 // The stored data, and the rules that every change to it has to pass.
+import server/private_rows { Private }
 import server/saved_state { Tx }
 import server/store
+import ./answers { Answers }
+import ./site { Site }
 
 // The role that the server library gives the club's administrator.
 pub const admin_role = 1
@@ -8,8 +11,27 @@ pub const admin_role = 1
 // An agent opens interviews, and a claims handler reads approved statements.
 pub type Job = agent | handler
 
+// What the agent set up. `agent` is an account's id.
+pub data Opening { member_name: Text, agent: Text, site: Site, at: Moment }
+
+// Its row's owner is the member.
+pub data Interview { opening: Opening, answers: Answers = Answers.new() }
+
+// `person` has each interview under its member and under its agent.
+pub data InterviewIndexes { person: store.Index<Text> }
+
+pub InterviewIndexes is store.Indexes<Text, Private<Interview>> {
+  fn add_keys(edit self, _id: Text, stored: Private<Interview>) {
+    agent = stored.read_for_index(@person).opening.agent
+    @person.add(stored.owner)
+    if agent != stored.owner { @person.add(agent) }
+  }
+}
+
 pub type State {
   pub staff: store.Table<Text, Job> = store.Table(),  // by account id
+  pub interviews: store.Table<Text, Private<Interview>, store.InMemory, InterviewIndexes> =
+    store.Table(),
 }
 
 pub State is store.Tables
@@ -20,9 +42,20 @@ pub State is saved_state.Stored {
   keeps_members = true
 
   fn rules(before: State, after: State, edit tx: Tx) {
-    State { staff } = after  // A new table won't compile until it's listed here.
+    State { staff, interviews } = after  // A new table won't compile until it's listed here.
 
     by_admin = staff.all_changes(before.staff, (_, _, _) => tx.role >= admin_role)
     tx.guard_rule("only the administrator gives out jobs", by_admin)
+
+    opened_by_agent = interviews.all_changes(before.interviews, (_, was, now) => {
+      if was is not none { return true }
+      stored = now else return true
+      stored.read(private_rows.read_as(stored.owner)) is some(interview)
+        and before.staff.get(tx.user_id) is some(:agent)
+        and interview.opening.agent == tx.user_id
+        and interview.answers.is_empty()
+    })
+
+    tx.guard_rule("an agent opens an interview, with no answers in it", opened_by_agent)
   }
 }

@@ -1,5 +1,7 @@
 // These tests break each rule in `State.rules` on purpose. The routes never do, so nothing else
 // would notice if a rule were weakened or removed.
+import ./examples { crossroads }
+import ./facts { Question }
 
 fn is_allowed(before: State, user_id: Str, make_edit: fn(edit State), role: Int = 0) -> Bool {
   var after = copy before, tx = saved_state.fake_tx(user_id, Moment.epoch(), role)
@@ -11,4 +13,36 @@ fn is_allowed(before: State, user_id: Str, make_edit: fn(edit State), role: Int 
 test "only the administrator gives out jobs" {
   expect is_allowed(State {}, "boss", state => state.staff.put("ann", :handler), admin_role)
   expect not is_allowed(State {}, "ann", state => state.staff.put("ann", :handler))
+}
+
+const touched = Question { vehicle: :member, topic: :touched }
+
+fn blank() -> Interview {
+  site = Site { junction: crossroads }
+  Interview { opening: Opening { member_name: "ann", agent: "al", site, at: Moment.epoch() } }
+}
+
+fn answered() -> Interview {
+  var interview = blank()
+  interview.answers.set(touched, :said(:zone(:left)))
+  interview
+}
+
+// Al and Amy are agents, and the interview is Ann's.
+fn club(interview: Interview? = none) -> State {
+  var state = State {}
+  for agent in ["al", "amy"] { state.staff.put(agent, :agent) }
+  if interview is some(it) { save(edit state, it) }
+  state
+}
+
+fn save(edit state: State, interview: Interview) {
+  state.interviews.put("1", Private("ann", interview))
+}
+
+test "an agent opens an interview, with no answers in it" {
+  expect is_allowed(club(), "al", state => save(edit state, blank()))
+  expect not is_allowed(club(), "al", state => save(edit state, answered()))
+  expect not is_allowed(club(), "amy", state => save(edit state, blank()))
+  expect not is_allowed(State {}, "al", state => save(edit state, blank()))
 }

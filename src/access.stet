@@ -1,0 +1,43 @@
+// Who may do what. Handlers look inside rows only through these functions, and don't test the
+// caller themselves.
+import error
+import server/http
+import server/private_rows { Private }
+import server/saved_state { Tx }
+import ./state { Interview, Job, State }
+
+// Who is asking. Their job is looked up for each request, so it ends as soon as it's taken away.
+pub check Viewer { pub readonly id: Text, job: Job? }
+
+pub fn viewer_for(state: State, caller: http.SignedIn<Text>) -> Viewer {
+  claim result.id == caller.id and result.job == state.staff.get(caller.id)
+
+  Viewer { id: caller.id, job: state.staff.get(caller.id) }
+}
+
+// The same inside a change, where a handler can't choose who it's for.
+pub fn writer_for(state: State, tx: Tx) -> Viewer {
+  claim result.id == tx.user_id and result.job == state.staff.get(tx.user_id)
+
+  Viewer { id: tx.user_id, job: state.staff.get(tx.user_id) }
+}
+
+pub fn Viewer.check_job(self, job: Job) {
+  if @job != job {
+    fail error.forbidden("your job doesn't allow that", code: "not_allowed")
+  }
+}
+
+// An interview is for its member, and for the agent who opened it while they're still an agent.
+pub fn read_interview(viewer: Viewer, stored: Private<Interview>) -> Interview? {
+  claim if result is some(interview) {
+    viewer.id == stored.owner
+      or (viewer.job is some(:agent) and viewer.id == interview.opening.agent)
+  }
+
+  claim if viewer.id == stored.owner { result is not none }
+
+  interview = try stored.read(private_rows.read_as(stored.owner))
+  is_its_agent = viewer.job is some(:agent) and viewer.id == interview.opening.agent
+  if viewer.id == stored.owner or is_its_agent { interview } else { none }
+}
