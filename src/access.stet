@@ -41,3 +41,25 @@ pub fn read_interview(viewer: Viewer, stored: Private<Interview>) -> Interview? 
   is_its_agent = viewer.job is some(:agent) and viewer.id == interview.opening.agent
   if viewer.id == stored.owner or is_its_agent { interview } else { none }
 }
+
+// Anyone else's interview gets 404, as if it didn't exist.
+pub fn interview(state: State, viewer: Viewer, id: Str) -> Interview {
+  error.found(read_interview(viewer, error.found(state.interviews.get(id))))
+}
+
+// Changes an interview on behalf of its member, who is the only one who may speak in it.
+pub fn change_own(
+  edit state: State,
+  viewer: Viewer,
+  id: Str,
+  change: fn(edit Interview) fails error.Error,
+) {
+  stored = error.found(state.interviews.get(id))
+  var changed = error.found(read_interview(viewer, stored))
+  if viewer.id != stored.owner {
+    fail error.forbidden("only the member can do that", code: "not_allowed")
+  }
+
+  change(edit changed)
+  state.interviews.put(id, Private(viewer.id, changed))
+}

@@ -1,5 +1,4 @@
 import random
-import ./contact
 import ./examples { account, answers_of, any_junction, crossroads, random_collision }
 import ./facts { Fact, Topic, Vehicle }
 

@@ -11,6 +11,7 @@ import server/private_rows
 import server/saved_state
 import ./access
 import ./accounts
+import ./answering
 import ./interviews
 import ./staff
 import ./state { admin_role, database }
@@ -22,6 +23,7 @@ fn add_routes(edit router: http.Router<Text>) {
   accounts.add_routes(edit router)
   staff.add_routes(edit router)
   interviews.add_routes(edit router)
+  answering.add_routes(edit router)
   router.health("/healthz", () => true)
 }
 

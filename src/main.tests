@@ -1,6 +1,7 @@
 // These tests run the real server on a simulated network, disk and clock.
 import json
-import server/scenarios { Reply, TestClient, anonymous, as_user }
+import tasks
+import server/scenarios { Reply, TestClient, anonymous, as_user, kill, start }
 
 fn with_server(scene: fn()) {
   scenarios.run(main, settings: ["ADMIN_NAME=boss", "ADMIN_PASSWORD=boss password"], scene)
@@ -68,5 +69,107 @@ test "an opening has to name a member, and roads that the rotated layout has" wi
     expect open(al, "ann", `,"road_names":{"south":"A1\nB2"}`).status() == 400
     expect open(al, "ann", `,"road_names":{"north":"A1"}`).text_at("field") == "road_names"
     expect open(al, "ann", `,"rotation":180,"road_names":{"north":"A1"}`).status() == 201
+  })
+}
+
+// Returns Ann, and the path of an interview that Al has opened for her.
+fn begin(more: Str = "") -> (TestClient, Text) {
+  ann = sign_up("ann")
+  (ann, "/interviews/{open(hire("al", "agent"), "ann", more).text_at("id")}")
+}
+
+fn say(member: TestClient, path: Str, question: Str, value: Str) -> Reply {
+  member.put("{path}/answers/{question}", json.object().put("value", value).finish())
+}
+
+// The other vehicle pulls out of the side road, and meets the member's right side.
+const story: List<(Text, Text)> = [
+  ("member.from", "west"),
+  ("member.manoeuvre", "going_straight"),
+  ("member.motion", "forward"),
+  ("member.touched", "right"),
+  ("other.from", "south"),
+  ("other.manoeuvre", "turning_right"),
+  ("other.motion", "forward"),
+  ("other.touched", "front"),
+  ("member.lane", "own_side"),
+  ("other.lane", "unsure"),
+]
+
+// Answers each question that the service asks, and returns the last reply.
+fn tell_story(member: TestClient, path: Str) -> Reply {
+  var reply = member.get(path)
+  while reply.text_at("status") == "asking" {
+    question = reply.text_at("next_question.id")
+    reply = say(
+      member,
+      path,
+      question,
+      Map.of_pairs(story).get(question) else panic("it asked {question}"),
+    )
+  }
+
+  reply
+}
+
+test "an interview asks its questions, narrows the movements and drafts a statement"
+    with scenarios {
+  with_server(() => {
+    (ann, path) = begin(`,"road_names":{"south":"Mill Lane"}`)
+    first = ann.get(path)
+    expect first.text_at("next_question.text") == "Which road did your vehicle come from?"
+    expect first.text_at("next_question.options.1.text")
+      == `Your vehicle came from the road to the south ("Mill Lane").`
+    expect first.text_at("next_question.options.3.value") == "unsure"
+    expect ann.get("{path}/questions").int_at("questions.size") == 18
+
+    done = tell_story(ann, path)
+    expect done.text_at("status") == "ready" and done.int_at("answers.size") == story.size
+    expect done.int_at("movements.member.size") == 1 and done.int_at("movements.other.size") == 2
+    expect done.text_at("statement.text")
+      .contains("[Inferred] The member's vehicle was touched in the junction.")
+  })
+}
+
+test "answers that can't fit are kept and shown until the member changes one" with scenarios {
+  with_server(() => {
+    (ann, path) = begin()
+    _ = tell_story(ann, path)
+    muddled = say(ann, path, "member.touched", "left")
+    expect muddled.text_at("status") == "conflict" and muddled.json_at("statement") == "null"
+    expect muddled.json_at("conflicts.0").contains("Your vehicle was touched on its left side.")
+    expect muddled.text_at("answers.3.value") == "left"
+      and muddled.int_at("answers.size") == story.size
+
+    kill()
+    start([])
+    expect ann.get(path).body == muddled.body
+    expect ann.delete("{path}/answers/member.touched").text_at("next_question.id")
+      == "member.touched"
+    expect say(ann, path, "member.touched", "right").text_at("status") == "ready"
+  })
+}
+
+test "only the member answers, and only with one of the layout's options" with scenarios {
+  with_server(() => {
+    (ann, path) = begin(`,"rotation":180`)
+    (al, bo) = (log_in("al"), sign_up("bo"))
+    expect al.get(path).status() == 200 and say(al, path, "member.from", "west").status() == 403
+    expect bo.get(path).status() == 404 and say(bo, path, "member.from", "west").status() == 404
+    expect say(ann, path, "member.speed", "unsure").status() == 404
+    expect say(ann, path, "member.from", "south").text_at("field") == "value"
+    expect say(ann, path, "member.from", "front").status() == 400
+    expect ann.get(path).int_at("answers.size") == 0
+    expect say(ann, path, "member.from", "north").status() == 200
+  })
+}
+
+test "answers that are sent at the same time are all kept" with scenarios {
+  with_server(() => {
+    (ann, path) = begin()
+    replies =
+      simulate(only: [], () => tasks.map_index(3, i => say(ann, path, story[i].0, story[i].1)))
+    expect replies.all(reply => reply.status() == 200)
+    expect ann.get(path).int_at("answers.size") == 3
   })
 }

@@ -57,5 +57,16 @@ pub State is saved_state.Stored {
     })
 
     tx.guard_rule("an agent opens an interview, with no answers in it", opened_by_agent)
+
+    edited_by_member = interviews.all_changes(before.interviews, (_, was, now) => {
+      (some(old_row), some(new_row)) = (was, now) else return true
+      member = private_rows.read_as(tx.user_id)
+      old_row == new_row
+        or (old_row.read(member) is some(earlier)
+          and new_row.read(member) is some(later)
+          and earlier.opening == later.opening)
+    })
+
+    tx.guard_rule("only the member changes an interview, and never its opening", edited_by_member)
   }
 }

@@ -46,3 +46,18 @@ test "an agent opens an interview, with no answers in it" {
   expect not is_allowed(club(), "amy", state => save(edit state, blank()))
   expect not is_allowed(State {}, "al", state => save(edit state, blank()))
 }
+
+test "only the member changes an interview, and never its opening" {
+  expect is_allowed(club(blank()), "ann", state => save(edit state, answered()))
+  expect not is_allowed(club(blank()), "al", state => save(edit state, answered()))
+  expect not is_allowed(club(answered()), "al", state => save(edit state, blank()))
+  expect not is_allowed(
+    club(blank()),
+    each("ann", "bo"),
+    state => state.interviews.put("1", Private("bo", blank())),
+  )
+
+  var rotated = blank()
+  rotated.opening.site.rotation = 90
+  expect not is_allowed(club(blank()), each("ann", "al"), state => save(edit state, rotated))
+}

@@ -1,0 +1,114 @@
+// An interview as its member and agent see it. All but the answers is worked out afresh each time.
+import json { Json }
+import ./answers { Answer }
+import ./conflicts
+import ./facts { all_questions, Fact, Question, Vehicle }
+import ./fit { Fit }
+import ./inquiry
+import ./interviews { Summary }
+import ./junction { Lane }
+import ./movements { Manoeuvre }
+import ./site { Site }
+import ./state { Interview }
+import ./statement { Statement }
+import ./wording
+
+pub data Option { value: Text, text: Text }
+pub data QuestionView is Json { id: Text, text: Text, options: List<Option> }
+
+// Every answer that the layout allows is offered, even one that conflicts with an earlier answer.
+// Offering only those that fit would put words in the member's mouth.
+fn options(site: Site, question: Question) -> List<Answer> {
+  fit.options(site.junction, question).map(value => Answer.said(value)) + [Answer.unsure]
+}
+
+fn option(site: Site, question: Question, answer: Answer) -> Option {
+  match answer {
+    :unsure => Option { value: "unsure", text: "You aren't sure." }
+    :said(value) => Option {
+      value: wording.value_id(site, value),
+      text: wording.sentence(site, :interview, Fact { question, value }),
+    }
+  }
+}
+
+pub fn answer_with_id(site: Site, question: Question, id: Str) -> Answer? {
+  options(site, question).first_where(answer => option(site, question, answer).value == id)
+}
+
+pub fn question_view(site: Site, question: Question) -> QuestionView {
+  QuestionView {
+    id: wording.question_id(question),
+    text: wording.prompt(question),
+    options: options(site, question).map(answer => option(site, question, answer)),
+  }
+}
+
+pub data AnswerView { question: Text, value: Text, text: Text }
+
+fn answer_view(site: Site, question: Question, answer: Answer) -> AnswerView {
+  Option { value, text } = option(site, question, answer)
+  AnswerView { question: wording.question_id(question), value, text }
+}
+
+pub data MovementView { from: Text, lane: Lane, manoeuvre: Manoeuvre, to: Text, next_lane: Lane }
+pub data Movements { member: List<MovementView>, other: List<MovementView> }
+
+fn movement_views(site: Site, fitting: Fit, vehicle: Vehicle) -> List<MovementView> {
+  var distinct = List<movements.Movement>()
+  for run in fitting.parts(vehicle).chunks_by(part => part.movement) {
+    distinct.push_unique(run[0].movement)
+  }
+
+  distinct.map(it => MovementView {
+    from: site.compass_point(it.from).name,
+    lane: it.lane,
+    manoeuvre: it.manoeuvre,
+    to: site.compass_point(it.to).name,
+    next_lane: it.next_lane,
+  })
+}
+
+pub type Status = asking | conflict | ready
+
+pub data Progress {
+  interview: Summary,
+  status: Status,
+  answers: List<AnswerView>,
+  conflicts: List<List<AnswerView>> = [],
+  next_question: QuestionView? = none,
+  movements: Movements? = none,
+  statement: Statement? = none,
+}
+
+pub Progress is Json { writes_null = true }
+
+pub fn progress(id: Str, interview: Interview) -> Progress {
+  (site, answers) = (interview.opening.site, interview.answers)
+  var shown = Progress {
+    interview: interviews.summary(id, interview),
+    status: :asking,
+    answers: all_questions.filter_map(
+      question => answer_view(site, question, try answers.get(question))
+    ),
+  }
+
+  fitting = fit.fit(site.junction, answers.facts())
+  if fitting.is_empty() {
+    shown.status = :conflict
+    shown.conflicts = conflicts.conflicts(site.junction, answers.facts())
+      .map(group => group.map(fact => answer_view(site, fact.question, :said(fact.value))))
+    return shown
+  }
+
+  shown.movements = Movements {
+    member: movement_views(site, fitting, :member),
+    other: movement_views(site, fitting, :other),
+  }
+
+  shown.next_question =
+    inquiry.next_question(fitting, answers).map(question => question_view(site, question))
+  shown.statement = statement.draft(site, answers, fitting)
+  if shown.statement is not none { shown.status = :ready }
+  shown
+}
