@@ -60,6 +60,13 @@ pub fn change_own(
     fail error.forbidden("only the member can do that", code: "not_allowed")
   }
 
+  check_not_approved(changed)
   change(edit changed)
   state.interviews.put(id, Private(viewer.id, changed))
+}
+
+fn check_not_approved(interview: Interview) {
+  if interview.approval is not none {
+    fail error.conflict("the statement has been approved", code: "approved")
+  }
 }

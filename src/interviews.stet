@@ -30,19 +30,30 @@ fn list_layouts(_: SignedIn<Text>) -> Layouts {
   Layouts { layouts }
 }
 
-pub data Summary is Json {
+pub data Summary {
   id: Text,
   member: Text,
   layout: Layout,
   drives_on: DrivingSide,
   rotation: Int,
   opened_at: Moment,
+  approved_at: Moment?,
 }
+
+pub Summary is Json { writes_null = true }
 
 pub fn summary(id: Str, interview: Interview) -> Summary {
   Opening { member_name, site, at, .. } = interview.opening
   Junction { layout, drives_on } = site.junction
-  Summary { id, member: member_name, layout, drives_on, rotation: site.rotation, opened_at: at }
+  Summary {
+    id,
+    member: member_name,
+    layout,
+    drives_on,
+    rotation: site.rotation,
+    opened_at: at,
+    approved_at: interview.approval?.at,
+  }
 }
 
 // `road_names` is keyed by the real compass, so after the rotation.

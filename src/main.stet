@@ -12,6 +12,7 @@ import server/saved_state
 import ./access
 import ./accounts
 import ./answering
+import ./approving
 import ./interviews
 import ./staff
 import ./state { admin_role, database }
@@ -24,6 +25,7 @@ fn add_routes(edit router: http.Router<Text>) {
   staff.add_routes(edit router)
   interviews.add_routes(edit router)
   answering.add_routes(edit router)
+  approving.add_routes(edit router)
   router.health("/healthz", () => true)
 }
 

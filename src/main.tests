@@ -173,3 +173,64 @@ test "answers that are sent at the same time are all kept" with scenarios {
     expect ann.get(path).int_at("answers.size") == 3
   })
 }
+
+fn approve(member: TestClient, path: Str, fingerprint: Str) -> Reply {
+  member.post("{path}/approval", json.object().put("fingerprint", fingerprint).finish())
+}
+
+test "the member approves just what they were shown, and it's then final" with scenarios {
+  with_server(() => {
+    (ann, path) = begin()
+    expect approve(ann, path, "").text_at("error") == "not_ready"
+    earlier = tell_story(ann, path).text_at("fingerprint")
+    _ = say(ann, path, "member.touched", "left")
+    expect approve(ann, path, earlier).text_at("error") == "not_ready"
+    _ = say(ann, path, "member.touched", "right")
+    shown = say(ann, path, "other.motion", "unsure")
+    expect approve(ann, path, earlier).text_at("error") == "changed"
+
+    expect approve(log_in("al"), path, shown.text_at("fingerprint")).status() == 403
+    expect approve(ann, path, shown.text_at("fingerprint")).status() == 204
+    expect say(ann, path, "other.motion", "forward").text_at("error") == "approved"
+    expect ann.delete("{path}/answers/other.motion").text_at("error") == "approved"
+
+    final = ann.get(path)
+    expect final.text_at("status") == "approved"
+      and final.json_at("statement") == shown.json_at("statement")
+  })
+}
+
+test "of an approval and a new answer that are sent together, only one is taken" with scenarios {
+  with_server(() => {
+    (ann, path) = begin()
+    shown = tell_story(ann, path)
+    statuses = simulate(only: [], () => tasks.map_index(2, i => {
+      if i == 0 {
+        approve(ann, path, shown.text_at("fingerprint")).status()
+      } else {
+        say(ann, path, "member.touched", "left").status()
+      }
+    }))
+
+    after = ann.get(path)
+    if after.text_at("status") == "approved" {
+      expect statuses == [204, 409] and after.json_at("answers") == shown.json_at("answers")
+    } else {
+      expect statuses == [409, 200] and after.text_at("status") == "conflict"
+    }
+  })
+}
+
+// This runs many times, each with a crash, a power loss or a disk fault at a different point.
+test "whatever fails, an acknowledged approval is kept and a retry is safe" with scenarios {
+  set_time_limit(120s)
+  with_server(() => {
+    (ann, path) = begin()
+    shown = tell_story(ann, path)
+    (keyed, fingerprint) = (ann.with_header("idempotency-key", "k"), shown.text_at("fingerprint"))
+    reply = simulate(() => approve(keyed, path, fingerprint))
+    if reply.end is :status(204) { expect ann.get(path).text_at("status") == "approved" }
+    expect approve(keyed, path, fingerprint).status() == 204
+    expect ann.get(path).json_at("statement") == shown.json_at("statement")
+  })
+}

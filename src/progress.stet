@@ -1,5 +1,7 @@
 // An interview as its member and agent see it. All but the answers is worked out afresh each time.
-import json { Json }
+import codec
+import json { Json, RawJson }
+import sha256
 import ./answers { Answer }
 import ./conflicts
 import ./facts { all_questions, Fact, Question, Vehicle }
@@ -10,7 +12,7 @@ import ./junction { Lane }
 import ./movements { Manoeuvre }
 import ./site { Site }
 import ./state { Interview }
-import ./statement { Statement }
+import ./statement
 import ./wording
 
 pub data Option { value: Text, text: Text }
@@ -69,7 +71,7 @@ fn movement_views(site: Site, fitting: Fit, vehicle: Vehicle) -> List<MovementVi
   })
 }
 
-pub type Status = asking | conflict | ready
+pub type Status = asking | conflict | ready | approved
 
 pub data Progress {
   interview: Summary,
@@ -78,7 +80,8 @@ pub data Progress {
   conflicts: List<List<AnswerView>> = [],
   next_question: QuestionView? = none,
   movements: Movements? = none,
-  statement: Statement? = none,
+  statement: RawJson? = none,
+  fingerprint: Text? = none,
 }
 
 pub Progress is Json { writes_null = true }
@@ -91,6 +94,11 @@ pub fn progress(id: Str, interview: Interview) -> Progress {
     answers: all_questions.filter_map(
       question => answer_view(site, question, try answers.get(question))
     ),
+  }
+
+  if interview.approval is some(approval) {
+    shown.show_statement(:approved, approval.statement_json)
+    return shown
   }
 
   fitting = fit.fit(site.junction, answers.facts())
@@ -108,7 +116,22 @@ pub fn progress(id: Str, interview: Interview) -> Progress {
 
   shown.next_question =
     inquiry.next_question(fitting, answers).map(question => question_view(site, question))
-  shown.statement = statement.draft(site, answers, fitting)
-  if shown.statement is not none { shown.status = :ready }
+  if statement.draft(site, answers, fitting) is some(draft) {
+    shown.show_statement(:ready, json.encode(draft))
+  }
+
   shown
 }
+
+fn Progress.show_statement(edit self, status: Status, statement_json: Str) {
+  @status = status
+  @statement = as_json(statement_json)
+  @fingerprint = fingerprint(statement_json)
+}
+
+pub fn as_json(statement_json: Str) -> RawJson {
+  RawJson.read_json(statement_json) else panic("a statement is always written as JSON")
+}
+
+// Names a statement and its diagram exactly, so that an approval can say which one it's for.
+pub fn fingerprint(statement_json: Str) -> Text { codec.hex(sha256.sha256(statement_json)) }

@@ -14,8 +14,16 @@ pub type Job = agent | handler
 // What the agent set up. `agent` is an account's id.
 pub data Opening { member_name: Text, agent: Text, site: Site, at: Moment }
 
+// The statement is kept as the JSON that the member was shown, so that a later release's wording or
+// geometry can't alter it.
+pub data Approval { statement_json: Text, at: Moment }
+
 // Its row's owner is the member.
-pub data Interview { opening: Opening, answers: Answers = Answers.new() }
+pub data Interview {
+  opening: Opening,
+  answers: Answers = Answers.new(),
+  approval: Approval? = none,
+}
 
 // `person` has each interview under its member and under its agent.
 pub data InterviewIndexes { person: store.Index<Text> }
@@ -54,6 +62,7 @@ pub State is saved_state.Stored {
         and before.staff.get(tx.user_id) is some(:agent)
         and interview.opening.agent == tx.user_id
         and interview.answers.is_empty()
+        and interview.approval is none
     })
 
     tx.guard_rule("an agent opens an interview, with no answers in it", opened_by_agent)
@@ -68,5 +77,12 @@ pub State is saved_state.Stored {
     })
 
     tx.guard_rule("only the member changes an interview, and never its opening", edited_by_member)
+
+    approved_is_final = interviews.all_old_rows(before.interviews, stored => {
+      stored.read(private_rows.read_as(stored.owner)) is some(interview)
+        and interview.approval is none
+    })
+
+    tx.guard_rule("an approved interview is never changed or removed", approved_is_final)
   }
 }

@@ -61,3 +61,20 @@ test "only the member changes an interview, and never its opening" {
   rotated.opening.site.rotation = 90
   expect not is_allowed(club(blank()), each("ann", "al"), state => save(edit state, rotated))
 }
+
+fn approved(take interview: Interview) -> Interview {
+  Interview { ..interview, approval: Approval { statement_json: "[]", at: Moment.epoch() } }
+}
+
+test "only the member approves" {
+  expect is_allowed(club(answered()), "ann", state => save(edit state, approved(answered())))
+  expect not is_allowed(club(answered()), "al", state => save(edit state, approved(answered())))
+  expect not is_allowed(club(), "al", state => save(edit state, approved(blank())))
+}
+
+test "an approved interview is never changed or removed" {
+  before = club(approved(answered()))
+  expect not is_allowed(before, "ann", state => save(edit state, answered()))
+  expect not is_allowed(before, "ann", state => save(edit state, approved(blank())))
+  expect not is_allowed(before, "ann", state => state.interviews.remove("1"))
+}

@@ -1,0 +1,59 @@
+// The route by which a member approves their statement.
+import error
+import json { Json }
+import server/http { Request, Response, SignedIn }
+import server/verbs { Verbs }
+import ./access
+import ./fit
+import ./progress
+import ./state { Approval, database, Interview }
+import ./statement
+
+pub fn add_routes(edit router: http.Router<Text>) {
+  router.write("POST /interviews/:id/approval", approve)
+}
+
+// An interview as it was read, and the statement that it had then.
+data Drafted { interview: Interview, statement_json: Text? }
+
+fn drafted(interview: Interview) -> Drafted {
+  (site, answers) = (interview.opening.site, interview.answers)
+  draft = statement.draft(site, answers, fit.fit(site.junction, answers.facts()))
+  Drafted { interview, statement_json: draft.map(it => json.encode(it)) }
+}
+
+fn approval_of(interview: Interview, draft: Drafted, fingerprint: Str, now: Moment) -> Approval {
+  // What's approved is the statement of the answers as they stand, and the one that the member
+  // named.
+  claim if succeeds {
+    draft.interview == interview and draft.statement_json == result.statement_json
+  }
+
+  claim if succeeds { progress.fingerprint(result.statement_json) == fingerprint }
+
+  statement_json = draft.statement_json
+    else fail error.conflict("a question is open, or some answers conflict", code: "not_ready")
+  if draft.interview != interview or progress.fingerprint(statement_json) != fingerprint {
+    fail error.conflict("that isn't the current statement, so read it again", code: "changed")
+  }
+
+  Approval { statement_json, at: now }
+}
+
+data Consent is Json { fingerprint: Text }
+
+fn approve(caller: SignedIn<Text>, request: Request, id: Str, consent: Consent) -> Response {
+  // This comes before the change, so that other writers don't wait for the search for movements.
+  draft = database.read(
+    request,
+    state => drafted(access.interview(state, access.viewer_for(state, caller), id)),
+  )
+
+  database.write(request, caller, (state, tx) => {
+    access.change_own(edit state, access.writer_for(state, tx), id, interview => {
+      interview.approval = approval_of(interview, draft, consent.fingerprint, tx.now)
+    })
+
+    http.empty(204)
+  })
+}
