@@ -42,6 +42,16 @@ pub fn read_interview(viewer: Viewer, stored: Private<Interview>) -> Interview? 
   if viewer.id == stored.owner or is_its_agent { interview } else { none }
 }
 
+// A claims handler reads an interview only once its member has approved it.
+pub fn read_approved(viewer: Viewer, stored: Private<Interview>) -> Interview? {
+  claim if result is some(interview) {
+    viewer.job is some(:handler) and interview.approval is not none
+  }
+
+  interview = try stored.read(private_rows.read_as(stored.owner))
+  if viewer.job is some(:handler) and interview.approval is not none { interview } else { none }
+}
+
 // Anyone else's interview gets 404, as if it didn't exist.
 pub fn interview(state: State, viewer: Viewer, id: Str) -> Interview {
   error.found(read_interview(viewer, error.found(state.interviews.get(id))))

@@ -14,11 +14,16 @@ import ./accounts
 import ./answering
 import ./approving
 import ./interviews
+import ./handling
 import ./staff
 import ./state { admin_role, database }
 
 // A saved interview can be read only by these, and src/access.stet claims whom it lets in.
-claim never uses private_rows.read_as except [access.read_interview, state.State.rules]
+claim never uses private_rows.read_as except [
+  access.read_interview,
+  access.read_approved,
+  state.State.rules,
+]
 
 fn add_routes(edit router: http.Router<Text>) {
   accounts.add_routes(edit router)
@@ -26,6 +31,7 @@ fn add_routes(edit router: http.Router<Text>) {
   interviews.add_routes(edit router)
   answering.add_routes(edit router)
   approving.add_routes(edit router)
+  handling.add_routes(edit router)
   router.health("/healthz", () => true)
 }
 

@@ -1,7 +1,10 @@
 // These tests run the real server on a simulated network, disk and clock.
 import json
 import tasks
+import server/access_test { Customer }
+import server/request_search
 import server/scenarios { Reply, TestClient, anonymous, as_user, kill, start }
+import server/two_worlds
 
 fn with_server(scene: fn()) {
   scenarios.run(main, settings: ["ADMIN_NAME=boss", "ADMIN_PASSWORD=boss password"], scene)
@@ -232,5 +235,68 @@ test "whatever fails, an acknowledged approval is kept and a retry is safe" with
     if reply.end is :status(204) { expect ann.get(path).text_at("status") == "approved" }
     expect approve(keyed, path, fingerprint).status() == 204
     expect ann.get(path).json_at("statement") == shown.json_at("statement")
+  })
+}
+
+test "a claims handler reads a statement once it's approved, and nothing before" with scenarios {
+  with_server(() => {
+    (ann, path) = begin()
+    (hal, for_handler) = (hire("hal", "handler"), path.replace("interviews", "statements"))
+    shown = tell_story(ann, path)
+    expect hal.get(path).status() == 404 and hal.get(for_handler).status() == 404
+    expect hal.get("/statements").int_at("statements.size") == 0
+
+    _ = approve(ann, path, shown.text_at("fingerprint"))
+    expect hal.get("/statements").text_at("statements.0.member") == "ann"
+    expect hal.get(for_handler).json_at("statement") == shown.json_at("statement")
+    expect hal.get(for_handler).text_at("fingerprint") == shown.text_at("fingerprint")
+
+    expect log_in("boss").delete("/staff/hal").status() == 204
+    for client in [hal, log_in("al"), sign_up("bo")] {
+      expect client.get(for_handler).status() == 403 and client.get("/statements").status() == 403
+    }
+  })
+}
+
+// A member with one approved interview and one that's under way. The next two tests find each route
+// by themselves.
+fn set_up_customer(name: Str) -> Customer {
+  (member, spare) = (sign_up(name), log_in(name))
+  (agent, handler) = (hire("{name}-agent", "agent"), hire("{name}-handler", "handler"))
+  road_names = `,"road_names":{"south":"` + name + ` Street"}`
+  paths = [0, 1].map(_ => "/interviews/{open(agent, name, road_names).text_at("id")}")
+  _ = approve(member, paths[0], tell_story(member, paths[0]).text_at("fingerprint"))
+  _ = say(member, paths[1], "member.from", "west")
+  _ = say(member, paths[1], "member.touched", "left")
+  _ = member.delete("{paths[1]}/answers/member.touched")
+  Customer {
+    people: [member],
+    staff: [log_in("boss"), agent, handler],
+    staff_only: ["/staff/*", "/statements/*", "POST /interviews"],
+    leavers: [(spare, spare.new_request("POST", "/logout", ""))],
+  }
+}
+
+test "each route keeps members apart" with scenarios {
+  set_time_limit(5m)
+  access_test.run(with_server, set_up_customer)
+}
+
+test "no sequence of requests breaks a rule" (seed: request_search.Seed) with scenarios {
+  set_time_limit(5m)
+  request_search.run(with_server, seed, set_up_customer)
+}
+
+test "nobody but its agent can tell that Ann has an unapproved interview" with scenarios {
+  set_time_limit(5m)
+  two_worlds.run(with_server, worlds => {
+    (ann, al) = (sign_up("ann"), hire("al", "agent"))
+    outsiders = [sign_up("bo"), hire("amy", "agent"), hire("hal", "handler"), anonymous()]
+    secret = worlds.secretly(owner: ann, outsiders, () => {
+      tell_story(ann, "/interviews/{open(al, "ann").text_at("id")}")
+    })
+
+    path = "/interviews/{secret.text_at("interview.id")}"
+    for outsider in outsiders { _ = approve(outsider, path, "a guess") }
   })
 }

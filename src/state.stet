@@ -25,14 +25,16 @@ pub data Interview {
   approval: Approval? = none,
 }
 
-// `person` has each interview under its member and under its agent.
-pub data InterviewIndexes { person: store.Index<Text> }
+// `person` has each interview under its member and under its agent, and `approved` has those
+// that are approved, by when.
+pub data InterviewIndexes { person: store.Index<Text>, approved: store.Index<Moment> }
 
 pub InterviewIndexes is store.Indexes<Text, Private<Interview>> {
   fn add_keys(edit self, _id: Text, stored: Private<Interview>) {
     agent = stored.read_for_index(@person).opening.agent
     @person.add(stored.owner)
     if agent != stored.owner { @person.add(agent) }
+    if stored.read_for_index(@approved).approval is some(approval) { @approved.add(approval.at) }
   }
 }
 

@@ -1,0 +1,46 @@
+// The routes by which a claims handler reads approved statements.
+import error
+import json { Json, RawJson }
+import server/http { Request, SignedIn }
+import server/verbs { Verbs }
+import ./access
+import ./interviews { Paging, Summary }
+import ./progress
+import ./state { database }
+
+pub fn add_routes(edit router: http.Router<Text>) {
+  router.read("GET /statements", list)
+  router.read("GET /statements/:id", show)
+}
+
+data Statements { statements: List<Summary>, next: Text? }
+Statements is Json { writes_null = true }
+
+fn list(caller: SignedIn<Text>, request: Request, paging: Paging) -> Statements {
+  database.read(request, state => {
+    viewer = access.viewer_for(state, caller)
+    viewer.check_job(:handler)
+    rows = state.interviews.all_by(it => it.approved).reversed()
+    page = rows.page(paging.from, paging.limit, (id, stored) => {
+      interviews.summary(id, try access.read_approved(viewer, stored))
+    })
+
+    Statements { statements: page.items, next: page.next }
+  })
+}
+
+data Approved is Json { interview: Summary, statement: RawJson, fingerprint: Text }
+
+fn show(caller: SignedIn<Text>, request: Request, id: Str) -> Approved {
+  database.read(request, state => {
+    viewer = access.viewer_for(state, caller)
+    viewer.check_job(:handler)
+    interview = error.found(access.read_approved(viewer, error.found(state.interviews.get(id))))
+    approval = interview.approval else panic("a handler is given only approved interviews")
+    Approved {
+      interview: interviews.summary(id, interview),
+      statement: progress.as_json(approval.statement_json),
+      fingerprint: progress.fingerprint(approval.statement_json),
+    }
+  })
+}
