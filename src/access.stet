@@ -75,6 +75,18 @@ pub fn change_own(
   state.interviews.put(id, Private(viewer.id, changed))
 }
 
+// An agent can take back an interview that they opened by mistake, but not the member's answers.
+pub fn discard(edit state: State, viewer: Viewer, id: Str) {
+  stored = error.found(state.interviews.get(id))
+  unwanted = error.found(read_interview(viewer, stored))
+  check_not_approved(unwanted)
+  if viewer.id != stored.owner and not unwanted.answers.is_empty() {
+    fail error.forbidden("only the member can discard their answers", code: "not_allowed")
+  }
+
+  state.interviews.remove(id)
+}
+
 fn check_not_approved(interview: Interview) {
   if interview.approval is not none {
     fail error.conflict("the statement has been approved", code: "approved")

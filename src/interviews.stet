@@ -1,4 +1,4 @@
-// The routes by which an agent opens an interview, and by which it's found again.
+// The routes by which an agent opens an interview, and by which it's found again or discarded.
 import error
 import json { Json }
 import server/http { Created, Reply, Request, Response, SignedIn }
@@ -13,6 +13,7 @@ pub fn add_routes(edit router: http.Router<Text>) {
   router.read("GET /layouts", list_layouts)
   router.write("POST /interviews", open)
   router.read("GET /interviews", list)
+  router.write("DELETE /interviews/:id", discard)
 }
 
 // A road's id is its direction from the junction, before any rotation.
@@ -110,5 +111,12 @@ fn list(caller: SignedIn<Text>, request: Request, paging: Paging) -> Interviews 
       (id, stored) => summary(id, try access.read_interview(viewer, stored)),
     )
     Interviews { interviews: page.items, next: page.next }
+  })
+}
+
+fn discard(caller: SignedIn<Text>, request: Request, id: Str) -> Response {
+  database.write(request, caller, (state, tx) => {
+    access.discard(edit state, access.writer_for(state, tx), id)
+    http.empty(204)
   })
 }

@@ -258,6 +258,22 @@ test "a claims handler reads a statement once it's approved, and nothing before"
   })
 }
 
+test "an interview can be discarded until it's approved, but its answers only by the member"
+    with scenarios {
+  with_server(() => {
+    (ann, path) = begin()
+    al = log_in("al")
+    expect sign_up("bo").delete(path).status() == 404
+    expect al.delete(path).status() == 204 and ann.get(path).status() == 404
+
+    paths = [0, 1].map(_ => "/interviews/{open(al, "ann").text_at("id")}")
+    _ = say(ann, paths[0], "member.from", "west")
+    expect al.delete(paths[0]).status() == 403 and ann.delete(paths[0]).status() == 204
+    _ = approve(ann, paths[1], tell_story(ann, paths[1]).text_at("fingerprint"))
+    expect ann.delete(paths[1]).text_at("error") == "approved"
+  })
+}
+
 // A member with one approved interview and one that's under way. The next two tests find each route
 // by themselves.
 fn set_up_customer(name: Str) -> Customer {

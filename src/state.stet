@@ -80,6 +80,14 @@ pub State is saved_state.Stored {
 
     tx.guard_rule("only the member changes an interview, and never its opening", edited_by_member)
 
+    answers_are_kept = interviews.all_old_rows(before.interviews, stored => {
+      stored.owner == tx.user_id
+        or (stored.read(private_rows.read_as(stored.owner)) is some(interview)
+          and interview.answers.is_empty())
+    })
+
+    tx.guard_rule("only the member discards their answers", answers_are_kept)
+
     approved_is_final = interviews.all_old_rows(before.interviews, stored => {
       stored.read(private_rows.read_as(stored.owner)) is some(interview)
         and interview.approval is none

@@ -78,3 +78,9 @@ test "an approved interview is never changed or removed" {
   expect not is_allowed(before, "ann", state => save(edit state, approved(blank())))
   expect not is_allowed(before, "ann", state => state.interviews.remove("1"))
 }
+
+test "only the member discards their answers" {
+  expect is_allowed(club(answered()), "ann", state => state.interviews.remove("1"))
+  expect is_allowed(club(blank()), "al", state => state.interviews.remove("1"))
+  expect not is_allowed(club(answered()), "al", state => state.interviews.remove("1"))
+}
