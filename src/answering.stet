@@ -4,6 +4,7 @@ import json { Json }
 import server/http { Request, Response, SignedIn }
 import server/verbs { Verbs }
 import ./access
+import ./answers { Answers }
 import ./facts { Question }
 import ./inquiry
 import ./progress { Progress, QuestionView }
@@ -50,20 +51,16 @@ fn answer(
   question: Str,
   new: NewAnswer,
 ) -> Response {
-  change_then_show(caller, request, id, interview => {
-    site = interview.opening.site
+  change_then_show(caller, request, id, (site, answers) => {
     asked = question_at(site, question)
     given = progress.answer_with_id(site, asked, new.value)
-    interview.answers.set(
-      asked,
-      error.check_field("value", given, "isn't one of the question's options"),
-    )
+    answers.set(asked, error.check_field("value", given, "isn't one of the question's options"))
   })
 }
 
 fn withdraw(caller: SignedIn<Text>, request: Request, id: Str, question: Str) -> Response {
-  change_then_show(caller, request, id, interview => {
-    interview.answers.withdraw(question_at(interview.opening.site, question))
+  change_then_show(caller, request, id, (site, answers) => {
+    answers.withdraw(question_at(site, question))
   })
 }
 
@@ -72,12 +69,24 @@ fn change_then_show(
   caller: SignedIn<Text>,
   request: Request,
   id: Str,
-  change: pure fn(edit Interview) fails error.Error,
+  change: pure fn(Site, edit Answers) fails error.Error,
 ) -> Response {
   saved = database.write(request, caller, (state, tx) => {
-    access.change_own(edit state, access.writer_for(state, tx), id, change)
+    access.change_own(edit state, access.writer_for(state, tx), id, interview => {
+      change_answers(edit interview, change)
+    })
+
     http.empty(204)
   })
 
   if saved.status == 204 { http.json_of(200, show(caller, request, id)) } else { saved }
+}
+
+fn change_answers(
+  edit interview: Interview,
+  change: pure fn(Site, edit Answers) fails error.Error,
+) {
+  claim identical(interview.opening, old interview.opening)
+
+  change(interview.opening.site, edit interview.answers)
 }

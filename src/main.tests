@@ -279,7 +279,7 @@ test "an interview can be discarded until it's approved, but its answers only by
 fn set_up_customer(name: Str) -> Customer {
   (member, spare) = (sign_up(name), log_in(name))
   (agent, handler) = (hire("{name}-agent", "agent"), hire("{name}-handler", "handler"))
-  road_names = `,"road_names":{"south":"` + name + ` Street"}`
+  road_names = `,"road_names":{"west":"A1","south":"` + name + ` Street"}`
   paths = [0, 1].map(_ => "/interviews/{open(agent, name, road_names).text_at("id")}")
   _ = approve(member, paths[0], tell_story(member, paths[0]).text_at("fingerprint"))
   _ = say(member, paths[1], "member.from", "west")

@@ -67,7 +67,9 @@ pub State is saved_state.Stored {
         and interview.approval is none
     })
 
-    tx.guard_rule("an agent opens an interview, with no answers in it", opened_by_agent)
+    kept_opened_by_agent =
+      tx.keeps_rule("an agent opens an interview, with no answers in it", opened_by_agent)
+    proved require kept_opened_by_agent
 
     edited_by_member = interviews.all_changes(before.interviews, (_, was, now) => {
       (some(old_row), some(new_row)) = (was, now) else return true
@@ -78,21 +80,27 @@ pub State is saved_state.Stored {
           and earlier.opening == later.opening)
     })
 
-    tx.guard_rule("only the member changes an interview, and never its opening", edited_by_member)
+    kept_edited_by_member =
+      tx.keeps_rule("only the member changes an interview, and never its opening", edited_by_member)
+    proved require kept_edited_by_member
 
-    answers_are_kept = interviews.all_old_rows(before.interviews, stored => {
+    discarded_by_member = interviews.all_old_rows(before.interviews, stored => {
       stored.owner == tx.user_id
         or (stored.read(private_rows.read_as(stored.owner)) is some(interview)
           and interview.answers.is_empty())
     })
 
-    tx.guard_rule("only the member discards their answers", answers_are_kept)
+    kept_discarded_by_member =
+      tx.keeps_rule("only the member discards their answers", discarded_by_member)
+    proved require kept_discarded_by_member
 
     approved_is_final = interviews.all_old_rows(before.interviews, stored => {
       stored.read(private_rows.read_as(stored.owner)) is some(interview)
         and interview.approval is none
     })
 
-    tx.guard_rule("an approved interview is never changed or removed", approved_is_final)
+    kept_approved_is_final =
+      tx.keeps_rule("an approved interview is never changed or removed", approved_is_final)
+    proved require kept_approved_is_final
   }
 }
