@@ -14,3 +14,20 @@
 5. The statement blames nobody, and describes both vehicles in the same words.
 6. Only I can approve my statement. What I approve is what I was shown, and it never changes afterward.
 7. A claims handler reads nothing until I've approved it, and other members never read any of it.
+
+## Other rules
+- Each vehicle's road, manoeuvre, motion and dent are always asked for, even if they could be inferred, so that they check one another. The follow-up that's asked is the one with the most answers that still fit.
+- The member may answer any of the layout's questions at any time. A question offers every answer that the layout allows, including those that would conflict.
+- No question is put while answers conflict. Each conflict is a group of answers that can't all be true, and that would fit without any one of them. Changing one may bring another conflict to light.
+- There are two vehicles, and each has one dent: a side, an end or a corner.
+- Movements against the rules of the road fit too, such as turning from the wrong lane or using the oncoming side. The exception is a roundabout, where traffic keeps to its lane and goes the usual way round.
+- Speeds aren't asked, so a moving vehicle may catch up with another, or scrape along one.
+- Two vehicles that each keep to a different lane don't touch.
+- A manoeuvre is the vehicle's way through the junction, even if it was touched before or after it. So nothing goes straight on from the side road of a T-junction. A change of lanes counts only if it was under way at the contact.
+- "Reversing" means backing up along the way that the vehicle had come. One that backs out of a side road is described as having driven into it.
+- The lane `own_side` exists only on a road with one lane each way. In a layout with both kinds of road, that answer also says which kind the vehicle was on.
+- Roads meet at right angles. Each is named by the nearest of eight compass points.
+- A road's name has 1 to 80 characters, on one line and with no double quotes.
+- The diagram is schematic, with lanes of 3.6 m and vehicles of 4.4 m by 1.8 m. Its sketch is one position that fits. A vehicle has a `path` only if a single movement fits it.
+- A vehicle is never sketched on the oncoming side as a guess. If one of them must have been there, and the answers don't say which, `sketch` is null.
+- Anyone may sign up as a member. A person has at most one job, and the administrator has none unless they're given one.
