@@ -63,7 +63,7 @@ A statement has its `text`, its `lines` (each `stated`, `inferred` or `unknown`)
 ## What's proved
 
 - Turning both vehicles by any multiple of 45°, or swapping them, doesn't change whether two dents fit. Two stopped vehicles never fit, and nor do two left sides, or two right sides, of vehicles that point the same way.
-- Giving or withdrawing an answer changes no other. No route lets anyone but the member change an interview or discard its answers, or lets anyone change its layout.
+- Giving or withdrawing an answer changes no other, and the list of answers for the search leaves none out. No route lets anyone but the member change an interview or discard its answers, or lets anyone change its layout.
 - The search finds a conflict exactly when it finds no fit. Each one is made of answers that the member gave, and has no fit by itself.
 - A follow-up question has at least two answers that still fit, and there's no statement while such a question is open or nothing fits.
 - A finding counts as stated exactly when the member said it. An inferred one is true of everything that the search kept, and its sentence begins "[Inferred]".

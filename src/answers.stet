@@ -33,6 +33,11 @@ pub fn Answers.withdraw(edit self, question: Question) {
 pub fn Answers.facts(self) -> List<Fact> {
   claim every fact in result { @get(fact.question) == Answer.said(fact.value) }
 
+  // No answer is quietly left out of the search.
+  claim every question: Question {
+    if @get(question) is some(:said(value)) { result.has(Fact { question, value }) }
+  }
+
   all_questions.filter_map(question => {
     :said(value) = try @get(question) else return none
     Fact { question, value }

@@ -40,6 +40,9 @@ pub fn Fit.is_empty(self) -> Bool { @member.is_empty() or @other.is_empty() }
 // The answers to a question that are still possible.
 pub fn Fit.values(self, question: Question) -> List<Value> {
   claim every part in @parts(question.vehicle) { result.has(part.value(question.topic)) }
+  claim every value in result {
+    @parts(question.vehicle).any(part => part.value(question.topic) == value)
+  }
 
   parts = @parts(question.vehicle)
   question.topic.values().filter(value => parts.any(part => part.value(question.topic) == value))
