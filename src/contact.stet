@@ -16,9 +16,29 @@ pub table Zone | angle: Eighths {
 
 pub type Motion = forward | stopped | reversing
 
-// `at` is the point of contact, `heading` is where the vehicle points, and `travel` is the way that
-// its path goes there. Those two differ while it turns or moves across a lane.
-pub data Pose { at: Point, heading: Direction, travel: Direction }
+// `at` is a point of a vehicle's path, `heading` is where it points, and `travel` is the way that
+// its path goes there. Those two differ while it turns or moves across a lane. It `swings` if it's
+// part of the way through a turn, so that its ends stick out from its path and sweep sideways.
+pub data Pose { at: Point, heading: Direction, travel: Direction, swings: Bool = false }
+
+// Where a vehicle can be touched. `leeway` is how far it extends from `at` along each axis.
+pub data Reach { at: Point, leeway: Point, swings: Bool }
+
+pub fn Pose.reach(self) -> Reach {
+  Reach { at: @at, leeway: Point { x: @travel.x.abs(), y: @travel.y.abs() }, swings: @swings }
+}
+
+// Two paths that don't meet can still be close enough, if a vehicle on one of them swings.
+fn Reach.overlaps(self, other: Reach) -> Bool {
+  if not (@swings or other.swings) { return @at == other.at }
+  (other.at.x - @at.x).abs() <= @leeway.x + other.leeway.x
+    and (other.at.y - @at.y).abs() <= @leeway.y + other.leeway.y
+}
+
+// Whether a surface that faces this way is turned toward the other vehicle.
+fn Reach.looks_at(self, other: Reach, way: Direction) -> Bool {
+  @at == other.at or way.x * (other.at.x - @at.x) + way.y * (other.at.y - @at.y) > 0
+}
 
 // One vehicle at the moment of contact.
 pub data Body { pose: Pose, motion: Motion, zone: Zone }
@@ -39,6 +59,7 @@ fn Body.approach(self, direction: Direction) -> Approach {
     :reversing => @pose.travel.opposite()
   }
 
+  if @pose.swings and direction.seen_from(@pose.heading) is 2 | 6 { return :toward }
   match direction.seen_from(moving) {
     7 | 0 | 1 => :toward
     2 | 6 => :along
@@ -76,16 +97,30 @@ pub fn can_touch(one: Body, other: Body) -> Bool {
     [one, other].any(body => body.motion is :reversing or body.pose.travel != body.pose.heading)
   }
 
-  one.pose.at == other.pose.at and Direction.all.any(way => touch_across(one, other, way))
+  // Two that keep to their lanes touch only where those lanes meet.
+  claim if result and not one.pose.swings and not other.pose.swings { one.pose.at == other.pose.at }
+
+  (here, there) = (one.pose.reach(), other.pose.reach())
+  here.overlaps(there)
+    and Direction.all.any(way => here.looks_at(there, way) and touch_across(one, other, way))
 }
 
-// Sums up any number of bodies at one point, so that one test tells whether any of them can be
-// touched. It has a bit for each direction that one of them faces and way that it moves there.
+// Sums up any number of bodies, so that one test tells whether any of them can be touched.
+// It has a bit for each direction that one of them faces and way that it moves there.
 pub type Surfaces { bits: u32 }
 
 pub fn Surfaces.new() -> Surfaces { Surfaces { bits: 0 } }
 
 pub fn Surfaces.add(edit self, body: Body) { @bits |= body.masks().offers }
+
+// Adds those surfaces of the bodies `there` that are turned toward a vehicle `here`, and near it.
+pub fn Surfaces.add_near(edit self, here: Reach, there: Reach, theirs: Surfaces) {
+  if not there.overlaps(here) { return }
+  for way in Direction.all {
+    if not there.looks_at(here, way) { continue }
+    for approach in Approach.all { @bits |= theirs.bits & bit(way, approach) }
+  }
+}
 
 pub fn Surfaces.meet(self, body: Body) -> Bool { (@bits & body.masks().accepts) != 0 }
 
@@ -106,15 +141,19 @@ fn masks_of(body: Body) -> Masks {
   masks
 }
 
-const every_body: List<Body> = Direction.all.flat_map(heading => Direction.all.flat_map(travel => {
-  pose = Pose { at: compass.centre, heading, travel }
-  Motion.all.flat_map(motion => Zone.all.map(zone => Body { pose, motion, zone }))
+const every_pose: List<Pose> = Direction.all.flat_map(heading => Direction.all.flat_map(travel => {
+  [false, true].map(swings => Pose { at: compass.centre, heading, travel, swings })
 }))
+
+const every_body: List<Body> = every_pose.flat_map(pose => {
+  Motion.all.flat_map(motion => Zone.all.map(zone => Body { pose, motion, zone }))
+})
 
 const every_mask: List<Masks> = every_body.map(masks_of)
 
 fn Body.masks(self) -> Masks {
-  pose_index = Int(@pose.heading) * Direction.all.size + Int(@pose.travel)
+  directions = Int(@pose.heading) * Direction.all.size + Int(@pose.travel)
+  pose_index = 2 * directions + (if @pose.swings { 1 } else { 0 })
   every_mask[(pose_index * Motion.all.size + Int(@motion)) * Zone.all.size + Int(@zone)]
 }
 
@@ -128,8 +167,10 @@ fn Body.turned(self, eighths: Eighths) -> Body {
   Body { ..self, pose }
 }
 
-// Left and right belong to the vehicle, so turning the whole scene changes nothing.
+// Left and right belong to the vehicle, so turning both on the spot changes nothing. For two that
+// reach each other from different points, those have to turn too, as they do in the next proof.
 pub proof fn turning_changes_nothing(one: Body, other: Body, eighths: Eighths) {
+  require one.pose.at == other.pose.at or not (one.pose.swings or other.pose.swings)
   claim can_touch(one.turned(eighths), other.turned(eighths)) == can_touch(one, other)
 
   prove every way: Direction {
@@ -142,6 +183,17 @@ pub proof fn turning_changes_nothing(one: Body, other: Body, eighths: Eighths) {
   }
 
   prove every way: Direction { way.turned(-eighths).turned(eighths) == way }
+}
+
+fn Body.moved_round(self) -> Body {
+  var moved = @turned(2)
+  moved.pose.at = Point { x: @pose.at.y, y: -@pose.at.x }
+  moved
+}
+
+// Nor does a quarter turn of the whole plan.
+pub proof fn moving_round_changes_nothing(one: Body, other: Body) {
+  claim can_touch(one.moved_round(), other.moved_round()) == can_touch(one, other)
 }
 
 proof fn turns_with_body(body: Body, way: Direction, eighths: Eighths) {

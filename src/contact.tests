@@ -2,6 +2,10 @@ fn body(heading: Direction, zone: Zone, motion: Motion = :forward) -> Body {
   Body { pose: Pose { at: compass.centre, heading, travel: heading }, motion, zone }
 }
 
+fn Body.at(self, x: Int, y: Int) -> Body {
+  Body { ..self, pose: Pose { ..@pose, at: Point { x, y } } }
+}
+
 test "a vehicle that comes from the right touches the right side" {
   heading = each(Direction.all)
   from_the_right = body(heading.turned(-2), :front)
@@ -33,6 +37,21 @@ test "vehicles in different places don't touch" {
   var ahead = body(:north, :rear)
   ahead.pose.at.y = 2
   expect not can_touch(body(:north, :front), ahead)
+}
+
+test "a turning vehicle reaches the next lane only with a part that faces it" {
+  turning = Pose { at: compass.centre, heading: :north, travel: :north_east, swings: true }
+  (left, right) = (
+    Body { pose: turning, motion: :forward, zone: :left },
+    Body { pose: turning, motion: :forward, zone: :right },
+  )
+  expect can_touch(right, body(:north, :left).at(1, 0))
+  expect not can_touch(right, body(:north, :left).at(2, 0))
+  expect not can_touch(left, body(:north, :right).at(1, 0))
+
+  // Its tail sweeps out to the left, but not backward.
+  expect can_touch(left, body(:east, :front, :stopped).at(-2, 0))
+  expect not can_touch(Body { ..left, zone: :rear }, body(:north, :front, :stopped).at(0, -1))
 }
 
 test "Surfaces agrees with can_touch for every pair of bodies" {

@@ -55,13 +55,18 @@ fn road(site: Site, direction: Direction) -> Road {
 fn sketch(site: Site, fitting: Fit) -> Sketch? {
   drawable = fit.paired(fair_to_draw(fitting.member), fair_to_draw(fitting.other))
   member = try drawable.member.min_by(awkwardness)
-  other = try fit.paired([member], drawable.other).other.min_by(awkwardness)
+  at = member.body.pose.at
+  other = try fit.paired([member], drawable.other).other
+    .min_by(part => (part.body.pose.at != at, awkwardness(part)))
+  contact = midway(on_map(site, at), on_map(site, other.body.pose.at))
   Sketch {
-    contact: on_map(site, member.body.pose.at),
-    member: figure(site, member, fitting.member),
-    other: figure(site, other, fitting.other),
+    contact,
+    member: figure(site, contact, member, fitting.member),
+    other: figure(site, contact, other, fitting.other),
   }
 }
+
+fn midway(one: Xy, other: Xy) -> Xy { Xy { x: (one.x + other.x) / 2, y: (one.y + other.y) / 2 } }
 
 // Drawing a vehicle on the oncoming side would point a finger, so that's never a guess.
 fn fair_to_draw(parts: [Part]) -> List<Part> {
@@ -79,14 +84,14 @@ fn awkwardness(part: Part) -> (Bool, Int) {
   (pose.heading != pose.travel, pose.at.x.abs() + pose.at.y.abs())
 }
 
-fn figure(site: Site, part: Part, possible: [Part]) -> Figure {
+fn figure(site: Site, contact: Xy, part: Part, possible: [Part]) -> Figure {
   body = part.body
   is_settled = possible.all(it => it.movement == part.movement)
   Figure {
-    centre: on_body(site, body, 0, 0),
+    centre: on_body(site, contact, body, 0, 0),
     heading: site.bearing(body.pose.heading),
     outline: [(1, -1), (1, 1), (-1, 1), (-1, -1)].map(
-      ((ahead, right)) => on_body(site, body, ahead, right)
+      ((ahead, right)) => on_body(site, contact, body, ahead, right)
     ),
     path: if is_settled { path(site, part) } else { none },
   }
@@ -101,7 +106,7 @@ fn path(site: Site, part: Part) -> List<Xy> {
 
 // A point of a vehicle, in half lengths ahead of its centre and half widths to its right. The
 // vehicle is placed so that the middle of its touched zone is on the point of contact.
-fn on_body(site: Site, body: Body, ahead: Int, right: Int) -> Xy {
+fn on_body(site: Site, contact: Xy, body: Body, ahead: Int, right: Int) -> Xy {
   zone = Direction.north.turned(body.zone.angle)
   (x, y) = rotated(
     F64((right - zone.x) * half_width_cm),
@@ -109,7 +114,6 @@ fn on_body(site: Site, body: Body, ahead: Int, right: Int) -> Xy {
     site.bearing(body.pose.heading),
   )
 
-  contact = on_map(site, body.pose.at)
   Xy { x: contact.x + whole(x), y: contact.y + whole(y) }
 }
 

@@ -2,8 +2,8 @@
 //
 // A collision is a pair of parts, one for each vehicle. There are millions of such pairs, so this
 // keeps just each vehicle's parts, and drops those that pair with none of the other's.
-import ./compass { Direction, Point }
-import ./contact { Body, Motion, Surfaces, Zone }
+import ./compass { Direction }
+import ./contact { Body, Motion, Pose, Reach, Surfaces, Zone }
 import ./facts { Fact, Question, Side, Topic, Value, Vehicle }
 import ./junction { Junction, Place }
 import ./movements { Movement, Track }
@@ -105,33 +105,38 @@ fn candidates(junction: Junction, tracks: [Track], given: [Fact]) -> List<Part> 
   parts
 }
 
-// Two parts can pair only if they agree on the point of contact and on where each vehicle came
-// from.
-data Meeting { at: Point, own_road: Direction, other_road: Direction }
+// Two parts can pair only if they agree on where each vehicle came from.
+data Roads { own: Direction, other: Direction }
 
-fn Part.meeting(self) -> Meeting {
-  Meeting { at: @body.pose.at, own_road: @movement.from, other_road: @other_road() }
-}
+fn Part.roads(self) -> Roads { Roads { own: @movement.from, other: @other_road() } }
 
-fn Meeting.swapped(self) -> Meeting {
-  Meeting { at: @at, own_road: @other_road, other_road: @own_road }
-}
+// Parts come in runs that have the same roads and pose, so each run needs just one lookup.
+fn Part.run_key(self) -> (Direction, Side, Pose) { (@movement.from, @other_side, @body.pose) }
 
 fn with_a_partner(parts: [Part], partners: [Part]) -> List<Part> {
-  // Parts come in runs that share a meeting, so each run needs just one lookup.
-  var offered = Map<Meeting, Surfaces>()
-  for run in partners.chunks_by(partner => partner.meeting()) {
-    edit surfaces = offered.get_or_insert(run[0].meeting().swapped(), Surfaces.new())
+  var offered = Map<Roads, Map<Reach, Surfaces>>()
+  for run in partners.chunks_by(partner => partner.run_key()) {
+    Roads { own, other } = run[0].roads()
+    edit by_reach = offered.get_or_insert(Roads { own: other, other: own }, Map())
+    edit surfaces = by_reach.get_or_insert(run[0].body.pose.reach(), Surfaces.new())
     for partner in run { surfaces.add(partner.body) }
   }
 
-  var kept = List<Part>()
-  for run in parts.chunks_by(part => part.meeting()) {
-    surfaces = offered.get(run[0].meeting()) else continue
+  var kept = List<Part>(), gathered = Map<(Roads, Reach), Surfaces>()
+  for run in parts.chunks_by(part => part.run_key()) {
+    (roads, here) = (run[0].roads(), run[0].body.pose.reach())
+    by_reach = offered.get(roads) else continue
+    surfaces = gathered.get_or_insert_by((roads, here), () => surfaces_near(here, by_reach))
     for part in run {
       if surfaces.meet(part.body) { kept.push(part) }
     }
   }
 
   kept
+}
+
+fn surfaces_near(here: Reach, by_reach: Map<Reach, Surfaces>) -> Surfaces {
+  var near = Surfaces.new()
+  for there, theirs in by_reach { near.add_near(here, there, theirs) }
+  near
 }

@@ -82,6 +82,29 @@ test "of two that meet head on, one is over the centre line" {
   expect found.values(Question { vehicle: :other, topic: :lane }) == [:lane(:oncoming_side)]
 }
 
+test "two vehicles that turn past each other can touch, though their paths don't meet" {
+  junction = Junction { layout: :wide_t_junction, drives_on: :right }
+  given = account(:member, :south, :turning_left, :left)
+    + account(:other, :west, :turning_right, :front_left)
+    + [
+      fact(:member, :lane, :lane(:own_side)),
+      fact(:member, :next_lane, :lane(:left_lane)),
+      fact(:member, :place, :place(:in_junction)),
+      fact(:other, :lane, :lane(:left_lane)),
+      fact(:other, :place, :place(:in_junction)),
+    ]
+
+  expect fit(junction, given)
+    .values(Question { vehicle: :other, topic: :next_lane })
+    .has(:lane(:own_side))
+}
+
+test "a vehicle that changes lanes isn't scraped on the side that it's moving away from" {
+  junction = Junction { layout: :wide_crossroads, drives_on: each(:left, :right) }
+  member = account(:member, :west, :moving_right, each(:front_left, :left, :rear_left))
+  expect not fits(junction, member + account(:other, :west, :going_straight, :right))
+}
+
 // Up to `count` facts, each of which is true of some part, though they may not fit together.
 fn random_facts(junction: Junction, count: Int, edit rng: random.Rng) -> List<Fact> {
   parts = candidates(junction, movements.tracks(junction), [])
@@ -102,7 +125,7 @@ fn plain_side(own: Direction, other: Direction) -> Side {
   if cross > 0 { :right } else if cross < 0 { :left } else { :ahead }
 }
 
-// Tries every pair of parts at each point.
+// Tries every pair of parts that are within a lane's width of each other.
 fn plain_fit(junction: Junction, given: [Fact], vehicle: Vehicle) -> List<Part> {
   every_part = candidates(junction, movements.tracks(junction), [])
   agreeing = Vehicle.all.map(whose => every_part.filter(part => {
@@ -110,13 +133,15 @@ fn plain_fit(junction: Junction, given: [Fact], vehicle: Vehicle) -> List<Part> 
   }))
 
   partners = agreeing[Int(vehicle.counterpart())].group_by(part => part.body.pose.at)
-  agreeing[Int(vehicle)].filter(part => {
-    partners.get(part.body.pose.at) is some(here) and here.any(partner => {
-      part.other_side == plain_side(part.movement.from, partner.movement.from)
-        and partner.other_side == plain_side(partner.movement.from, part.movement.from)
-        and contact.can_touch(part.body, partner.body)
-    })
-  })
+  agreeing[Int(vehicle)].filter(part => partners.any((at, here) => {
+    (at.x - part.body.pose.at.x).abs() <= 2
+      and (at.y - part.body.pose.at.y).abs() <= 2
+      and here.any(partner => {
+        part.other_side == plain_side(part.movement.from, partner.movement.from)
+          and partner.other_side == plain_side(partner.movement.from, part.movement.from)
+          and contact.can_touch(part.body, partner.body)
+      })
+  }))
 }
 
 test "it keeps just the parts that a search of every pair keeps" {

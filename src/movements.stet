@@ -45,7 +45,9 @@ fn follow(movement: Movement, start: Point, legs: [Leg]) -> Track {
       // turn still to make.
       for step in 0..=2 * cells {
         for heading in [travel, legs[index - 1].travel, legs[index + 1].travel] {
-          track.poses.push_unique(Pose { at: at.moved(travel, step), heading, travel })
+          // One that slides across a lane with its heading unchanged stays square to the road.
+          swings = heading == travel or legs[index - 1].travel != legs[index + 1].travel
+          track.poses.push_unique(Pose { at: at.moved(travel, step), heading, travel, swings })
         }
       }
     }
