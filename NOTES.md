@@ -21,6 +21,7 @@
 - No question is put while answers conflict. Each conflict is a group of answers that can't all be true, and that would fit without any one of them. Changing one may bring another conflict to light.
 - There are two vehicles, and each has one dent: a side, an end or a corner.
 - Movements against the rules of the road fit too, such as turning from the wrong lane or using the oncoming side. The exception is a roundabout, where traffic keeps to its lane and goes the usual way round.
+- A turn may be tight, or cut its corner as far as the junction's edges allow, and may begin anywhere inside the junction.
 - Speeds aren't asked, so a moving vehicle may catch up with another, or scrape along one.
 - Two vehicles that each keep to a different lane don't touch. One that's part of the way through a turn sticks out from its path by half a lane, and its ends sweep sideways, so it can touch a vehicle whose path it never meets.
 - A manoeuvre is the vehicle's way through the junction, even if it was touched before or after it. So nothing goes straight on from the side road of a T-junction. A change of lanes counts only if it was under way at the contact.

@@ -35,9 +35,10 @@ fn Reach.overlaps(self, other: Reach) -> Bool {
     and (other.at.y - @at.y).abs() <= @leeway.y + other.leeway.y
 }
 
-// Whether a surface that faces this way is turned toward the other vehicle.
+// Whether the other vehicle lies within 45° of the way that a surface faces.
 fn Reach.looks_at(self, other: Reach, way: Direction) -> Bool {
-  @at == other.at or way.x * (other.at.x - @at.x) + way.y * (other.at.y - @at.y) > 0
+  (x, y) = (other.at.x - @at.x, other.at.y - @at.y)
+  way.x * x + way.y * y >= (way.x * y - way.y * x).abs()
 }
 
 // One vehicle at the moment of contact.

@@ -132,16 +132,22 @@ fn plain_fit(junction: Junction, given: [Fact], vehicle: Vehicle) -> List<Part> 
     given.all(it => it.question.vehicle != whose or part.value(it.question.topic) == it.value)
   }))
 
-  partners = agreeing[Int(vehicle.counterpart())].group_by(part => part.body.pose.at)
-  agreeing[Int(vehicle)].filter(part => partners.any((at, here) => {
-    (at.x - part.body.pose.at.x).abs() <= 2
-      and (at.y - part.body.pose.at.y).abs() <= 2
-      and here.any(partner => {
-        part.other_side == plain_side(part.movement.from, partner.movement.from)
-          and partner.other_side == plain_side(partner.movement.from, part.movement.from)
-          and contact.can_touch(part.body, partner.body)
-      })
-  }))
+  partners = agreeing[Int(vehicle.counterpart())].group_by(
+    part => (part.movement.from, part.other_side, part.body.pose.at)
+  )
+  agreeing[Int(vehicle)].filter(part => {
+    (from, at) = (part.movement.from, part.body.pose.at)
+    for road in junction.layout.roads().filter(it => plain_side(from, it) == part.other_side) {
+      for x in at.x - 2..=at.x + 2 {
+        for y in at.y - 2..=at.y + 2 {
+          there = partners.get((road, plain_side(road, from), compass.Point { x, y })) else continue
+          if there.any(partner => contact.can_touch(part.body, partner.body)) { return true }
+        }
+      }
+    }
+
+    false
+  })
 }
 
 test "it keeps just the parts that a search of every pair keeps" {

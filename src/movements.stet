@@ -2,7 +2,7 @@
 // rules of the road are included, since the service doesn't judge who was right.
 import ./compass { Direction, Point, point_at }
 import ./contact { Pose }
-import ./junction { Junction, Lane, LanePosition }
+import ./junction { DrivingSide, Junction, Lane, LanePosition, Layout }
 
 pub type Manoeuvre =
   | going_straight
@@ -21,7 +21,8 @@ pub data Movement {
   next_lane: Lane,
 }
 
-// One way to drive a movement. `path` has its corners, and `poses` are where it could be touched.
+// One way to drive a movement. `path` has its corners, and `poses` are where it could be touched,
+// apart from those that an earlier track of the same movement has.
 pub data Track { movement: Movement, path: List<Point>, poses: List<Pose> }
 
 // A straight stretch of a path. A diagonal one of no length is a tight turn.
@@ -33,12 +34,23 @@ fn leg(travel: Direction, cells: Int) -> Leg { Leg { travel, cells } }
 // cells outside the junction.
 const road_cells = 2
 
-fn follow(movement: Movement, start: Point, legs: [Leg]) -> Track {
+fn follow(junction: Junction, movement: Movement, start: Point, legs: [Leg]) -> Track {
   var track = Track { movement, path: [start], poses: [] }, at = start
   for index, Leg { travel, cells } in legs {
     if travel.eighths % 2 == 0 {
       for cell in 0..=cells {
         track.poses.push(Pose { at: at.moved(travel, 2 * cell), heading: travel, travel })
+      }
+
+      // Inside the junction, a vehicle may begin a turn early or finish one late.
+      for cell in 0..cells {
+        between = at.moved(travel, 2 * cell + 1)
+        if junction.layout.place(between, travel) is not :in_junction { continue }
+        for turn in [index - 1, index + 1].filter_map(it => legs.get(it)?.travel) {
+          for heading in [travel, turn] {
+            track.poses.push_unique(Pose { at: between, heading, travel: turn, swings: true })
+          }
+        }
       }
     } else {
       // Diagonals also cross at the corners of cells. On one, a vehicle may have any amount of its
@@ -105,18 +117,21 @@ fn through_legs(
     ])
   }
 
-  // A turn cuts across the corner where its two lanes meet, as far as the junction has room.
+  // A turn cuts across the corner where its two lanes meet, by any amount that the junction has
+  // room for. The widest cut comes first.
   side = if movement.manoeuvre is :turning_right { 1 } else { -1 }
   before = cells_to(junction, from, -side * exit.right)
   after = cells_to(junction, to, -side * entry.right)
-  cut = min(before, after)
-  [
-    [
+  var ways = List<List<Leg>>()
+  for cut in reverse 0..min(before, after) + 1 {
+    ways.push([
       leg(heading, road_cells + before - cut),
       leg(heading.turned(side), cut),
       leg(to, road_cells + after - cut),
-    ],
-  ]
+    ])
+  }
+
+  ways
 }
 
 // The ring is an octagon, and a road leaves from the end of each of its diagonal sides.
@@ -133,7 +148,15 @@ fn roundabout_legs(junction: Junction, heading: Direction, to: Direction) -> Lis
   legs + [leg(to, road_cells)]
 }
 
-pub fn tracks(junction: Junction) -> List<Track> {
+const tracks_by_junction: List<List<List<Track>>> = Layout.all.map(layout => {
+  DrivingSide.all.map(drives_on => derived_tracks(Junction { layout, drives_on }))
+})
+
+pub fn tracks(junction: Junction) -> [Track] {
+  tracks_by_junction[Int(junction.layout)][Int(junction.drives_on)]
+}
+
+fn derived_tracks(junction: Junction) -> List<Track> {
   var found = List<Track>()
   for from in junction.layout.roads() {
     for to in junction.layout.roads() {
@@ -153,8 +176,12 @@ fn through_tracks(junction: Junction, from: Direction, to: Direction) -> List<Tr
     start = point_at(heading, -road_end(junction, from), entry.right)
     for exit in junction.lanes(to) {
       movement = Movement { from, lane: entry.lane, manoeuvre, to, next_lane: exit.lane }
+      var seen = Set<Pose>()
       for legs in through_legs(junction, movement, entry, exit) {
-        found.push(follow(movement, start, legs))
+        var track = follow(junction, movement, start, legs)
+        track.poses.retain(pose => not seen.has(pose))
+        seen.extend(track.poses)
+        found.push(track)
       }
     }
   }
@@ -182,7 +209,7 @@ fn lane_changes(junction: Junction, from: Direction, to: Direction) -> List<Trac
         manoeuvre: Manoeuvre = if side > 0 { :moving_right } else { :moving_left }
         movement = Movement { from, lane: vacated.lane, manoeuvre, to, next_lane: entered.lane }
         legs = [leg(heading, 0), leg(heading.turned(side), 1), leg(heading, 0)]
-        var track = follow(movement, point_at(heading, ahead, vacated.right), legs)
+        var track = follow(junction, movement, point_at(heading, ahead, vacated.right), legs)
         track.poses.retain(pose => pose.travel != heading)  // It was touched as it moved across.
         found.push(track)
       }

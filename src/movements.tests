@@ -1,5 +1,4 @@
 import ./examples { any_junction }
-import ./junction { DrivingSide }
 
 fn path(junction: Junction, manoeuvre: Manoeuvre) -> List<(Int, Int)> {
   track = tracks(junction).first_where(track => {
@@ -23,6 +22,21 @@ test "paths from the south, worked out by hand" {
   clockwise = Junction { layout: :roundabout, drives_on: :left }
   expect path(clockwise, :turning_right)
     == [(-1, -7), (-1, -3), (-3, -1), (-3, 1), (-1, 3), (1, 3), (3, 1), (7, 1)]
+}
+
+test "a turn may cut its corner by any amount" {
+  turns = tracks(Junction { layout: :crossroads, drives_on: :left }).filter(track => {
+    track.movement
+      is Movement { from: :south, lane: :own_side, to: :east, next_lane: :own_side, .. }
+  })
+
+  expect turns.map(track => track.path.map(point => (point.x, point.y)))
+    == [[(-1, -5), (-1, -1), (1, 1), (5, 1)], [(-1, -5), (-1, 1), (5, 1)]]
+
+  // The tighter one may already be turning as it crosses the first lane.
+  expect turns[1].poses.any(
+    pose => pose.at == Point { x: -1, y: 0 } and pose.heading is :north_east
+  )
 }
 
 test "a turn ends at the far end of the lane that it names" {
