@@ -22,6 +22,9 @@ pub fn Direction.turned(self, eighths: Int) -> Direction {
   Direction.all[(@eighths + eighths).floor_mod(8)]
 }
 
+// Roads run only in these four directions.
+pub fn Direction.is_square(self) -> Bool { @eighths % 2 == 0 }
+
 pub fn Direction.opposite(self) -> Direction { @turned(4) }
 
 // Where this direction lies for someone who faces `heading`: 0 is ahead, and 2 is to their right.
@@ -33,7 +36,10 @@ pub fn Direction.seen_from(self, heading: Direction) -> Eighths {
 
 // A point in half lane widths, east and north of the junction's centre. So the middle of a lane is
 // always an odd number from its road's centre line.
-pub data Point { x: Int, y: Int }
+pub data Point { x: Coordinate, y: Coordinate }
+
+// No plan is nearly this wide, and sums of these can't overflow.
+pub type Coordinate = Int where -1000 <= it <= 1000
 
 pub const centre = Point { x: 0, y: 0 }
 

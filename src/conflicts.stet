@@ -1,10 +1,8 @@
 // Finds which answers can't fit together. It only reports them, and never picks one as the wrong
 // one.
 import ./facts { Fact }
-import ./fit
+import ./fit { can_fit }
 import ./junction { Junction }
-
-fn can_fit(junction: Junction, given: [Fact]) -> Bool { not fit.fit(junction, given).is_empty() }
 
 // Returns groups of facts that can't all be true. No fact is in two groups, and those that are in
 // none fit together.

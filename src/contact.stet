@@ -84,6 +84,11 @@ fn touch_across(one: Body, other: Body, direction: Direction) -> Bool {
     and can_meet(one.approach(direction), other.approach(back))
 }
 
+fn reaches(one: Body, other: Body, direction: Direction) -> Bool {
+  (here, there) = (one.pose.reach(), other.pose.reach())
+  here.overlaps(there) and here.looks_at(there, direction)
+}
+
 pub fn can_touch(one: Body, other: Body) -> Bool {
   // Two vehicles that are standing still don't collide.
   claim if result { one.motion is not :stopped or other.motion is not :stopped }
@@ -101,9 +106,7 @@ pub fn can_touch(one: Body, other: Body) -> Bool {
   // Two that keep to their lanes touch only where those lanes meet.
   claim if result and not one.pose.swings and not other.pose.swings { one.pose.at == other.pose.at }
 
-  (here, there) = (one.pose.reach(), other.pose.reach())
-  here.overlaps(there)
-    and Direction.all.any(way => here.looks_at(there, way) and touch_across(one, other, way))
+  Direction.all.any(way => touch_across(one, other, way) and reaches(one, other, way))
 }
 
 // Sums up any number of bodies, so that one test tells whether any of them can be touched.
@@ -116,10 +119,10 @@ pub fn Surfaces.add(edit self, body: Body) { @bits |= body.masks().offers }
 
 // Adds those surfaces of the bodies `there` that are turned toward a vehicle `here`, and near it.
 pub fn Surfaces.add_near(edit self, here: Reach, there: Reach, theirs: Surfaces) {
-  if not there.overlaps(here) { return }
+  // Most have nothing new to add, and that's the quickest thing to test.
+  if (theirs.bits & ~@bits) == 0 or not there.overlaps(here) { return }
   for way in Direction.all {
-    if not there.looks_at(here, way) { continue }
-    for approach in Approach.all { @bits |= theirs.bits & bit(way, approach) }
+    if there.looks_at(here, way) { @bits |= theirs.bits & every_approach(way) }
   }
 }
 
@@ -129,6 +132,8 @@ pub fn Surfaces.meet(self, body: Body) -> Bool { (@bits & body.masks().accepts) 
 data Masks { offers: u32 = 0, accepts: u32 = 0 }
 
 fn bit(way: Direction, approach: Approach) -> u32 { u32(1) << (4 * way.eighths + Int(approach)) }
+
+fn every_approach(way: Direction) -> u32 { u32(0b1111) << (4 * way.eighths) }
 
 fn masks_of(body: Body) -> Masks {
   var masks = Masks {}
@@ -174,16 +179,20 @@ pub proof fn turning_changes_nothing(one: Body, other: Body, eighths: Eighths) {
   require one.pose.at == other.pose.at or not (one.pose.swings or other.pose.swings)
   claim can_touch(one.turned(eighths), other.turned(eighths)) == can_touch(one, other)
 
-  prove every way: Direction {
-    touch_across(one.turned(eighths), other.turned(eighths), way.turned(eighths))
-      == touch_across(one, other, way)
-  } by {
-    turns_with_body(one, way, eighths)
-    turns_with_body(other, way.opposite(), eighths)
-    prove way.turned(eighths).opposite() == way.opposite().turned(eighths)
+  on_the_spot(one, other)
+  on_the_spot(one.turned(eighths), other.turned(eighths))
+  prove dents_meet(one.turned(eighths), other.turned(eighths)) == dents_meet(one, other) by {
+    turns_with_bodies(one, other, eighths)
   }
+}
 
-  prove every way: Direction { way.turned(-eighths).turned(eighths) == way }
+spec fn dents_meet(one: Body, other: Body) -> Bool {
+  any way: Direction { touch_across(one, other, way) }
+}
+
+proof fn on_the_spot(one: Body, other: Body) {
+  require one.pose.at == other.pose.at or not (one.pose.swings or other.pose.swings)
+  claim can_touch(one, other) == (one.pose.at == other.pose.at and dents_meet(one, other))
 }
 
 fn Body.moved_round(self) -> Body {
@@ -195,6 +204,32 @@ fn Body.moved_round(self) -> Body {
 // Nor does a quarter turn of the whole plan.
 pub proof fn moving_round_changes_nothing(one: Body, other: Body) {
   claim can_touch(one.moved_round(), other.moved_round()) == can_touch(one, other)
+
+  prove every way: Direction {
+    reaches(one.moved_round(), other.moved_round(), way.turned(2)) == reaches(one, other, way)
+  } by {
+    cases way
+  }
+
+  prove every way: Direction {
+    touch_across(one.moved_round(), other.moved_round(), way)
+      == touch_across(one.turned(2), other.turned(2), way)
+  }
+
+  turns_with_bodies(one, other, 2)
+}
+
+proof fn turns_with_bodies(one: Body, other: Body, eighths: Eighths) {
+  claim every way: Direction {
+    touch_across(one.turned(eighths), other.turned(eighths), way.turned(eighths))
+      == touch_across(one, other, way)
+  } by {
+    turns_with_body(one, way, eighths)
+    turns_with_body(other, way.opposite(), eighths)
+    prove way.turned(eighths).opposite() == way.opposite().turned(eighths)
+  }
+
+  claim every way: Direction { way.turned(-eighths).turned(eighths) == way }
 }
 
 proof fn turns_with_body(body: Body, way: Direction, eighths: Eighths) {

@@ -44,7 +44,7 @@ pub type Value =
 // Every value of a topic, whatever the layout.
 pub fn Topic.values(self) -> List<Value> {
   match self {
-    :from | :to => Direction.all.map(road => Value.road(road))
+    :from | :to => Direction.all.filter(road => road.is_square()).map(road => Value.road(road))
     :manoeuvre => Manoeuvre.all.map(manoeuvre => Value.manoeuvre(manoeuvre))
     :motion => Motion.all.map(motion => Value.motion(motion))
     :touched => Zone.all.map(zone => Value.zone(zone))

@@ -35,7 +35,8 @@ pub fn Fit.parts(self, vehicle: Vehicle) -> [Part] {
   if vehicle is :member { @member } else { @other }
 }
 
-pub fn Fit.is_empty(self) -> Bool { @member.is_empty() or @other.is_empty() }
+// Each of the member's parts has a partner, so the other vehicle has parts whenever they do.
+pub fn Fit.is_empty(self) -> Bool { @member.is_empty() }
 
 // The answers to a question that are still possible.
 pub fn Fit.values(self, question: Question) -> List<Value> {
@@ -49,15 +50,21 @@ pub fn Fit.values(self, question: Question) -> List<Value> {
 }
 
 pub fn fit(junction: Junction, given: [Fact]) -> Fit {
-  tracks = movements.tracks(junction)
-  member = candidates(junction, tracks, given.filter(fact => fact.question.vehicle is :member))
-  other = candidates(junction, tracks, given.filter(fact => fact.question.vehicle is :other))
-  paired(member, other)
+  paired(candidates(junction, given, :member), candidates(junction, given, :other))
+}
+
+// This needs only half of the search.
+pub fn can_fit(junction: Junction, given: [Fact]) -> Bool {
+  claim if fit(junction, given) returns found { result == not found.is_empty() }
+
+  (member, other) = (candidates(junction, given, :member), candidates(junction, given, :other))
+  not with_a_partner(member, other).is_empty()
 }
 
 // Keeps the parts that pair with one of the other vehicle's.
 pub fn paired(member: [Part], other: [Part]) -> Fit {
-  Fit { member: with_a_partner(member, other), other: with_a_partner(other, member) }
+  kept = with_a_partner(member, other)
+  Fit { other: with_a_partner(other, kept), member: kept }
 }
 
 // The answers to a question that this junction allows, whatever else has been said.
@@ -81,13 +88,14 @@ fn allows_movement(given: [Fact], movement: Movement) -> Bool {
 }
 
 // The parts that agree with what's given about one vehicle.
-fn candidates(junction: Junction, tracks: [Track], given: [Fact]) -> List<Part> {
+fn candidates(junction: Junction, about_both: [Fact], vehicle: Vehicle) -> List<Part> {
+  given = about_both.filter(fact => fact.question.vehicle == vehicle)
   motions = Motion.all.filter(motion => allows(given, :motion, :motion(motion)))
   zones = Zone.all.filter(zone => allows(given, :touched, :zone(zone)))
   sides = Side.all.filter(side => allows(given, :other_side, :side(side)))
 
   var parts = List<Part>()
-  for Track { movement, poses, .. } in tracks {
+  for Track { movement, poses, .. } in movements.tracks(junction) {
     if not allows_movement(given, movement) { continue }
     for pose in poses {
       place = junction.layout.place(pose.at, pose.travel)
@@ -111,9 +119,11 @@ data Roads { own: Direction, other: Direction }
 fn Part.roads(self) -> Roads { Roads { own: @movement.from, other: @other_road() } }
 
 // Parts come in runs that have the same roads and pose, so each run needs just one lookup.
-fn Part.run_key(self) -> (Direction, Side, Pose) { (@movement.from, @other_side, @body.pose) }
+fn Part.run_key(self) -> (Side, Direction, Pose) { (@other_side, @movement.from, @body.pose) }
 
 fn with_a_partner(parts: [Part], partners: [Part]) -> List<Part> {
+  if partners.is_empty() { return [] }
+
   var offered = Map<Roads, Map<Reach, Surfaces>>()
   for run in partners.chunks_by(partner => partner.run_key()) {
     Roads { own, other } = run[0].roads()

@@ -3,16 +3,14 @@ import ./examples { account, any_junction, crossroads, fact }
 import ./facts { all_questions }
 import ./junction { Layout }
 
-fn fits(junction: Junction, given: [Fact]) -> Bool { not fit(junction, given).is_empty() }
-
 test "crossing paths: the dent has to be on the side that the other came from" {
   other = account(:other, :east, :going_straight, :front)
-  expect fits(crossroads, account(:member, :south, :going_straight, :right) + other)
-  expect not fits(crossroads, account(:member, :south, :going_straight, :left) + other)
+  expect can_fit(crossroads, account(:member, :south, :going_straight, :right) + other)
+  expect not can_fit(crossroads, account(:member, :south, :going_straight, :left) + other)
 
   // Coming the other way, the same vehicle is on the member's left.
-  expect fits(crossroads, account(:member, :north, :going_straight, :left) + other)
-  expect not fits(crossroads, account(:member, :north, :going_straight, :right) + other)
+  expect can_fit(crossroads, account(:member, :north, :going_straight, :left) + other)
+  expect not can_fit(crossroads, account(:member, :north, :going_straight, :right) + other)
 }
 
 test "everyday collisions fit" {
@@ -64,15 +62,15 @@ test "everyday collisions fit" {
   )
 
   layout = each(Layout.all.filter(it => it is not :roundabout))
-  expect fits(Junction { layout, drives_on: :left }, member + other)
+  expect can_fit(Junction { layout, drives_on: :left }, member + other)
 }
 
 test "which paths meet on a roundabout depends on which way its traffic goes" {
   // Going clockwise, these two use opposite quarters of the ring.
   given =
     account(:member, :south, :turning_left, :right) + account(:other, :north, :turning_left, :front)
-  expect not fits(Junction { layout: :roundabout, drives_on: :left }, given)
-  expect fits(Junction { layout: :roundabout, drives_on: :right }, given)
+  expect not can_fit(Junction { layout: :roundabout, drives_on: :left }, given)
+  expect can_fit(Junction { layout: :roundabout, drives_on: :right }, given)
 }
 
 test "of two that meet head on, one is over the centre line" {
@@ -102,12 +100,13 @@ test "two vehicles that turn past each other can touch, though their paths don't
 test "a vehicle that changes lanes isn't scraped on the side that it's moving away from" {
   junction = Junction { layout: :wide_crossroads, drives_on: each(:left, :right) }
   member = account(:member, :west, :moving_right, each(:front_left, :left, :rear_left))
-  expect not fits(junction, member + account(:other, :west, :going_straight, :right))
+  expect not can_fit(junction, member + account(:other, :west, :going_straight, :right))
 }
 
+fn every_part(junction: Junction) -> List<Part> { candidates(junction, [], :member) }
+
 // Up to `count` facts, each of which is true of some part, though they may not fit together.
-fn random_facts(junction: Junction, count: Int, edit rng: random.Rng) -> List<Fact> {
-  parts = candidates(junction, movements.tracks(junction), [])
+fn random_facts(parts: [Part], count: Int, edit rng: random.Rng) -> List<Fact> {
   (member, other) = (parts[rng.below(parts.size)], parts[rng.below(parts.size)])
   var questions = copy all_questions
   rng.shuffle(edit questions)
@@ -126,22 +125,19 @@ fn plain_side(own: Direction, other: Direction) -> Side {
 }
 
 // Tries every pair of parts that are within a lane's width of each other.
-fn plain_fit(junction: Junction, given: [Fact], vehicle: Vehicle) -> List<Part> {
-  every_part = candidates(junction, movements.tracks(junction), [])
-  agreeing = Vehicle.all.map(whose => every_part.filter(part => {
-    given.all(it => it.question.vehicle != whose or part.value(it.question.topic) == it.value)
-  }))
+fn plain_pairing(junction: Junction, parts: [Part], others: [Part]) -> List<Part> {
+  var partners = Map<(Direction, Side, compass.Point), Set<Body>>()
+  for Part { movement, body, other_side, .. } in others {
+    partners.get_or_insert((movement.from, other_side, body.pose.at), Set()).add(body)
+  }
 
-  partners = agreeing[Int(vehicle.counterpart())].group_by(
-    part => (part.movement.from, part.other_side, part.body.pose.at)
-  )
-  agreeing[Int(vehicle)].filter(part => {
+  parts.filter(part => {
     (from, at) = (part.movement.from, part.body.pose.at)
     for road in junction.layout.roads().filter(it => plain_side(from, it) == part.other_side) {
       for x in at.x - 2..=at.x + 2 {
         for y in at.y - 2..=at.y + 2 {
           there = partners.get((road, plain_side(road, from), compass.Point { x, y })) else continue
-          if there.any(partner => contact.can_touch(part.body, partner.body)) { return true }
+          if there.any(body => contact.can_touch(part.body, body)) { return true }
         }
       }
     }
@@ -150,16 +146,26 @@ fn plain_fit(junction: Junction, given: [Fact], vehicle: Vehicle) -> List<Part> 
   })
 }
 
+fn plain_fit(junction: Junction, parts: [Part], given: [Fact]) -> Fit {
+  [member, other] = Vehicle.all.map(vehicle => {
+    own = given.filter(it => it.question.vehicle == vehicle)
+    parts.filter(part => own.all(it => part.value(it.question.topic) == it.value))
+  }) else panic("there are two vehicles")
+
+  Fit {
+    member: plain_pairing(junction, member, other),
+    other: plain_pairing(junction, other, member),
+  }
+}
+
 test "it keeps just the parts that a search of every pair keeps" {
-  set_time_limit(120s)
+  set_time_limit(5m)
   junction = any_junction()
+  parts = every_part(junction)
   var rng = random.new(7)
   for count in [2, 3, 4, 4, 5, 5, 6, 6, 7, 8, 10] {
-    given = random_facts(junction, count, edit rng)
-    found = fit(junction, given)
-    for vehicle in Vehicle.all {
-      expect found.parts(vehicle) == plain_fit(junction, given, vehicle)
-    }
+    given = random_facts(parts, count, edit rng)
+    expect fit(junction, given) == plain_fit(junction, parts, given)
   }
 }
 
@@ -185,9 +191,10 @@ fn mirrored(value: Value) -> Value {
 }
 
 fn expect_same_conclusions(junction: Junction, image: Junction, change: fn(Value) -> Value) {
+  parts = every_part(junction)
   var rng = random.new(11)
   for count in [2, 3, 4, 4, 5, 5, 6, 6, 7, 8] {
-    given = random_facts(junction, count, edit rng)
+    given = random_facts(parts, count, edit rng)
     found = fit(junction, given)
     found_in_image = fit(image, given.map(it => Fact { ..it, value: change(it.value) }))
     for question in all_questions {

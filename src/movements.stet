@@ -19,7 +19,7 @@ pub data Movement {
   manoeuvre: Manoeuvre,
   to: Direction,
   next_lane: Lane,
-}
+} where from.is_square() and to.is_square()
 
 // One way to drive a movement. `path` has its corners, and `poses` are where it could be touched,
 // apart from those that an earlier track of the same movement has.
@@ -37,7 +37,7 @@ const road_cells = 2
 fn follow(junction: Junction, movement: Movement, start: Point, legs: [Leg]) -> Track {
   var track = Track { movement, path: [start], poses: [] }, at = start
   for index, Leg { travel, cells } in legs {
-    if travel.eighths % 2 == 0 {
+    if travel.is_square() {
       for cell in 0..=cells {
         track.poses.push(Pose { at: at.moved(travel, 2 * cell), heading: travel, travel })
       }
