@@ -2,6 +2,7 @@
 
 ## Open questions about the spec
 - **May a member approve answers that don't fit together?** Not for now. They have to change one, or mark it "unsure". A true account that no layout can express, such as a skid or a third vehicle, has to be taken some other way.
+- **How far should the search stretch for a rare true account?** Each contact that it allows is one fewer muddled left or right that it can catch. For now it leaves out a graze that's made only by an end swinging wide, against a vehicle that's standing still, in a change of lanes or a turn on the spot. That's about one simulated collision in a million. Such an account is shown as a conflict, and part of one could lead to a wrong inference.
 - **May the agent answer for the member, as on the phone?** Not for now, so that "stated" in a statement always means that the member said it.
 - **Which claims handler reads a statement?** Any handler reads any approved statement, since the spec doesn't assign claims.
 - **Can an approved statement be withdrawn or erased?** Not for now, and so an account can't be deleted either. A correction is a new interview, and handlers see both.
@@ -22,6 +23,7 @@
 - There are two vehicles, and each has one dent: a side, an end or a corner.
 - Movements against the rules of the road fit too, such as turning from the wrong lane or using the oncoming side. The exception is a roundabout, where traffic keeps to its lane and goes the usual way round.
 - A turn may be tight, or cut its corner as far as the junction's edges allow, and may begin anywhere inside the junction.
+- "Before", "in" and "after" the junction say where the vehicle was touched, and not where its middle was. Within half a lane of the junction's edge, a contact with a turning vehicle may fit on either side of it.
 - Speeds aren't asked, so a moving vehicle may catch up with another, or scrape along one.
 - Two vehicles that each keep to a different lane don't touch. One that's part of the way through a turn sticks out from its path by half a lane, and its ends sweep sideways, so it can touch a vehicle whose path it never meets.
 - A manoeuvre is the vehicle's way through the junction, even if it was touched before or after it. So nothing goes straight on from the side road of a T-junction. A change of lanes counts only if it was under way at the contact.

@@ -31,8 +31,9 @@ pub fn Pose.reach(self) -> Reach {
 // Two paths that don't meet can still be close enough, if a vehicle on one of them swings.
 fn Reach.overlaps(self, other: Reach) -> Bool {
   if not (@swings or other.swings) { return @at == other.at }
-  (other.at.x - @at.x).abs() <= @leeway.x + other.leeway.x
-    and (other.at.y - @at.y).abs() <= @leeway.y + other.leeway.y
+  (x, y) = ((other.at.x - @at.x).abs(), (other.at.y - @at.y).abs())
+  is_a_lane_each_way = x >= 2 and y >= 2  // That's over 5 m, which two vehicles can't span.
+  x <= @leeway.x + other.leeway.x and y <= @leeway.y + other.leeway.y and not is_a_lane_each_way
 }
 
 // Whether the other vehicle lies within 45° of the way that a surface faces.

@@ -97,6 +97,23 @@ test "two vehicles that turn past each other can touch, though their paths don't
     .has(:lane(:own_side))
 }
 
+test "a turning vehicle doesn't reach traffic that's a whole lane away" {
+  in_lane = Vehicle.all.flat_map(
+    vehicle => [Topic.lane, :next_lane].map(topic => fact(vehicle, topic, :lane(:own_side)))
+  )
+  member = account(:member, :south, :turning_left, each(Zone.all))
+  for zone in Zone.all {
+    // These go along the far side of either road, and round the opposite corner.
+    for (from, manoeuvre) in [
+      (Direction.west, movements.Manoeuvre.going_straight),
+      (:north, :going_straight),
+      (:north, :turning_left),
+    ] {
+      expect not can_fit(crossroads, in_lane + member + account(:other, from, manoeuvre, zone))
+    }
+  }
+}
+
 test "a vehicle that changes lanes isn't scraped on the side that it's moving away from" {
   junction = Junction { layout: :wide_crossroads, drives_on: each(:left, :right) }
   member = account(:member, :west, :moving_right, each(:front_left, :left, :rear_left))
