@@ -10,7 +10,7 @@
 ## Rules that must always hold
 1. Left and right mean the left and right of the vehicle that's named. Turning the junction on the map changes no conclusion.
 2. My answers stay as I gave them. If they can't fit together I'm shown which ones, and only I can change them.
-3. I'm only asked a follow-up question if it separates movements that still fit, and no movement that fits my answers is thrown away.
+3. I'm only asked a follow-up question if it separates lane movements that still fit, or places along one of them where the contact could have been. No movement that fits my answers is thrown away.
 4. Whatever I didn't say is marked as an inference, and is inferred only if nothing else fits.
 5. The statement blames nobody, and describes both vehicles in the same words.
 6. Only I can approve my statement. What I approve is what I was shown, and it never changes afterward.

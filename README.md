@@ -1,6 +1,6 @@
 # Collision Statement Interview
 
-An HTTP service that helps a motorist describe a minor collision. A club's agent chooses a junction layout. The service asks the member where each vehicle came from, what it was doing and where it was touched, keeps the lane movements that fit, and asks whichever further questions separate them. The member approves a plain statement with diagram coordinates, and a claims handler reads it. NOTES.md has the open questions and the finer rules.
+An HTTP service that helps a motorist describe a minor collision. A club's agent chooses a junction layout. The service asks the member where each vehicle came from, what it was doing and where it was touched, keeps the lane movements that fit, and asks whichever further questions separate them, or say where along them the contact was. The member approves a plain statement with diagram coordinates, and a claims handler reads it. NOTES.md has the open questions and the finer rules.
 
 ## Running it
 

@@ -26,7 +26,7 @@ pub fn Part.value(self, topic: Topic) -> Value {
 }
 
 // The road that the second vehicle came from.
-fn Part.other_road(self) -> Direction { @movement.from.opposite().turned(@other_side.angle) }
+pub fn Part.other_road(self) -> Direction { @movement.from.opposite().turned(@other_side.angle) }
 
 // The parts that each vehicle can have had.
 pub data Fit { member: List<Part>, other: List<Part> }
@@ -41,6 +41,10 @@ pub fn Fit.is_empty(self) -> Bool { @member.is_empty() }
 // The answers to a question that are still possible.
 pub fn Fit.values(self, question: Question) -> List<Value> {
   claim every part in @parts(question.vehicle) { result.has(part.value(question.topic)) }
+  claim every i in 0..result.size {
+    every j in 0..i { result[i] != result[j] }
+  }
+
   claim every value in result {
     @parts(question.vehicle).any(part => part.value(question.topic) == value)
   }

@@ -1,6 +1,9 @@
 import random
+import ./driving { driven_collision }
 import ./examples { account, answers_of, any_junction, crossroads, random_collision }
 import ./facts { Fact, Topic, Vehicle }
+import ./junction { Place }
+import ./movements { Movement }
 
 fn about(vehicle: Vehicle, topic: Topic) -> Question { Question { vehicle, topic } }
 
@@ -64,6 +67,54 @@ test "a truthful member meets no conflict, and nothing false is inferred" {
     match finding(fitting, answers, question) {
       :stated(found) | :inferred(found) => expect found == value
       :unknown(possible) => expect possible.has(value) and answers.get(question) == Answer.unsure
+    }
+  }
+}
+
+// Each vehicle's movements, and the places along them where it could have been touched.
+fn courses(fitting: Fit) -> Set<(Vehicle, Movement, Place)> {
+  Set.of(
+    Vehicle.all.flat_map(
+      vehicle => fitting.parts(vehicle).map(part => (vehicle, part.movement, part.place))
+    )
+  )
+}
+
+test "each answer to a follow-up rules out a movement or a place, until one of each is left" {
+  set_time_limit(120s)
+  junction = any_junction()
+  var rng = random.new(2)
+  for _ in 0..20 {
+    var given = driven_collision(junction, edit rng).filter(it => it.question.topic.is_main)
+    var fitting = fit.fit(junction, given)
+    while next_question(fitting, answers_of(given)) is some(question) {
+      answered = fitting.values(question).map(value => given + [Fact { question, value }])
+      for more in answered {
+        expect 0 < courses(fit.fit(junction, more)).size < courses(fitting).size
+      }
+
+      given = answered[rng.below(answered.size)]
+      fitting = fit.fit(junction, given)
+    }
+
+    expect courses(fitting).size == Vehicle.all.size
+  }
+}
+
+test "nothing false is inferred about a driven collision, whatever its driver is unsure of" {
+  set_time_limit(120s)
+  junction = any_junction()
+  var rng = random.new(3)
+  for _ in 0..20 {
+    truth = driven_collision(junction, edit rng)
+    answers =
+      answers_of(truth.filter(it => rng.chance(if it.question.topic.is_main { 0.9 } else { 0.3 })))
+    fitting = fit.fit(junction, answers.facts())
+    for Fact { question, value } in truth {
+      match finding(fitting, answers, question) {
+        :stated(found) | :inferred(found) => expect found == value
+        :unknown(possible) => expect possible.has(value) and possible.size > 1
+      }
     }
   }
 }
