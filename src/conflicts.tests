@@ -1,4 +1,6 @@
-import ./examples { account, crossroads, fact }
+import random
+import ./driving { driven_collision }
+import ./examples { account, any_junction, crossroads, fact }
 
 test "answers that fit have no conflict" {
   given = account(:member, :south, :going_straight, :right)
@@ -37,4 +39,39 @@ test "dropping any one answer of a conflict lets the rest of it fit" {
       expect can_fit(crossroads, group.filter(it => it != dropped))
     }
   }
+}
+
+// A true account with some answers left out and some got wrong.
+fn muddled_account(junction: Junction, edit rng: random.Rng) -> List<Fact> {
+  var given = driven_collision(junction, edit rng).filter(_ => rng.chance(0.8))
+  for edit it in given {
+    options = fit.options(junction, it.question)
+    if rng.chance(0.15) { it.value = options[rng.below(options.size)] }
+  }
+
+  given
+}
+
+test "on any layout, a conflict needs each of its answers, and the other answers fit" {
+  set_time_limit(5m)
+  junction = any_junction()
+  var rng = random.new(9), in_conflict = List<Fact>()
+  for _ in 0..50 {
+    given = muddled_account(junction, edit rng)
+    var rest = copy given
+    for group in conflicts(junction, given) {
+      expect not can_fit(junction, group)
+      for dropped in group {
+        expect can_fit(junction, group.filter(it => it != dropped))
+        rest.remove(rest.find(dropped) else panic("an answer is in two conflicts"))
+      }
+
+      in_conflict.extend(group)
+    }
+
+    expect can_fit(junction, rest)
+  }
+
+  expect in_conflict.any(it => it.question.topic.is_main)
+    and in_conflict.any(it => not it.question.topic.is_main)
 }
