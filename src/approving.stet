@@ -22,6 +22,20 @@ fn drafted(interview: Interview) -> Drafted {
   Drafted { interview, statement_json: draft.map(it => json.encode(it)) }
 }
 
+// The statement that would be approved is the one that the member is shown.
+pub proof fn drafted_is_shown(id: Str, interview: Interview) {
+  require interview.approval is none
+  claim if progress.progress(id, interview) returns shown {
+    if drafted(interview) returns draft {
+      if draft.statement_json is some(text) {
+        shown.status is :ready and shown.shows(text)
+      } else {
+        shown.status is not :ready
+      }
+    }
+  }
+}
+
 fn approval_of(interview: Interview, draft: Drafted, fingerprint: Str, now: Moment) -> Approval {
   // What's approved is the statement of the answers as they stand, and the one that the member
   // named.
@@ -30,6 +44,13 @@ fn approval_of(interview: Interview, draft: Drafted, fingerprint: Str, now: Mome
   }
 
   claim if succeeds { progress.fingerprint(result.statement_json) == fingerprint }
+
+  // And an approval of that statement is never refused.
+  claim if draft.interview == interview
+      and draft.statement_json is some(text)
+      and progress.fingerprint(text) == fingerprint {
+    succeeds
+  }
 
   statement_json = draft.statement_json
     else fail error.conflict("a question is open, or some answers conflict", code: "not_ready")

@@ -53,6 +53,10 @@ fn answer_view(site: Site, question: Question, answer: Answer) -> AnswerView {
   AnswerView { question: wording.question_id(question), value, text }
 }
 
+fn conflict_view(site: Site, group: [Fact]) -> List<AnswerView> {
+  group.map(fact => answer_view(site, fact.question, :said(fact.value)))
+}
+
 pub data MovementView { from: Text, lane: Lane, manoeuvre: Manoeuvre, to: Text, next_lane: Lane }
 pub data Movements { member: List<MovementView>, other: List<MovementView> }
 
@@ -86,7 +90,50 @@ pub data Progress {
 
 pub Progress is Json { writes_null = true }
 
+// The statement is this JSON, and the fingerprint is that statement's own.
+pub spec fn Progress.shows(self, statement_json: Str) -> Bool {
+  @fingerprint == fingerprint(statement_json)
+    and identical(@statement, RawJson.read_json(statement_json))
+}
+
+// Its claims say that it passes on what the other modules found, with nothing changed or dropped.
 pub fn progress(id: Str, interview: Interview) -> Progress {
+  spec junction = interview.opening.site.junction
+  spec given = interview.answers
+
+  claim every question: Question {
+    if given.get(question) is some(answer) {
+      result.answers.has(answer_view(interview.opening.site, question, answer))
+    }
+  }
+
+  claim (result.status is :approved) == (interview.approval is not none)
+  claim if interview.approval is some(approval) { result.shows(approval.statement_json) }
+
+  claim if interview.approval is none {
+    (result.status is :conflict) == fit.fit(junction, given.facts()).is_empty()
+  }
+
+  claim if result.status is :conflict {
+    result.conflicts == conflicts.conflicts(junction, given.facts())
+      .map(group => conflict_view(interview.opening.site, group))
+  }
+
+  claim (result.next_question is not none) == (result.status is :asking)
+  claim if result.next_question is some(shown) {
+    inquiry.next_question(fit.fit(junction, given.facts()), given) is some(question)
+      and shown.id == wording.question_id(question)
+  }
+
+  claim if result.status is :asking | :conflict {
+    result.statement is none and result.fingerprint is none
+  }
+
+  claim if result.status is :ready {
+    statement.draft(interview.opening.site, given, fit.fit(junction, given.facts())) is some(draft)
+      and result.shows(json.encode(draft))
+  }
+
   (site, answers) = (interview.opening.site, interview.answers)
   var shown = Progress {
     interview: interviews.summary(id, interview),
@@ -104,8 +151,8 @@ pub fn progress(id: Str, interview: Interview) -> Progress {
   fitting = fit.fit(site.junction, answers.facts())
   if fitting.is_empty() {
     shown.status = :conflict
-    shown.conflicts = conflicts.conflicts(site.junction, answers.facts())
-      .map(group => group.map(fact => answer_view(site, fact.question, :said(fact.value))))
+    shown.conflicts =
+      conflicts.conflicts(site.junction, answers.facts()).map(group => conflict_view(site, group))
     return shown
   }
 
@@ -121,6 +168,17 @@ pub fn progress(id: Str, interview: Interview) -> Progress {
   }
 
   shown
+}
+
+// With the same answers, two interviews are at the same step however their junction is turned.
+pub proof fn rotation_changes_no_step(id: Str, one: Interview, other: Interview) {
+  require one.opening.site.junction == other.opening.site.junction
+  require identical(one.answers, other.answers) and one.approval is none and other.approval is none
+  claim if progress(id, one) returns first {
+    if progress(id, other) returns second {
+      first.status == second.status and first.next_question?.id == second.next_question?.id
+    }
+  }
 }
 
 fn Progress.show_statement(edit self, status: Status, statement_json: Str) {

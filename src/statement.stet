@@ -24,6 +24,21 @@ pub fn draft(site: Site, answers: Answers, fitting: Fit) -> Statement? {
   claim (result is none)
     == (fitting.is_empty() or inquiry.next_question(fitting, answers) is not none)
 
+  // It has the finding about each question, and no other line.
+  claim if result is some(drafted) {
+    every question in inquiry.questions(site.junction) {
+      drafted.lines.has(line(site, question, inquiry.finding(fitting, answers, question)))
+    }
+  }
+
+  claim if result is some(drafted) {
+    every shown in drafted.lines {
+      any question in inquiry.questions(site.junction) {
+        shown == line(site, question, inquiry.finding(fitting, answers, question))
+      }
+    }
+  }
+
   if fitting.is_empty() or inquiry.next_question(fitting, answers) is not none { return none }
 
   picture = diagram.diagram(site, fitting)
