@@ -50,3 +50,19 @@ pub fn random_collision(junction: Junction, edit rng: random.Rng) -> List<Fact> 
 
   truth
 }
+
+const blaming: List<Text> = [
+  "fault", "blame", "liab", "fail", "wrong", "should", "caus", "hit", "struck", "priority",
+  "careless", "into", "responsib", "neglig", "guilt", "illegal", "ought", "give way", "sudden",
+]
+
+pub fn blames(text: Str) -> Bool { blaming.any(word => text.lower_ascii().contains(word)) }
+
+// The text in lower case, with the two vehicles' names changed over. `member` is what it calls the
+// member's.
+pub fn with_names_swapped(text: Str, member: Str = "the member's vehicle") -> Text {
+  text.lower_ascii()
+    .replace(member, "#")
+    .replace("the other vehicle", member)
+    .replace("#", "the other vehicle")
+}

@@ -1,7 +1,10 @@
 import random
 import ./compass { Direction }
 import ./junction { Junction }
-import ./examples { account, answers_of, any_junction, crossroads, fact, random_collision }
+import ./driving { driven_collision }
+import ./examples {
+  account, answers_of, any_junction, blames, crossroads, fact, random_collision, with_names_swapped,
+}
 
 fn draft_of(site: Site, answers: Answers) -> Statement? {
   draft(site, answers, fit.fit(site.junction, answers.facts()))
@@ -92,5 +95,74 @@ test "rotating the junction changes only the names of its roads" {
         expect after == before
       }
     }
+  }
+}
+
+// What a driver tells of a collision, if they're unsure of some of it.
+fn partial_account(junction: Junction, edit rng: random.Rng) -> List<Fact> {
+  driven_collision(junction, edit rng)
+    .filter(it => rng.chance(if it.question.topic.is_main { 0.85 } else { 0.3 }))
+}
+
+fn statement_of(site: Site, given: [Fact]) -> Statement {
+  draft_of(site, finished(site, given)) else panic("no statement")
+}
+
+fn swapped(given: [Fact]) -> List<Fact> {
+  given.map(it => fact(it.question.vehicle.counterpart(), it.question.topic, it.value))
+}
+
+test "swapping the two vehicles' answers swaps the statement's findings" {
+  set_time_limit(120s)
+  site = Site { junction: any_junction() }
+  var rng = random.new(12)
+  for _ in 0..20 {
+    given = partial_account(site.junction, edit rng)
+    (told, retold) = (statement_of(site, given), statement_of(site, swapped(given)))
+    expect told.lines.size == retold.lines.size
+    for at, before in told.lines {
+      after = retold.lines[(at + told.lines.size / 2) % told.lines.size]
+      expect after.basis == before.basis and after.values == before.values
+      expect after.text.lower_ascii() == with_names_swapped(before.text)
+    }
+
+    // Nor does the diagram settle more about one vehicle than it would about the other.
+    expect diagram_note(told.diagram) == diagram_note(retold.diagram)
+    expect told.diagram.sketch.map(it => (it.member.path is none, it.other.path is none))
+      == retold.diagram.sketch.map(it => (it.other.path is none, it.member.path is none))
+  }
+}
+
+test "the text marks just what the member didn't say, and blames nobody" {
+  set_time_limit(120s)
+  site = Site { junction: any_junction() }
+  var rng = random.new(13)
+  for _ in 0..20 {
+    given = partial_account(site.junction, edit rng)
+    told = statement_of(site, given)
+    [_, member, other, _] = told.text.split_text("\n\n").list() else panic("it has four paragraphs")
+    expect member.lines() + other.lines() == told.lines.map(it => it.text[..])
+
+    said = given.map(it => wording.sentence(site, :statement, it))
+    for Line { basis, text, .. } in told.lines {
+      expect (basis is :stated) == said.has(text)
+      expect (basis is :inferred) == text.starts_with("[Inferred] ")
+      expect (basis is :unknown) == text.starts_with("It isn't known ")
+    }
+
+    expect not blames(told.text.replace("It makes no finding about responsibility.", ""))
+  }
+}
+
+test "neither note about the diagram blames or names a vehicle" {
+  head_on = account(:member, :south, :going_straight, :front)
+    + account(:other, :north, :going_straight, :front)
+  notes = [head_on, head_on + [fact(:member, :lane, :lane(:own_side))]].map(given => {
+    Text(statement_of(Site { junction: crossroads }, given).text.cut_last('\n').1 else "")
+  })
+
+  expect notes[0].contains("only the roads") and notes[1].contains("is inferred too")
+  for note in notes {
+    expect not blames(note) and not note.contains("member") and not note.contains("other")
   }
 }

@@ -1,4 +1,4 @@
-import ./examples { crossroads, fact }
+import ./examples { blames, crossroads, fact, with_names_swapped }
 
 test "a road is named by the real compass" {
   site = Site {
@@ -41,22 +41,22 @@ test "an answer's sentence says left or right just when its id does" {
   }
 }
 
-test "both vehicles get the same words, and none of them blames" {
+// Every question and answer about a vehicle in an interview, or every phrase in a statement.
+fn all_words(voice: Voice, vehicle: Vehicle) -> List<Text> {
   site = Site { junction: crossroads }
-  blaming = [
-    "fault", "blame", "liab", "fail", "wrong", "should", "caus", "hit", "struck", "priority",
-    "careless", "into",
-  ]
-  for topic in facts.Topic.all {
-    for value in topic.values() {
-      (member, other) = (
-        sentence(site, :statement, fact(:member, topic, value)).lower_ascii(),
-        sentence(site, :statement, fact(:other, topic, value)).lower_ascii(),
-      )
+  facts.Topic.all.flat_map(topic => {
+    question = Question { vehicle, topic }
+    var words = topic.values().map(value => sentence(site, voice, Fact { question, value }))
+    words.push(if voice is :interview { prompt(question) } else { subject(question) })
+    words
+  })
+}
 
-      expect member.replace("member's", "A").replace("other", "B")
-        == other.replace("other", "A").replace("member's", "B")
-      expect not blaming.any(word => member.contains(word))
-    }
+test "both vehicles get the same words, and none of them blames" {
+  (voice, name) = each((Voice.interview, "your vehicle"), (Voice.statement, "the member's vehicle"))
+  (member, other) = (all_words(voice, :member), all_words(voice, :other))
+  expect member.map(it => with_names_swapped(it, name)) == other.map(it => it.lower_ascii())
+  for words in member {
+    expect words.lower_ascii().contains(name) and not blames(words)
   }
 }
