@@ -1,7 +1,9 @@
 import random
 import ./contact { Zone }
+import ./driving { driven_collision }
 import ./examples { account, any_junction, crossroads, fact, random_collision }
 import ./facts { Fact }
+import ./junction { Junction }
 
 fn sketch_of(site: Site, given: [Fact]) -> Sketch? {
   diagram(site, fit.fit(site.junction, given)).sketch
@@ -71,11 +73,7 @@ fn Figure.keeps_out(self, other: Figure) -> Bool {
   })
 }
 
-test "the drawn vehicles touch at the dents, and don't overlap" {
-  set_time_limit(120s)
-  junction = any_junction()
-  var rng = random.new(each(4, 5, 6))
-  truth = random_collision(junction, edit rng)
+fn expect_sketched(junction: Junction, truth: [Fact]) {
   for rotation in [0, 17, 90, 225, 359] {
     drawn = sketch_of(Site { junction, rotation }, truth) else panic("no sketch")
     for Fact { question, value } in truth {
@@ -85,4 +83,13 @@ test "the drawn vehicles touch at the dents, and don't overlap" {
 
     expect drawn.member.keeps_out(drawn.other) or drawn.other.keeps_out(drawn.member)
   }
+}
+
+test "the drawn vehicles touch at the dents, and don't overlap" {
+  set_time_limit(120s)
+  junction = any_junction()
+  var rng = random.new(each(4, 5, 6))
+  truths = [random_collision(junction, edit rng)]
+    + List.filled_by(30, _ => driven_collision(junction, edit rng))
+  for truth in truths { expect_sketched(junction, truth) }
 }
