@@ -7,7 +7,7 @@ import server/saved_state { Tx }
 import ./state { Interview, Job, State }
 
 // Who is asking. Their job is looked up for each request, so it ends as soon as it's taken away.
-pub check Viewer { pub readonly id: Text, job: Job? }
+pub check Viewer { pub readonly id: Text, pub readonly job: Job? }
 
 pub fn viewer_for(state: State, caller: http.SignedIn<Text>) -> Viewer {
   claim result.id == caller.id and result.job == state.staff.get(caller.id)
@@ -55,6 +55,12 @@ pub fn read_approved(viewer: Viewer, stored: Private<Interview>) -> Interview? {
 // Anyone else's interview gets 404, as if it didn't exist.
 pub fn interview(state: State, viewer: Viewer, id: Str) -> Interview {
   error.found(read_interview(viewer, error.found(state.interviews.get(id))))
+}
+
+// To a claims handler, one that isn't approved gets 404 too.
+pub fn approved_interview(state: State, viewer: Viewer, id: Str) -> Interview {
+  viewer.check_job(:handler)
+  error.found(read_approved(viewer, error.found(state.interviews.get(id))))
 }
 
 // Changes an interview on behalf of its member, who is the only one who may speak in it.

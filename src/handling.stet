@@ -1,5 +1,4 @@
 // The routes by which a claims handler reads approved statements.
-import error
 import json { Json, RawJson }
 import server/http { Request, SignedIn }
 import server/verbs { Verbs }
@@ -33,9 +32,7 @@ data Approved is Json { interview: Summary, statement: RawJson, fingerprint: Tex
 
 fn show(caller: SignedIn<Text>, request: Request, id: Str) -> Approved {
   database.read(request, state => {
-    viewer = access.viewer_for(state, caller)
-    viewer.check_job(:handler)
-    interview = error.found(access.read_approved(viewer, error.found(state.interviews.get(id))))
+    interview = access.approved_interview(state, access.viewer_for(state, caller), id)
     approval = interview.approval else panic("a handler is given only approved interviews")
     Approved {
       interview: interviews.summary(id, interview),

@@ -15,6 +15,7 @@ import ./answering
 import ./approving
 import ./interviews
 import ./handling
+import ./privacy
 import ./staff
 import ./state { admin_role, database }
 

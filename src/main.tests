@@ -442,7 +442,13 @@ test "nobody but its agent can tell that Ann has an unapproved interview" with s
   set_time_limit(5m)
   two_worlds.run(with_server, worlds => {
     (ann, al) = (sign_up("ann"), hire("al", "agent"))
-    outsiders = [sign_up("bo"), hire("amy", "agent"), hire("hal", "handler"), anonymous()]
+    outsiders = [
+      sign_up("bo"),
+      hire("amy", "agent"),
+      hire("hal", "handler"),
+      log_in("boss"),
+      anonymous(),
+    ]
     secret = worlds.secretly(owner: ann, outsiders, () => {
       tell_story(ann, "/interviews/{open(al, "ann").text_at("id")}")
     })
