@@ -10,6 +10,7 @@ import ./diagram { Diagram, Xy }
 import ./driving { driven_collision }
 import ./examples { any_junction }
 import ./junction { Junction }
+import ./progress { QuestionView }
 import ./site { Site }
 import ./wording
 
@@ -157,6 +158,28 @@ test "answers that can't fit are kept and shown until the member changes one" wi
     expect ann.delete("{path}/answers/member.touched").text_at("next_question.id")
       == "member.touched"
     expect say(ann, path, "member.touched", "right").text_at("status") == "ready"
+  })
+}
+
+test "each option is kept as it was given, and leaves the other answers alone" with scenarios {
+  set_time_limit(120s)
+  with_server(() => {
+    (ann, path) = begin(`,"rotation":45`)
+    questions = json.decode<List<QuestionView>>(ann.get("{path}/questions").json_at("questions"))
+    var given = List<(Text, Text, Text)>()
+    for question in questions {
+      for at, option in question.options.reversed() {
+        if at > 0 { _ = given.pop() }
+        given.push((question.id, option.value, option.text))
+        reply = say(ann, path, question.id, option.value)
+        expect reply.int_at("answers.size") == given.size
+        for index, answer in given {
+          shown =
+            ["question", "value", "text"].map(field => reply.text_at("answers.{index}.{field}"))
+          expect (shown[0], shown[1], shown[2]) == answer
+        }
+      }
+    }
   })
 }
 

@@ -35,6 +35,9 @@ fn option(site: Site, question: Question, answer: Answer) -> Option {
 }
 
 pub fn answer_with_id(site: Site, question: Question, id: Str) -> Answer? {
+  // The answer that's saved is the one that's shown with this id, and never a near match.
+  claim if result is some(answer) { option(site, question, answer).value == id }
+
   options(site, question).first_where(answer => option(site, question, answer).value == id)
 }
 

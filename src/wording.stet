@@ -11,6 +11,8 @@ import ./site { Site }
 pub fn question_id(question: Question) -> Text { "{question.vehicle.name}.{question.topic.name}" }
 
 pub fn question_with_id(id: Str) -> Question? {
+  claim if result is some(question) { question_id(question) == id }
+
   all_questions.first_where(question => question_id(question) == id)
 }
 
