@@ -53,7 +53,18 @@ pub fn Fit.values(self, question: Question) -> List<Value> {
   question.topic.values().filter(value => parts.any(part => part.value(question.topic) == value))
 }
 
+spec fn Part.agrees_with(self, given: [Fact], vehicle: Vehicle) -> Bool {
+  every fact in given {
+    fact.question.vehicle != vehicle or @value(fact.question.topic) == fact.value
+  }
+}
+
 pub fn fit(junction: Junction, given: [Fact]) -> Fit {
+  // No answer is bent or set aside to make a part fit.
+  claim every vehicle: Vehicle {
+    every part in result.parts(vehicle) { part.agrees_with(given, vehicle) }
+  }
+
   paired(candidates(junction, given, :member), candidates(junction, given, :other))
 }
 
@@ -91,30 +102,119 @@ fn allows_movement(given: [Fact], movement: Movement) -> Bool {
     and allows(given, :next_lane, :lane(movement.next_lane))
 }
 
-// The parts that agree with what's given about one vehicle.
+// The rest of a part, which can go with any pose.
+data Detail { other_side: Side, motion: Motion, zone: Zone }
+
+fn allows_detail(given: [Fact], detail: Detail) -> Bool {
+  allows(given, :other_side, :side(detail.other_side))
+    and allows(given, :motion, :motion(detail.motion))
+    and allows(given, :touched, :zone(detail.zone))
+}
+
+fn allowed_details(given: [Fact]) -> List<Detail> {
+  claim every detail: Detail { result.has(detail) == allows_detail(given, detail) }
+
+  every_detail = Side.all.flat_map(other_side => {
+    Motion.all.flat_map(motion => Zone.all.map(zone => Detail { other_side, motion, zone }))
+  })
+
+  every_detail.filter(detail => allows_detail(given, detail))
+}
+
+spec fn Part.is_on(self, junction: Junction, track: Track) -> Bool {
+  @movement == track.movement
+    and track.poses.has(@body.pose)
+    and @place == junction.layout.place(@body.pose.at, @body.pose.travel)
+}
+
+spec fn Part.has_one_of(self, details: [Detail]) -> Bool {
+  details.has(Detail { other_side: @other_side, motion: @body.motion, zone: @body.zone })
+}
+
+// Whether the answers allow all that a part has apart from its movement.
+spec fn Part.is_allowed(self, given: [Fact], details: [Detail]) -> Bool {
+  allows(given, :place, :place(@place)) and @has_one_of(details)
+}
+
+// Every part on the junction's tracks that agrees with what's given about one vehicle.
 fn candidates(junction: Junction, about_both: [Fact], vehicle: Vehicle) -> List<Part> {
+  claim every part: Part {
+    result.has(part)
+      == (part.agrees_with(about_both, vehicle)
+        and movements.tracks(junction).any(track => part.is_on(junction, track)))
+  }
+
   given = about_both.filter(fact => fact.question.vehicle == vehicle)
-  motions = Motion.all.filter(motion => allows(given, :motion, :motion(motion)))
-  zones = Zone.all.filter(zone => allows(given, :touched, :zone(zone)))
-  sides = Side.all.filter(side => allows(given, :other_side, :side(side)))
+  (tracks, details) = (movements.tracks(junction), allowed_details(given))
+  prove every part: Part {
+    part.agrees_with(about_both, vehicle)
+      == (allows_movement(given, part.movement) and part.is_allowed(given, details))
+  }
 
   var parts = List<Part>()
-  for Track { movement, poses, .. } in movements.tracks(junction) {
-    if not allows_movement(given, movement) { continue }
-    for pose in poses {
-      place = junction.layout.place(pose.at, pose.travel)
-      if not allows(given, :place, :place(place)) { continue }
-      for other_side in sides {
-        for motion in motions {
-          for zone in zones {
-            parts.push(Part { movement, body: Body { pose, motion, zone }, place, other_side })
-          }
-        }
-      }
+  for done, track in tracks {
+    invariant every part: Part {
+      parts.has(part)
+        == (part.agrees_with(about_both, vehicle)
+          and tracks[..done].any(it => part.is_on(junction, it)))
+    }
+
+    if allows_movement(given, track.movement) {
+      add_track(edit parts, junction, track, given, details)
     }
   }
 
   parts
+}
+
+fn add_track(
+  edit parts: List<Part>,
+  junction: Junction,
+  track: Track,
+  given: [Fact],
+  details: [Detail],
+) {
+  claim every part: Part {
+    parts.has(part)
+      == ((old parts).has(part)
+        or (part.is_on(junction, track) and part.is_allowed(given, details)))
+  }
+
+  for done, pose in track.poses {
+    invariant every part: Part {
+      parts.has(part)
+        == ((old parts).has(part)
+          or (part.is_on(junction, track)
+            and part.is_allowed(given, details)
+            and track.poses[..done].has(part.body.pose)))
+    }
+
+    place = junction.layout.place(pose.at, pose.travel)
+    if allows(given, :place, :place(place)) {
+      add_pose(edit parts, track.movement, pose, place, details)
+    }
+  }
+}
+
+fn add_pose(
+  edit parts: List<Part>,
+  movement: Movement,
+  pose: Pose,
+  place: Place,
+  details: [Detail],
+) {
+  claim every part: Part {
+    parts.has(part)
+      == ((old parts).has(part)
+        or (part.movement == movement
+          and part.body.pose == pose
+          and part.place == place
+          and part.has_one_of(details)))
+  }
+
+  for Detail { other_side, motion, zone } in details {
+    parts.push(Part { movement, body: Body { pose, motion, zone }, place, other_side })
+  }
 }
 
 // Two parts can pair only if they agree on where each vehicle came from.
@@ -126,6 +226,8 @@ fn Part.roads(self) -> Roads { Roads { own: @movement.from, other: @other_road()
 fn Part.run_key(self) -> (Side, Direction, Pose) { (@other_side, @movement.from, @body.pose) }
 
 fn with_a_partner(parts: [Part], partners: [Part]) -> List<Part> {
+  claim every part in result { parts.has(part) }
+
   if partners.is_empty() { return [] }
 
   var offered = Map<Roads, Map<Reach, Surfaces>>()
