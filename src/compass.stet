@@ -38,14 +38,16 @@ pub fn Direction.seen_from(self, heading: Direction) -> Eighths {
 // always an odd number from its road's centre line.
 pub data Point { x: Coordinate, y: Coordinate }
 
-// No plan is nearly this wide, and sums of these can't overflow.
-pub type Coordinate = Int where -1000 <= it <= 1000
+// No plan is nearly this wide. It's one byte because a search holds a great many points.
+pub type Coordinate = i8 where -60 <= it <= 60
+
+pub fn point(x: Int, y: Int) -> Point { Point { x: i8(x), y: i8(y) } }
 
 pub const centre = Point { x: 0, y: 0 }
 
 // A diagonal step goes one unit along each axis.
 pub fn Point.moved(self, direction: Direction, steps: Int) -> Point {
-  Point { x: @x + direction.x * steps, y: @y + direction.y * steps }
+  point(@x + direction.x * steps, @y + direction.y * steps)
 }
 
 // The point that's `ahead` of the centre and `right` of it, for a vehicle with this heading.

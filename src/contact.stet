@@ -1,6 +1,6 @@
 // Whether two dents fit together. A vehicle is a rectangle, and two can touch only if the touched
 // parts face each other and the vehicles' movement could have brought them together.
-import ./compass { Direction, Eighths, Point }
+import ./compass { Direction, Eighths, Point, point }
 
 // A part of a vehicle's body. `angle` is where it lies, clockwise from that vehicle's own heading.
 pub table Zone | angle: Eighths {
@@ -25,7 +25,7 @@ pub data Pose { at: Point, heading: Direction, travel: Direction, swings: Bool =
 pub data Reach { at: Point, leeway: Point, swings: Bool }
 
 pub fn Pose.reach(self) -> Reach {
-  Reach { at: @at, leeway: Point { x: @travel.x.abs(), y: @travel.y.abs() }, swings: @swings }
+  Reach { at: @at, leeway: point(@travel.x.abs(), @travel.y.abs()), swings: @swings }
 }
 
 // Two paths that don't meet can still be close enough, if a vehicle on one of them swings.

@@ -3,7 +3,7 @@ fn body(heading: Direction, zone: Zone, motion: Motion = :forward) -> Body {
 }
 
 fn Body.at(self, x: Int, y: Int) -> Body {
-  Body { ..self, pose: Pose { ..@pose, at: Point { x, y } } }
+  Body { ..self, pose: Pose { ..@pose, at: point(x, y) } }
 }
 
 test "a vehicle that comes from the right touches the right side" {

@@ -29,7 +29,7 @@ pub Diagram is Json { writes_null = true }
 pub fn diagram(site: Site, fitting: Fit) -> Diagram {
   layout = site.junction.layout
   (x, y) = (layout.reach(:east), layout.reach(:north))
-  corners = [Point { x: -x, y }, Point { x, y }, Point { x, y: -y }, Point { x: -x, y: -y }]
+  corners = [(-x, y), (x, y), (x, -y), (-x, -y)].map(it => compass.point(it.0, it.1))
   Diagram {
     junction: corners.map(corner => on_map(site, corner)),
     island_radius: if layout is :roundabout { 2 * half_lane_cm } else { none },
@@ -118,7 +118,8 @@ fn on_body(site: Site, contact: Xy, body: Body, ahead: Int, right: Int) -> Xy {
 }
 
 fn on_map(site: Site, point: Point) -> Xy {
-  (x, y) = rotated(F64(point.x * half_lane_cm), F64(point.y * half_lane_cm), site.rotation)
+  (x, y) =
+    rotated(F64(Int(point.x) * half_lane_cm), F64(Int(point.y) * half_lane_cm), site.rotation)
   Xy { x: whole(x), y: whole(y) }
 }
 
