@@ -62,22 +62,30 @@ A statement has its `text`, its `lines` (each `stated`, `inferred` or `unknown`)
 
 ## What's proved
 
-- Turning both vehicles by any multiple of 45°, or swapping them, doesn't change whether two dents fit. Two stopped vehicles never fit, and nor do two left sides, or two right sides, of vehicles that point the same way.
-- Giving or withdrawing an answer changes no other, and the list of answers for the search leaves none out. No route lets anyone but the member change an interview or discard its answers, or lets anyone change its layout.
-- The search finds a conflict exactly when it finds no fit. Each one is made of answers that the member gave, and has no fit by itself.
-- A follow-up question has at least two answers that still fit, and there's no statement while such a question is open or nothing fits.
-- A finding counts as stated exactly when the member said it. An inferred one is true of everything that the search kept, and its sentence begins "[Inferred]".
-- The check on an approval passes only a draft of the interview as it stands, with the fingerprint that was sent. No route changes or removes an approved interview.
-- A saved interview is opened only for its member, for its agent while they hold that job, or for a handler once it's approved. That trusts the library's sign-in and store.
+The numbers are those of the rules in NOTES.md. A proof covers the calls that return, and not those that panic.
+
+- **Left and right (1).** Whether two dents fit doesn't change if the vehicles are swapped, if the plan is given a quarter turn, or if two at one point are turned by any multiple of 45°. Two stopped vehicles never fit, and nor do two left sides, or two right sides, of vehicles that point the same way. Given the same answers, an interview has the same status and next question at any rotation.
+- **Answers (2).** Giving or withdrawing an answer changes no other. A question or an option is only found by its exact id, and an interview's view lists every answer. No route lets anyone but the member change an interview or discard its answers, or lets anyone change its layout.
+- **Conflicts (2).** An unapproved interview shows a conflict exactly when the search finds no fit. Each one is made of answers that the member gave, and has no fit by itself.
+- **The search (3).** For each vehicle it starts from every position on the layout's paths that agrees with all the answers about it, and it keeps none that goes against an answer. The proof stops there: pairing the two vehicles is only tested.
+- **Follow-ups (3).** Any definite answer to one rules out a lane movement, or a place along one, that the search had kept. There's no statement while such a question is open or nothing fits.
+- **Findings (4).** A statement's lines are exactly the findings about the layout's questions. One counts as stated exactly when the member said it. An inferred one is true of everything that the search kept, and its sentence begins "[Inferred]".
+- **Approval (6).** The statement that's drafted for approval is the one that the interview's view shows, with that statement's fingerprint. The check on an approval passes just when the draft is of the interview as it stands and has the fingerprint that was sent. No route changes or removes an approved interview, and its view shows the saved statement.
+- **Privacy (7).** A saved interview is opened only for its member, for its agent while they hold that job, or for a handler once it's approved. Anyone else who tries to read, change or discard it by its id gets the same refusal as if it didn't exist. That trusts the library's sign-in and store, and each handler to pass on the real caller. It says nothing of timing.
 
 ## What's only tested
 
-- The search that those proofs rely on. It's compared with a plain search of every pair, with rotated and mirrored junctions, and with everyday collisions. Whether the lane movements cover real driving is a matter of judgement.
-- That rotating a junction changes only its roads' names and its coordinates. The search isn't given the rotation at all.
-- That every answer in a conflict is needed for it.
-- The wording, including that both vehicles get the same words and that none of them blames.
+- **That real collisions fit (3, 4).** src/driving.tests drives two rectangles along smooth paths until they touch, with none of the program's geometry, and 48,000 true accounts have to fit. In a run of 12 million, 15 didn't, and NOTES.md says which kind. Its vehicles keep to the road, turn inside the junction and don't skid. Nobody who handles claims has checked it against real cases.
+- **That impossible collisions don't fit (2).** This rests on everyday examples. The search errs toward allowing a contact, so a muddled left or right isn't always caught.
+- **The pairing of the two vehicles (3).** It's compared with a plain search, and with rotated and mirrored junctions.
+- **The rest of rotation (1).** Whole interviews go through the routes at two rotations, on every layout. Their options, conflicts, movements and statements have to match apart from compass points, and their diagrams have to be the same one turned.
+- **That a conflict needs each of its answers, and that the other answers fit (2),** on every layout and with follow-ups.
+- **The wording (4, 5).** The text is made of the lines, each with the right mark. Both vehicles get the same words, and swapping their answers swaps the findings. No question, sentence or note has a word from a list of blaming ones. Roads' names are the agent's own words, and aren't checked for blame.
 - That the drawn vehicles touch at their dents and don't overlap.
-- That the routes pass on these results unchanged, and that the draft which is approved is the one that was shown.
-- Requests that overlap, and an approval's survival of crashes and disk faults.
+- That each route calls the proved functions with what it was sent, and accepts a valid request.
+- That no list, and no other reply, tells an outsider of an unapproved interview (7).
+- Requests that overlap, and an approval's survival of crashes and disk faults (2, 6).
+
+## What's checked as it runs
 
 That only the administrator gives out jobs is checked on every change.
