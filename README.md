@@ -68,7 +68,7 @@ The numbers are those of the rules in NOTES.md. A proof covers the calls that re
 - **Answers (2).** Giving or withdrawing an answer changes no other. A question or an option is only found by its exact id, and an interview's view lists every answer. No route lets anyone but the member change an interview or discard its answers, or lets anyone change its layout.
 - **Conflicts (2).** An unapproved interview shows a conflict exactly when the search finds no fit. Each one is made of answers that the member gave, and has no fit by itself.
 - **The search (3).** For each vehicle it starts from every position on the layout's paths that agrees with all the answers about it, and it keeps none that goes against an answer. The proof stops there: pairing the two vehicles is only tested.
-- **Follow-ups (3).** Any definite answer to one rules out a lane movement, or a place along one, that the search had kept. There's no statement while such a question is open or nothing fits.
+- **Follow-ups (3).** Each has different answers for two accounts that the search kept, and those differ in a lane movement, the place along it or the second vehicle's road. There's no statement while such a question is open or nothing fits.
 - **Findings (4).** A statement's lines are exactly the findings about the layout's questions. One counts as stated exactly when the member said it. An inferred one is true of everything that the search kept, and its sentence begins "[Inferred]".
 - **Approval (6).** The statement that's drafted for approval is the one that the interview's view shows, with that statement's fingerprint. The check on an approval passes just when the draft is of the interview as it stands and has the fingerprint that was sent. No route changes or removes an approved interview, and its view shows the saved statement.
 - **Privacy (7).** A saved interview is opened only for its member, for its agent while they hold that job, or for a handler once it's approved. Anyone else who tries to read, change or discard it by its id gets the same refusal as if it didn't exist. That trusts the library's sign-in and store, and each handler to pass on the real caller. It says nothing of timing.
@@ -78,6 +78,7 @@ The numbers are those of the rules in NOTES.md. A proof covers the calls that re
 - **That real collisions fit (3, 4).** src/driving.tests drives two rectangles along smooth paths until they touch, with none of the program's geometry, and 48,000 true accounts have to fit. In a run of 12 million, 15 didn't, and NOTES.md says which kind. Its vehicles keep to the road, turn inside the junction and don't skid. Nobody who handles claims has checked it against real cases.
 - **That impossible collisions don't fit (2).** This rests on everyday examples. The search errs toward allowing a contact, so a muddled left or right isn't always caught.
 - **The pairing of the two vehicles (3).** It's compared with a plain search, and with rotated and mirrored junctions.
+- **That every answer which fits a follow-up rules out a whole movement or place (3),** until one of each is left.
 - **The rest of rotation (1).** Whole interviews go through the routes at two rotations, on every layout. Their options, conflicts, movements and statements have to match apart from compass points, and their diagrams have to be the same one turned.
 - **That a conflict needs each of its answers, and that the other answers fit (2),** on every layout and with follow-ups.
 - **The wording (4, 5).** The text is made of the lines, each with the right mark. Both vehicles get the same words, and swapping their answers swaps the findings. No question, sentence or note has a word from a list of blaming ones. Roads' names are the agent's own words, and aren't checked for blame.

@@ -180,6 +180,7 @@ pub proof fn turning_changes_nothing(one: Body, other: Body, eighths: Eighths) {
   require one.pose.at == other.pose.at or not (one.pose.swings or other.pose.swings)
   claim can_touch(one.turned(eighths), other.turned(eighths)) == can_touch(one, other)
 
+  // Before and after the turn, only the dents matter.
   on_the_spot(one, other)
   on_the_spot(one.turned(eighths), other.turned(eighths))
   prove dents_meet(one.turned(eighths), other.turned(eighths)) == dents_meet(one, other) by {

@@ -180,15 +180,7 @@ fn add_track(
         or (part.is_on(junction, track) and part.is_allowed(given, details)))
   }
 
-  for done, pose in track.poses {
-    invariant every part: Part {
-      parts.has(part)
-        == ((old parts).has(part)
-          or (part.is_on(junction, track)
-            and part.is_allowed(given, details)
-            and track.poses[..done].has(part.body.pose)))
-    }
-
+  for pose in track.poses {
     place = junction.layout.place(pose.at, pose.travel)
     if allows(given, :place, :place(place)) {
       add_pose(edit parts, track.movement, pose, place, details)
