@@ -1,7 +1,6 @@
 // Drives two rectangles along smooth paths until they touch, and says what each driver would
 // truthfully answer. It works in metres, and mustn't use the program's own lanes, tracks or test of
 // contact, since it's here to find what those leave out.
-import arrays
 import math { pi }
 import random { Rng }
 import ./compass { Direction }
@@ -235,13 +234,16 @@ fn Spot.extent(self, way: Vector) -> F64 {
 // The way that one of this vehicle's sides or ends faces, and how far beyond it the other lies.
 data Gap { way: Vector, width: F64 }
 
-fn Spot.gap_to(self, other: Spot) -> Gap {
-  apart = other.at.minus(@at)
-  [lengthwise, sideways] = arrays.map([@heading, @heading.right()], axis => Gap {
-    way: if apart.dot(axis) > 0.0 { axis } else { axis.times(-1.0) },
-    width: apart.dot(axis).abs() - @extent(axis) - other.extent(axis),
-  })
+fn Spot.gap_along(self, axis: Vector, other: Spot) -> Gap {
+  apart = other.at.minus(@at).dot(axis)
+  Gap {
+    way: if apart > 0.0 { axis } else { axis.times(-1.0) },
+    width: apart.abs() - @extent(axis) - other.extent(axis),
+  }
+}
 
+fn Spot.gap_to(self, other: Spot) -> Gap {
+  (lengthwise, sideways) = (@gap_along(@heading, other), @gap_along(@heading.right(), other))
   if lengthwise.width > sideways.width { lengthwise } else { sideways }
 }
 
@@ -291,12 +293,11 @@ table zone_at(ahead: Int, right: Int) -> Zone {
 // The dent of a vehicle that's pressed in a direction. It's a side or an end if that lies within
 // 3° of flat against the other vehicle, and otherwise a corner.
 fn Spot.zone_facing(self, way: Vector) -> Zone {
-  [ahead, right] = arrays.map([@heading, @heading.right()], axis => {
-    share = axis.dot(way)
-    if share.abs() < 3.0.to_radians().sin() { 0 } else if share > 0.0 { 1 } else { -1 }
-  })
+  zone_at(lean(@heading.dot(way)), lean(@heading.right().dot(way)))
+}
 
-  zone_at(ahead, right)
+fn lean(sine: F64) -> Int {
+  if sine.abs() < 3.0.to_radians().sin() { 0 } else if sine > 0.0 { 1 } else { -1 }
 }
 
 fn Car.place_of(self, junction: Junction, point: Vector, time: F64) -> Place {
