@@ -80,6 +80,30 @@ test "of two that meet head on, one is over the centre line" {
   expect found.values(Question { vehicle: :other, topic: :lane }) == [:lane(:oncoming_side)]
 }
 
+test "a vehicle on the oncoming side of a wide road may be in either of its lanes" {
+  // It turns out of the side road into the nearest lane, where traffic comes toward it.
+  junction = Junction { layout: :wide_t_junction, drives_on: :left }
+  given = account(:member, :east, :going_straight, :front, :stopped)
+    + account(:other, :south, :turning_right, :front)
+    + [fact(:member, :place, :place(:before_junction))]
+  expect fit(junction, given)
+    .values(Question { vehicle: :member, topic: :lane })
+    .has(:lane(:left_lane))
+}
+
+test "a U-turn may begin or end on the oncoming side" {
+  junction = Junction { layout: :wide_crossroads, drives_on: :left }
+  on_oncoming_side = fact(:other, each(Topic.lane, :next_lane), :lane(:oncoming_side))
+  expect can_fit(junction, account(:other, :west, :turning_back, :front) + [on_oncoming_side])
+}
+
+test "a vehicle may change lanes on its way to make a U-turn" {
+  junction = Junction { layout: :wide_crossroads, drives_on: :left }
+  given =
+    account(:member, :west, :moving_right, :right) + account(:other, :west, :going_straight, :left)
+  expect can_fit(junction, given + [fact(:member, :to, :road(:west))])
+}
+
 test "two vehicles that turn past each other can touch, though their paths don't meet" {
   junction = Junction { layout: :wide_t_junction, drives_on: :right }
   given = account(:member, :south, :turning_left, :left)
