@@ -83,8 +83,10 @@ fn lanes(junction: Junction, road: Direction) -> List<(Lane, F64)> {
   match (junction.drives_on, is_wide) {
     (:left, false) => [(:own_side, -1.8), (:oncoming_side, 1.8)]
     (:right, false) => [(:oncoming_side, -1.8), (:own_side, 1.8)]
-    (:left, true) => [(:left_lane, -5.4), (:right_lane, -1.8), (:oncoming_side, 1.8)]
-    (:right, true) => [(:oncoming_side, -1.8), (:left_lane, 1.8), (:right_lane, 5.4)]
+    (:left, true) =>
+      [(:left_lane, -5.4), (:right_lane, -1.8), (:oncoming_side, 1.8), (:oncoming_side, 5.4)]
+    (:right, true) =>
+      [(:oncoming_side, -5.4), (:oncoming_side, -1.8), (:left_lane, 1.8), (:right_lane, 5.4)]
   }
 }
 
@@ -121,17 +123,17 @@ fn random_route(junction: Junction, edit rng: Rng) -> Route? {
   var path: List<Spot> = [spot(inward, -near - road_length, entry)]
   match manoeuvre {
     :going_straight => {
-      if lane != next_lane { return none }
+      if entry_middle != exit_middle { return none }
       path.extend([spot(inward, -near, entry), spot(inward, far, entry)])
     }
     :turning_back => {
-      if lane is :oncoming_side or next_lane is :oncoming_side { return none }
+      if entry_middle == -exit_middle { return none }  // It would end in the lane that it's in.
 
       // A U-turn is two quarter turns, which meet at an apex inside the junction.
       (radius, start) = ((entry + exit).abs() / 2.0, between(edit rng, -near, near))
       apex = start + between(edit rng, lane_width / 2.0, radius)
       if apex > near - half_width { return none }
-      across = inward.right().times(-kerb(junction))
+      across = inward.right().times(-entry - exit).unit()
       path.push(spot(inward, start, entry))
       path.push(Spot { ..spot(inward, apex, (entry - exit) / 2.0), heading: across })
       path.push(spot(outward, -start, exit))
@@ -152,7 +154,6 @@ fn random_route(junction: Junction, edit rng: Rng) -> Route? {
 
 // The path is just the part during which the change is under way.
 fn lane_change(junction: Junction, from: Direction, to: Direction, edit rng: Rng) -> Route? {
-  if from == to { return none }
   length = between(edit rng, 7.0, 20.0)
   clear = between(edit rng, half_length, 5.0)
   (road, heading, start) = if side_of(to, from) is :ahead {
@@ -303,10 +304,10 @@ fn lean(sine: F64) -> Int {
 fn Car.place_of(self, junction: Junction, point: Vector, time: F64) -> Place {
   road = junction.layout.roads().first_where(it => point.dot(toward(it)) > edge(junction, it))
     else return :in_junction
-  is_leaving = if @route.movement.manoeuvre is :turning_back {
-    @progress(time) > F64(@route.path.size - 1) / 2.0
-  } else {
-    road != @route.movement.from
+  is_leaving = match @route.movement.manoeuvre {
+    :turning_back => @progress(time) > F64(@route.path.size - 1) / 2.0
+    :moving_left | :moving_right => @route.path[0].heading.dot(toward(road)) > -0.5
+    else => road != @route.movement.from
   }
 
   if is_leaving { :after_junction } else { :before_junction }

@@ -49,6 +49,59 @@ test "a turn ends at the far end of the lane that it names" {
   }
 }
 
+// The far end of each lane of a road, from one kerb to the other. It goes by the road's width, and
+// doesn't ask `lanes`, since it's here to find what that leaves out.
+fn lane_ends(junction: Junction, road: Direction) -> List<Point> {
+  each_way = junction.layout.lanes_each_way(road)
+  List.filled_by(
+    2 * each_way,
+    at => point_at(road, road_end(junction, road), 2 * (at - each_way) + 1),
+  )
+}
+
+fn junction_without_island() -> Junction {
+  Junction {
+    layout: each(Layout.all.filter(it => it is not :roundabout)),
+    drives_on: each(DrivingSide.all),
+  }
+}
+
+test "a path leads from every lane to every lane that a vehicle can turn into" {
+  junction = junction_without_island()
+  joined = Set.of(tracks(junction).map(it => (it.path[0], it.path[it.path.size - 1])))
+  for from in junction.layout.roads() {
+    for to in junction.layout.roads() {
+      for start in lane_ends(junction, from) {
+        for end in lane_ends(junction, to) {
+          // Straight across, a vehicle keeps to its lane. A U-turn needs two.
+          is_in_line = start.x == end.x or start.y == end.y
+          is_drivable = if to == from.opposite() { is_in_line } else { start != end }
+          expect joined.has((start, end)) == is_drivable
+        }
+      }
+    }
+  }
+}
+
+test "a vehicle can cross any line between lanes, on either of its roads, wherever it's bound" {
+  junction = junction_without_island()
+  crossed = Set.of(tracks(junction).map(it => (it.movement.from, it.movement.to, it.path)))
+  for from in junction.layout.roads() {
+    for to in junction.layout.roads() {
+      for one in lane_ends(junction, from) {
+        for other in lane_ends(junction, from).filter(it => is_beside(one, it)) {
+          expect crossed.has((from, to, [one, other.moved(from, -2)]))
+          expect crossed.has((to, from, [one.moved(from, -2), other]))
+        }
+      }
+    }
+  }
+}
+
+fn is_beside(one: Point, other: Point) -> Bool {
+  (one.x - other.x).abs() + (one.y - other.y).abs() == 2
+}
+
 test "no path leaves the road" {
   junction = any_junction()
   layout = junction.layout
