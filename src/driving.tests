@@ -83,10 +83,18 @@ fn lanes(junction: Junction, road: Direction) -> List<(Lane, F64)> {
   match (junction.drives_on, is_wide) {
     (:left, false) => [(:own_side, -1.8), (:oncoming_side, 1.8)]
     (:right, false) => [(:oncoming_side, -1.8), (:own_side, 1.8)]
-    (:left, true) =>
-      [(:left_lane, -5.4), (:right_lane, -1.8), (:oncoming_side, 1.8), (:oncoming_side, 5.4)]
-    (:right, true) =>
-      [(:oncoming_side, -5.4), (:oncoming_side, -1.8), (:left_lane, 1.8), (:right_lane, 5.4)]
+    (:left, true) => [
+      (:left_lane, -5.4),
+      (:right_lane, -1.8),
+      (:oncoming_side, 1.8),
+      (:oncoming_side, 5.4),
+    ]
+    (:right, true) => [
+      (:oncoming_side, -5.4),
+      (:oncoming_side, -1.8),
+      (:left_lane, 1.8),
+      (:right_lane, 5.4),
+    ]
   }
 }
 

@@ -14,7 +14,7 @@ pub table Layout       | main_lanes: Int | side_lanes: Int | description: Str {
 pub type DrivingSide = left | right
 
 // A lane as its vehicle's driver would name it. `own_side` is on a road with one lane each way, and
-// `oncoming_side` is the first lane past the centre line.
+// `oncoming_side` is any lane past the centre line.
 pub type Lane = own_side | left_lane | right_lane | oncoming_side
 
 pub type Place = before_junction | in_junction | after_junction
@@ -77,5 +77,6 @@ pub fn Junction.lanes(self, road: Direction) -> List<LanePosition> {
     LanePosition { lane: :left_lane, right: 2 * @kerb() - 1 },
     LanePosition { lane: :right_lane, right: 2 * @kerb() + 1 },
     oncoming,
+    LanePosition { lane: :oncoming_side, right: -3 * @kerb() },
   ]
 }

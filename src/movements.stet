@@ -106,12 +106,13 @@ fn through_legs(
   }
 
   if to == from {
-    if entry.lane is :oncoming_side or exit.lane is :oncoming_side { return [] }
-    side = -junction.kerb()
+    across = -exit.right - entry.right
+    if across == 0 { return [] }  // It would end in the lane that it's in.
+    side = across.sign()
     return List.filled_by(junction.layout.reach(from), row => [
       leg(heading, road_cells + row),
       leg(heading.turned(side), 0),
-      leg(heading.turned(2 * side), (entry.right + exit.right).abs() / 2),
+      leg(heading.turned(2 * side), across.abs() / 2),
       leg(heading.turned(3 * side), 0),
       leg(to, road_cells + row),
     ])
@@ -161,7 +162,7 @@ fn derived_tracks(junction: Junction) -> List<Track> {
   for from in junction.layout.roads() {
     for to in junction.layout.roads() {
       found.append(through_tracks(junction, from, to))
-      if to != from { found.append(lane_changes(junction, from, to)) }
+      found.append(lane_changes(junction, from, to))
     }
   }
 
@@ -171,16 +172,16 @@ fn derived_tracks(junction: Junction) -> List<Track> {
 fn through_tracks(junction: Junction, from: Direction, to: Direction) -> List<Track> {
   heading = from.opposite()
   manoeuvre = manoeuvre_of(to.seen_from(heading))
-  var found = List<Track>()
+  var found = List<Track>(), seen = Map<Movement, Set<Pose>>()
   for entry in junction.lanes(from) {
     start = point_at(heading, -road_end(junction, from), entry.right)
     for exit in junction.lanes(to) {
       movement = Movement { from, lane: entry.lane, manoeuvre, to, next_lane: exit.lane }
-      var seen = Set<Pose>()
+      edit earlier = seen.get_or_insert(movement, Set())
       for legs in through_legs(junction, movement, entry, exit) {
         var track = follow(junction, movement, start, legs)
-        track.poses.retain(pose => not seen.has(pose))
-        seen.extend(track.poses)
+        track.poses.retain(pose => not earlier.has(pose))
+        earlier.extend(track.poses)
         found.push(track)
       }
     }

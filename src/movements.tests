@@ -39,13 +39,13 @@ test "a turn may cut its corner by any amount" {
   )
 }
 
-test "a turn ends at the far end of the lane that it names" {
+test "a turn ends at the far end of a lane that it names" {
   junction = any_junction()
   for Track { movement, path: points, .. } in tracks(junction) {
     if movement.manoeuvre is :moving_left | :moving_right { continue }
-    exit = junction.lanes(movement.to).first_where(it => it.lane == movement.next_lane)
-    end = exit.map(it => point_at(movement.to, road_end(junction, movement.to), it.right))
-    expect points.last() == end
+    exits = junction.lanes(movement.to).filter(it => it.lane == movement.next_lane)
+    ends = exits.map(it => point_at(movement.to, road_end(junction, movement.to), it.right))
+    expect ends.has(points[points.size - 1])
   }
 }
 
