@@ -32,6 +32,18 @@ test "it doesn't guess which vehicle was over the centre line" {
   expect sketch_of(site, head_on + [fact(each(Vehicle.all), :lane, :lane(:own_side))]) is not none
 }
 
+test "a vehicle that keeps to its own side isn't drawn over the centre line" {
+  site = Site { junction: Junction { layout: :t_junction, drives_on: :right } }
+  given = account(:other, :east, :going_straight, :front_right) + [
+    fact(:member, :from, :road(:west)),
+    fact(:member, :manoeuvre, :manoeuvre(:turning_back)),
+    fact(:member, :motion, :motion(:forward)),
+  ]
+
+  drawn = sketch_of(site, given) else panic("no sketch")
+  expect drawn.other.outline.all(corner => corner.y >= 0)
+}
+
 // How far a point is ahead of a figure's centre and to its right, from its heading alone.
 fn Figure.locate(self, point: Xy) -> (F64, F64) {
   (east, north) = (F64(point.x - @centre.x), F64(point.y - @centre.y))
