@@ -1,8 +1,8 @@
 import random
 import ./contact { Zone }
-import ./driving { driven_collision }
+import ./driving { driven_collision, pick }
 import ./examples { account, any_junction, crossroads, fact, random_collision }
-import ./facts { Fact }
+import ./facts { Fact, Topic }
 import ./junction { Junction }
 
 fn sketch_of(site: Site, given: [Fact]) -> Sketch? {
@@ -104,4 +104,46 @@ test "the drawn vehicles touch at the dents, and don't overlap" {
   truths = [random_collision(junction, edit rng)]
     + List.filled_by(30, _ => driven_collision(junction, edit rng))
   for truth in truths { expect_sketched(junction, truth) }
+}
+
+// An outline's distances to the right of the centre line, for a vehicle that heads east.
+fn Figure.span(self) -> (Int, Int) {
+  rights = @outline.map(corner => -corner.y).sorted()
+  (rights[0], rights[rights.size - 1])
+}
+
+test "a vehicle that isn't turning or changing lanes is drawn inside its own lane" {
+  set_time_limit(120s)
+  junction = Junction {
+    layout: each(:t_junction, :wide_crossroads),
+    drives_on: each(:left, :right),
+  }
+
+  (steady, second) = each((Vehicle.member, Vehicle.other), (Vehicle.other, Vehicle.member))
+  var rng = random.new(14), sketched = 0
+  for _ in 0..600 {
+    position = pick(edit rng, junction.lanes(:west).filter(it => it.lane is not :oncoming_side))
+    course: List<Fact> = if rng.chance(0.7) {
+      [fact(steady, :manoeuvre, :manoeuvre(:going_straight))]
+    } else {
+      [
+        fact(steady, :manoeuvre, :manoeuvre(:turning_right)),
+        fact(steady, :place, :place(:before_junction)),
+      ]
+    }
+
+    var given =
+      course + [fact(steady, :from, :road(:west)), fact(steady, :lane, :lane(position.lane))]
+    given.push(fact(steady, :touched, :zone(pick(edit rng, Zone.all))))
+    for topic in Topic.all.filter(it => it.is_main) {
+      given.push(fact(second, topic, pick(edit rng, topic.values())))
+    }
+
+    drawn = sketch_of(Site { junction }, given) else continue
+    (left, right) = (if steady is :member { drawn.member } else { drawn.other }).span()
+    expect 180 * (position.right - 1) <= left and right <= 180 * (position.right + 1)
+    sketched += 1
+  }
+
+  expect sketched > 100
 }

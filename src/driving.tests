@@ -37,7 +37,7 @@ fn Vector.turned(self, clockwise: F64) -> Vector {
 }
 
 fn between(edit rng: Rng, low: F64, high: F64) -> F64 { low + rng.float() * (high - low) }
-fn pick<T: Copy>(edit rng: Rng, choices: [T]) -> T { choices[rng.below(choices.size)] }
+pub fn pick<T: Copy>(edit rng: Rng, choices: [T]) -> T { choices[rng.below(choices.size)] }
 
 // Where a vehicle's centre is, and which way it points.
 data Spot { at: Vector, heading: Vector }
