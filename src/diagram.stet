@@ -1,7 +1,7 @@
 // The coordinates of a diagram, in centimetres east and north of the junction's centre.
 import json { Json }
 import ./compass { Direction, Point, point_at }
-import ./contact { Body }
+import ./contact { Body, Pose }
 import ./facts { Vehicle }
 import ./fit { Fit, Part }
 import ./movements
@@ -58,7 +58,11 @@ fn sketch(site: Site, fitting: Fit) -> Sketch? {
   at = member.body.pose.at
   other = try fit.paired([member], drawable.other).other
     .min_by(part => (part.body.pose.at != at, awkwardness(part)))
-  contact = midway(on_map(site, at), on_map(site, other.body.pose.at))
+  contact = midway(
+    on_map(site, in_line_with(other.body.pose, at)),
+    on_map(site, in_line_with(member.body.pose, other.body.pose.at)),
+  )
+
   Sketch {
     contact,
     member: figure(site, contact, member, fitting.member),
@@ -67,6 +71,15 @@ fn sketch(site: Site, fitting: Fit) -> Sketch? {
 }
 
 fn midway(one: Xy, other: Xy) -> Xy { Xy { x: (one.x + other.x) / 2, y: (one.y + other.y) / 2 } }
+
+// A vehicle that keeps to a lane is touched in that lane, since it's the other that sticks out.
+fn in_line_with(pose: Pose, at: Point) -> Point {
+  match pose.travel {
+    :north | :south => Point { x: pose.at.x, y: at.y }
+    :east | :west => Point { x: at.x, y: pose.at.y }
+    else => at
+  }
+}
 
 // Drawing a vehicle on the oncoming side would point a finger, so that's never a guess.
 fn fair_to_draw(parts: [Part]) -> List<Part> {
