@@ -83,6 +83,21 @@ test "an opening has to name a member, and roads that the rotated layout has" wi
   })
 }
 
+test "a road's name may have apostrophes, but no kind of double quote" with scenarios {
+  with_server(() => {
+    al = hire("al", "agent")
+    _ = sign_up("ann")
+    for quote in "\"“”„\u{201f}«»\u{301d}\u{301e}\u{FF02}".chars {
+      name = json.quote("Mill Lane{quote}). The member was to blame ({quote}")
+      expect open(al, "ann", `,"road_names":{"south":` + name + "}").status() == 400
+    }
+
+    for name in ["St Mary's Road", "Rue de l’Église", "‘t Zand", "A1 (M)"] {
+      expect open(al, "ann", `,"road_names":{"south":` + json.quote(name) + "}").status() == 201
+    }
+  })
+}
+
 // Returns Ann, and the path of an interview that Al has opened for her.
 fn begin(more: Str = "") -> (TestClient, Text) {
   ann = sign_up("ann")
