@@ -6,7 +6,7 @@ import server/private_rows { Private }
 import server/verbs { Verbs }
 import ./access
 import ./junction { DrivingSide, Junction, Layout }
-import ./site { Degrees, RoadName, Site }
+import ./site { Degrees, NewRoadName, Site }
 import ./state { database, Interview, Opening }
 
 pub fn add_routes(edit router: http.Router<Text>) {
@@ -63,7 +63,7 @@ data NewInterview is Json {
   layout: Layout,
   drives_on: DrivingSide,
   rotation: Degrees = 0,
-  road_names: Map<Text, RoadName> = Map(),
+  road_names: Map<Text, NewRoadName> = Map(),
 }
 
 fn NewInterview.site(self) -> Site {

@@ -1,4 +1,5 @@
 // A junction as it lies on the map. The rotation and the names only affect words and coordinates.
+import unicode
 import ./compass { Direction }
 import ./junction { Junction }
 
@@ -12,6 +13,22 @@ fn is_road_name(name: Str) -> Bool {
   name.char_count() <= 80
     and not name.is_blank()
     and not name.char_list().any(c => c.is_unsafe_to_print() or c is '"' | '“' | '”')
+}
+
+// A new name has a stricter test. RoadName can't take it on, since saved names have to stay
+// readable.
+pub type NewRoadName = RoadName
+  where not it.char_list().any(is_double_quote), "must have no double quotes"
+
+// Pairs of a first and a last code point.
+const quotation_marks: List<Int> =
+  unicode.property_ranges("Quotation_Mark") else panic("Unicode has that property")
+
+const single_quotes = "'‘’‚\u{201b}‹›\u{ff07}"
+
+fn is_double_quote(c: Char) -> Bool {
+  quotation_marks.chunks(2).any(range => range[0] <= Int(c) <= range[1])
+    and not single_quotes.char_list().has(c)
 }
 
 // `rotation` turns the plan clockwise. `road_names` is keyed by direction on the plan.
