@@ -71,6 +71,17 @@ test "an agent opens an interview, which only they and the member can find" with
   })
 }
 
+test "an interview is about the junction that the agent chose" with scenarios {
+  junction = any_junction()
+  with_server(() => {
+    (ann, al) = (sign_up("ann"), hire("al", "agent"))
+    shown = ann.get(open_turned(al, junction, 90, ["east", "south", "west", "north"]).path)
+    expect shown.text_at("interview.layout") == junction.layout.name
+    expect shown.text_at("interview.drives_on") == junction.drives_on.name
+    expect shown.int_at("interview.rotation") == 90
+  })
+}
+
 test "an opening has to name a member, and roads that the rotated layout has" with scenarios {
   with_server(() => {
     al = hire("al", "agent")
@@ -154,6 +165,16 @@ test "an interview asks its questions, narrows the movements and drafts a statem
     expect done.int_at("movements.member.size") == 1 and done.int_at("movements.other.size") == 2
     expect done.text_at("statement.text")
       .contains("[Inferred] The member's vehicle was touched in the junction.")
+
+    // The other vehicle's lane is left open, both in the movements and in the statement.
+    expect done.json_at("movements.other.1")
+      == `{"from":"south","lane":"oncoming_side","manoeuvre":"turning_right","to":"east","next_lane":"own_side"}`
+    expect done.text_at("statement.lines.15.question") == "other.lane"
+    expect done.json_at("statement.lines.15.values") == `["own_side","oncoming_side"]`
+
+    roads = json.decode<Diagram>(done.json_at("statement.diagram")).roads
+    expect roads.filter_map(road => road.name.map(name => (road.id, name)))
+      == [("south", "Mill Lane")]
   })
 }
 

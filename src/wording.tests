@@ -41,6 +41,52 @@ test "an answer's sentence says left or right just when its id does" {
   }
 }
 
+// The words that carry each id's meaning, where they aren't the id itself.
+table meaning(id: Str) -> Str {
+  "from"            => " from"
+  "to"              => "bound for"
+  "lane"            => "start"
+  "next_lane"       => "bound for"
+  "turning_left"    => "turn to its left"
+  "turning_right"   => "turn to its right"
+  "turning_back"    => "go back"
+  "moving_left"     => "lanes to its left"
+  "moving_right"    => "lanes to its right"
+  "stopped"         => "standing still"
+  "own_side"        => "single lane on its own side"
+  "left_lane"       => "left of the two lanes"
+  "right_lane"      => "right of the two lanes"
+  "before_junction" => "before the junction"
+  "in_junction"     => "in the junction"
+  "after_junction"  => "after the junction"
+  else              => ""
+}
+
+fn says(words: Str, id: Str) -> Bool {
+  if meaning(id) == "" { words.contains(id.replace("_", " ")) } else { words.contains(meaning(id)) }
+}
+
+test "an answer's sentence says what its id does" {
+  site = Site { junction: crossroads }
+  for question in all_questions {
+    for value in question.topic.values() {
+      words = sentence(site, :statement, Fact { question, value })
+      expect says(words, value_id(site, value))
+      expect words.contains("corner") == (value is :zone(zone) and zone.name.contains("_"))
+    }
+  }
+}
+
+test "the questions about roads and lanes say which end of the movement they mean" {
+  site = Site { junction: crossroads }
+  for question in all_questions.filter(it => it.topic is :from | :to | :lane | :next_lane) {
+    answer = sentence(site, :interview, Fact { question, value: question.topic.values()[0] })
+    for words in [prompt(question), subject(question), answer] {
+      expect says(words, question.topic.name)
+    }
+  }
+}
+
 // Every question and answer about a vehicle in an interview, or every phrase in a statement.
 fn all_words(voice: Voice, vehicle: Vehicle) -> List<Text> {
   site = Site { junction: crossroads }
