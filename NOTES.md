@@ -1,8 +1,13 @@
 # Notes
 
 ## Open questions about the spec
+- **Should the member be warned before a vehicle is inferred to be on the oncoming side?** Not for now. Since wrong-side movements fit, a muddled left or right can be explained that way in place of a conflict. Say that the member runs into a vehicle that's making a U-turn ahead of them, and names the wrong side of it. The statement then infers that it began on the oncoming side. The service could ask them to confirm the dents first.
+- **Should the questions say what they take for granted?** They don't for now, so a truthful member can be misread. One who pulled out to overtake, met a vehicle head on, and says that they "started from" their own side gets the inference that the *other* vehicle was on the oncoming side. One who changed lanes after a turn, and names the lane of the road that they first came from, can get a conflict. So can one who says that a vehicle which backed out of a side road came from that road. The rules for each are below, but the member never sees them.
 - **May a member approve answers that don't fit together?** Not for now. They have to change one, or mark it "unsure". A true account that no layout can express, such as a skid or a third vehicle, has to be taken some other way.
-- **How far should the search stretch for a rare true account?** Each contact that it allows is one fewer muddled left or right that it can catch. For now it leaves out a graze that's made only by an end swinging wide, against a vehicle that's standing still, in a change of lanes or a turn on the spot. That's about one simulated collision in a million. Such an account is shown as a conflict, and part of one could lead to a wrong inference.
+- **How far should the search stretch for a rare true account?** Each contact that it allows is one fewer muddled left or right that it can catch. For now it leaves out three kinds. One is a graze by an end that swings wide, nearly always against a vehicle that's standing still, which is about one simulated collision in a million. Another is a dent just outside the junction when a vehicle is turning inside it, if the member places the contact by the dent, which is about one in 500. The last is a U-turn that ends in the lane where it began. Such an account is shown as a conflict, and part of one could lead to a wrong inference.
+- **Should a sketch be withheld if a turning vehicle lies over the centre line?** Not for now. One that's turning or changing lanes may be drawn at 45° with its dent near its path, so its body can cross the centre line, a kerb or the island. In about one simulated sketch in 400, the middle of a vehicle that isn't known to have left its own side is over the line.
+- **Should a statement say that its roads' names are the agent's words?** It doesn't for now. A name appears in quotes inside the member's sentences, and can say anything, or use a mark that only looks like a quote.
+- **How does an agent know that an account is the member's?** Only by its name for now, and anyone may sign up under a name that's free.
 - **May the agent answer for the member, as on the phone?** Not for now, so that "stated" in a statement always means that the member said it.
 - **Which claims handler reads a statement?** Any handler reads any approved statement, since the spec doesn't assign claims.
 - **Can an approved statement be withdrawn or erased?** Not for now, and so an account can't be deleted either. A correction is a new interview, and handlers see both.
@@ -21,16 +26,17 @@
 - The member may answer any of the layout's questions at any time. A question offers every answer that the layout allows, including those that would conflict.
 - No question is put while answers conflict. Each conflict is a group of answers that can't all be true, and that would fit without any one of them. Changing one may bring another conflict to light.
 - There are two vehicles, and each has one dent: a side, an end or a corner.
-- Movements against the rules of the road fit too, such as turning from the wrong lane or using the oncoming side. The exception is a roundabout, where traffic keeps to its lane and goes the usual way round.
+- Movements against the rules of the road fit too, such as turning from the wrong lane or using the oncoming side. The exception is a roundabout, where traffic keeps to its lane and goes the usual way round. A U-turn may join any two lanes of its road.
+- On a wide road, `oncoming_side` means either of the two oncoming lanes, and the diagram shows one that fits.
 - A turn may be tight, or cut its corner as far as the junction's edges allow, and may begin anywhere inside the junction.
-- "Before", "in" and "after" the junction say where the vehicle was touched, and not where its middle was. Within half a lane of the junction's edge, a contact with a turning vehicle may fit on either side of it.
+- "Before", "in" and "after" the junction say where the vehicle was touched, and not where its middle was. Within half a lane of the junction's edge, a contact with a turning vehicle may fit on either side of it, or on just one.
 - Speeds aren't asked, so a moving vehicle may catch up with another, or scrape along one.
 - Two vehicles that each keep to a different lane don't touch. One that's part of the way through a turn sticks out from its path by half a lane, and its ends sweep sideways, so it can touch a vehicle whose path it never meets.
-- A manoeuvre is the vehicle's way through the junction, even if it was touched before or after it. So nothing goes straight on from the side road of a T-junction. A change of lanes counts only if it was under way at the contact.
+- A manoeuvre is the vehicle's way through the junction, even if it was touched before or after it. So nothing goes straight on from the side road of a T-junction. A change of lanes counts only if it was under way at the contact, and then the two lanes that are asked for are those of the change. One that had finished is described as having been in its new lane all along.
 - "Reversing" means backing up along the way that the vehicle had come. One that backs out of a side road is described as having driven into it.
 - The lane `own_side` exists only on a road with one lane each way. In a layout with both kinds of road, that answer also says which kind the vehicle was on.
 - Roads meet at right angles. Each is named by the nearest of eight compass points.
-- A road's name has 1 to 80 characters, on one line and with no double quotes.
+- A road's name has 1 to 80 characters, on one line and with no double quotes of any script. Apostrophes and single quotes are allowed.
 - The diagram is schematic, with lanes of 3.6 m and vehicles of 4.4 m by 1.8 m. Its sketch is one position that fits. A vehicle has a `path` only if a single movement fits it.
-- A vehicle is never sketched on the oncoming side as a guess. If one of them must have been there, and the answers don't say which, `sketch` is null.
+- The sketch never guesses a movement that uses the oncoming side. If one of the vehicles must have been there, and the answers don't say which, `sketch` is null. A vehicle that isn't in the middle of a turn or a change of lanes is drawn inside its lane.
 - Anyone may sign up as a member. A person has at most one job, and the administrator has none unless they're given one.

@@ -64,25 +64,26 @@ A statement has its `text`, its `lines` (each `stated`, `inferred` or `unknown`)
 
 The numbers are those of the rules in NOTES.md. A proof covers the calls that return, and not those that panic.
 
-- **Left and right (1).** Whether two dents fit doesn't change if the vehicles are swapped, if the plan is given a quarter turn, or if two at one point are turned by any multiple of 45°. Two stopped vehicles never fit, and nor do two left sides, or two right sides, of vehicles that point the same way. Given the same answers, an interview has the same status and next question at any rotation.
+- **Left and right (1).** Given the same answers, an interview has the same status and next question at any rotation. The rest is proved of the plain rule for two dents, and it's only tested that the search's faster form agrees with that rule. Whether two dents fit doesn't change if the vehicles are swapped, if the plan is given a quarter turn, or if two at one point are turned by any multiple of 45°. Two stopped vehicles never fit, and nor do two left sides, or two right sides, of vehicles that point the same way.
 - **Answers (2).** Giving or withdrawing an answer changes no other. A question or an option is only found by its exact id, and an interview's view lists every answer. No route lets anyone but the member change an interview or discard its answers, or lets anyone change its layout.
 - **Conflicts (2).** An unapproved interview shows a conflict exactly when the search finds no fit. Each one is made of answers that the member gave, and has no fit by itself.
-- **The search (3).** For each vehicle it starts from every position on the layout's paths that agrees with all the answers about it, and it keeps none that goes against an answer. The proof stops there: pairing the two vehicles is only tested.
+- **The search (3).** For each vehicle it starts from every position on the layout's paths that agrees with all the answers about it, and it keeps none that goes against an answer. The proof stops there: that no path is missing, and the pairing of the two vehicles, are only tested.
 - **Follow-ups (3).** Each has different answers for two accounts that the search kept, and those differ in a lane movement, the place along it or the second vehicle's road. There's no statement while such a question is open or nothing fits.
-- **Findings (4).** A statement's lines are exactly the findings about the layout's questions. One counts as stated exactly when the member said it. An inferred one is true of everything that the search kept, and its sentence begins "[Inferred]".
+- **Findings (4).** A statement has a line for each of the layout's questions, and no other. One counts as stated exactly when the member said it. An inferred one is true of everything that the search kept, and its sentence begins "[Inferred]". That a line's words and values say what was found is only tested.
 - **Approval (6).** The statement that's drafted for approval is the one that the interview's view shows, with that statement's fingerprint. The check on an approval passes just when the draft is of the interview as it stands and has the fingerprint that was sent. No route changes or removes an approved interview, and its view shows the saved statement.
 - **Privacy (7).** A saved interview is opened only for its member, for its agent while they hold that job, or for a handler once it's approved. Anyone else who tries to read, change or discard it by its id gets the same refusal as if it didn't exist. That trusts the library's sign-in and store, and each handler to pass on the real caller. It says nothing of timing.
 
 ## What's only tested
 
-- **That real collisions fit (3, 4).** src/driving.tests drives two rectangles along smooth paths until they touch, with none of the program's geometry, and 48,000 true accounts have to fit. In a run of 12 million, 15 didn't, and NOTES.md says which kind. Its vehicles keep to the road, turn inside the junction and don't skid. Nobody who handles claims has checked it against real cases.
-- **That impossible collisions don't fit (2).** This rests on everyday examples. The search errs toward allowing a contact, so a muddled left or right isn't always caught.
+- **That real collisions fit (3, 4).** src/driving.tests drives two rectangles along smooth paths until they touch, with none of the program's geometry, and 48,000 true accounts have to fit. In a run of 12 million, 12 didn't. Those accounts leave the place out if the junction's edge runs between a vehicle's middle and its dent. With the dent's place put in, about one in 500 doesn't fit. NOTES.md describes both kinds. The vehicles use every lane, but keep to the road, turn inside the junction and don't skid. Nobody who handles claims has checked it against real cases.
+- **That no path is missing (3).** Apart from on the roundabout, the paths are compared with every pair of lanes that the roads are wide enough for.
+- **That impossible collisions don't fit (2).** This rests on everyday examples. The search errs toward allowing a contact, so a muddled left or right often isn't caught. With only the main answers, a dent on the wrong side conflicted in about 8% of driven collisions.
 - **The pairing of the two vehicles (3).** It's compared with a plain search, and with rotated and mirrored junctions.
 - **That every answer which fits a follow-up rules out a whole movement or place (3),** until one of each is left.
 - **The rest of rotation (1).** Whole interviews go through the routes at two rotations, on every layout. Their options, conflicts, movements and statements have to match apart from compass points, and their diagrams have to be the same one turned.
 - **That a conflict needs each of its answers, and that the other answers fit (2),** on every layout and with follow-ups.
-- **The wording (4, 5).** The text is made of the lines, each with the right mark. Both vehicles get the same words, and swapping their answers swaps the findings. No question, sentence or note has a word from a list of blaming ones. Roads' names are the agent's own words, and aren't checked for blame.
-- That the drawn vehicles touch at their dents and don't overlap.
+- **The wording (4, 5).** The text is made of the lines, each with the right mark. Each answer's sentence has the key words of its id. Both vehicles get the same words, and swapping their answers swaps the findings. No question, sentence or note has a word from a list of blaming ones. Roads' names are the agent's own words, and aren't checked for blame.
+- That the drawn vehicles touch at their dents and don't overlap, and that one which keeps to a lane is drawn inside it.
 - That each route calls the proved functions with what it was sent, and accepts a valid request.
 - That no list, and no other reply, tells an outsider of an unapproved interview (7).
 - Requests that overlap, and an approval's survival of crashes and disk faults (2, 6).
