@@ -5,7 +5,7 @@
 - **Should the questions say what they take for granted?** They don't for now, so a truthful member can be misread. One who pulled out to overtake, met a vehicle head on, and says that they "started from" their own side gets the inference that the *other* vehicle was on the oncoming side. One who changed lanes after a turn, and names the lane of the road that they first came from, can get a conflict. So can one who says that a vehicle which backed out of a side road came from that road. The rules for each are below, but the member never sees them.
 - **May a member approve answers that don't fit together?** Not for now. They have to change one, or mark it "unsure". A true account that no layout can express, such as a skid or a third vehicle, has to be taken some other way.
 - **How far should the search stretch for a rare true account?** Each contact that it allows is one fewer muddled left or right that it can catch. For now it leaves out three kinds. One is a graze by an end that swings wide, nearly always against a vehicle that's standing still, which is about one simulated collision in a million. Another is a dent just outside the junction when a vehicle is turning inside it, if the member places the contact by the dent, which is about one in 500. The last is a U-turn that ends in the lane where it began. Such an account is shown as a conflict, and part of one could lead to a wrong inference.
-- **Should a sketch be withheld if a turning vehicle lies over the centre line?** Not for now. One that's turning or changing lanes may be drawn at 45° with its dent near its path, so its body can cross the centre line, a kerb or the island. In about one simulated sketch in 400, the middle of a vehicle that isn't known to have left its own side is over the line.
+- **Should a sketch be withheld if a turning vehicle lies over the centre line?** Not for now. One that's turning or changing lanes may be drawn at 45° with its dent near its path, so its body can cross the centre line, a kerb or the island. In about one simulated sketch in 500, the middle of a vehicle that isn't known to have left its own side is over the centre line of one of its roads.
 - **Should a statement say that its roads' names are the agent's words?** It doesn't for now. A name appears in quotes inside the member's sentences, and can say anything, or use a mark that only looks like a quote.
 - **How does an agent know that an account is the member's?** Only by its name for now, and anyone may sign up under a name that's free.
 - **May the agent answer for the member, as on the phone?** Not for now, so that "stated" in a statement always means that the member said it.
