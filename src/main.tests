@@ -468,6 +468,114 @@ test "an interview can be discarded until it's approved, but its answers only by
   })
 }
 
+// Opens an interview for Ann, and returns its path. Each vehicle's four words answer its main
+// questions, and `more` has any other answers.
+fn begin_case(layout: Str, member: Str, other: Str, more: [(Str, Str)]) -> (TestClient, Text) {
+  ann = sign_up("ann")
+  opening = json.object().put("member", "ann").put("layout", layout).put("drives_on", "left")
+  path = "/interviews/{hire("al", "agent").post("/interviews", opening.finish()).text_at("id")}"
+  for (vehicle, words) in [("member", member), ("other", other)] {
+    for at, topic in ["from", "manoeuvre", "motion", "touched"] {
+      expect say(ann, path, "{vehicle}.{topic}", words.words().list()[at]).status() == 200
+    }
+  }
+
+  for (question, value) in more { expect say(ann, path, question, value).status() == 200 }
+  (ann, path)
+}
+
+// The id of the question that's asked, or else the status.
+fn step(reply: Reply) -> Text {
+  reply.text_at(if reply.text_at("status") == "asking" { "next_question.id" } else { "status" })
+}
+
+data ShownLine is json.Json { question: Text, basis: Text, values: List<Text> }
+
+// The basis and values of the statement's lines about lanes, with the member's vehicle first.
+fn lane_lines(reply: Reply) -> List<Text> {
+  json.decode<List<ShownLine>>(reply.json_at("statement.lines"))
+    .filter(line => line.question.ends_with("lane"))
+    .map(line => "{line.basis} {line.values.join(" ")}")
+}
+
+fn begin_head_on() -> (TestClient, Text) {
+  begin_case(
+    "crossroads",
+    "west going_straight forward front",
+    "east going_straight forward front",
+    [("member.place", "before_junction"), ("member.lane", "own_side")],
+  )
+}
+
+test "an overtaker is asked before the other vehicle is put on the oncoming side" with scenarios {
+  with_server(() => {
+    (ann, path) = begin_head_on()
+    asking = ann.get(path)
+    expect step(asking) == "other.lane" and asking.json_at("statement") == "null"
+    expect ann.get("{path}/questions")
+      .json_at("questions")
+      .contains(asking.json_at("next_question"))
+    refused = approve(ann, path, "")
+    expect refused.status() == 409 and refused.text_at("error") == "not_ready"
+
+    denied = say(ann, path, "other.lane", "own_side")
+    expect step(denied) == "conflict"
+    expect ["member.lane", "other.lane"].all(id => denied.json_at("conflicts.0").contains(id))
+
+    mended = say(ann, path, "member.lane", "oncoming_side")
+    expect step(mended) == "ready"
+    expect lane_lines(mended)
+      == ["stated oncoming_side", "inferred oncoming_side", "stated own_side", "inferred own_side"]
+  })
+}
+
+test "the oncoming side is inferred once the member has said so, or is unsure" with scenarios {
+  with_server(() => {
+    (ann, path) = begin_head_on()
+    said = say(ann, path, "other.lane", "oncoming_side")
+    expect step(said) == "ready"
+    expect lane_lines(said)[2..] == ["stated oncoming_side", "inferred oncoming_side"]
+
+    expect step(say(ann, path, "other.lane", "unsure")) == "other.next_lane"
+    unsure = say(ann, path, "other.next_lane", "unsure")
+    expect step(unsure) == "ready"
+    expect lane_lines(unsure)[2..] == ["inferred oncoming_side", "inferred oncoming_side"]
+
+    expect step(ann.delete("{path}/answers/other.lane")) == "other.lane"
+  })
+}
+
+test "a muddled dent doesn't start a U-turn from the oncoming side" with scenarios {
+  with_server(() => {
+    (ann, path) = begin_case(
+      "crossroads",
+      "west going_straight forward front",
+      "west turning_back forward left",
+      [("member.lane", "own_side"), ("member.place", "in_junction")],
+    )
+
+    expect step(ann.get(path)) == "other.lane"
+    expect step(say(ann, path, "other.lane", "own_side")) == "conflict"
+    mended = say(ann, path, "other.touched", "right")
+    expect step(mended) == "ready"
+    expect lane_lines(mended)
+      == ["stated own_side", "inferred own_side", "stated own_side", "inferred own_side"]
+  })
+}
+
+test "the member is asked before a turn is ended on the oncoming side" with scenarios {
+  with_server(() => {
+    (ann, path) = begin_case(
+      "wide_t_junction",
+      "east going_straight forward front_left",
+      "east turning_left forward rear_right",
+      [("member.lane", "left_lane"), ("member.place", "in_junction"), ("other.lane", "right_lane")],
+    )
+
+    expect step(ann.get(path)) == "other.next_lane"
+  })
+}
+
 // A member with one approved interview and one that's under way. The next two tests find each route
 // by themselves.
 fn set_up_customer(name: Str) -> Customer {
