@@ -1,7 +1,7 @@
 import random
 import ./compass { Direction }
-import ./junction { Junction }
-import ./driving { driven_collision }
+import ./junction { Junction, Layout }
+import ./driving { driven_collision, pick }
 import ./examples {
   account, answers_of, any_junction, blames, crossroads, fact, random_collision, with_names_swapped,
 }
@@ -165,4 +165,30 @@ test "neither note about the diagram blames or names a vehicle" {
   for note in notes {
     expect not blames(note) and not note.contains("member") and not note.contains("other")
   }
+}
+
+test "whatever the member muddles, no sentence puts a vehicle on the oncoming side unasked" {
+  set_time_limit(120s)
+  layout = each(Layout.all.filter(it => it is not :roundabout))
+  site = Site { junction: Junction { layout, drives_on: each(:left, :right) } }
+  var rng = random.new(15), inferences = 0
+  for _ in 0..40 {
+    var given = driven_collision(site.junction, edit rng)
+      .filter(it => it.question.topic.is_main or rng.chance(0.4))
+    edit muddled = given[rng.below(given.size)]
+    muddled.value = pick(edit rng, fit.options(site.junction, muddled.question))
+
+    answers = finished(site, given)
+    told = draft_of(site, answers) else continue
+    for shown in told.lines.filter(it => it.text.contains("oncoming") and it.basis is :inferred) {
+      question = wording.question_with_id(shown.question) else panic("no such question")
+      expect answers.get(question) is some(:unsure)
+        or given.any(
+          it => it.question.vehicle == question.vehicle and it.value == :lane(:oncoming_side)
+        )
+      inferences += 1
+    }
+  }
+
+  expect inferences > 0
 }
