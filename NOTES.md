@@ -1,7 +1,6 @@
 # Notes
 
 ## Open questions about the spec
-- **Should the member be warned before a vehicle is inferred to be on the oncoming side?** Not for now. Since wrong-side movements fit, a muddled left or right can be explained that way in place of a conflict. Say that the member runs into a vehicle that's making a U-turn ahead of them, and names the wrong side of it. The statement then infers that it began on the oncoming side. The service could ask them to confirm the dents first.
 - **Should the questions say what they take for granted?** They don't for now, so a truthful member can be misread. One who pulled out to overtake, met a vehicle head on, and says that they "started from" their own side gets the inference that the *other* vehicle was on the oncoming side. One who changed lanes after a turn, and names the lane of the road that they first came from, can get a conflict. So can one who says that a vehicle which backed out of a side road came from that road. The rules for each are below, but the member never sees them.
 - **May a member approve answers that don't fit together?** Not for now. They have to change one, or mark it "unsure". A true account that no layout can express, such as a skid or a third vehicle, has to be taken some other way.
 - **How far should the search stretch for a rare true account?** Each contact that it allows is one fewer muddled left or right that it can catch. For now it leaves out three kinds. One is a graze by an end that swings wide, nearly always against a vehicle that's standing still, which is about one simulated collision in a million. Another is a dent just outside the junction when a vehicle is turning inside it, if the member places the contact by the dent, which is about one in 500. The last is a U-turn that ends in the lane where it began. Such an account is shown as a conflict, and part of one could lead to a wrong inference.
@@ -15,14 +14,16 @@
 ## Rules that must always hold
 1. Left and right mean the left and right of the vehicle that's named. Turning the junction on the map changes no conclusion.
 2. My answers stay as I gave them. If they can't fit together I'm shown which ones, and only I can change them.
-3. I'm only asked a follow-up question if it separates lane movements that still fit, or places along one of them where the contact could have been. No movement that fits my answers is thrown away.
+3. I'm only asked a follow-up question if it separates lane movements that still fit, or places along one of them where the contact could have been. The one exception is the question that rule 8 calls for. No movement that fits my answers is thrown away.
 4. Whatever I didn't say is marked as an inference, and is inferred only if nothing else fits.
 5. The statement blames nobody, and describes both vehicles in the same words.
 6. Only I can approve my statement. What I approve is what I was shown, and it never changes afterward.
 7. A claims handler reads nothing until I've approved it, and other members never read any of it.
+8. No new statement or sketch puts a vehicle on the oncoming side, unless I said so, or I was asked and nothing else fits.
 
 ## Other rules
 - Each vehicle's road, manoeuvre, motion and dent are always asked for, even if they could be inferred, so that they check one another. The follow-up that's asked is the one with the most answers that still fit.
+- When no other question is left, a lane question that has no answer is asked if the statement would infer `oncoming_side` for it. The member's vehicle comes first, and `lane` before `next_lane`. It isn't asked if the member has answered `oncoming_side` to that vehicle's other lane question. The answer is like any other: a lane that doesn't fit shows a conflict, and `unsure` leaves the marked inference.
 - The member may answer any of the layout's questions at any time. A question offers every answer that the layout allows, including those that would conflict.
 - No question is put while answers conflict. Each conflict is a group of answers that can't all be true, and that would fit without any one of them. Changing one may bring another conflict to light.
 - There are two vehicles, and each has one dent: a side, an end or a corner.

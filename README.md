@@ -1,6 +1,6 @@
 # Collision Statement Interview
 
-An HTTP service that helps a motorist describe a minor collision. A club's agent chooses a junction layout. The service asks the member where each vehicle came from, what it was doing and where it was touched, keeps the lane movements that fit, and asks whichever further questions separate them, or say where along them the contact was. The member approves a plain statement with diagram coordinates, and a claims handler reads it. NOTES.md has the open questions and the finer rules.
+An HTTP service that helps a motorist describe a minor collision. A club's agent chooses a junction layout. The service asks the member where each vehicle came from, what it was doing and where it was touched, keeps the lane movements that fit, and asks whichever further questions separate them, or say where along them the contact was. It also asks before it infers that a vehicle was on the oncoming side. The member approves a plain statement with diagram coordinates, and a claims handler reads it. NOTES.md has the open questions and the finer rules.
 
 ## Running it
 
@@ -68,7 +68,8 @@ The numbers are those of the rules in NOTES.md. A proof covers the calls that re
 - **Answers (2).** Giving or withdrawing an answer changes no other. A question or an option is only found by its exact id, and an interview's view lists every answer. No route lets anyone but the member change an interview or discard its answers, or lets anyone change its layout.
 - **Conflicts (2).** An unapproved interview shows a conflict exactly when the search finds no fit. Each one is made of answers that the member gave, and has no fit by itself.
 - **The search (3).** For each vehicle it starts from every position on the layout's paths that agrees with all the answers about it, and it keeps none that goes against an answer. The proof stops there: that no path is missing, and the pairing of the two vehicles, are only tested.
-- **Follow-ups (3).** Each has different answers for two accounts that the search kept, and those differ in a lane movement, the place along it or the second vehicle's road. There's no statement while such a question is open or nothing fits.
+- **Follow-ups (3).** Each has different answers for two accounts that the search kept, and those differ in a lane movement, the place along it or the second vehicle's road. The exception comes only when no other question is left, and is about a lane that would be inferred to be the oncoming side, of a vehicle that the member hasn't put there. There's no statement while either kind of question is open or nothing fits.
+- **The oncoming side (8).** A statement infers it for a lane only if the member answered "unsure" to that question, or gave the oncoming side as that vehicle's other lane. What the sketch shows is only tested.
 - **Findings (4).** A statement has a line for each of the layout's questions, and no other. One counts as stated exactly when the member said it. An inferred one is true of everything that the search kept, and its sentence begins "[Inferred]". That a line's words and values say what was found is only tested.
 - **Approval (6).** The statement that's drafted for approval is the one that the interview's view shows, with that statement's fingerprint. The check on an approval passes just when the draft is of the interview as it stands and has the fingerprint that was sent. No route changes or removes an approved interview, and its view shows the saved statement.
 - **Privacy (7).** A saved interview is opened only for its member, for its agent while they hold that job, or for a handler once it's approved. Anyone else who tries to read, change or discard it by its id gets the same refusal as if it didn't exist. That trusts the library's sign-in and store, and each handler to pass on the real caller. It says nothing of timing.
@@ -79,7 +80,7 @@ The numbers are those of the rules in NOTES.md. A proof covers the calls that re
 - **That no path is missing (3).** Apart from on the roundabout, the paths are compared with every pair of lanes that the roads are wide enough for.
 - **That impossible collisions don't fit (2).** This rests on everyday examples. The search errs toward allowing a contact, so a muddled left or right often isn't caught. With only the main answers, a dent on the wrong side conflicted in about 8% of driven collisions.
 - **The pairing of the two vehicles (3).** It's compared with a plain search, and with rotated and mirrored junctions.
-- **That every answer which fits a follow-up rules out a whole movement or place (3),** until one of each is left.
+- **That every answer which fits a follow-up rules out a whole movement or place (3),** until one of each is left, and the order of the questions about the oncoming side that come after that.
 - **The rest of rotation (1).** Whole interviews go through the routes at two rotations, on every layout. Their options, conflicts, movements and statements have to match apart from compass points, and their diagrams have to be the same one turned.
 - **That a conflict needs each of its answers, and that the other answers fit (2),** on every layout and with follow-ups.
 - **The wording (4, 5).** The text is made of the lines, each with the right mark. Each answer's sentence has the key words of its id. Both vehicles get the same words, and swapping their answers swaps the findings. No question, sentence or note has a word from a list of blaming ones. Roads' names are the agent's own words, and aren't checked for blame.

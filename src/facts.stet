@@ -11,7 +11,7 @@ pub fn Vehicle.counterpart(self) -> Vehicle {
 }
 
 // A main topic is always asked about, so that the answers check one another. The others are asked
-// about only if the answer would rule something out.
+// about only if the answer would rule something out, or before the oncoming side is inferred.
 pub table Topic | is_main: Bool {
   from          | true
   manoeuvre     | true

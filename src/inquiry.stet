@@ -1,6 +1,6 @@
 // Chooses the next question, and says what the answers establish.
 import ./answers { Answer, Answers }
-import ./facts { all_questions, Question, Value }
+import ./facts { all_questions, Question, Topic, Value, Vehicle }
 import ./fit { Fit, Part }
 import ./junction { Junction }
 
@@ -26,16 +26,37 @@ spec fn separates(fitting: Fit, question: Question) -> Bool {
   }
 }
 
+pub spec fn has_said_oncoming(answers: Answers, vehicle: Vehicle) -> Bool {
+  answers.get(Question { vehicle, topic: :lane }) is some(:said(:lane(:oncoming_side)))
+    or answers.get(Question { vehicle, topic: :next_lane }) is some(:said(:lane(:oncoming_side)))
+}
+
+// Every main question has an answer, and no other would separate anything.
+spec fn is_narrowed_down(fitting: Fit, answers: Answers) -> Bool {
+  every question in all_questions {
+    answers.get(question) is not none
+      or (not question.topic.is_main and fitting.values(question).size <= 1)
+  }
+}
+
 // The main questions come first, in order. After them comes whichever question splits the remaining
-// movements and places the most ways, until none would split them.
+// movements and places the most ways, until none would split them. Last come the lanes that would
+// be inferred to be on the oncoming side, in order.
 pub fn next_question(fitting: Fit, answers: Answers) -> Question? {
   claim if result is some(question) { answers.get(question) is none }
-  claim if result is some(question) { question.topic.is_main or fitting.values(question).size > 1 }
-  claim if result is some(question) { question.topic.is_main or separates(fitting, question) }
+  claim if result is some(question) and not is_narrowed_down(fitting, answers) {
+    question.topic.is_main or (fitting.values(question).size > 1 and separates(fitting, question))
+  }
+
+  claim if result is some(question) and is_narrowed_down(fitting, answers) {
+    finding(fitting, answers, question) is :inferred(:lane(:oncoming_side))
+      and not has_said_oncoming(answers, question.vehicle)
+  }
+
+  claim if result is none { is_narrowed_down(fitting, answers) }
   claim if result is none {
     every question in all_questions {
-      answers.get(question) is not none
-        or (not question.topic.is_main and fitting.values(question).size <= 1)
+      answers.get(question) is not none or not needs_confirming(fitting, answers, question)
     }
   }
 
@@ -44,7 +65,20 @@ pub fn next_question(fitting: Fit, answers: Answers) -> Question? {
 
   best = try open.max_by(question => fitting.values(question).size)
   proof two_answers_separate(fitting, best)
-  if fitting.values(best).size > 1 { best } else { none }
+  if fitting.values(best).size > 1 { return best }
+
+  open.first_where(question => needs_confirming(fitting, answers, question))
+}
+
+// A reader holds the oncoming side against a driver, and one muddled answer can leave it as all
+// that fits. So the member is asked, unless they've put that vehicle there themselves.
+fn needs_confirming(fitting: Fit, answers: Answers, question: Question) -> Bool {
+  oncoming = Value.lane(:oncoming_side)
+  question.topic is :lane | :next_lane
+    and fitting.values(question) == [oncoming]
+    and [Topic.lane, :next_lane].all(
+      topic => answers.get(Question { ..question, topic }) != Answer.said(oncoming)
+    )
 }
 
 proof fn two_answers_separate(fitting: Fit, question: Question) {
@@ -73,6 +107,8 @@ pub fn finding(fitting: Fit, answers: Answers, question: Question) -> Finding {
   claim if result is :inferred(value) {
     every part in fitting.parts(question.vehicle) { part.value(question.topic) == value }
   }
+
+  claim if result is :inferred(value) { fitting.values(question) == [value] }
 
   if answers.get(question) is some(:said(value)) { return :stated(value) }
   possible = fitting.values(question)

@@ -1,6 +1,6 @@
 import random
 import ./driving { driven_collision }
-import ./examples { account, answers_of, any_junction, crossroads, random_collision }
+import ./examples { account, answers_of, any_junction, crossroads, fact, random_collision }
 import ./facts { Fact, Topic, Vehicle }
 import ./junction { Place }
 import ./movements { Movement }
@@ -22,7 +22,7 @@ test "the questions and their options come from the layout" {
   expect not fit.options(roundabout, about(:member, :manoeuvre)).has(:manoeuvre(:moving_left))
 }
 
-test "after the main questions, it asks only what separates the movements" {
+test "after the main questions, it asks what separates the movements, then about the oncoming side" {
   expect ask(Answers.new()) == about(:member, :from)
 
   // Two that meet head on can be anywhere along the road, and on either side of it.
@@ -34,11 +34,52 @@ test "after the main questions, it asks only what separates the movements" {
   answers.set(about(:member, :place), :said(:place(:before_junction)))
   expect ask(answers) == about(:member, :lane)
   answers.set(about(:member, :lane), :said(:lane(:own_side)))
+  for topic in [Topic.lane, :next_lane] {
+    expect ask(answers) == about(:other, topic)
+    answers.set(about(:other, topic), :unsure)
+  }
+
   expect ask(answers) is none
 
   fitting = fit.fit(crossroads, answers.facts())
   expect finding(fitting, answers, about(:member, :lane)) == :stated(:lane(:own_side))
   expect finding(fitting, answers, about(:other, :lane)) == :inferred(:lane(:oncoming_side))
+}
+
+test "of two that would be inferred on the oncoming side, the member's is asked about first" {
+  // With one lane each way, any change of lanes is from or to the oncoming side.
+  var answers = answers_of(
+    account(:member, :south, :moving_left, :front) + account(:other, :south, :moving_right, :rear)
+  )
+
+  var asked = List<Question>()
+  while ask(answers) is some(question) {
+    asked.push(question)
+    answers.set(question, :unsure)
+  }
+
+  expect asked.last_items(2) == [about(:member, :lane), about(:other, :next_lane)]
+  expect asked.count(question => question.topic is :lane | :next_lane) == 2
+}
+
+test "the oncoming side isn't asked about again once it's given for either of a vehicle's lanes" {
+  (on_oncoming_side, facing) =
+    each((Vehicle.member, Vehicle.other), (Vehicle.other, Vehicle.member))
+  given = account(on_oncoming_side, :south, :going_straight, :front)
+    + account(facing, :north, :going_straight, :front)
+    + [
+      fact(facing, :place, :place(:in_junction)),
+      fact(on_oncoming_side, each(Topic.lane, :next_lane), :lane(:oncoming_side)),
+    ]
+
+  expect ask(answers_of(given)) is none
+}
+
+test "one vehicle's oncoming side doesn't spare the question about the other's" {
+  given = account(:member, :south, :going_straight, :front)
+    + account(:other, :south, :going_straight, :rear)
+    + [fact(:member, :place, :place(:in_junction)), fact(:member, :lane, :lane(:oncoming_side))]
+  expect ask(answers_of(given)) == about(:other, :lane)
 }
 
 test "what an unsure member leaves open is unknown" {
@@ -89,8 +130,13 @@ test "each answer to a follow-up rules out a movement or a place, until one of e
     var fitting = fit.fit(junction, given)
     while next_question(fitting, answers_of(given)) is some(question) {
       answered = fitting.values(question).map(value => given + [Fact { question, value }])
-      for more in answered {
-        expect 0 < courses(fit.fit(junction, more)).size < courses(fitting).size
+      if fitting.values(question) == [:lane(:oncoming_side)] {
+        // This is asked when nothing else is left.
+        expect courses(fitting).size == Vehicle.all.size
+      } else {
+        for more in answered {
+          expect 0 < courses(fit.fit(junction, more)).size < courses(fitting).size
+        }
       }
 
       given = answered[rng.below(answered.size)]

@@ -19,11 +19,6 @@ pub Statement is Json { writes_null = true }
 
 const inference_mark = "[Inferred]"
 
-spec fn has_said_oncoming(answers: Answers, vehicle: Vehicle) -> Bool {
-  answers.get(Question { vehicle, topic: :lane }) is some(:said(:lane(:oncoming_side)))
-    or answers.get(Question { vehicle, topic: :next_lane }) is some(:said(:lane(:oncoming_side)))
-}
-
 // Returns none until the answers fit together and no question is left. `fitting` is what fits them.
 pub fn draft(site: Site, answers: Answers, fitting: Fit) -> Statement? {
   claim (result is none)
@@ -49,7 +44,8 @@ pub fn draft(site: Site, answers: Answers, fitting: Fit) -> Statement? {
     every question: Question {
       if question.topic is :lane | :next_lane
           and inquiry.finding(fitting, answers, question) is :inferred(:lane(:oncoming_side)) {
-        answers.get(question) is some(:unsure) or has_said_oncoming(answers, question.vehicle)
+        answers.get(question) is some(:unsure)
+          or inquiry.has_said_oncoming(answers, question.vehicle)
       }
     }
   }
