@@ -576,6 +576,36 @@ test "the member is asked before a turn is ended on the oncoming side" with scen
   })
 }
 
+test "a member who saw a vehicle back out is told how to describe it, and so is the handler"
+    with scenarios {
+  with_server(() => {
+    (ann, path) = begin(`,"road_names":{"south":"Mill Lane"}`)
+    for (topic, value) in [
+      ("from", "east"),
+      ("manoeuvre", "going_straight"),
+      ("motion", "forward"),
+    ] {
+      _ = say(ann, path, "member.{topic}", value)
+    }
+
+    asked = say(ann, path, "member.touched", "left")
+    expect step(asked) == "other.from"
+    expect asked.text_at("next_question.text")
+      .contains("one backing out of a side road was bound for that road")
+
+    for (topic, value) in [("motion", "reversing"), ("touched", "rear"), ("to", "south")] {
+      _ = say(ann, path, "other.{topic}", value)
+    }
+
+    var reply = say(ann, path, "member.lane", "own_side")
+    while reply.text_at("status") == "asking" { reply = say(ann, path, step(reply), "unsure") }
+    expect step(reply) == "ready"
+    text = reply.text_at("statement.text")
+    expect text.contains("finished change of lanes") and text.contains("backing out")
+    expect text.contains("in quotes are the agent's words")
+  })
+}
+
 // A member with one approved interview and one that's under way. The next two tests find each route
 // by themselves.
 fn set_up_customer(name: Str) -> Customer {
