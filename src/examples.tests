@@ -51,6 +51,20 @@ pub fn random_collision(junction: Junction, edit rng: random.Rng) -> List<Fact> 
   truth
 }
 
+// The phrases that carry each convention, in a question or in a statement.
+pub const lane_convention: List<Text> = [
+  "finished change of lanes",
+  "in the new lane all along",
+  "already out overtaking",
+  "even after a turn",
+  "the two lanes are those of that change",
+]
+
+pub const reversing_convention: List<Text> = [
+  "by the way that it had driven in",
+  "one backing out of a side road was bound for that road",
+]
+
 const blaming: List<Text> = [
   "fault", "blame", "liab", "fail", "wrong", "should", "caus", "hit", "struck", "priority",
   "careless", "into", "responsib", "neglig", "guilt", "illegal", "ought", "give way", "sudden",

@@ -3,7 +3,8 @@ import ./compass { Direction }
 import ./junction { Junction, Layout }
 import ./driving { driven_collision, pick }
 import ./examples {
-  account, answers_of, any_junction, blames, crossroads, fact, random_collision, with_names_swapped,
+  account, answers_of, any_junction, blames, crossroads, fact, lane_convention, random_collision,
+  reversing_convention, with_names_swapped,
 }
 
 fn draft_of(site: Site, answers: Answers) -> Statement? {
@@ -191,4 +192,37 @@ test "whatever the member muddles, no sentence puts a vehicle on the oncoming si
   }
 
   expect inferences > 0
+}
+
+fn expect_explained(site: Site, told: Statement) {
+  is_reversing = told.lines.any(it => it.text.contains("was reversing"))
+  for phrase in lane_convention { expect told.text.contains(phrase) }
+  for phrase in reversing_convention { expect told.text.contains(phrase) == is_reversing }
+  expect told.text.contains("in quotes are the agent's words")
+    == told.diagram.roads.any(road => road.name is not none)
+  expect not blames(told.text.replace("It makes no finding about responsibility.", ""))
+}
+
+test "a statement explains the lanes, and reversing and roads' names just when it has them" {
+  set_time_limit(120s)
+  junction = any_junction()
+  var rng = random.new(16)
+  for _ in 0..20 {
+    var site = Site { junction }
+    if rng.chance(0.5) {
+      site.road_names[pick(edit rng, junction.layout.roads())] = "Mill Lane"
+    }
+
+    expect_explained(site, statement_of(site, partial_account(junction, edit rng)))
+  }
+}
+
+test "reversing is explained when it's only inferred, of either vehicle" {
+  site = Site { junction: crossroads }
+  (waiting, ahead) = each((Vehicle.member, Vehicle.other), (Vehicle.other, Vehicle.member))
+  given = account(waiting, :west, :going_straight, :front, :stopped)
+    + account(ahead, :west, :going_straight, :rear).filter(it => it.question.topic is not :motion)
+  told = statement_of(site, given)
+  expect told.lines.any(it => it.basis is :inferred and it.values == ["reversing"])
+  expect_explained(site, told)
 }

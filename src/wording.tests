@@ -1,4 +1,6 @@
-import ./examples { blames, crossroads, fact, with_names_swapped }
+import ./examples {
+  blames, crossroads, fact, lane_convention, reversing_convention, with_names_swapped,
+}
 
 test "a road is named by the real compass" {
   site = Site {
@@ -81,9 +83,32 @@ test "the questions about roads and lanes say which end of the movement they mea
   site = Site { junction: crossroads }
   for question in all_questions.filter(it => it.topic is :from | :to | :lane | :next_lane) {
     answer = sentence(site, :interview, Fact { question, value: question.topic.values()[0] })
-    for words in [prompt(question), subject(question), answer] {
+
+    // What follows the question mark speaks of both ends.
+    for words in [Text(prompt(question).cut('?').0), subject(question), answer] {
       expect says(words, question.topic.name)
     }
+  }
+}
+
+test "each question says what it takes for granted" {
+  question = each(all_questions)
+  conventions: List<(Bool, List<Text>)> = [
+    (question.topic is :lane | :next_lane, lane_convention),
+    (
+      question.topic is :from | :to | :other_side | :manoeuvre,
+      reversing_convention
+        + ["didn't see it drive in", "unsure where it came from and what it was doing"],
+    ),
+    (question.topic is :manoeuvre, ["change of lanes counts only if it was still under way"]),
+    (
+      question.topic is :place,
+      ["where the dent was made", "very edge of the junction, say that you're unsure"],
+    ),
+  ]
+
+  for (bears_on_it, phrases) in conventions {
+    for phrase in phrases { expect prompt(question).contains(phrase) == bears_on_it }
   }
 }
 
