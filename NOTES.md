@@ -1,11 +1,9 @@
 # Notes
 
 ## Open questions about the spec
-- **Should the questions say what they take for granted?** They don't for now, so a truthful member can be misread. One who pulled out to overtake, met a vehicle head on, and says that they "started from" their own side gets the inference that the *other* vehicle was on the oncoming side. One who changed lanes after a turn, and names the lane of the road that they first came from, can get a conflict. So can one who says that a vehicle which backed out of a side road came from that road. The rules for each are below, but the member never sees them.
 - **May a member approve answers that don't fit together?** Not for now. They have to change one, or mark it "unsure". A true account that no layout can express, such as a skid or a third vehicle, has to be taken some other way.
 - **How far should the search stretch for a rare true account?** Each contact that it allows is one fewer muddled left or right that it can catch. For now it leaves out three kinds. One is a graze by an end that swings wide, nearly always against a vehicle that's standing still, which is about one simulated collision in a million. Another is a dent just outside the junction when a vehicle is turning inside it, if the member places the contact by the dent, which is about one in 500. The last is a U-turn that ends in the lane where it began. Such an account is shown as a conflict, and part of one could lead to a wrong inference.
 - **Should a sketch be withheld if a turning vehicle lies over the centre line?** Not for now. One that's turning or changing lanes may be drawn at 45° with its dent near its path, so its body can cross the centre line, a kerb or the island. In about one simulated sketch in 500, the middle of a vehicle that isn't known to have left its own side is over the centre line of one of its roads.
-- **Should a statement say that its roads' names are the agent's words?** It doesn't for now. A name appears in quotes inside the member's sentences, and can say anything, or use a mark that only looks like a quote.
 - **How does an agent know that an account is the member's?** Only by its name for now, and anyone may sign up under a name that's free.
 - **May the agent answer for the member, as on the phone?** Not for now, so that "stated" in a statement always means that the member said it.
 - **Which claims handler reads a statement?** Any handler reads any approved statement, since the spec doesn't assign claims.
@@ -35,6 +33,8 @@
 - Two vehicles that each keep to a different lane don't touch. One that's part of the way through a turn sticks out from its path by half a lane, and its ends sweep sideways, so it can touch a vehicle whose path it never meets.
 - A manoeuvre is the vehicle's way through the junction, even if it was touched before or after it. So nothing goes straight on from the side road of a T-junction. A change of lanes counts only if it was under way at the contact, and then the two lanes that are asked for are those of the change. One that had finished is described as having been in its new lane all along.
 - "Reversing" means backing up along the way that the vehicle had come. One that backs out of a side road is described as having driven into it.
+- A question says the conventions that bear on it. The two about lanes give the one for changes of lane, and the one about the manoeuvre says that a change counts only while it's under way. Those about the manoeuvre and the roads, including `other_side`, give the one for reversing, and tell a member who didn't see the vehicle drive in to say that they're unsure. The one about the place says to go by the dent, and to say that they're unsure at the very edge of the junction.
+- Every statement explains the lanes. It explains reversing if it says or infers that a vehicle was reversing. If any of the layout's roads has a name, it says that names in quotes are the agent's words.
 - The lane `own_side` exists only on a road with one lane each way. In a layout with both kinds of road, that answer also says which kind the vehicle was on.
 - Roads meet at right angles. Each is named by the nearest of eight compass points.
 - A road's name has 1 to 80 characters, on one line and with no double quotes of any script. Apostrophes and single quotes are allowed.

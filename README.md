@@ -83,7 +83,7 @@ The numbers are those of the rules in NOTES.md. A proof covers the calls that re
 - **That every answer which fits a follow-up rules out a whole movement or place (3),** until one of each is left, and the order of the questions about the oncoming side that come after that.
 - **The rest of rotation (1).** Whole interviews go through the routes at two rotations, on every layout. Their options, conflicts, movements and statements have to match apart from compass points, and their diagrams have to be the same one turned.
 - **That a conflict needs each of its answers, and that the other answers fit (2),** on every layout and with follow-ups.
-- **The wording (4, 5).** The text is made of the lines, each with the right mark. Each answer's sentence has the key words of its id. Both vehicles get the same words, and swapping their answers swaps the findings. No question, sentence or note has a word from a list of blaming ones. Roads' names are the agent's own words, and aren't checked for blame.
+- **The wording (4, 5).** The text is made of the lines, each with the right mark. Each answer's sentence has the key words of its id. Each question says the conventions that bear on it, and each statement those that it needs. Both vehicles get the same words, and swapping their answers swaps the findings. No question, sentence or note has a word from a list of blaming ones. Roads' names are the agent's own words, and aren't checked for blame.
 - That the drawn vehicles touch at their dents and don't overlap, and that one which keeps to a lane is drawn inside it.
 - That each route calls the proved functions with what it was sent, and accepts a valid request.
 - That no list, and no other reply, tells an outsider of an unapproved interview (7).

@@ -154,7 +154,8 @@ test "an interview asks its questions, narrows the movements and drafts a statem
   with_server(() => {
     (ann, path) = begin(`,"road_names":{"south":"Mill Lane"}`)
     first = ann.get(path)
-    expect first.text_at("next_question.text") == "Which road did your vehicle come from?"
+    expect first.text_at("next_question.text")
+      == "Which road did your vehicle come from? A reversing vehicle is described by the way that it had driven in, so one backing out of a side road was bound for that road. If you didn't see it drive in, say that you're unsure where it came from and what it was doing."
     expect first.text_at("next_question.options.1.text")
       == `Your vehicle came from the road to the south ("Mill Lane").`
     expect first.text_at("next_question.options.3.value") == "unsure"

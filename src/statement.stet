@@ -53,7 +53,7 @@ pub fn draft(site: Site, answers: Answers, fitting: Fit) -> Statement? {
   if fitting.is_empty() or inquiry.next_question(fitting, answers) is not none { return none }
 
   picture = diagram.diagram(site, fitting)
-  var lines = List<Line>(), paragraphs: List<Text> = [introduction(site)]
+  var lines = List<Line>(), paragraphs: List<Text> = [introduction(site, fitting)]
   for vehicle in Vehicle.all {
     about_vehicle = inquiry.questions(site.junction)
       .filter(question => question.vehicle == vehicle)
@@ -93,14 +93,27 @@ fn line(site: Site, question: Question, finding: Finding) -> Line {
   }
 }
 
-fn introduction(site: Site) -> Text {
+fn introduction(site: Site, fitting: Fit) -> Text {
   junction = site.junction
-  """
+  var text = """
     The club's agent recorded the place as {junction.layout.description}, where traffic drives on the {junction.drives_on.name}.
     This is the member's account of movements and contact. It makes no finding about responsibility.
     Left and right are as seen from the driving seat of the vehicle that's named.
     A sentence marked {inference_mark} wasn't said by the member. It's the only possibility that fits their answers, among the lane movements of this layout.
+    {wording.about_lanes}
     """
+
+  if Vehicle.all.any(vehicle => was_reversing(fitting, vehicle)) {
+    text.add("\n{wording.about_reversing}")
+  }
+
+  if not site.road_names.is_empty() { text.add("\nRoads' names in quotes are the agent's words.") }
+  text
+}
+
+// This covers both what's stated and what's inferred.
+fn was_reversing(fitting: Fit, vehicle: Vehicle) -> Bool {
+  fitting.parts(vehicle).all(part => part.body.motion is :reversing)
 }
 
 fn diagram_note(picture: Diagram) -> Str {

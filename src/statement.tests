@@ -34,6 +34,7 @@ test "a statement, word for word" {
     This is the member's account of movements and contact. It makes no finding about responsibility.
     Left and right are as seen from the driving seat of the vehicle that's named.
     A sentence marked [Inferred] wasn't said by the member. It's the only possibility that fits their answers, among the lane movements of this layout.
+    A finished change of lanes counts as having been in the new lane all along, so a vehicle that was already out overtaking counts as having started from the oncoming side. If a change was under way, even after a turn, the two lanes are those of that change.
 
     The member's vehicle came from the road to the west.
     The member's vehicle was going straight on.

@@ -3,7 +3,7 @@
 // none has one vehicle act on the other.
 import ./compass { Direction }
 import ./contact { Motion, Zone }
-import ./facts { all_questions, Fact, Question, Side, Value, Vehicle }
+import ./facts { all_questions, Fact, Question, Side, Topic, Value, Vehicle }
 import ./junction { Lane, Place }
 import ./movements { Manoeuvre }
 import ./site { Site }
@@ -37,7 +37,37 @@ table vehicle_name(voice: Voice, vehicle: Vehicle) -> Str {
   _          | :other  => "the other vehicle"
 }
 
+// The member and the claims handler are told these conventions in the same words.
+pub const about_lanes = "A finished change of lanes counts as having been in the new lane all along, so a vehicle that was already out overtaking counts as having started from the oncoming side. If a change was under way, even after a turn, the two lanes are those of that change."
+
+pub const about_reversing = "A reversing vehicle is described by the way that it had driven in, so one backing out of a side road was bound for that road."
+
+const if_not_seen =
+  "If you didn't see it drive in, say that you're unsure where it came from and what it was doing."
+
+// What a question takes for granted.
+fn conventions(topic: Topic) -> List<Text> {
+  match topic {
+    :from | :other_side | :to => [about_reversing, if_not_seen]
+    :manoeuvre => [
+      "A change of lanes counts only if it was still under way.",
+      about_reversing,
+      if_not_seen,
+    ]
+    :lane | :next_lane => [about_lanes]
+    :place => [
+      "Go by where the dent was made.",
+      "If that was at the very edge of the junction, say that you're unsure.",
+    ]
+    :motion | :touched => []
+  }
+}
+
 pub fn prompt(question: Question) -> Text {
+  ([bare_prompt(question)] + conventions(question.topic)).join(" ")
+}
+
+fn bare_prompt(question: Question) -> Text {
   vehicle = vehicle_name(:interview, question.vehicle)
   second = vehicle_name(:interview, question.vehicle.counterpart())
   match question.topic {
