@@ -607,6 +607,33 @@ test "a member who saw a vehicle back out is told how to describe it, and so is 
   })
 }
 
+test "a vehicle that pulls out to its left isn't sketched in the oncoming lane" with scenarios {
+  with_server(() => {
+    (ann, path) = begin_case(
+      "t_junction",
+      "east going_straight forward front_left",
+      "south turning_left forward front_right",
+      [
+        ("member.place", "in_junction"),
+        ("member.lane", "own_side"),
+        ("other.lane", "own_side"),
+        ("other.next_lane", "own_side"),
+      ],
+    )
+
+    shown = ann.get(path)
+    expect step(shown) == "ready"
+    text = shown.text_at("statement.text")
+    expect text.contains("finished change of lanes")
+    expect not text.contains("reversing") and not text.contains("in quotes")
+
+    drawn = json.decode<Diagram>(shown.json_at("statement.diagram")).sketch else panic("no sketch")
+    centre = drawn.other.centre
+    expect centre.x < 0 or (centre.x < 360 and centre.y.abs() < 360)
+    expect drawn.member.outline[0] == drawn.contact and drawn.other.outline[1] == drawn.contact
+  })
+}
+
 // A member with one approved interview and one that's under way. The next two tests find each route
 // by themselves.
 fn set_up_customer(name: Str) -> Customer {
