@@ -2,8 +2,8 @@ import random
 import ./contact { Zone }
 import ./driving { driven_collision, pick }
 import ./examples { account, any_junction, crossroads, fact, random_collision }
-import ./facts { Fact, Topic }
-import ./junction { Junction }
+import ./facts { Fact, Question, Topic, Value }
+import ./junction { DrivingSide, Junction }
 
 fn sketch_of(site: Site, given: [Fact]) -> Sketch? {
   diagram(site, fit.fit(site.junction, given)).sketch
@@ -146,4 +146,66 @@ test "a vehicle that isn't turning or changing lanes is drawn inside its own lan
   }
 
   expect sketched > 100
+}
+
+// A true account with gaps in it, or main answers that are picked blindly and may not fit.
+fn any_account(junction: Junction, edit rng: random.Rng) -> List<Fact> {
+  if rng.chance(0.3) {
+    return driven_collision(junction, edit rng)
+      .filter(it => rng.chance(if it.question.topic.is_main { 0.9 } else { 0.4 }))
+  }
+
+  facts.all_questions
+    .filter(question => question.topic.is_main)
+    .map(question => Fact { question, value: pick(edit rng, fit.options(junction, question)) })
+}
+
+// Which way the traffic goes where a point lies on a road, going by the diagram alone.
+type Traffic = inward | outward
+
+fn Road.traffic_at(self, point: Xy, drives_on: DrivingSide) -> Traffic? {
+  [edge, end] = @centre_line else panic("a centre line has two ends")
+  (east, north) = (end.x - edge.x, end.y - edge.y)
+  beyond = (point.x - edge.x) * east + (point.y - edge.y) * north
+  right = (point.x - edge.x) * north - (point.y - edge.y) * east
+  if beyond <= 0 or right == 0 { return none }
+  if (right > 0) == (drives_on is :right) { :outward } else { :inward }
+}
+
+fn Figure.points(self, road: Road) -> Traffic {
+  (ahead, _) = @locate(road.centre_line[1])
+  (behind, _) = @locate(road.centre_line[0])
+  if ahead > behind { :outward } else { :inward }
+}
+
+// Whether a reader would see a vehicle against the traffic, though the statement doesn't say so.
+fn is_misleading(site: Site, fitting: Fit, vehicle: Vehicle, shape: Figure) -> Bool {
+  [from, to, manoeuvre, lane, next_lane] = [Topic.from, :to, :manoeuvre, :lane, :next_lane].map(
+    topic => fitting.values(Question { vehicle, topic })
+  ) else panic("there are five")
+  if lane == [:lane(:oncoming_side)] or next_lane == [:lane(:oncoming_side)] { return false }
+
+  site.junction.layout.roads().any(direction => {
+    (drawn, id) = (road(site, direction), Value.road(direction))
+    traffic = drawn.traffic_at(shape.centre, site.junction.drives_on) else return false
+    if not from.has(id) { return to.has(id) and traffic is :inward }
+    if not to.has(id) { return traffic is :outward }
+    not manoeuvre.has(:manoeuvre(:turning_back)) and traffic != shape.points(drawn)
+  })
+}
+
+test "no vehicle's centre is drawn on the oncoming half of its road, unless that's known of it" {
+  set_time_limit(120s)
+  junction = any_junction()
+  var rng = random.new(17), sketched = 0
+  for _ in 0..800 {
+    site = Site { junction, rotation: pick(edit rng, [0, 17, 90, 225]) }
+    fitting = fit.fit(junction, any_account(junction, edit rng))
+    drawn = diagram(site, fitting).sketch else continue
+    expect not is_misleading(site, fitting, :member, drawn.member)
+    expect not is_misleading(site, fitting, :other, drawn.other)
+    sketched += 1
+  }
+
+  expect sketched > 200
 }
