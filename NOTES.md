@@ -3,7 +3,6 @@
 ## Open questions about the spec
 - **May a member approve answers that don't fit together?** Not for now. They have to change one, or mark it "unsure". A true account that no layout can express, such as a skid or a third vehicle, has to be taken some other way.
 - **How far should the search stretch for a rare true account?** Each contact that it allows is one fewer muddled left or right that it can catch. For now it leaves out three kinds. One is a graze by an end that swings wide, nearly always against a vehicle that's standing still, which is about one simulated collision in a million. Another is a dent just outside the junction when a vehicle is turning inside it, if the member places the contact by the dent, which is about one in 500. The last is a U-turn that ends in the lane where it began. Such an account is shown as a conflict, and part of one could lead to a wrong inference.
-- **Should a sketch be withheld if a turning vehicle lies over the centre line?** Not for now. One that's turning or changing lanes may be drawn at 45° with its dent near its path, so its body can cross the centre line, a kerb or the island. In about one simulated sketch in 500, the middle of a vehicle that isn't known to have left its own side is over the centre line of one of its roads.
 - **How does an agent know that an account is the member's?** Only by its name for now, and anyone may sign up under a name that's free.
 - **May the agent answer for the member, as on the phone?** Not for now, so that "stated" in a statement always means that the member said it.
 - **Which claims handler reads a statement?** Any handler reads any approved statement, since the spec doesn't assign claims.
@@ -40,4 +39,7 @@
 - A road's name has 1 to 80 characters, on one line and with no double quotes of any script. Apostrophes and single quotes are allowed.
 - The diagram is schematic, with lanes of 3.6 m and vehicles of 4.4 m by 1.8 m. Its sketch is one position that fits. A vehicle has a `path` only if a single movement fits it.
 - The sketch never guesses a movement that uses the oncoming side. If one of the vehicles must have been there, and the answers don't say which, `sketch` is null. A vehicle that isn't in the middle of a turn or a change of lanes is drawn inside its lane.
+- Unless the statement says or infers that a vehicle used the oncoming side, its centre is never drawn outside the junction on the oncoming half of the road that it came from or was bound for, or on that road's centre line. A U-turn may be on either half of its road, but a vehicle that's changing lanes before or after one keeps to the half for the way that it's going. The rest of a body can still cross a line, a kerb or the island.
+- If the statement leaves a vehicle's roads or its U-turn open, the sketch keeps its centre off any half that could be the oncoming one, where some position allows that. Otherwise it goes by the movement that it draws.
+- If every position that fits would break those rules, `sketch` is null. Whenever it's null, the statement says why.
 - Anyone may sign up as a member. A person has at most one job, and the administrator has none unless they're given one.

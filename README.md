@@ -58,7 +58,7 @@ call "$hal" GET "/statements/$id" | field statement text
 
 A list takes `limit`, and `from`, which is the previous page's `next`.
 
-A statement has its `text`, its `lines` (each `stated`, `inferred` or `unknown`) and a `diagram`. Coordinates are centimetres east (`x`) and north (`y`) of the junction's centre, and headings are compass bearings. The diagram has the junction, its roads, and a `sketch` with the point of `contact` and each vehicle's `centre`, `heading`, `outline` and `path`.
+A statement has its `text`, its `lines` (each `stated`, `inferred` or `unknown`) and a `diagram`. Coordinates are centimetres east (`x`) and north (`y`) of the junction's centre, and headings are compass bearings. The diagram has the junction, its roads, and a `sketch` with the point of `contact` and each vehicle's `centre`, `heading`, `outline` and `path`. The `sketch` is null if it can't be drawn without putting a vehicle on the oncoming side, and the statement then says why.
 
 ## What's proved
 
@@ -85,6 +85,7 @@ The numbers are those of the rules in NOTES.md. A proof covers the calls that re
 - **That a conflict needs each of its answers, and that the other answers fit (2),** on every layout and with follow-ups.
 - **The wording (4, 5).** The text is made of the lines, each with the right mark. Each answer's sentence has the key words of its id. Each question says the conventions that bear on it, and each statement those that it needs. Both vehicles get the same words, and swapping their answers swaps the findings. No question, sentence or note has a word from a list of blaming ones. Roads' names are the agent's own words, and aren't checked for blame.
 - That the drawn vehicles touch at their dents and don't overlap, and that one which keeps to a lane is drawn inside it.
+- **That no sketch puts a vehicle's centre on the oncoming half of its road unless that's known of it (8),** and that a sketch is withheld only if no position is fair. The positions are the search's own, half a lane apart and at multiples of 45°.
 - That each route calls the proved functions with what it was sent, and accepts a valid request.
 - That no list, and no other reply, tells an outsider of an unapproved interview (7).
 - Requests that overlap, and an approval's survival of crashes and disk faults (2, 6).

@@ -4,7 +4,8 @@ import ./compass { Direction, Point, point_at }
 import ./contact { Body, Pose }
 import ./facts { Vehicle }
 import ./fit { Fit, Part }
-import ./movements
+import ./junction { Junction }
+import ./movements { Movement }
 import ./site { Site }
 
 const half_lane_cm = 180
@@ -53,21 +54,51 @@ fn road(site: Site, direction: Direction) -> Road {
 }
 
 fn sketch(site: Site, fitting: Fit) -> Sketch? {
-  drawable = fit.paired(fair_to_draw(fitting.member), fair_to_draw(fitting.other))
-  member = try drawable.member.min_by(awkwardness)
-  at = member.body.pose.at
-  other = try fit.paired([member], drawable.other).other
-    .min_by(part => (part.body.pose.at != at, awkwardness(part)))
-  contact = midway(
-    on_map(site, in_line_with(other.body.pose, at)),
-    on_map(site, in_line_with(member.body.pose, other.body.pose.at)),
-  )
-
+  (member, other) = try position(site.junction, fitting)
+  contact = point_of_contact(site, member, other)
   Sketch {
     contact,
     member: figure(site, contact, member, fitting.member),
     other: figure(site, contact, other, fitting.other),
   }
+}
+
+// A reader isn't told which movements were drawn, so it's best if a position looks fair for all
+// that the statement leaves open. Failing that, it only has to be fair for those that are drawn.
+fn position(junction: Junction, fitting: Fit) -> (Part, Part)? {
+  parts = drawable(fitting)
+  (member_known, other_known) = (known(fitting.member), known(fitting.other))
+  clearest(parts, (member, other) => {
+    is_fairly_placed(junction, member, other, member_known)
+      and is_fairly_placed(junction, other, member, other_known)
+  })
+    else clearest(parts, (member, other) => {
+      is_fairly_placed(junction, member, other, known([member]))
+        and is_fairly_placed(junction, other, member, known([other]))
+    })
+}
+
+fn clearest(parts: Fit, is_fair: fn(Part, Part) -> Bool) -> (Part, Part)? {
+  // There are far fewer runs with one pose than there are parts, so it's those that are sorted.
+  runs = parts.member.chunks_by(part => part.body.pose).sorted_by(run => awkwardness(run[0]))
+  for run in runs {
+    for member in run {
+      partners = fit.paired([member], parts.other).other
+        .sorted_by(part => (part.body.pose.at != member.body.pose.at, awkwardness(part)))
+      if partners.first_where(part => is_fair(member, part)) is some(other) {
+        return (member, other)
+      }
+    }
+  }
+
+  none
+}
+
+fn point_of_contact(site: Site, one: Part, other: Part) -> Xy {
+  midway(
+    on_map(site, in_line_with(other.body.pose, one.body.pose.at)),
+    on_map(site, in_line_with(one.body.pose, other.body.pose.at)),
+  )
 }
 
 fn midway(one: Xy, other: Xy) -> Xy { Xy { x: (one.x + other.x) / 2, y: (one.y + other.y) / 2 } }
@@ -81,6 +112,13 @@ fn in_line_with(pose: Pose, at: Point) -> Point {
   }
 }
 
+// Whether the answers leave movements to draw, without a guess at who was on the oncoming side.
+pub fn has_fair_movements(fitting: Fit) -> Bool { not drawable(fitting).is_empty() }
+
+fn drawable(fitting: Fit) -> Fit {
+  fit.paired(fair_to_draw(fitting.member), fair_to_draw(fitting.other))
+}
+
 // Drawing a vehicle on the oncoming side would point a finger, so that's never a guess.
 fn fair_to_draw(parts: [Part]) -> List<Part> {
   surely_from = parts.all(part => part.movement.lane is :oncoming_side)
@@ -90,6 +128,58 @@ fn fair_to_draw(parts: [Part]) -> List<Part> {
       and (surely_to or part.movement.next_lane is not :oncoming_side)
   })
 }
+
+// What some parts of one vehicle establish. `from` and `to` have the roads that they leave open.
+data Known {
+  from: List<Direction>,
+  to: List<Direction>,
+  used_oncoming_side: Bool,
+  turned_back: Bool,
+}
+
+fn known(parts: [Part]) -> Known {
+  courses = parts.chunks_by(part => part.movement).map(run => run[0].movement)
+  Known {
+    from: Direction.all.filter(road => courses.any(it => it.from == road)),
+    to: Direction.all.filter(road => courses.any(it => it.to == road)),
+    used_oncoming_side: courses.all(it => it.lane is :oncoming_side)
+      or courses.all(it => it.next_lane is :oncoming_side),
+    turned_back: courses.all(it => it.from == it.to),
+  }
+}
+
+// A vehicle is placed by its dent, so its centre can lie over a line that its path never crosses.
+fn is_fairly_placed(junction: Junction, part: Part, partner: Part, given: Known) -> Bool {
+  if given.used_oncoming_side { return true }
+
+  plan = Site { junction }  // It's unrotated, so that rounding can't change the answer.
+  centre = on_body(plan, point_of_contact(plan, part, partner), part.body, 0, 0)
+  Movement { from, to, manoeuvre, .. } = part.movement
+  junction.layout.roads().all(road => {
+    (arrives, leaves) = if road != from and road != to {
+      (given.from.has(road), given.to.has(road))
+    } else if not given.turned_back {
+      (road == from, road == to)
+    } else if manoeuvre is :turning_back {
+      return true
+    } else {
+      // One that changes lanes before or after its U-turn still has a side of its own.
+      (part.place is :before_junction, part.place is :after_junction)
+    }
+
+    not (arrives and is_on_oncoming_half(junction, centre, road, road.opposite()))
+      and not (leaves and is_on_oncoming_half(junction, centre, road, road))
+  })
+}
+
+// Whether a point of the plan is on a road, and past the centre line for traffic that goes one way
+// along it. A point on the line or on the junction's edge counts, since rounding may put it over.
+fn is_on_oncoming_half(junction: Junction, at: Xy, road: Direction, travel: Direction) -> Bool {
+  kerb = travel.turned(2 * junction.kerb())
+  at.toward(road) >= half_lane_cm * junction.layout.reach(road) and at.toward(kerb) <= 0
+}
+
+fn Xy.toward(self, direction: Direction) -> Int { @x * direction.x + @y * direction.y }
 
 // The clearest picture has a vehicle point along its path, close to the junction.
 fn awkwardness(part: Part) -> (Bool, Int) {

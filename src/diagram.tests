@@ -85,15 +85,18 @@ fn Figure.keeps_out(self, other: Figure) -> Bool {
   })
 }
 
+fn expect_touching(drawn: Sketch, given: [Fact]) {
+  for Fact { question, value } in given {
+    shape = if question.vehicle is :member { drawn.member } else { drawn.other }
+    if value is :zone(zone) { expect shape.is_touched_at(drawn.contact, zone) }
+  }
+
+  expect drawn.member.keeps_out(drawn.other) or drawn.other.keeps_out(drawn.member)
+}
+
 fn expect_sketched(junction: Junction, truth: [Fact]) {
   for rotation in [0, 17, 90, 225, 359] {
-    drawn = sketch_of(Site { junction, rotation }, truth) else panic("no sketch")
-    for Fact { question, value } in truth {
-      shape = if question.vehicle is :member { drawn.member } else { drawn.other }
-      if value is :zone(zone) { expect shape.is_touched_at(drawn.contact, zone) }
-    }
-
-    expect drawn.member.keeps_out(drawn.other) or drawn.other.keeps_out(drawn.member)
+    expect_touching(sketch_of(Site { junction, rotation }, truth) else panic("no sketch"), truth)
   }
 }
 
@@ -188,10 +191,26 @@ fn is_misleading(site: Site, fitting: Fit, vehicle: Vehicle, shape: Figure) -> B
   site.junction.layout.roads().any(direction => {
     (drawn, id) = (road(site, direction), Value.road(direction))
     traffic = drawn.traffic_at(shape.centre, site.junction.drives_on) else return false
+    if from != [id] and to != [id] { return false }
     if not from.has(id) { return to.has(id) and traffic is :inward }
     if not to.has(id) { return traffic is :outward }
     not manoeuvre.has(:manoeuvre(:turning_back)) and traffic != shape.points(drawn)
   })
+}
+
+// Tries every pair of parts that doesn't guess at the oncoming side.
+fn expect_no_fair_position(junction: Junction, fitting: Fit) {
+  site = Site { junction }
+  for member in fair_to_draw(fitting.member) {
+    for other in fit.paired([member], fair_to_draw(fitting.other)).other {
+      (pair, contact) =
+        (Fit { member: [member], other: [other] }, point_of_contact(site, member, other))
+      expect Vehicle.all.any(vehicle => {
+        parts = pair.parts(vehicle)
+        is_misleading(site, pair, vehicle, figure(site, contact, parts[0], parts))
+      })
+    }
+  }
 }
 
 test "no vehicle's centre is drawn on the oncoming half of its road, unless that's known of it" {
@@ -200,12 +219,69 @@ test "no vehicle's centre is drawn on the oncoming half of its road, unless that
   var rng = random.new(17), sketched = 0
   for _ in 0..800 {
     site = Site { junction, rotation: pick(edit rng, [0, 17, 90, 225]) }
-    fitting = fit.fit(junction, any_account(junction, edit rng))
-    drawn = diagram(site, fitting).sketch else continue
+    given = any_account(junction, edit rng)
+    fitting = fit.fit(junction, given)
+    drawn = diagram(site, fitting).sketch else {
+      expect_no_fair_position(junction, fitting)
+      continue
+    }
+
+    expect_touching(drawn, given)
     expect not is_misleading(site, fitting, :member, drawn.member)
     expect not is_misleading(site, fitting, :other, drawn.other)
     sketched += 1
   }
 
   expect sketched > 200
+}
+
+test "there's no sketch if every position is over a centre line" {
+  junction = Junction { layout: :roundabout, drives_on: :right }
+  fitting = fit.fit(
+    junction,
+    account(:member, :south, :going_straight, :front, :reversing)
+      + account(:other, :north, :turning_right, :front_left),
+  )
+
+  expect not fitting.is_empty()
+  expect diagram(Site { junction, rotation: each(0, 17, 225) }, fitting).sketch is none
+  expect_no_fair_position(junction, fitting)
+}
+
+fn other_centre(junction: Junction, given: [Fact]) -> Xy {
+  (sketch_of(Site { junction }, given) else panic("no sketch")).other.centre
+}
+
+test "a vehicle that's known to have used the oncoming side is drawn there" {
+  given = account(:member, :west, :going_straight, :front)
+    + account(:other, :east, :going_straight, :front)
+    + [fact(:member, :place, :place(:after_junction)), fact(:member, :lane, :lane(:own_side))]
+  expect other_centre(crossroads, given) == Xy { x: 760, y: 180 }
+}
+
+test "the far half of a vehicle's road is for a U-turn that's known, or that's all there is to draw" {
+  // The member has crossed the junction westward, and the other vehicle came from the west.
+  given: List<Fact> = [
+    fact(:member, :from, :road(:east)),
+    fact(:member, :manoeuvre, :manoeuvre(:going_straight)),
+    fact(:member, :lane, :lane(:own_side)),
+    fact(:member, :place, :place(:after_junction)),
+    fact(:other, :from, :road(:west)),
+  ]
+
+  is_on_far_half = [
+    given + [fact(:other, :manoeuvre, :manoeuvre(:turning_back))],
+    given + [fact(:member, :touched, :zone(:front))],
+    given,
+  ]
+    .map(it => other_centre(crossroads, it))
+    .map(it => it.x < -360 and it.y < 0)
+
+  expect is_on_far_half == [true, true, false]
+}
+
+test "a vehicle is kept off the oncoming half of a road that it may have been bound for" {
+  given = [fact(:member, :from, :road(:north)), fact(:other, :from, :road(:south))]
+  centre = other_centre(Junction { layout: :roundabout, drives_on: :left }, given)
+  expect centre.x < 720 or centre.y > 0
 }

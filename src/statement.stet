@@ -62,7 +62,7 @@ pub fn draft(site: Site, answers: Answers, fitting: Fit) -> Statement? {
     lines.append(about_vehicle)
   }
 
-  paragraphs.push(diagram_note(picture))
+  paragraphs.push(diagram_note(picture, fitting))
   Statement { text: paragraphs.join("\n\n"), lines, diagram: picture }
 }
 
@@ -116,10 +116,12 @@ fn was_reversing(fitting: Fit, vehicle: Vehicle) -> Bool {
   fitting.parts(vehicle).all(part => part.body.motion is :reversing)
 }
 
-fn diagram_note(picture: Diagram) -> Str {
-  if picture.sketch is none {
-    "The diagram shows only the roads, since the answers don't settle which side of the road each vehicle was on."
-  } else {
+fn diagram_note(picture: Diagram, fitting: Fit) -> Str {
+  if picture.sketch is not none {
     "The diagram is inferred too. It shows one position that fits the answers, isn't measured, and settles nothing that isn't known above."
+  } else if diagram.has_fair_movements(fitting) {
+    "The diagram shows only the roads, since each position that it could draw would put a vehicle on or over a centre line, and the answers don't show that it was there."
+  } else {
+    "The diagram shows only the roads, since the answers don't settle which side of the road each vehicle was on."
   }
 }

@@ -110,6 +110,9 @@ fn statement_of(site: Site, given: [Fact]) -> Statement {
   draft_of(site, finished(site, given)) else panic("no statement")
 }
 
+// The statement's last line, which is about its diagram.
+fn note_of(told: Statement) -> Text { Text(told.text.cut_last('\n').1 else "") }
+
 fn swapped(given: [Fact]) -> List<Fact> {
   given.map(it => fact(it.question.vehicle.counterpart(), it.question.topic, it.value))
 }
@@ -129,7 +132,7 @@ test "swapping the two vehicles' answers swaps the statement's findings" {
     }
 
     // Nor does the diagram settle more about one vehicle than it would about the other.
-    expect diagram_note(told.diagram) == diagram_note(retold.diagram)
+    expect note_of(told) == note_of(retold)
     expect told.diagram.sketch.map(it => (it.member.path is none, it.other.path is none))
       == retold.diagram.sketch.map(it => (it.other.path is none, it.member.path is none))
   }
@@ -156,14 +159,25 @@ test "the text marks just what the member didn't say, and blames nobody" {
   }
 }
 
-test "neither note about the diagram blames or names a vehicle" {
+test "each note about the diagram gives the true reason, and none blames or names a vehicle" {
+  site = Site { junction: crossroads }
   head_on = account(:member, :south, :going_straight, :front)
     + account(:other, :north, :going_straight, :front)
-  notes = [head_on, head_on + [fact(:member, :lane, :lane(:own_side))]].map(given => {
-    Text(statement_of(Site { junction: crossroads }, given).text.cut_last('\n').1 else "")
-  })
 
-  expect notes[0].contains("only the roads") and notes[1].contains("is inferred too")
+  // On a roundabout, it's known which side of the road each vehicle was on.
+  roundabout = Site { junction: Junction { layout: :roundabout, drives_on: :right } }
+  backing = account(:member, :south, :going_straight, :front, :reversing)
+    + account(:other, :north, :turning_right, :front_left)
+
+  notes = [
+    statement_of(site, head_on + [fact(:member, :lane, :lane(:own_side))]),
+    statement_of(site, head_on),
+    statement_of(roundabout, backing),
+  ].map(note_of)
+
+  expect notes[0].contains("is inferred too")
+  expect notes[1].contains("only the roads, since the answers don't settle which side")
+  expect notes[2].contains("only the roads, since each position that it could draw")
   for note in notes {
     expect not blames(note) and not note.contains("member") and not note.contains("other")
   }
