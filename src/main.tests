@@ -1,22 +1,26 @@
 // These tests run the real server on a simulated network, disk and clock.
+import codec
 import json
 import random
+import sha256
 import tasks
 import server/access_test { Customer }
 import server/request_search
 import server/scenarios { Reply, TestClient, anonymous, as_user, kill, start }
 import server/two_worlds
+import server/verbs { Verbs }
 import ./diagram { Diagram, Xy }
 import ./driving { driven_collision }
 import ./examples { any_junction }
 import ./junction { Junction }
 import ./progress { QuestionView }
 import ./site { Site }
+import ./state { Approval }
 import ./wording
 
-fn with_server(scene: fn()) {
-  scenarios.run(main, settings: ["ADMIN_NAME=boss", "ADMIN_PASSWORD=boss password"], scene)
-}
+const admin_settings = ["ADMIN_NAME=boss", "ADMIN_PASSWORD=boss password"]
+
+fn with_server(scene: fn()) { scenarios.run(main, settings: admin_settings, scene) }
 
 fn enter(path: Str, name: Str) -> TestClient {
   as_user(name).with_login(anonymous().post(path, "name={name}&password={name}+password", :form))
@@ -631,6 +635,59 @@ test "a vehicle that pulls out to its left isn't sketched in the oncoming lane" 
     centre = drawn.other.centre
     expect centre.x < 0 or (centre.x < 360 and centre.y.abs() < 360)
     expect drawn.member.outline[0] == drawn.contact and drawn.other.outline[1] == drawn.contact
+  })
+}
+
+const old_statement =
+  `{"text":"[Inferred] The other vehicle started from the oncoming side of the road."}`
+
+// An earlier release, which drafted that statement without asking about the other vehicle's lane.
+fn earlier_release() {
+  with saved_state.Store = database.open() {
+    http.serve("127.0.0.1", 8090, http.Config {}, sign_in, http.coded_errors, router => {
+      router.write("POST /interviews/:id/approval", approve_old_statement)
+    }, store: database.upkeep())
+  }
+}
+
+fn approve_old_statement(
+  caller: http.SignedIn<Text>,
+  request: http.Request,
+  id: Str,
+) -> http.Response {
+  database.write(request, caller, (state, tx) => {
+    access.change_own(edit state, access.writer_for(state, tx), id, interview => {
+      interview.approval = Approval { statement_json: old_statement, at: tx.now }
+    })
+
+    http.empty(204)
+  })
+}
+
+fn either_release() -> u8 {
+  if Env.get("RELEASE") != "earlier" { return main() }
+  earlier_release() catch _ { return 1 }
+  0
+}
+
+test "an approved statement stays as it was, though its answers would now bring a question"
+    with scenarios {
+  scenarios.run(either_release, settings: admin_settings, () => {
+    (ann, path) = begin_head_on()
+    hal = hire("hal", "handler")
+    kill()
+    start(["RELEASE=earlier"])
+    expect approve(ann, path, "").status() == 204
+    kill()
+    start(["RELEASE=this"])
+
+    expect step(ann.get(path)) == "approved" and ann.get(path).json_at("next_question") == "null"
+    for shown in [ann.get(path), hal.get(path.replace("interviews", "statements"))] {
+      expect shown.json_at("statement") == old_statement
+      expect shown.text_at("fingerprint") == codec.hex(sha256.sha256(old_statement))
+    }
+
+    expect say(ann, path, "other.lane", "own_side").text_at("error") == "approved"
   })
 }
 
