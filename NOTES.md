@@ -1,12 +1,7 @@
 # Notes
 
 ## Open questions about the spec
-- **May a member approve answers that don't fit together?** Not for now. They have to change one, or mark it "unsure". A true account that no layout can express, such as a skid or a third vehicle, has to be taken some other way.
-- **How far should the search stretch for a rare true account?** Each contact that it allows is one fewer muddled left or right that it can catch. For now it leaves out three kinds. One is a graze by an end that swings wide, nearly always against a vehicle that's standing still, which is about one simulated collision in a million. Another is a dent just outside the junction when a vehicle is turning inside it, if the member places the contact by the dent, which is about one in 500. The last is a U-turn that ends in the lane where it began. Such an account is shown as a conflict, and part of one could lead to a wrong inference.
-- **How does an agent know that an account is the member's?** Only by its name for now, and anyone may sign up under a name that's free.
-- **May the agent answer for the member, as on the phone?** Not for now, so that "stated" in a statement always means that the member said it.
-- **Which claims handler reads a statement?** Any handler reads any approved statement, since the spec doesn't assign claims.
-- **Can an approved statement be withdrawn or erased?** Not for now, and so an account can't be deleted either. A correction is a new interview, and handlers see both.
+- **May a sketch assume a U-turn that the statement leaves open?** For now it may, but only if there's no other position. The vehicle is then drawn on the far half of the road that it came from, though the statement doesn't say that it turned. The other choice is no sketch.
 
 ## Rules that must always hold
 1. Left and right mean the left and right of the vehicle that's named. Turning the junction on the map changes no conclusion.
@@ -14,7 +9,7 @@
 3. I'm only asked a follow-up question if it separates lane movements that still fit, or places along one of them where the contact could have been. The one exception is the question that rule 8 calls for. No movement that fits my answers is thrown away.
 4. Whatever I didn't say is marked as an inference, and is inferred only if nothing else fits.
 5. The statement blames nobody, and describes both vehicles in the same words.
-6. Only I can approve my statement. What I approve is what I was shown, and it never changes afterward.
+6. Only I can approve my statement. What I approve is what I was shown, and it never changes afterward, even when the service's words or questions do.
 7. A claims handler reads nothing until I've approved it, and other members never read any of it.
 8. No new statement or sketch puts a vehicle on the oncoming side, unless I said so, or I was asked and nothing else fits.
 
@@ -23,6 +18,8 @@
 - When no other question is left, a lane question that has no answer is asked if the statement would infer `oncoming_side` for it. The member's vehicle comes first, and `lane` before `next_lane`. It isn't asked if the member has answered `oncoming_side` to that vehicle's other lane question. The answer is like any other: a lane that doesn't fit shows a conflict, and `unsure` leaves the marked inference.
 - The member may answer any of the layout's questions at any time. A question offers every answer that the layout allows, including those that would conflict.
 - No question is put while answers conflict. Each conflict is a group of answers that can't all be true, and that would fit without any one of them. Changing one may bring another conflict to light.
+- A member can't approve answers that don't fit together. They have to change one, or mark it "unsure". A true account that no layout can express, such as a skid or a third vehicle, has to be taken some other way.
+- The search doesn't stretch to the three rare kinds of true account under Limits in README.md, since each contact that it allows is one fewer muddled left or right that it can catch.
 - There are two vehicles, and each has one dent: a side, an end or a corner.
 - Movements against the rules of the road fit too, such as turning from the wrong lane or using the oncoming side. The exception is a roundabout, where traffic keeps to its lane and goes the usual way round. A U-turn may join any two lanes of its road.
 - On a wide road, `oncoming_side` means either of the two oncoming lanes, and the diagram shows one that fits.
@@ -43,3 +40,7 @@
 - If the statement leaves a vehicle's roads or its U-turn open, the sketch keeps its centre off any half that could be the oncoming one, where some position allows that. Otherwise it goes by the movement that it draws.
 - If every position that fits would break those rules, `sketch` is null. Whenever it's null, the statement says why.
 - Anyone may sign up as a member. A person has at most one job, and the administrator has none unless they're given one.
+- The agent picks the member by their account's name alone.
+- The agent can't answer for the member, even on the phone, so "stated" in a statement always means that the member said it.
+- Any claims handler reads any approved statement.
+- An approved statement can't be withdrawn or erased, and so an account can't be deleted either. A correction is a new interview, and handlers see both.

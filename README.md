@@ -60,6 +60,16 @@ A list takes `limit`, and `from`, which is the previous page's `next`.
 
 A statement has its `text`, its `lines` (each `stated`, `inferred` or `unknown`) and a `diagram`. Coordinates are centimetres east (`x`) and north (`y`) of the junction's centre, and headings are compass bearings. The diagram has the junction, its roads, and a `sketch` with the point of `contact` and each vehicle's `centre`, `heading`, `outline` and `path`. The `sketch` is null if it can't be drawn without putting a vehicle on the oncoming side, and the statement then says why.
 
+## Limits
+
+Three rare kinds of true account don't fit. Such an account is shown as a conflict, and part of one could lead to a wrong inference.
+
+- A graze by an end that swings wide, nearly always against a vehicle that's standing still. That's about one simulated collision in a million.
+- A dent just outside the junction when a vehicle is turning inside it, if the member places the contact by the dent. That's about one in 500, and the question tells them to say that they're unsure at the very edge.
+- A U-turn that ends in the lane where it began.
+
+A member is known only by their account's name, and anyone may sign up under a name that's free.
+
 ## What's proved
 
 The numbers are those of the rules in NOTES.md. A proof covers the calls that return, and not those that panic.
@@ -76,7 +86,7 @@ The numbers are those of the rules in NOTES.md. A proof covers the calls that re
 
 ## What's only tested
 
-- **That real collisions fit (3, 4).** src/driving.tests drives two rectangles along smooth paths until they touch, with none of the program's geometry, and 48,000 true accounts have to fit. In a run of 12 million, 12 didn't. Those accounts leave the place out if the junction's edge runs between a vehicle's middle and its dent. With the dent's place put in, about one in 500 doesn't fit. NOTES.md describes both kinds. The vehicles use every lane, but keep to the road, turn inside the junction and don't skid. Nobody who handles claims has checked it against real cases.
+- **That real collisions fit (3, 4).** src/driving.tests drives two rectangles along smooth paths until they touch, with none of the program's geometry, and 48,000 true accounts have to fit. In a run of 12 million, 12 didn't. Those accounts leave the place out if the junction's edge runs between a vehicle's middle and its dent. With the dent's place put in, about one in 500 doesn't fit. Both kinds are under Limits. The vehicles use every lane, but keep to the road, turn inside the junction and don't skid. Nobody who handles claims has checked it against real cases.
 - **That no path is missing (3).** Apart from on the roundabout, the paths are compared with every pair of lanes that the roads are wide enough for.
 - **That impossible collisions don't fit (2).** This rests on everyday examples. The search errs toward allowing a contact, so a muddled left or right often isn't caught. With only the main answers, a dent on the wrong side conflicted in about 8% of driven collisions.
 - **The pairing of the two vehicles (3).** It's compared with a plain search, and with rotated and mirrored junctions.
@@ -88,6 +98,7 @@ The numbers are those of the rules in NOTES.md. A proof covers the calls that re
 - **That no sketch puts a vehicle's centre on the oncoming half of its road unless that's known of it (8),** and that a sketch is withheld only if no position is fair. The positions are the search's own, half a lane apart and at multiples of 45°.
 - That each route calls the proved functions with what it was sent, and accepts a valid request.
 - That no list, and no other reply, tells an outsider of an unapproved interview (7).
+- That a statement which an earlier release approved reads the same, with the same fingerprint, to its member and to a handler (6).
 - Requests that overlap, and an approval's survival of crashes and disk faults (2, 6).
 
 ## What's checked as it runs
