@@ -95,7 +95,7 @@ The numbers are those of the rules in NOTES.md. A proof covers the calls that re
 - **That a conflict needs each of its answers, and that the other answers fit (2),** on every layout and with follow-ups.
 - **The wording (4, 5).** The text is made of the lines, each with the right mark. Each answer's sentence has the key words of its id. Each question says the conventions that bear on it, and each statement those that it needs. Both vehicles get the same words, and swapping their answers swaps the findings. No question, sentence or note has a word from a list of blaming ones. Roads' names are the agent's own words, and aren't checked for blame.
 - That the drawn vehicles touch at their dents and don't overlap, and that one which keeps to a lane is drawn inside it.
-- **That no sketch puts a vehicle's centre on the oncoming half of its road unless that's known of it (8),** and that a sketch is withheld only if no position is fair. The positions are the search's own, half a lane apart and at multiples of 45°.
+- **The sketch (8).** Outside the junction, a vehicle's centre is on the oncoming half of its road only if the statement has it using that side, or it may have made a U-turn. A sketch is withheld only if no position is fair. The positions that are tried are the search's own, half a lane apart and at multiples of 45°.
 - That each route calls the proved functions with what it was sent, and accepts a valid request.
 - That no list, and no other reply, tells an outsider of an unapproved interview (7).
 - That a statement which an earlier release approved reads the same, with the same fingerprint, to its member and to a handler (6).
