@@ -1,7 +1,7 @@
 # Notes
 
 ## Open questions about the spec
-- **May a sketch assume a U-turn that the statement leaves open?** For now it may, but only if there's no other position. The vehicle is then drawn on the far half of the road that it came from, though the statement doesn't say that it turned. The other choice is no sketch.
+None.
 
 ## Rules that must always hold
 1. Left and right mean the left and right of the vehicle that's named. Turning the junction on the map changes no conclusion.
@@ -12,6 +12,9 @@
 6. Only I can approve my statement. What I approve is what I was shown, and it never changes afterward, even when the service's words or questions do.
 7. A claims handler reads nothing until I've approved it, and other members never read any of it.
 8. No new statement or sketch puts a vehicle on the oncoming side, unless I said so, or I was asked and nothing else fits.
+9. A correction shows every line that differs from what I approved before, and no other. Each version still reads exactly as I approved it.
+10. A handler learns nothing of my correction, even that it exists, until I approve it.
+11. Only I can close a query, and a handler's words never enter my statement.
 
 ## Other rules
 - Each vehicle's road, manoeuvre, motion and dent are always asked for, even if they could be inferred, so that they check one another. The follow-up that's asked is the one with the most answers that still fit.
@@ -37,10 +40,18 @@
 - The diagram is schematic, with lanes of 3.6 m and vehicles of 4.4 m by 1.8 m. Its sketch is one position that fits. A vehicle has a `path` only if a single movement fits it.
 - The sketch never guesses a movement that uses the oncoming side. If one of the vehicles must have been there, and the answers don't say which, `sketch` is null. A vehicle that isn't in the middle of a turn or a change of lanes is drawn inside its lane.
 - Unless the statement says or infers that a vehicle used the oncoming side, its centre is never drawn outside the junction on the oncoming half of the road that it came from or was bound for, or on that road's centre line. A U-turn may be on either half of its road, but a vehicle that's changing lanes before or after one keeps to the half for the way that it's going. The rest of a body can still cross a line, a kerb or the island.
-- If the statement leaves a vehicle's roads or its U-turn open, the sketch keeps its centre off any half that could be the oncoming one, where some position allows that. Otherwise it goes by the movement that it draws.
+- The sketch never assumes a U-turn that the statement leaves open, whether on a road or inside the junction.
+- If the statement leaves a vehicle's roads open, the sketch keeps its centre off any half that could be the oncoming one, where some position allows that. Otherwise it goes by the movement that it draws.
 - If every position that fits would break those rules, `sketch` is null. Whenever it's null, the statement says why.
 - Anyone may sign up as a member. A person has at most one job, and the administrator has none unless they're given one.
 - The agent picks the member by their account's name alone.
 - The agent can't answer for the member, even on the phone, so "stated" in a statement always means that the member said it.
 - Any claims handler reads any approved statement.
-- An approved statement can't be withdrawn or erased, and so an account can't be deleted either. A correction is a new interview, and handlers see both.
+- An approved statement can't be withdrawn or erased, and so an account can't be deleted either.
+- A correction is a new interview with the same member, agent, junction and roads' names, and a copy of the answers. It's answered, approved or discarded like any other. Only the latest approved version can be corrected, by one correction at a time. A wrong layout needs a new interview from an agent.
+- A line has changed if its basis differs, or if it's stated or inferred with another value. New wording is no change, and nor are other possible values for a line that stays unknown. A correction with no changes can't be approved.
+- A correction's text ends with the date (UTC) on which the version that it corrects was approved, and each change's earlier and new sentence. The earlier one is quoted as it was approved, even if today's rules wouldn't infer it.
+- Approving a correction supersedes the version that it corrects. Handlers' lists have only the latest approved version, and the earlier ones are still read by id.
+- Any handler may query a line of the latest approved version, unless that question has an open query. All the versions share their queries, and so does an open correction.
+- A query closes when the member replies, which lets handlers read the reply, or approves a correction that changes its line. It never reopens. The agent reads queries and replies, but can't reply or correct.
+- A query or a reply has 1 to 500 characters, isn't blank, and has none of Unicode's line breaks. Neither changes an answer, a next question, a status, a statement or a fingerprint.
