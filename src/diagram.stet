@@ -66,16 +66,25 @@ fn sketch(site: Site, fitting: Fit) -> Sketch? {
 // A reader isn't told which movements were drawn, so it's best if a position looks fair for all
 // that the statement leaves open. Failing that, it only has to be fair for those that are drawn.
 fn position(junction: Junction, fitting: Fit) -> (Part, Part)? {
-  parts = drawable(fitting)
   (member_known, other_known) = (known(fitting.member), known(fitting.other))
+  parts = fit.paired(
+    fair_to_draw(fitting.member).filter(part => not assumes_u_turn(part, member_known)),
+    fair_to_draw(fitting.other).filter(part => not assumes_u_turn(part, other_known)),
+  )
+
   clearest(parts, (member, other) => {
     is_fairly_placed(junction, member, other, member_known)
       and is_fairly_placed(junction, other, member, other_known)
-  })
-    else clearest(parts, (member, other) => {
-      is_fairly_placed(junction, member, other, known([member]))
-        and is_fairly_placed(junction, other, member, known([other]))
-    })
+  }) else clearest(parts, (member, other) => is_fair_as_drawn(junction, member, other))
+}
+
+fn assumes_u_turn(part: Part, given: Known) -> Bool {
+  part.movement.from == part.movement.to and not given.turned_back
+}
+
+fn is_fair_as_drawn(junction: Junction, member: Part, other: Part) -> Bool {
+  is_fairly_placed(junction, member, other, known([member]))
+    and is_fairly_placed(junction, other, member, known([other]))
 }
 
 fn clearest(parts: Fit, is_fair: fn(Part, Part) -> Bool) -> (Part, Part)? {
@@ -112,11 +121,16 @@ fn in_line_with(pose: Pose, at: Point) -> Point {
   }
 }
 
-// Whether the answers leave movements to draw, without a guess at who was on the oncoming side.
-pub fn has_fair_movements(fitting: Fit) -> Bool { not drawable(fitting).is_empty() }
+// What a sketch would have to guess: who was on the oncoming side, that a vehicle made a U-turn, or
+// that one was over a centre line.
+pub type Guess = side | u_turn | centre_line
 
-fn drawable(fitting: Fit) -> Fit {
-  fit.paired(fair_to_draw(fitting.member), fair_to_draw(fitting.other))
+// This is only for a diagram that has no sketch.
+pub fn why_no_sketch(junction: Junction, fitting: Fit) -> Guess {
+  parts = fit.paired(fair_to_draw(fitting.member), fair_to_draw(fitting.other))
+  if parts.is_empty() { return :side }
+  with_u_turns = clearest(parts, (member, other) => is_fair_as_drawn(junction, member, other))
+  if with_u_turns is none { :centre_line } else { :u_turn }
 }
 
 // Drawing a vehicle on the oncoming side would point a finger, so that's never a guess.
@@ -144,7 +158,9 @@ fn known(parts: [Part]) -> Known {
     to: Direction.all.filter(road => courses.any(it => it.to == road)),
     used_oncoming_side: courses.all(it => it.lane is :oncoming_side)
       or courses.all(it => it.next_lane is :oncoming_side),
-    turned_back: courses.all(it => it.from == it.to),
+    // A statement shows a U-turn by the manoeuvre, or by giving the same road twice.
+    turned_back: courses.all(it => it.manoeuvre is :turning_back)
+      or courses.all(it => it.from == courses[0].from and it.to == it.from),
   }
 }
 

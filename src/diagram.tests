@@ -181,6 +181,20 @@ fn Figure.points(self, road: Road) -> Traffic {
   if ahead > behind { :outward } else { :inward }
 }
 
+// Whether the statement would say or infer that a vehicle went back the way it came.
+fn tells_of_u_turn(fitting: Fit, vehicle: Vehicle) -> Bool {
+  from = fitting.values(Question { vehicle, topic: :from })
+  fitting.values(Question { vehicle, topic: :manoeuvre }) == [:manoeuvre(:turning_back)]
+    or (from.size == 1 and fitting.values(Question { vehicle, topic: :to }) == from)
+}
+
+// One vehicle's parts that guess neither at the oncoming side nor at a U-turn.
+fn unassuming(fitting: Fit, vehicle: Vehicle) -> List<Part> {
+  may_turn_back = tells_of_u_turn(fitting, vehicle)
+  fair_to_draw(fitting.parts(vehicle))
+    .filter(part => may_turn_back or part.value(:from) != part.value(:to))
+}
+
 // Whether a reader would see a vehicle against the traffic, though the statement doesn't say so.
 fn is_misleading(site: Site, fitting: Fit, vehicle: Vehicle, shape: Figure) -> Bool {
   [from, to, manoeuvre, lane, next_lane] = [Topic.from, :to, :manoeuvre, :lane, :next_lane].map(
@@ -194,15 +208,16 @@ fn is_misleading(site: Site, fitting: Fit, vehicle: Vehicle, shape: Figure) -> B
     if from != [id] and to != [id] { return false }
     if not from.has(id) { return to.has(id) and traffic is :inward }
     if not to.has(id) { return traffic is :outward }
+    if not tells_of_u_turn(fitting, vehicle) and from == [id] { return traffic is :outward }
     not manoeuvre.has(:manoeuvre(:turning_back)) and traffic != shape.points(drawn)
   })
 }
 
-// Tries every pair of parts that doesn't guess at the oncoming side.
+// Tries every pair of parts that doesn't guess at the oncoming side or at a U-turn.
 fn expect_no_fair_position(junction: Junction, fitting: Fit) {
-  site = Site { junction }
-  for member in fair_to_draw(fitting.member) {
-    for other in fit.paired([member], fair_to_draw(fitting.other)).other {
+  (site, others) = (Site { junction }, unassuming(fitting, :other))
+  for member in unassuming(fitting, :member) {
+    for other in fit.paired([member], others).other {
       (pair, contact) =
         (Fit { member: [member], other: [other] }, point_of_contact(site, member, other))
       expect Vehicle.all.any(vehicle => {
@@ -259,7 +274,7 @@ test "a vehicle that's known to have used the oncoming side is drawn there" {
   expect other_centre(crossroads, given) == Xy { x: 760, y: 180 }
 }
 
-test "the far half of a vehicle's road is for a U-turn that's known, or that's all there is to draw" {
+test "the far half of a vehicle's road is only for a U-turn that's known" {
   // The member has crossed the junction westward, and the other vehicle came from the west.
   given: List<Fact> = [
     fact(:member, :from, :road(:east)),
@@ -269,15 +284,48 @@ test "the far half of a vehicle's road is for a U-turn that's known, or that's a
     fact(:other, :from, :road(:west)),
   ]
 
-  is_on_far_half = [
-    given + [fact(:other, :manoeuvre, :manoeuvre(:turning_back))],
-    given + [fact(:member, :touched, :zone(:front))],
-    given,
-  ]
-    .map(it => other_centre(crossroads, it))
-    .map(it => it.x < -360 and it.y < 0)
+  centre = other_centre(crossroads, given + [fact(:other, :manoeuvre, :manoeuvre(:turning_back))])
+  expect centre.x < -360 and centre.y < 0
 
-  expect is_on_far_half == [true, true, false]
+  // Nor is it drawn pointing back the way it came, with its centre still in the junction.
+  site = Site { junction: crossroads }
+  expect sketch_of(site, given + [fact(:member, :touched, :zone(:front))]) is none
+  expect sketch_of(site, given) is none
+  expect sketch_of(site, given.filter(it => it.question.topic is not :place)) is not none
+}
+
+test "a sketch can be explained without a U-turn that the statement leaves open" {
+  set_time_limit(120s)
+  site = Site { junction: any_junction() }
+  var rng = random.new(18), open_u_turns = 0
+  for _ in 0..100 {
+    given = driven_collision(site.junction, edit rng)
+      .filter(it => it.question.topic is not :manoeuvre and rng.chance(0.6))
+    fitting = fit.fit(site.junction, given)
+    drawn = diagram(site, fitting).sketch else {
+      expect_no_fair_position(site.junction, fitting)
+      continue
+    }
+
+    for (vehicle, shape) in [(Vehicle.member, drawn.member), (Vehicle.other, drawn.other)] {
+      expect not is_misleading(site, fitting, vehicle, shape)
+      expect unassuming(fitting, vehicle).any(part => could_be(site, part, shape, drawn.contact))
+      if not tells_of_u_turn(fitting, vehicle)
+          and fitting.parts(vehicle).any(part => part.value(:from) == part.value(:to)) {
+        open_u_turns += 1
+      }
+    }
+  }
+
+  expect open_u_turns > 10
+}
+
+// Whether a figure has a part's heading and dent, and is touched within half a lane of its place.
+fn could_be(site: Site, part: Part, shape: Figure, contact: Xy) -> Bool {
+  at = on_map(site, part.body.pose.at)
+  shape.heading == site.bearing(part.body.pose.heading)
+    and shape.is_touched_at(contact, part.body.zone)
+    and max((at.x - contact.x).abs(), (at.y - contact.y).abs()) <= 180
 }
 
 test "a vehicle is kept off the oncoming half of a road that it may have been bound for" {

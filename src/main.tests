@@ -638,6 +638,22 @@ test "a vehicle that pulls out to its left isn't sketched in the oncoming lane" 
   })
 }
 
+test "a vehicle that may or may not have made a U-turn isn't sketched as if it had" with scenarios {
+  with_server(() => {
+    (ann, path) = begin_case(
+      "crossroads",
+      "east going_straight forward front",
+      "west unsure unsure unsure",
+      [("member.lane", "own_side"), ("member.place", "after_junction")],
+    )
+
+    var reply = ann.get(path)
+    while reply.text_at("status") == "asking" { reply = say(ann, path, step(reply), "unsure") }
+    expect step(reply) == "ready" and reply.json_at("statement.diagram.sketch") == "null"
+    expect reply.text_at("statement.text").contains("only by assuming a U-turn")
+  })
+}
+
 const old_statement =
   `{"text":"[Inferred] The other vehicle started from the oncoming side of the road."}`
 

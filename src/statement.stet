@@ -62,7 +62,7 @@ pub fn draft(site: Site, answers: Answers, fitting: Fit) -> Statement? {
     lines.append(about_vehicle)
   }
 
-  paragraphs.push(diagram_note(picture, fitting))
+  paragraphs.push(diagram_note(site, picture, fitting))
   Statement { text: paragraphs.join("\n\n"), lines, diagram: picture }
 }
 
@@ -116,12 +116,14 @@ fn was_reversing(fitting: Fit, vehicle: Vehicle) -> Bool {
   fitting.parts(vehicle).all(part => part.body.motion is :reversing)
 }
 
-fn diagram_note(picture: Diagram, fitting: Fit) -> Str {
+fn diagram_note(site: Site, picture: Diagram, fitting: Fit) -> Str {
   if picture.sketch is not none {
-    "The diagram is inferred too. It shows one position that fits the answers, isn't measured, and settles nothing that isn't known above."
-  } else if diagram.has_fair_movements(fitting) {
-    "The diagram shows only the roads, since each position that it could draw would put a vehicle on or over a centre line, and the answers don't show that it was there."
-  } else {
-    "The diagram shows only the roads, since the answers don't settle which side of the road each vehicle was on."
+    return "The diagram is inferred too. It shows one position that fits the answers, isn't measured, and settles nothing that isn't known above."
+  }
+
+  match diagram.why_no_sketch(site.junction, fitting) {
+    :side => "The diagram shows only the roads, since the answers don't settle which side of the road each vehicle was on."
+    :u_turn => "The diagram shows only the roads, since it could place the vehicles only by assuming a U-turn, which this statement leaves open."
+    :centre_line => "The diagram shows only the roads, since each position that it could draw would put a vehicle on or over a centre line, and the answers don't show that it was there."
   }
 }

@@ -169,15 +169,26 @@ test "each note about the diagram gives the true reason, and none blames or name
   backing = account(:member, :south, :going_straight, :front, :reversing)
     + account(:other, :north, :turning_right, :front_left)
 
+  // The other vehicle either made a U-turn or was on the oncoming side.
+  caught_up = account(:member, :east, :going_straight, :front) + [
+    fact(:member, :lane, :lane(:own_side)),
+    fact(:member, :place, :place(:after_junction)),
+    fact(:other, :from, :road(:west)),
+  ]
+
   notes = [
     statement_of(site, head_on + [fact(:member, :lane, :lane(:own_side))]),
     statement_of(site, head_on),
     statement_of(roundabout, backing),
+    statement_of(site, caught_up),
   ].map(note_of)
 
   expect notes[0].contains("is inferred too")
   expect notes[1].contains("only the roads, since the answers don't settle which side")
   expect notes[2].contains("only the roads, since each position that it could draw")
+  expect notes[3].contains(
+    "only the roads, since it could place the vehicles only by assuming a U-turn"
+  )
   for note in notes {
     expect not blames(note) and not note.contains("member") and not note.contains("other")
   }
