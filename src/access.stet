@@ -63,19 +63,25 @@ pub fn approved_interview(state: State, viewer: Viewer, id: Str) -> Interview {
   error.found(read_approved(viewer, error.found(state.interviews.get(id))))
 }
 
-// Changes an interview on behalf of its member, who is the only one who may speak in it.
+// The member is the only one who may speak in an interview, so its agent gets 403.
+pub fn own_interview(state: State, viewer: Viewer, id: Str) -> Interview {
+  stored = error.found(state.interviews.get(id))
+  found = error.found(read_interview(viewer, stored))
+  if viewer.id != stored.owner {
+    fail error.forbidden("only the member can do that", code: "not_allowed")
+  }
+
+  found
+}
+
+// Changes an interview on behalf of its member.
 pub fn change_own(
   edit state: State,
   viewer: Viewer,
   id: Str,
   change: fn(edit Interview) fails error.Error,
 ) {
-  stored = error.found(state.interviews.get(id))
-  var changed = error.found(read_interview(viewer, stored))
-  if viewer.id != stored.owner {
-    fail error.forbidden("only the member can do that", code: "not_allowed")
-  }
-
+  var changed = own_interview(state, viewer, id)
   check_not_approved(changed)
   change(edit changed)
   state.interviews.put(id, Private(viewer.id, changed))

@@ -39,12 +39,13 @@ pub data Summary {
   rotation: Int,
   opened_at: Moment,
   approved_at: Moment?,
+  corrects: Text?,
 }
 
 pub Summary is Json { writes_null = true }
 
 pub fn summary(id: Str, interview: Interview) -> Summary {
-  Opening { member_name, site, at, .. } = interview.opening
+  Opening { member_name, site, at, corrects, .. } = interview.opening
   Junction { layout, drives_on } = site.junction
   Summary {
     id,
@@ -54,6 +55,7 @@ pub fn summary(id: Str, interview: Interview) -> Summary {
     rotation: site.rotation,
     opened_at: at,
     approved_at: interview.approval?.at,
+    corrects: corrects?.id,
   }
 }
 

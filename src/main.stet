@@ -13,6 +13,7 @@ import ./access
 import ./accounts
 import ./answering
 import ./approving
+import ./correcting
 import ./interviews
 import ./handling
 import ./privacy
@@ -32,6 +33,7 @@ fn add_routes(edit router: http.Router<Text>) {
   interviews.add_routes(edit router)
   answering.add_routes(edit router)
   approving.add_routes(edit router)
+  correcting.add_routes(edit router)
   handling.add_routes(edit router)
   router.health("/healthz", () => true)
 }

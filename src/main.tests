@@ -6,7 +6,7 @@ import sha256
 import tasks
 import server/access_test { Customer }
 import server/request_search
-import server/scenarios { Reply, TestClient, anonymous, as_user, kill, start }
+import server/scenarios { Reply, TestClient, anonymous, as_user, kill, start, wait }
 import server/two_worlds
 import server/verbs { Verbs }
 import ./diagram { Diagram, Xy }
@@ -654,6 +654,87 @@ test "a vehicle that may or may not have made a U-turn isn't sketched as if it h
   })
 }
 
+fn approve_as_shown(member: TestClient, path: Str) -> Reply {
+  approve(member, path, member.get(path).text_at("fingerprint"))
+}
+
+// The other vehicle pulls out of the side road to its left, or so Ann says at first.
+fn begin_pulling_out() -> (TestClient, Text) {
+  begin_case(
+    "t_junction",
+    "east going_straight forward front",
+    "south turning_left forward right",
+    [("member.lane", "own_side"), ("other.lane", "own_side"), ("other.next_lane", "own_side")],
+  )
+}
+
+fn approve_pulling_out() -> (TestClient, Text) {
+  (ann, path) = begin_pulling_out()
+  expect approve_as_shown(ann, path).status() == 204
+  (ann, path)
+}
+
+fn id_in(path: Str) -> Text { path.trim_prefix("/interviews/") }
+
+fn ask_to_correct(client: TestClient, path: Str) -> Reply { client.post("{path}/correction", "") }
+
+// Returns the correction's path.
+fn correct(member: TestClient, path: Str) -> Text {
+  opened = ask_to_correct(member, path)
+  expect opened.status() == 201 and opened.text_at("corrects") == id_in(path)
+  "/interviews/{opened.text_at("id")}"
+}
+
+fn is_conflict(reply: Reply, code: Str) -> Bool {
+  reply.status() == 409 and reply.text_at("error") == code
+}
+
+test "only its member corrects a statement, once it's approved and one correction at a time"
+    with scenarios {
+  with_server(() => {
+    (ann, a) = begin_pulling_out()
+    expect is_conflict(ask_to_correct(ann, a), "not_approved")
+    expect approve_as_shown(ann, a).status() == 204
+    expect ann.get(a).json_at("interview.corrects") == "null"
+
+    expect ask_to_correct(log_in("al"), a).status() == 403
+    for outsider in [sign_up("bo"), hire("amy", "agent"), hire("hal", "handler")] {
+      expect ask_to_correct(outsider, a).status() == 404
+    }
+
+    replies = simulate(only: [], () => tasks.map_index(2, _ => ask_to_correct(ann, a)))
+    opened = replies.first_where(it => it.status() == 201) else panic("neither was opened")
+    expect replies.any(it => is_conflict(it, "being_corrected"))
+
+    b = "/interviews/{opened.text_at("id")}"
+    expect is_conflict(ask_to_correct(ann, b), "not_approved")
+    expect log_in("al").delete(b).status() == 403 and ann.delete(b).status() == 204
+    expect correct(ann, a) != b
+  })
+}
+
+test "a correction begins as a copy, and its answers are its own" with scenarios {
+  with_server(() => {
+    (ann, a) = begin(`,"road_names":{"south":"Mill Lane"},"rotation":20`)
+    _ = approve(ann, a, tell_story(ann, a).text_at("fingerprint"))
+    approved = ann.get(a)
+    wait(1h)
+
+    b = correct(ann, a)
+    copied = log_in("al").get(b)
+    expect step(copied) == "ready" and copied.json_at("interview.approved_at") == "null"
+    expect copied.text_at("interview.opened_at") > approved.text_at("interview.approved_at")
+    for field in ["interview.member", "answers", "statement.lines", "statement.diagram"] {
+      expect copied.json_at(field) == approved.json_at(field)
+    }
+
+    expect ann.get("/interviews").text_at("interviews.0.id") == id_in(b)
+    expect say(log_in("al"), b, "member.touched", "left").status() == 403
+    expect step(say(ann, b, "member.touched", "left")) == "conflict"
+    expect ann.get(a).body == approved.body
+  })
+}
+
 const old_statement =
   `{"text":"[Inferred] The other vehicle started from the oncoming side of the road."}`
 
@@ -752,6 +833,9 @@ test "nobody but its agent can tell that Ann has an unapproved interview" with s
     })
 
     path = "/interviews/{secret.text_at("interview.id")}"
-    for outsider in outsiders { _ = approve(outsider, path, "a guess") }
+    for outsider in outsiders {
+      _ = approve(outsider, path, "a guess")
+      _ = ask_to_correct(outsider, path)
+    }
   })
 }

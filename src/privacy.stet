@@ -6,7 +6,7 @@ import ./access { Viewer }
 import ./state { Interview, State }
 
 // The ways in src/access.stet to reach one interview. Add a case for each new one.
-pub type Lookup = read_interview | read_statement | change | discard
+pub type Lookup = read_interview | read_statement | read_own | change | discard
 
 type Outcome = found(Interview) | done | refused(error.Error)
 
@@ -15,6 +15,7 @@ fn outcome_of(edit state: State, viewer: Viewer, lookup: Lookup, id: Str) -> Out
     match lookup {
       :read_interview => return :found(access.interview(state, viewer, id))
       :read_statement => return :found(access.approved_interview(state, viewer, id))
+      :read_own => return :found(access.own_interview(state, viewer, id))
       :change => access.change_own(edit state, viewer, id, _ => {})
       :discard => access.discard(edit state, viewer, id)
     }

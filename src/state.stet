@@ -11,8 +11,18 @@ pub const admin_role = 1
 // An agent opens interviews, and a claims handler reads approved statements.
 pub type Job = agent | handler
 
-// What the agent set up. `agent` is an account's id.
-pub data Opening { member_name: Text, agent: Text, site: Site, at: Moment }
+// What the agent set up, which a correction takes over. `agent` is an account's id.
+pub data Opening {
+  member_name: Text,
+  agent: Text,
+  site: Site,
+  at: Moment,
+  corrects: Earlier? = none,
+}
+
+// The version that a correction corrects. With this copy of its approval, a correction's statement
+// depends on no row but its own.
+pub data Earlier { id: Text, approval: Approval }
 
 // The statement is kept as the JSON that the member was shown, so that a later release's wording or
 // geometry can't alter it.
@@ -25,9 +35,11 @@ pub data Interview {
   approval: Approval? = none,
 }
 
-// `person` has each interview under its member and under its agent, and `approved` has those
-// that are approved, by when.
-pub data InterviewIndexes { person: store.Index<Text>, approved: store.Index<Moment> }
+pub data InterviewIndexes {
+  person: store.Index<Text>,      // each interview, under its member and under its agent
+  approved: store.Index<Moment>,  // those that are approved, by when
+  corrected: store.Index<Text>,   // each correction, under the version that it corrects
+}
 
 pub InterviewIndexes is store.Indexes<Text, Private<Interview>> {
   fn add_keys(edit self, _id: Text, stored: Private<Interview>) {
@@ -35,6 +47,9 @@ pub InterviewIndexes is store.Indexes<Text, Private<Interview>> {
     @person.add(stored.owner)
     if agent != stored.owner { @person.add(agent) }
     if stored.read_for_index(@approved).approval is some(approval) { @approved.add(approval.at) }
+    if stored.read_for_index(@corrected).opening.corrects is some(earlier) {
+      @corrected.add_unique(earlier.id)
+    }
   }
 }
 
@@ -58,18 +73,38 @@ pub State is saved_state.Stored {
     tx.guard_rule("only the administrator gives out jobs", by_admin)
 
     opened_by_agent = interviews.all_changes(before.interviews, (_, was, now) => {
-      if was is not none { return true }
-      stored = now else return true
-      stored.read(private_rows.read_as(stored.owner)) is some(interview)
-        and before.staff.get(tx.user_id) is some(:agent)
-        and interview.opening.agent == tx.user_id
-        and interview.answers.is_empty()
-        and interview.approval is none
+      (none, some(stored)) = (was, now) else return true
+      interview = stored.read(private_rows.read_as(stored.owner)) else return false
+      interview.opening.corrects is not none
+        or (before.staff.get(tx.user_id) is some(:agent)
+          and interview.opening.agent == tx.user_id
+          and interview.answers.is_empty()
+          and interview.approval is none)
     })
 
     kept_opened_by_agent =
-      tx.keeps_rule("an agent opens an interview, with no answers in it", opened_by_agent)
+      tx.keeps_rule("an agent opens a first interview, with no answers in it", opened_by_agent)
     proved require kept_opened_by_agent
+
+    corrected_by_member = interviews.all_changes(before.interviews, (_, was, now) => {
+      (none, some(stored)) = (was, now) else return true
+      correction = stored.read(private_rows.read_as(stored.owner)) else return false
+      earlier = correction.opening.corrects else return true
+      stored.owner == tx.user_id
+        and before.interviews.get(earlier.id) is some(row)
+        and row.read(private_rows.read_as(tx.user_id)) is some(corrected)
+        and corrected.approval == earlier.approval
+        and correction.opening
+          == Opening { ..corrected.opening, at: correction.opening.at, corrects: earlier }
+        and correction.answers == corrected.answers
+        and correction.approval is none
+    })
+
+    kept_corrected_by_member = tx.keeps_rule(
+      "a member opens a correction, as a copy of what they approved",
+      corrected_by_member,
+    )
+    proved require kept_corrected_by_member
 
     edited_by_member = interviews.all_changes(before.interviews, (_, was, now) => {
       (some(old_row), some(new_row)) = (was, now) else return true

@@ -40,7 +40,7 @@ fn save(edit state: State, interview: Interview) {
   state.interviews.put("1", Private("ann", interview))
 }
 
-test "an agent opens an interview, with no answers in it" {
+test "an agent opens a first interview, with no answers in it" {
   expect is_allowed(club(), "al", state => save(edit state, blank()))
   expect not is_allowed(club(), "al", state => save(edit state, answered()))
   expect not is_allowed(club(), "amy", state => save(edit state, blank()))
@@ -83,4 +83,36 @@ test "only the member discards their answers" {
   expect is_allowed(club(answered()), "ann", state => state.interviews.remove("1"))
   expect is_allowed(club(blank()), "al", state => state.interviews.remove("1"))
   expect not is_allowed(club(answered()), "al", state => state.interviews.remove("1"))
+}
+
+fn correction() -> Interview {
+  var interview = answered()
+  approval = approved(answered()).approval else panic("it was just approved")
+  interview.opening.corrects = Earlier { id: "1", approval }
+  interview
+}
+
+fn can_open(before: State, user_id: Str, owner: Str, interview: Interview) -> Bool {
+  is_allowed(before, user_id, state => state.interviews.put("2", Private(owner, interview)))
+}
+
+test "a member opens a correction, as a copy of what they approved" {
+  before = club(approved(answered()))
+  expect can_open(before, "ann", "ann", correction())
+  expect not can_open(before, each("al", "bo"), each("ann", "bo"), correction())
+  expect not can_open(before, "ann", "bo", correction())
+  expect not can_open(each(club(), club(answered())), "ann", "ann", correction())
+}
+
+test "a correction begins with nothing altered, and isn't approved" {
+  var altered = correction()
+  match each(0..5) {
+    0 => altered.answers.withdraw(touched)
+    1 => altered.opening.site.rotation = 90
+    2 => altered.opening.agent = "amy"
+    3 => if edit altered.opening.corrects is some(earlier) { earlier.approval.statement_json = "0" }
+    else => altered = approved(altered)
+  }
+
+  expect not can_open(club(approved(answered())), "ann", "ann", altered)
 }
