@@ -6,20 +6,21 @@ import server/verbs { Verbs }
 import ./access
 import ./fit
 import ./progress
+import ./revision
 import ./state { Approval, database, Interview }
-import ./statement
+import ./statement { Change }
 
 pub fn add_routes(edit router: http.Router<Text>) {
   router.write("POST /interviews/:id/approval", approve)
 }
 
 // An interview as it was read, and the statement that it had then.
-data Drafted { interview: Interview, statement_json: Text? }
+data Drafted { interview: Interview, statement_json: Text?, changes: List<Change>? }
 
 fn drafted(interview: Interview) -> Drafted {
-  (site, answers) = (interview.opening.site, interview.answers)
-  draft = statement.draft(site, answers, fit.fit(site.junction, answers.facts()))
-  Drafted { interview, statement_json: draft.map(it => json.encode(it)) }
+  fitting = fit.fit(interview.opening.site.junction, interview.answers.facts())
+  draft = revision.draft(interview, fitting)
+  Drafted { interview, statement_json: draft.map(it => json.encode(it)), changes: draft?.changes }
 }
 
 // The statement that would be approved is the one that the member is shown.
@@ -45,8 +46,11 @@ fn approval_of(interview: Interview, draft: Drafted, fingerprint: Str, now: Mome
 
   claim if succeeds { progress.fingerprint(result.statement_json) == fingerprint }
 
-  // And an approval of that statement is never refused.
+  claim if draft.changes is some([]) { fails }
+
+  // And an approval of that statement is never refused, unless it's a correction of nothing.
   claim if draft.interview == interview
+      and draft.changes is not some([])
       and draft.statement_json is some(text)
       and progress.fingerprint(text) == fingerprint {
     succeeds
@@ -56,6 +60,10 @@ fn approval_of(interview: Interview, draft: Drafted, fingerprint: Str, now: Mome
     else fail error.conflict("a question is open, or some answers conflict", code: "not_ready")
   if draft.interview != interview or progress.fingerprint(statement_json) != fingerprint {
     fail error.conflict("that isn't the current statement, so read it again", code: "changed")
+  }
+
+  if draft.changes is some([]) {
+    fail error.conflict("no line differs from the approved statement", code: "unchanged")
   }
 
   Approval { statement_json, at: now }

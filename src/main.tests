@@ -735,6 +735,49 @@ test "a correction begins as a copy, and its answers are its own" with scenarios
   })
 }
 
+data ShownChange is json.Json { question: Text, before: ShownLine, after: ShownLine }
+
+fn changes_in(reply: Reply) -> List<Text> {
+  json.decode<List<ShownChange>>(reply.json_at("statement.changes")).map(it => {
+    sides = [it.before, it.after].map(line => "{line.basis} {line.values.join(" ")}")
+    "{it.question}: {sides.join(" to ")}"
+  })
+}
+
+test "a correction shows its changes, and can't be approved without any" with scenarios {
+  with_server(() => {
+    (ann, a) = approve_pulling_out()
+    original = ann.get(a)
+    expect not original.json_at("statement").contains("changes")
+    wait(24h)
+
+    b = correct(ann, a)
+    copied = ann.get(b)
+    expect step(copied) == "ready" and copied.int_at("answers.size") == 11
+    expect changes_in(copied).is_empty()
+    expect is_conflict(approve_as_shown(ann, b), "unchanged")
+
+    turned = say(ann, b, "other.manoeuvre", "turning_right")
+    expect changes_in(turned) == [
+      "other.manoeuvre: stated turning_left to stated turning_right",
+      "other.to: inferred west to inferred east",
+    ]
+
+    expect turned.json_at("statement.changes.1.before") == original.json_at("statement.lines.14")
+    expect turned.json_at("statement.changes.1.after") == turned.json_at("statement.lines.14")
+    expect turned.text_at("statement.text").contains("approved on 2027-03-01 (UTC)")
+    expect turned.text_at("fingerprint") == codec.hex(sha256.sha256(turned.json_at("statement")))
+    expect is_conflict(approve(ann, b, copied.text_at("fingerprint")), "changed")
+    expect approve(ann, b, turned.text_at("fingerprint")).status() == 204
+    expect ann.get(b).json_at("statement") == turned.json_at("statement")
+
+    // The next one is compared with this version, and not with the first.
+    stated = say(ann, correct(ann, b), "other.to", "east")
+    expect changes_in(stated) == ["other.to: inferred east to stated east"]
+    expect stated.text_at("statement.text").contains("approved on 2027-03-02 (UTC)")
+  })
+}
+
 const old_statement =
   `{"text":"[Inferred] The other vehicle started from the oncoming side of the road."}`
 

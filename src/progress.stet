@@ -10,9 +10,9 @@ import ./inquiry
 import ./interviews { Summary }
 import ./junction { Lane }
 import ./movements { Manoeuvre }
+import ./revision
 import ./site { Site }
 import ./state { Interview }
-import ./statement
 import ./wording
 
 pub data Option { value: Text, text: Text }
@@ -133,7 +133,7 @@ pub fn progress(id: Str, interview: Interview) -> Progress {
   }
 
   claim if result.status is :ready {
-    statement.draft(interview.opening.site, given, fit.fit(junction, given.facts())) is some(draft)
+    revision.draft(interview, fit.fit(junction, given.facts())) is some(draft)
       and result.shows(json.encode(draft))
   }
 
@@ -166,7 +166,7 @@ pub fn progress(id: Str, interview: Interview) -> Progress {
 
   shown.next_question =
     inquiry.next_question(fitting, answers).map(question => question_view(site, question))
-  if statement.draft(site, answers, fitting) is some(draft) {
+  if revision.draft(interview, fitting) is some(draft) {
     shown.show_statement(:ready, json.encode(draft))
   }
 

@@ -13,9 +13,25 @@ pub type Basis = stated | inferred | unknown
 // `values` has the stated or inferred answer's id, or those that still fit if it's unknown.
 pub data Line { question: Text, basis: Basis, values: List<Text>, text: Text }
 
-// `text` is the whole statement, and `lines` has its sentences about the vehicles one by one.
-pub data Statement { text: Text, lines: List<Line>, diagram: Diagram }
-pub Statement is Json { writes_null = true }
+pub data Change { question: Text, before: Line, after: Line }
+
+// `text` is the whole statement, and `lines` has its sentences about the vehicles one by one. Only
+// a correction has `changes`, which src/revision.stet adds.
+pub data Statement {
+  text: Text,
+  lines: List<Line>,
+  diagram: Diagram,
+  changes: List<Change>? = none,
+}
+
+pub Statement is Json
+
+// Approved statements are read back as this, so it has to suit what every release has written.
+data ApprovedLines is Json { lines: List<Line> }
+
+pub fn lines_in(statement_json: Str) -> List<Line> {
+  (json.try_decode<ApprovedLines>(statement_json) else panic("every statement has lines")).lines
+}
 
 const inference_mark = "[Inferred]"
 
