@@ -7,6 +7,7 @@ import ./access
 import ./answers { Answers }
 import ./facts { Question }
 import ./inquiry
+import ./interviews
 import ./progress { Progress, QuestionView }
 import ./site { Site }
 import ./state { database, Interview }
@@ -21,7 +22,8 @@ pub fn add_routes(edit router: http.Router<Text>) {
 
 fn show(caller: SignedIn<Text>, request: Request, id: Str) -> Progress {
   database.read(request, state => {
-    progress.progress(id, access.interview(state, access.viewer_for(state, caller), id))
+    interview = access.interview(state, access.viewer_for(state, caller), id)
+    progress.progress(interview, interviews.summary(state, id, interview))
   })
 }
 

@@ -16,6 +16,7 @@ fn open(caller: SignedIn<Text>, request: Request, id: Str) -> Response {
     corrected = access.own_interview(state, access.writer_for(state, tx), id)
     approval = corrected.approval
       else fail error.conflict("the statement hasn't been approved", code: "not_approved")
+    interviews.check_not_superseded(state, id)
     if state.interviews.count_by(it => it.corrected, id) > 0 {
       fail error.conflict("a correction of it is still open", code: "being_corrected")
     }
@@ -23,6 +24,6 @@ fn open(caller: SignedIn<Text>, request: Request, id: Str) -> Response {
     opening = Opening { ..corrected.opening, at: tx.now, corrects: Earlier { id, approval } }
     (new_id, correction) = (tx.new_id(), Interview { opening, answers: corrected.answers })
     state.interviews.insert(new_id, Private(tx.user_id, correction))
-    Created(interviews.summary(new_id, correction)).respond()
+    Created(interviews.summary(state, new_id, correction)).respond()
   })
 }

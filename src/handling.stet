@@ -21,7 +21,8 @@ fn list(caller: SignedIn<Text>, request: Request, paging: Paging) -> Statements 
     viewer.check_job(:handler)
     rows = state.interviews.all_by(it => it.approved).reversed()
     page = rows.page(paging.from, paging.limit, (id, stored) => {
-      interviews.summary(id, try access.read_approved(viewer, stored))
+      if state.superseded_by(id) is not none { return none }
+      interviews.summary(state, id, try access.read_approved(viewer, stored))
     })
 
     Statements { statements: page.items, next: page.next }
@@ -35,7 +36,7 @@ fn show(caller: SignedIn<Text>, request: Request, id: Str) -> Approved {
     interview = access.approved_interview(state, access.viewer_for(state, caller), id)
     approval = interview.approval else panic("a handler is given only approved interviews")
     Approved {
-      interview: interviews.summary(id, interview),
+      interview: interviews.summary(state, id, interview),
       statement: progress.as_json(approval.statement_json),
       fingerprint: progress.fingerprint(approval.statement_json),
     }

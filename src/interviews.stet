@@ -7,7 +7,7 @@ import server/verbs { Verbs }
 import ./access
 import ./junction { DrivingSide, Junction, Layout }
 import ./site { Degrees, NewRoadName, Site }
-import ./state { database, Interview, Opening }
+import ./state { database, Interview, Opening, State }
 
 pub fn add_routes(edit router: http.Router<Text>) {
   router.read("GET /layouts", list_layouts)
@@ -40,11 +40,12 @@ pub data Summary {
   opened_at: Moment,
   approved_at: Moment?,
   corrects: Text?,
+  superseded_by: Text?,
 }
 
 pub Summary is Json { writes_null = true }
 
-pub fn summary(id: Str, interview: Interview) -> Summary {
+pub fn summary(state: State, id: Str, interview: Interview) -> Summary {
   Opening { member_name, site, at, corrects, .. } = interview.opening
   Junction { layout, drives_on } = site.junction
   Summary {
@@ -56,6 +57,13 @@ pub fn summary(id: Str, interview: Interview) -> Summary {
     opened_at: at,
     approved_at: interview.approval?.at,
     corrects: corrects?.id,
+    superseded_by: state.superseded_by(id),
+  }
+}
+
+pub fn check_not_superseded(state: State, id: Str) {
+  if state.superseded_by(id) is not none {
+    fail error.conflict("a correction of that version has been approved", code: "superseded")
   }
 }
 
@@ -93,7 +101,7 @@ fn open(caller: SignedIn<Text>, request: Request, new: NewInterview) -> Response
     opening = Opening { member_name: member.name, agent: tx.user_id, site: new.site(), at: tx.now }
     (id, interview) = (tx.new_id(), Interview { opening })
     state.interviews.insert(id, Private(member.id, interview))
-    Created(summary(id, interview)).respond()
+    Created(summary(state, id, interview)).respond()
   })
 }
 
@@ -110,7 +118,7 @@ fn list(caller: SignedIn<Text>, request: Request, paging: Paging) -> Interviews 
     page = rows.page(
       paging.from,
       paging.limit,
-      (id, stored) => summary(id, try access.read_interview(viewer, stored)),
+      (id, stored) => summary(state, id, try access.read_interview(viewer, stored)),
     )
     Interviews { interviews: page.items, next: page.next }
   })

@@ -778,6 +778,59 @@ test "a correction shows its changes, and can't be approved without any" with sc
   })
 }
 
+fn as_statement(path: Str) -> Text { "/statements/{id_in(path)}" }
+
+// Returns the correction's path.
+fn approve_correction(member: TestClient, path: Str, question: Str, value: Str) -> Text {
+  correction = correct(member, path)
+  expect approve(
+    member,
+    correction,
+    say(member, correction, question, value).text_at("fingerprint"),
+  ).status() == 204
+  correction
+}
+
+// Follows a handler's list to its end, a page of one at a time.
+fn listed(handler: TestClient) -> List<Text> {
+  var page = handler.get("/statements?limit=1"), paths = List<Text>()
+  loop {
+    paths.push("/interviews/{page.text_at("statements.0.id")}")
+    if page.json_at("next") == "null" { return paths }
+    page = handler.get("/statements?limit=1&from={page.text_at("next").percent_encode()}")
+  }
+}
+
+test "an approved correction supersedes its version, which still reads as it did" with scenarios {
+  with_server(() => {
+    ((ann, a), hal) = (approve_pulling_out(), hire("hal", "handler"))
+    unrelated = "/interviews/{open(log_in("al"), "ann").text_at("id")}"
+    _ = approve(ann, unrelated, tell_story(ann, unrelated).text_at("fingerprint"))
+    original = hal.get(as_statement(a))
+
+    b = correct(ann, a)
+    _ = say(ann, b, "other.manoeuvre", "turning_right")
+    expect ann.get(a).json_at("interview.superseded_by") == "null" and listed(hal) == [unrelated, a]
+    expect approve_as_shown(ann, b).status() == 204
+    expect listed(hal) == [b, unrelated]
+
+    c = approve_correction(ann, b, "other.to", "east")
+    expect listed(hal) == [c, unrelated] and ann.get("/interviews").int_at("interviews.size") == 4
+    for shown in [ann.get(a), hal.get(as_statement(a))] {
+      expect shown.text_at("interview.superseded_by") == id_in(b)
+      expect shown.json_at("statement") == original.json_at("statement")
+      expect shown.text_at("fingerprint") == original.text_at("fingerprint")
+    }
+
+    expect hal.get(as_statement(b)).text_at("interview.corrects") == id_in(a)
+    expect hal.get(as_statement(b)).text_at("interview.superseded_by") == id_in(c)
+    _ = correct(ann, c)
+    for earlier in [a, b] {
+      expect is_conflict(ask_to_correct(ann, earlier), "superseded")
+    }
+  })
+}
+
 const old_statement =
   `{"text":"[Inferred] The other vehicle started from the oncoming side of the road."}`
 

@@ -100,7 +100,7 @@ pub spec fn Progress.shows(self, statement_json: Str) -> Bool {
 }
 
 // Its claims say that it passes on what the other modules found, with nothing changed or dropped.
-pub fn progress(id: Str, interview: Interview) -> Progress {
+pub fn progress(interview: Interview, summary: Summary) -> Progress {
   spec junction = interview.opening.site.junction
   spec given = interview.answers
 
@@ -139,7 +139,7 @@ pub fn progress(id: Str, interview: Interview) -> Progress {
 
   (site, answers) = (interview.opening.site, interview.answers)
   var shown = Progress {
-    interview: interviews.summary(id, interview),
+    interview: summary,
     status: :asking,
     answers: all_questions.filter_map(
       question => answer_view(site, question, try answers.get(question))
@@ -174,11 +174,15 @@ pub fn progress(id: Str, interview: Interview) -> Progress {
 }
 
 // With the same answers, two interviews are at the same step however their junction is turned.
-pub proof fn rotation_changes_no_step(id: Str, one: Interview, other: Interview) {
+pub proof fn rotation_changes_no_step(
+  one: Interview,
+  other: Interview,
+  summaries: (Summary, Summary),
+) {
   require one.opening.site.junction == other.opening.site.junction
   require identical(one.answers, other.answers) and one.approval is none and other.approval is none
-  claim if progress(id, one) returns first {
-    if progress(id, other) returns second {
+  claim if progress(one, summaries.0) returns first {
+    if progress(other, summaries.1) returns second {
       first.status == second.status and first.next_question?.id == second.next_question?.id
     }
   }

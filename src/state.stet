@@ -39,6 +39,7 @@ pub data InterviewIndexes {
   person: store.Index<Text>,      // each interview, under its member and under its agent
   approved: store.Index<Moment>,  // those that are approved, by when
   corrected: store.Index<Text>,   // each correction, under the version that it corrects
+  superseded: store.Index<Text>,  // the same, but only once it's approved
 }
 
 pub InterviewIndexes is store.Indexes<Text, Private<Interview>> {
@@ -49,6 +50,9 @@ pub InterviewIndexes is store.Indexes<Text, Private<Interview>> {
     if stored.read_for_index(@approved).approval is some(approval) { @approved.add(approval.at) }
     if stored.read_for_index(@corrected).opening.corrects is some(earlier) {
       @corrected.add_unique(earlier.id)
+      if stored.read_for_index(@superseded).approval is not none {
+        @superseded.add_unique(earlier.id)
+      }
     }
   }
 }
@@ -60,6 +64,11 @@ pub type State {
 }
 
 pub State is store.Tables
+
+// The id of a version's approved correction. It's looked up, since an approved row never changes.
+pub fn State.superseded_by(self, id: Str) -> Text? {
+  @interviews.find(it => it.superseded, id).map(found => found.0)
+}
 
 pub const database = saved_state.Database<State>.new()
 
