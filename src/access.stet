@@ -4,7 +4,7 @@ import error
 import server/http
 import server/private_rows { Private }
 import server/saved_state { Tx }
-import ./state { Interview, Job, State }
+import ./state { Interview, Job, Query, State }
 
 // Who is asking. Their job is looked up for each request, so it ends as soon as it's taken away.
 pub check Viewer { pub readonly id: Text, pub readonly job: Job? }
@@ -103,4 +103,27 @@ fn check_not_approved(interview: Interview) {
   if interview.approval is not none {
     fail error.conflict("the statement has been approved", code: "approved")
   }
+}
+
+// A statement's queries, oldest first. They're for whoever may read its first version.
+pub fn queries(state: State, viewer: Viewer, first_id: Str) -> List<Query> {
+  claim if succeeds {
+    state.interviews.row(first_id) is some(stored)
+      and (read_interview(viewer, stored) is not none or read_approved(viewer, stored) is not none)
+  }
+
+  first = error.found(state.interviews.get(first_id))
+  _ = error.found(read_interview(viewer, first) else read_approved(viewer, first))
+  member = private_rows.read_as(first.owner)
+  state.queries.all()
+    .under(first_id)
+    .values()
+    .map(stored => stored.read(member) else panic("a query's owner is its statement's member"))
+}
+
+// A handler's query belongs to the member, so that only they can change it.
+pub fn add_query(edit state: State, viewer: Viewer, query: Query) {
+  first_id = approved_interview(state, viewer, query.statement).first_id(query.statement)
+  member = error.found(state.interviews.get(query.statement)).owner
+  state.queries.insert((first_id, state.queries.count_under(first_id)), Private(member, query))
 }

@@ -8,7 +8,8 @@ import ./answers { Answers }
 import ./facts { Question }
 import ./inquiry
 import ./interviews
-import ./progress { Progress, QuestionView }
+import ./progress { Context, Progress, QuestionView }
+import ./queries
 import ./site { Site }
 import ./state { database, Interview }
 import ./wording
@@ -22,8 +23,12 @@ pub fn add_routes(edit router: http.Router<Text>) {
 
 fn show(caller: SignedIn<Text>, request: Request, id: Str) -> Progress {
   database.read(request, state => {
-    interview = access.interview(state, access.viewer_for(state, caller), id)
-    progress.progress(interview, interviews.summary(state, id, interview))
+    viewer = access.viewer_for(state, caller)
+    interview = access.interview(state, viewer, id)
+    progress.progress(interview, Context {
+      summary: interviews.summary(state, id, interview),
+      queries: queries.views(state, viewer, interview.first_id(id)),
+    })
   })
 }
 

@@ -5,8 +5,7 @@ import server/http { Request, Response, SignedIn }
 import server/verbs { Verbs }
 import ./access
 import ./fit
-import ./interviews { Summary }
-import ./progress
+import ./progress { Context }
 import ./revision
 import ./state { Approval, database, Interview }
 import ./statement { Change }
@@ -25,9 +24,9 @@ fn drafted(interview: Interview) -> Drafted {
 }
 
 // The statement that would be approved is the one that the member is shown.
-pub proof fn drafted_is_shown(interview: Interview, summary: Summary) {
+pub proof fn drafted_is_shown(interview: Interview, context: Context) {
   require interview.approval is none
-  claim if progress.progress(interview, summary) returns shown {
+  claim if progress.progress(interview, context) returns shown {
     if drafted(interview) returns draft {
       if draft.statement_json is some(text) {
         shown.status is :ready and shown.shows(text)

@@ -21,7 +21,8 @@ fn open(caller: SignedIn<Text>, request: Request, id: Str) -> Response {
       fail error.conflict("a correction of it is still open", code: "being_corrected")
     }
 
-    opening = Opening { ..corrected.opening, at: tx.now, corrects: Earlier { id, approval } }
+    earlier = Earlier { id, first_id: corrected.first_id(id), approval }
+    opening = Opening { ..corrected.opening, at: tx.now, corrects: earlier }
     (new_id, correction) = (tx.new_id(), Interview { opening, answers: corrected.answers })
     state.interviews.insert(new_id, Private(tx.user_id, correction))
     Created(interviews.summary(state, new_id, correction)).respond()

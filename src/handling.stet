@@ -5,6 +5,7 @@ import server/verbs { Verbs }
 import ./access
 import ./interviews { Paging, Summary }
 import ./progress
+import ./queries { QueryView }
 import ./state { database }
 
 pub fn add_routes(edit router: http.Router<Text>) {
@@ -29,16 +30,23 @@ fn list(caller: SignedIn<Text>, request: Request, paging: Paging) -> Statements 
   })
 }
 
-data Approved is Json { interview: Summary, statement: RawJson, fingerprint: Text }
+data Approved is Json {
+  interview: Summary,
+  statement: RawJson,
+  fingerprint: Text,
+  queries: List<QueryView>,
+}
 
 fn show(caller: SignedIn<Text>, request: Request, id: Str) -> Approved {
   database.read(request, state => {
-    interview = access.approved_interview(state, access.viewer_for(state, caller), id)
+    viewer = access.viewer_for(state, caller)
+    interview = access.approved_interview(state, viewer, id)
     approval = interview.approval else panic("a handler is given only approved interviews")
     Approved {
       interview: interviews.summary(state, id, interview),
       statement: progress.as_json(approval.statement_json),
       fingerprint: progress.fingerprint(approval.statement_json),
+      queries: queries.views(state, viewer, interview.first_id(id)),
     }
   })
 }

@@ -41,6 +41,7 @@ pub data Summary {
   approved_at: Moment?,
   corrects: Text?,
   superseded_by: Text?,
+  open_queries: Int,
 }
 
 pub Summary is Json { writes_null = true }
@@ -58,6 +59,7 @@ pub fn summary(state: State, id: Str, interview: Interview) -> Summary {
     approved_at: interview.approval?.at,
     corrects: corrects?.id,
     superseded_by: state.superseded_by(id),
+    open_queries: state.count_open_queries(interview.first_id(id)),
   }
 }
 

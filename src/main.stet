@@ -17,13 +17,15 @@ import ./correcting
 import ./interviews
 import ./handling
 import ./privacy
+import ./queries
 import ./staff
 import ./state { admin_role, database }
 
-// A saved interview can be read only by these, and src/access.stet claims whom it lets in.
+// A saved interview or query can be read only by these, and src/access.stet claims whom it lets in.
 claim never uses private_rows.read_as except [
   access.read_interview,
   access.read_approved,
+  access.queries,
   state.State.rules,
 ]
 
@@ -35,6 +37,7 @@ fn add_routes(edit router: http.Router<Text>) {
   approving.add_routes(edit router)
   correcting.add_routes(edit router)
   handling.add_routes(edit router)
+  queries.add_routes(edit router)
   router.health("/healthz", () => true)
 }
 

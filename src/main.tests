@@ -831,6 +831,125 @@ test "an approved correction supersedes its version, which still reads as it did
   })
 }
 
+fn ask(handler: TestClient, path: Str, question: Str, text: Str = "See the photographs.") -> Reply {
+  body = json.object().put("question", question).put("text", text).finish()
+  handler.post("{as_statement(path)}/queries", body)
+}
+
+data ShownQuery is json.Json { question: Text, status: Text }
+
+// Each query's question and status. The summary has to count those that are open.
+fn queries_in(reply: Reply) -> List<Text> {
+  shown = json.decode<List<ShownQuery>>(reply.json_at("queries"))
+  expect reply.int_at("interview.open_queries") == shown.count(it => it.status == "open")
+  shown.map(it => "{it.question} {it.status}")
+}
+
+test "a handler queries the lines of an approved statement, which stays as it was" with scenarios {
+  with_server(() => {
+    ((ann, a), hal, hattie) =
+      (begin_pulling_out(), hire("hal", "handler"), hire("hattie", "handler"))
+    expect ask(hal, a, "other.to").status() == 404 and queries_in(ann.get(a)).is_empty()
+    _ = approve_as_shown(ann, a)
+    original = hal.get(as_statement(a))
+
+    first = ask(hal, a, "other.to", "Was it bound for the west?")
+    expect first.status() == 201
+    expect first.body
+      == `{"id":`
+        + first.json_at("id")
+        + `,"statement":"`
+        + id_in(a)
+        + `","question":"other.to","text":"Was it bound for the west?","status":"open","reply":null}`
+    for question in ["other.touched", "member.place"] {
+      expect ask(hal, a, question).status() == 201
+    }
+
+    expect is_conflict(ask(hattie, a, "other.to"), "already_open")
+    expect ask(hal, a, "other.speed").status() == 400
+    for client in [ann, log_in("al"), sign_up("bo")] {
+      expect ask(client, a, "member.from").status() == 403
+    }
+
+    expect ann.get("/interviews").int_at("interviews.0.open_queries") == 3
+    expect hal.get("/statements").int_at("statements.0.open_queries") == 3
+    for shown in [ann.get(a), log_in("al").get(a), hattie.get(as_statement(a))] {
+      expect queries_in(shown) == ["other.to open", "other.touched open", "member.place open"]
+      expect shown.json_at("queries.0") == first.body
+      expect shown.json_at("statement") == original.json_at("statement")
+      expect shown.text_at("fingerprint") == original.text_at("fingerprint")
+    }
+
+    replies =
+      simulate(only: [], () => tasks.map_index(2, i => ask([hal, hattie][i], a, "member.from")))
+    expect replies.any(it => it.status() == 201)
+      and replies.any(it => is_conflict(it, "already_open"))
+  })
+}
+
+test "a question that the layout doesn't have can't be queried" with scenarios {
+  with_server(() => {
+    (ann, a) = begin_case(
+      "roundabout",
+      "east going_straight forward front",
+      "east going_straight stopped rear",
+      [("member.place", "before_junction")],
+    )
+
+    expect approve_as_shown(ann, a).status() == 204
+    expect ask(hire("hal", "handler"), a, "member.lane").text_at("field") == "question"
+  })
+}
+
+const bad_remarks: List<Text> = [
+  "",
+  " \u{a0}",
+  "é".repeat(501),
+  "a\nb",
+  "a\r",
+  "a\u{b}b",
+  "a\u{85}b",
+  "a\u{2028}b",
+  "a\u{2029}b",
+]
+
+const good_remarks: List<Text> = ["?", "𝕊".repeat(500), " \"Left\"\tor right? "]
+
+test "a query has 1 to 500 characters, on one line and not blank" with scenarios {
+  with_server(() => {
+    ((_, a), hal) = (approve_pulling_out(), hire("hal", "handler"))
+    for text in bad_remarks { expect ask(hal, a, "other.to", text).status() == 400 }
+    for at, text in good_remarks {
+      expect ask(hal, a, story[at].0, text).text_at("text") == text
+    }
+  })
+}
+
+test "the versions of a statement share their queries, and no other statement has them"
+    with scenarios {
+  with_server(() => {
+    ((ann, a), hal) = (approve_pulling_out(), hire("hal", "handler"))
+    _ = ask(hal, a, "other.touched")
+    b = approve_correction(ann, a, "other.to", "west")
+    expect is_conflict(ask(hal, a, "member.from"), "superseded")
+    expect is_conflict(ask(hal, b, "other.touched"), "already_open")
+
+    opened = ask_to_correct(ann, b)
+    c = "/interviews/{opened.text_at("id")}"
+    expect opened.int_at("open_queries") == 1 and ask(hal, c, "member.from").status() == 404
+    expect ask(hal, b, "member.from").text_at("statement") == id_in(b)
+    for shown in [ann.get(a), ann.get(b), ann.get(c), hal.get(as_statement(a))] {
+      expect queries_in(shown) == ["other.touched open", "member.from open"]
+      expect shown.text_at("queries.0.statement") == id_in(a)
+    }
+
+    unrelated = "/interviews/{open(log_in("al"), "ann").text_at("id")}"
+    _ = approve(ann, unrelated, tell_story(ann, unrelated).text_at("fingerprint"))
+    expect queries_in(ann.get(unrelated)).is_empty()
+    expect ask(hal, unrelated, "other.touched").status() == 201
+  })
+}
+
 const old_statement =
   `{"text":"[Inferred] The other vehicle started from the oncoming side of the road."}`
 
@@ -892,6 +1011,7 @@ fn set_up_customer(name: Str) -> Customer {
   road_names = `,"road_names":{"west":"A1","south":"` + name + ` Street"}`
   paths = [0, 1].map(_ => "/interviews/{open(agent, name, road_names).text_at("id")}")
   _ = approve(member, paths[0], tell_story(member, paths[0]).text_at("fingerprint"))
+  _ = ask(handler, paths[0], "other.to", "Is that right, {name}?")
   _ = say(member, paths[1], "member.from", "west")
   _ = say(member, paths[1], "member.touched", "left")
   _ = member.delete("{paths[1]}/answers/member.touched")
@@ -932,6 +1052,7 @@ test "nobody but its agent can tell that Ann has an unapproved interview" with s
     for outsider in outsiders {
       _ = approve(outsider, path, "a guess")
       _ = ask_to_correct(outsider, path)
+      _ = ask(outsider, path, "member.from")
     }
   })
 }

@@ -3,12 +3,19 @@
 import error
 import server/private_rows { Private }
 import ./access { Viewer }
-import ./state { Interview, State }
+import ./state { Interview, Query, State }
 
 // The ways in src/access.stet to reach one interview. Add a case for each new one.
-pub type Lookup = read_interview | read_statement | read_own | change | discard
+pub type Lookup =
+  | read_interview
+  | read_statement
+  | read_own
+  | change
+  | discard
+  | read_queries
+  | query(Query)
 
-type Outcome = found(Interview) | done | refused(error.Error)
+type Outcome = found(Interview) | found_queries(List<Query>) | done | refused(error.Error)
 
 fn outcome_of(edit state: State, viewer: Viewer, lookup: Lookup, id: Str) -> Outcome {
   {
@@ -18,6 +25,8 @@ fn outcome_of(edit state: State, viewer: Viewer, lookup: Lookup, id: Str) -> Out
       :read_own => return :found(access.own_interview(state, viewer, id))
       :change => access.change_own(edit state, viewer, id, _ => {})
       :discard => access.discard(edit state, viewer, id)
+      :read_queries => return :found_queries(access.queries(state, viewer, id))
+      :query(query) => access.add_query(edit state, viewer, query)
     }
   } catch refusal {
     return :refused(refusal)

@@ -10,6 +10,7 @@ import ./inquiry
 import ./interviews { Summary }
 import ./junction { Lane }
 import ./movements { Manoeuvre }
+import ./queries { QueryView }
 import ./revision
 import ./site { Site }
 import ./state { Interview }
@@ -89,6 +90,7 @@ pub data Progress {
   movements: Movements? = none,
   statement: RawJson? = none,
   fingerprint: Text? = none,
+  queries: List<QueryView>,
 }
 
 pub Progress is Json { writes_null = true }
@@ -99,8 +101,11 @@ pub spec fn Progress.shows(self, statement_json: Str) -> Bool {
     and identical(@statement, RawJson.read_json(statement_json))
 }
 
+// What's shown beside an interview, from other rows. None of it affects the rest of the view.
+pub data Context { summary: Summary, queries: List<QueryView> }
+
 // Its claims say that it passes on what the other modules found, with nothing changed or dropped.
-pub fn progress(interview: Interview, summary: Summary) -> Progress {
+pub fn progress(interview: Interview, context: Context) -> Progress {
   spec junction = interview.opening.site.junction
   spec given = interview.answers
 
@@ -139,7 +144,8 @@ pub fn progress(interview: Interview, summary: Summary) -> Progress {
 
   (site, answers) = (interview.opening.site, interview.answers)
   var shown = Progress {
-    interview: summary,
+    interview: context.summary,
+    queries: context.queries,
     status: :asking,
     answers: all_questions.filter_map(
       question => answer_view(site, question, try answers.get(question))
@@ -173,16 +179,17 @@ pub fn progress(interview: Interview, summary: Summary) -> Progress {
   shown
 }
 
-// With the same answers, two interviews are at the same step however their junction is turned.
+// With the same answers, two interviews are at the same step however their junction is turned, and
+// whatever their queries say.
 pub proof fn rotation_changes_no_step(
   one: Interview,
   other: Interview,
-  summaries: (Summary, Summary),
+  contexts: (Context, Context),
 ) {
   require one.opening.site.junction == other.opening.site.junction
   require identical(one.answers, other.answers) and one.approval is none and other.approval is none
-  claim if progress(one, summaries.0) returns first {
-    if progress(other, summaries.1) returns second {
+  claim if progress(one, contexts.0) returns first {
+    if progress(other, contexts.1) returns second {
       first.status == second.status and first.next_question?.id == second.next_question?.id
     }
   }

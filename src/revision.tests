@@ -27,7 +27,12 @@ fn told(site: Site, given: [Fact], earlier: Text? = none) -> Statement {
   while inquiry.next_question(fitting, answers) is some(question) { answers.set(question, :unsure) }
 
   at = time.parse("2026-12-31T23:59:59Z") else panic("that's a time")
-  corrects = earlier.map(it => Earlier { id: "1", approval: Approval { statement_json: it, at } })
+  corrects = earlier.map(it => Earlier {
+    id: "1",
+    first_id: "1",
+    approval: Approval { statement_json: it, at },
+  })
+
   opening = Opening { member_name: "ann", agent: "al", site, at: at + 48h, corrects }
   draft(Interview { opening, answers }, fitting) else panic("no statement")
 }

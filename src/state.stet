@@ -22,7 +22,7 @@ pub data Opening {
 
 // The version that a correction corrects. With this copy of its approval, a correction's statement
 // depends on no row but its own.
-pub data Earlier { id: Text, approval: Approval }
+pub data Earlier { id: Text, first_id: Text, approval: Approval }
 
 // The statement is kept as the JSON that the member was shown, so that a later release's wording or
 // geometry can't alter it.
@@ -34,6 +34,9 @@ pub data Interview {
   answers: Answers = Answers.new(),
   approval: Approval? = none,
 }
+
+// All the versions of a statement go by the id of the first. `id` is this interview's own.
+pub fn Interview.first_id(self, id: Str) -> Text { @opening.corrects?.first_id else Text(id) }
 
 pub data InterviewIndexes {
   person: store.Index<Text>,      // each interview, under its member and under its agent
@@ -57,10 +60,36 @@ pub InterviewIndexes is store.Indexes<Text, Private<Interview>> {
   }
 }
 
+pub type QueryStatus = open | replied(Text) | corrected
+
+// A handler's query about a line. `statement` is the version that it was put on, and its row's
+// owner is the member.
+pub data Query {
+  id: Text,
+  statement: Text,
+  question: Text,
+  text: Text,
+  status: QueryStatus = :open,
+}
+
+// The id of a statement's first version, and the number of queries that came before this one.
+pub type QueryKey = (Text, Int)
+
+// `open` has the open queries, by the id of the first version and the question.
+pub data QueryIndexes { open: store.Index<(Text, Text)> }
+
+pub QueryIndexes is store.Indexes<QueryKey, Private<Query>> {
+  fn add_keys(edit self, key: QueryKey, stored: Private<Query>) {
+    Query { question, status, .. } = stored.read_for_index(@open)
+    if status is :open { @open.add_unique((key.0, question)) }
+  }
+}
+
 pub type State {
   pub staff: store.Table<Text, Job> = store.Table(),  // by account id
   pub interviews: store.Table<Text, Private<Interview>, store.InMemory, InterviewIndexes> =
     store.Table(),
+  pub queries: store.Table<QueryKey, Private<Query>, store.InMemory, QueryIndexes> = store.Table(),
 }
 
 pub State is store.Tables
@@ -70,13 +99,22 @@ pub fn State.superseded_by(self, id: Str) -> Text? {
   @interviews.find(it => it.superseded, id).map(found => found.0)
 }
 
+pub fn State.open_query(self, first_id: Str, question: Str) -> QueryKey? {
+  @queries.find(it => it.open, (first_id, question)).map(found => found.0)
+}
+
+pub fn State.count_open_queries(self, first_id: Str) -> Int {
+  @queries.all_by(it => it.open).under(first_id).count()
+}
+
 pub const database = saved_state.Database<State>.new()
 
 pub State is saved_state.Stored {
   keeps_members = true
 
   fn rules(before: State, after: State, edit tx: Tx) {
-    State { staff, interviews } = after  // A new table won't compile until it's listed here.
+    // A new table won't compile until it's listed here.
+    State { staff, interviews, queries } = after
 
     by_admin = staff.all_changes(before.staff, (_, _, _) => tx.role >= admin_role)
     tx.guard_rule("only the administrator gives out jobs", by_admin)
@@ -103,6 +141,7 @@ pub State is saved_state.Stored {
         and before.interviews.get(earlier.id) is some(row)
         and row.read(private_rows.read_as(tx.user_id)) is some(corrected)
         and corrected.approval == earlier.approval
+        and corrected.first_id(earlier.id) == earlier.first_id
         and correction.opening
           == Opening { ..corrected.opening, at: correction.opening.at, corrects: earlier }
         and correction.answers == corrected.answers
@@ -146,5 +185,21 @@ pub State is saved_state.Stored {
     kept_approved_is_final =
       tx.keeps_rule("an approved interview is never changed or removed", approved_is_final)
     proved require kept_approved_is_final
+
+    queried_by_handler = queries.all_changes(before.queries, (key, was, now) => {
+      (none, some(stored)) = (was, now) else return true
+      member = private_rows.read_as(stored.owner)
+      before.staff.get(tx.user_id) is some(:handler)
+        and stored.read(member) is some(query)
+        and query.status is :open
+        and before.interviews.get(query.statement) is some(row)
+        and row.read(member) is some(queried)
+        and queried.approval is not none
+        and queried.first_id(query.statement) == key.0
+    })
+
+    kept_queried_by_handler =
+      tx.keeps_rule("a handler puts an open query on an approved statement", queried_by_handler)
+    proved require kept_queried_by_handler
   }
 }

@@ -28,10 +28,11 @@ fn answered() -> Interview {
   interview
 }
 
-// Al and Amy are agents, and the interview is Ann's.
+// Al and Amy are agents, Hal is a handler, and the interview is Ann's.
 fn club(interview: Interview? = none) -> State {
   var state = State {}
   for agent in ["al", "amy"] { state.staff.put(agent, :agent) }
+  state.staff.put("hal", :handler)
   if interview is some(it) { save(edit state, it) }
   state
 }
@@ -88,7 +89,7 @@ test "only the member discards their answers" {
 fn correction() -> Interview {
   var interview = answered()
   approval = approved(answered()).approval else panic("it was just approved")
-  interview.opening.corrects = Earlier { id: "1", approval }
+  interview.opening.corrects = Earlier { id: "1", first_id: "1", approval }
   interview
 }
 
@@ -106,13 +107,32 @@ test "a member opens a correction, as a copy of what they approved" {
 
 test "a correction begins with nothing altered, and isn't approved" {
   var altered = correction()
-  match each(0..5) {
+  match each(0..6) {
     0 => altered.answers.withdraw(touched)
     1 => altered.opening.site.rotation = 90
     2 => altered.opening.agent = "amy"
     3 => if edit altered.opening.corrects is some(earlier) { earlier.approval.statement_json = "0" }
+    4 => if edit altered.opening.corrects is some(earlier) { earlier.first_id = "0" }
     else => altered = approved(altered)
   }
 
   expect not can_open(club(approved(answered())), "ann", "ann", altered)
+}
+
+const query = Query { id: "q", statement: "1", question: "member.touched", text: "Which side?" }
+
+fn save_query(edit state: State, saved: Query, owner: Str = "ann", first_id: Str = "1") {
+  state.queries.put((first_id, 0), Private(owner, saved))
+}
+
+test "a handler puts an open query on an approved statement" {
+  before = club(approved(answered()))
+  expect is_allowed(before, "hal", state => save_query(edit state, query))
+  expect not is_allowed(before, each("ann", "al"), state => save_query(edit state, query))
+  expect not is_allowed(club(answered()), "hal", state => save_query(edit state, query))
+  expect not is_allowed(before, "hal", state => save_query(edit state, query, owner: "hal"))
+  expect not is_allowed(before, "hal", state => save_query(edit state, query, first_id: "2"))
+
+  replied = Query { ..query, status: :replied("The left.") }
+  expect not is_allowed(before, "hal", state => save_query(edit state, replied))
 }

@@ -1,0 +1,69 @@
+// The route by which a claims handler queries a line of a statement, and how queries are shown.
+import codec
+import error
+import json { Json }
+import server/http { Created, Reply, Request, Response, SignedIn }
+import server/verbs { Verbs }
+import ./access { Viewer }
+import ./interviews
+import ./state { database, Query, State }
+import ./statement
+
+pub fn add_routes(edit router: http.Router<Text>) {
+  router.write("POST /statements/:id/queries", ask)
+}
+
+pub data QueryView {
+  id: Text,
+  statement: Text,
+  question: Text,
+  text: Text,
+  status: Text,
+  reply: Text? = none,
+}
+
+pub QueryView is Json { writes_null = true }
+
+fn view(query: Query) -> QueryView {
+  Query { id, statement: put_on, question, text, .. } = query
+  QueryView { id, statement: put_on, question, text, status: "open" }
+}
+
+pub fn views(state: State, viewer: Viewer, first_id: Str) -> List<QueryView> {
+  access.queries(state, viewer, first_id).map(view)
+}
+
+type Remark = Text where is_remark(it), "must be 1 to 500 characters on one line, and not blank"
+
+fn is_remark(text: Str) -> Bool {
+  text.char_count() <= 500 and not text.is_blank() and not text.char_list().any(is_line_break)
+}
+
+fn is_line_break(c: Char) -> Bool { c is '\n'..='\r' | '\u{85}' | '\u{2028}' | '\u{2029}' }
+
+data NewQuery is Json { question: Text, text: Remark }
+
+fn ask(caller: SignedIn<Text>, request: Request, id: Str, new: NewQuery) -> Response {
+  // An id from `tx.new_id()` has a counter, whose gaps could give away an open correction.
+  query_id = codec.hex(Random.bytes(16))
+  database.write(request, caller, (state, tx) => {
+    viewer = access.writer_for(state, tx)
+    interview = access.approved_interview(state, viewer, id)
+    interviews.check_not_superseded(state, id)
+
+    approval = interview.approval else panic("a handler is given only approved interviews")
+    line = error.check_field(
+      "question",
+      statement.lines_in(approval.statement_json).first_where(it => it.question == new.question),
+      "has no line in that statement",
+    )
+
+    if state.open_query(interview.first_id(id), line.question) is not none {
+      fail error.conflict("that question has an open query", code: "already_open")
+    }
+
+    query = Query { id: query_id, statement: id, question: line.question, text: new.text }
+    access.add_query(edit state, viewer, query)
+    Created(view(query)).respond()
+  })
+}
