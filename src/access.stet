@@ -4,7 +4,7 @@ import error
 import server/http
 import server/private_rows { Private }
 import server/saved_state { Tx }
-import ./state { Interview, Job, Query, State }
+import ./state { Interview, Job, Query, QueryKey, QueryStatus, State }
 
 // Who is asking. Their job is looked up for each request, so it ends as soon as it's taken away.
 pub check Viewer { pub readonly id: Text, pub readonly job: Job? }
@@ -126,4 +126,21 @@ pub fn add_query(edit state: State, viewer: Viewer, query: Query) {
   first_id = approved_interview(state, viewer, query.statement).first_id(query.statement)
   member = error.found(state.interviews.get(query.statement)).owner
   state.queries.insert((first_id, state.queries.count_under(first_id)), Private(member, query))
+}
+
+// Returns the query as it's saved. To anyone but its member, it gets 404.
+pub fn close_query(edit state: State, viewer: Viewer, key: QueryKey, status: QueryStatus) -> Query {
+  claim if succeeds {
+    (old state).queries.row(key) is some(stored) and stored.owner == viewer.id
+  }
+
+  stored = error.found(state.queries.get(key))
+  var query = copy error.found(stored.read(private_rows.read_as(viewer.id)))
+  if query.status is not :open {
+    fail error.conflict("the query has been closed", code: "closed")
+  }
+
+  query.status = status
+  state.queries.put(key, Private(viewer.id, query))
+  query
 }

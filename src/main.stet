@@ -26,6 +26,7 @@ claim never uses private_rows.read_as except [
   access.read_interview,
   access.read_approved,
   access.queries,
+  access.close_query,
   state.State.rules,
 ]
 

@@ -950,6 +950,56 @@ test "the versions of a statement share their queries, and no other statement ha
   })
 }
 
+fn reply_to(client: TestClient, path: Str, query: Reply, text: Str = "Yes.") -> Reply {
+  client.post(
+    "{path}/queries/{query.text_at("id")}/reply",
+    json.object().put("text", text).finish(),
+  )
+}
+
+test "only the member replies to a query, once, and that changes nothing else" with scenarios {
+  with_server(() => {
+    ((ann, a), hal) = (approve_pulling_out(), hire("hal", "handler"))
+    (touched, place) = (ask(hal, a, "other.touched"), ask(hal, a, "member.place"))
+    original = ann.get(a)
+
+    replied = reply_to(ann, a, place, "Yes, I had crossed the line.")
+    expect replied.status() == 200 and replied.text_at("status") == "replied"
+    expect replied.text_at("reply") == "Yes, I had crossed the line."
+    for shown in [ann.get(a), log_in("al").get(a), hal.get(as_statement(a))] {
+      expect queries_in(shown) == ["other.touched open", "member.place replied"]
+      expect shown.json_at("queries.1") == replied.body
+      expect shown.text_at("statement.lines.8.question") == "member.place"
+      expect shown.text_at("statement.lines.8.basis") == "inferred"
+      expect shown.text_at("fingerprint") == original.text_at("fingerprint")
+    }
+
+    expect is_conflict(reply_to(ann, a, place), "closed")
+    expect reply_to(log_in("al"), a, touched).status() == 403
+    for outsider in [sign_up("bo"), hal] { expect reply_to(outsider, a, touched).status() == 404 }
+    unrelated = "/interviews/{open(log_in("al"), "ann").text_at("id")}"
+    expect reply_to(ann, unrelated, touched).status() == 404
+    for text in bad_remarks { expect reply_to(ann, a, touched, text).status() == 400 }
+
+    // The line can be queried again, and the reply can be sent through any version.
+    b = correct(ann, a)
+    draft = ann.get(b)
+    for text in good_remarks {
+      expect reply_to(ann, b, ask(hal, a, "member.place"), text).text_at("reply") == text
+    }
+
+    for field in ["status", "answers", "statement", "fingerprint"] {
+      expect ann.get(b).json_at(field) == draft.json_at(field)
+    }
+
+    replies =
+      simulate(only: [], () => tasks.map_index(2, i => reply_to(ann, [a, b][i], touched, "{i}")))
+    taken = replies.first_where(it => it.status() == 200) else panic("neither was taken")
+    expect replies.any(it => is_conflict(it, "closed"))
+    expect hal.get(as_statement(a)).json_at("queries.0") == taken.body
+  })
+}
+
 const old_statement =
   `{"text":"[Inferred] The other vehicle started from the oncoming side of the road."}`
 
@@ -1012,6 +1062,7 @@ fn set_up_customer(name: Str) -> Customer {
   paths = [0, 1].map(_ => "/interviews/{open(agent, name, road_names).text_at("id")}")
   _ = approve(member, paths[0], tell_story(member, paths[0]).text_at("fingerprint"))
   _ = ask(handler, paths[0], "other.to", "Is that right, {name}?")
+  _ = reply_to(member, paths[0], ask(handler, paths[0], "other.from"), "So says {name}.")
   _ = say(member, paths[1], "member.from", "west")
   _ = say(member, paths[1], "member.touched", "left")
   _ = member.delete("{paths[1]}/answers/member.touched")
@@ -1053,6 +1104,7 @@ test "nobody but its agent can tell that Ann has an unapproved interview" with s
       _ = approve(outsider, path, "a guess")
       _ = ask_to_correct(outsider, path)
       _ = ask(outsider, path, "member.from")
+      _ = outsider.post("{path}/queries/1/reply", `{"text":"Yes."}`)
     }
   })
 }

@@ -1,4 +1,4 @@
-// The route by which a claims handler queries a line of a statement, and how queries are shown.
+// The routes by which a claims handler queries a line of a statement, and its member replies.
 import codec
 import error
 import json { Json }
@@ -11,6 +11,7 @@ import ./statement
 
 pub fn add_routes(edit router: http.Router<Text>) {
   router.write("POST /statements/:id/queries", ask)
+  router.write("POST /interviews/:id/queries/:query/reply", reply)
 }
 
 pub data QueryView {
@@ -19,14 +20,20 @@ pub data QueryView {
   question: Text,
   text: Text,
   status: Text,
-  reply: Text? = none,
+  reply: Text?,
 }
 
 pub QueryView is Json { writes_null = true }
 
 fn view(query: Query) -> QueryView {
+  (status, words): (Text, Text?) = match query.status {
+    :open => ("open", none)
+    :replied(text) => ("replied", text)
+    :corrected => ("corrected", none)
+  }
+
   Query { id, statement: put_on, question, text, .. } = query
-  QueryView { id, statement: put_on, question, text, status: "open" }
+  QueryView { id, statement: put_on, question, text, status, reply: words }
 }
 
 pub fn views(state: State, viewer: Viewer, first_id: Str) -> List<QueryView> {
@@ -65,5 +72,16 @@ fn ask(caller: SignedIn<Text>, request: Request, id: Str, new: NewQuery) -> Resp
     query = Query { id: query_id, statement: id, question: line.question, text: new.text }
     access.add_query(edit state, viewer, query)
     Created(view(query)).respond()
+  })
+}
+
+data NewReply is Json { text: Remark }
+
+fn reply(caller: SignedIn<Text>, request: Request, id: Str, query: Str, new: NewReply) -> Response {
+  database.write(request, caller, (state, tx) => {
+    viewer = access.writer_for(state, tx)
+    first_id = access.own_interview(state, viewer, id).first_id(id)
+    (key, _) = error.found(state.queries.find(it => it.id, (first_id, query)))
+    http.json_of(200, view(access.close_query(edit state, viewer, key, :replied(new.text))))
   })
 }

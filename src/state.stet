@@ -75,11 +75,15 @@ pub data Query {
 // The id of a statement's first version, and the number of queries that came before this one.
 pub type QueryKey = (Text, Int)
 
-// `open` has the open queries, by the id of the first version and the question.
-pub data QueryIndexes { open: store.Index<(Text, Text)> }
+// Each of these keys begins with the id of the first version.
+pub data QueryIndexes {
+  id: store.Index<(Text, Text)>,    // each query, by its id
+  open: store.Index<(Text, Text)>,  // those that are open, by their question
+}
 
 pub QueryIndexes is store.Indexes<QueryKey, Private<Query>> {
   fn add_keys(edit self, key: QueryKey, stored: Private<Query>) {
+    @id.add_unique((key.0, stored.read_for_index(@id).id))
     Query { question, status, .. } = stored.read_for_index(@open)
     if status is :open { @open.add_unique((key.0, question)) }
   }
@@ -201,5 +205,19 @@ pub State is saved_state.Stored {
     kept_queried_by_handler =
       tx.keeps_rule("a handler puts an open query on an approved statement", queried_by_handler)
     proved require kept_queried_by_handler
+
+    closed_by_member = queries.all_changes(before.queries, (_, was, now) => {
+      old_row = was else return true
+      member = private_rows.read_as(tx.user_id)
+      now is some(new_row)
+        and (old_row == new_row
+          or (old_row.read(member) is some(earlier)
+            and new_row.read(member) is some(later)
+            and earlier == Query { ..later, status: :open }))
+    })
+
+    kept_closed_by_member =
+      tx.keeps_rule("a query only changes when its member closes it", closed_by_member)
+    proved require kept_closed_by_member
   }
 }

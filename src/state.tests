@@ -136,3 +136,23 @@ test "a handler puts an open query on an approved statement" {
   replied = Query { ..query, status: :replied("The left.") }
   expect not is_allowed(before, "hal", state => save_query(edit state, replied))
 }
+
+test "a query only changes when its member closes it" {
+  var before = club(approved(answered()))
+  save_query(edit before, query)
+  closed = Query { ..query, status: each(QueryStatus.replied("The left."), :corrected) }
+  expect is_allowed(before, "ann", state => save_query(edit state, closed))
+  for user in ["hal", "al", "bo"] {
+    expect not is_allowed(before, user, state => save_query(edit state, closed))
+    expect not is_allowed(before, user, state => save_query(edit state, closed, owner: user))
+  }
+
+  reworded = Query { ..closed, text: "Thank you." }
+  expect not is_allowed(before, "ann", state => save_query(edit state, reworded))
+  expect not is_allowed(before, each("ann", "hal"), state => state.queries.remove(("1", 0)))
+
+  save_query(edit before, closed)
+  for later in [query, Query { ..query, status: :replied("The right.") }] {
+    expect not is_allowed(before, "ann", state => save_query(edit state, later))
+  }
+}
