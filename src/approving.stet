@@ -6,6 +6,7 @@ import server/verbs { Verbs }
 import ./access
 import ./fit
 import ./progress { Context }
+import ./queries
 import ./revision
 import ./state { Approval, database, Interview }
 import ./statement { Change }
@@ -79,9 +80,14 @@ fn approve(caller: SignedIn<Text>, request: Request, id: Str, consent: Consent) 
   )
 
   database.write(request, caller, (state, tx) => {
-    access.change_own(edit state, access.writer_for(state, tx), id, interview => {
+    viewer = access.writer_for(state, tx)
+    access.change_own(edit state, viewer, id, interview => {
       interview.approval = approval_of(interview, draft, consent.fingerprint, tx.now)
     })
+
+    if draft.changes is some(changes) {
+      queries.close_corrected(edit state, viewer, draft.interview.first_id(id), changes)
+    }
 
     http.empty(204)
   })

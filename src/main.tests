@@ -1000,6 +1000,92 @@ test "only the member replies to a query, once, and that changes nothing else" w
   })
 }
 
+test "approving a correction closes the open queries about its changes, and no other"
+    with scenarios {
+  with_server(() => {
+    ((ann, a), hal) = (approve_pulling_out(), hire("hal", "handler"))
+    asked = ["other.to", "other.touched", "member.place"].map(question => ask(hal, a, question))
+    _ = reply_to(ann, a, asked[2], "Yes, I had crossed the line.")
+    handlers_view = [hal.get("/statements").body, hal.get(as_statement(a)).body]
+
+    b = correct(ann, a)
+    expect queries_in(ann.get(b)) == ["other.to open", "other.touched open", "member.place replied"]
+    _ = say(ann, b, "other.manoeuvre", "turning_right")
+    expect hal.get(as_statement(b)).status() == 404
+    expect [hal.get("/statements").body, hal.get(as_statement(a)).body] == handlers_view
+
+    expect approve_as_shown(ann, b).status() == 204
+    settled: List<Text> = ["other.to corrected", "other.touched open", "member.place replied"]
+    for _ in 0..2 {
+      for shown in [ann.get(a), ann.get(b), hal.get(as_statement(a)), hal.get(as_statement(b))] {
+        expect queries_in(shown) == settled and shown.json_at("queries.0.reply") == "null"
+      }
+
+      expect listed(hal) == [b] and ann.get(a).text_at("interview.superseded_by") == id_in(b)
+      expect is_conflict(ask(hal, a, "member.from"), "superseded")
+      expect is_conflict(ask_to_correct(ann, a), "superseded")
+      expect is_conflict(reply_to(ann, b, asked[0]), "closed")
+      kill()
+      start([])
+    }
+
+    discarded = correct(ann, b)
+    _ = say(ann, discarded, "other.touched", "unsure")
+    expect ann.delete(discarded).status() == 204 and queries_in(ann.get(b)) == settled
+
+    // A query may come after the member has read the correction, and one with a reply keeps it.
+    _ = reply_to(ann, b, ask(hal, b, "other.to"))
+    c = correct(ann, b)
+    shown = say(ann, c, "other.to", "east")
+    expect changes_in(shown) == ["other.to: inferred east to stated east"]
+    _ = ask(hal, b, "other.to")
+    expect approve(ann, c, shown.text_at("fingerprint")).status() == 204
+    expect queries_in(ann.get(c)) == settled + ["other.to replied", "other.to corrected"]
+  })
+}
+
+test "a query and a reply that are sent with a correction's approval leave nothing half done"
+    with scenarios {
+  set_time_limit(120s)
+  with_server(() => {
+    ((ann, a), hal) = (approve_pulling_out(), hire("hal", "handler"))
+    (asked, b) = (ask(hal, a, "other.to"), correct(ann, a))
+    fingerprint = say(ann, b, "other.manoeuvre", "turning_right").text_at("fingerprint")
+    replies = simulate(only: [], () => tasks.map_index(3, i => match i {
+      0 => approve(ann, b, fingerprint)
+      1 => reply_to(ann, a, asked)
+      else => ask(hal, a, "other.manoeuvre")
+    }))
+
+    expect replies[0].status() == 204
+    expect replies[1].status() == 200 or is_conflict(replies[1], "closed")
+    expect replies[2].status() == 201 or is_conflict(replies[2], "superseded")
+    var expected: List<Text> = [
+      if replies[1].status() == 200 { "other.to replied" } else { "other.to corrected" },
+    ]
+    if replies[2].status() == 201 { expected.push("other.manoeuvre corrected") }
+    expect queries_in(hal.get(as_statement(b))) == expected
+  })
+}
+
+test "whatever fails, a correction supersedes and closes its queries together" with scenarios {
+  set_time_limit(120s)
+  with_server(() => {
+    ((ann, a), hal) = (approve_pulling_out(), hire("hal", "handler"))
+    _ = ask(hal, a, "other.to")
+    b = correct(ann, a)
+    fingerprint = say(ann, b, "other.to", "west").text_at("fingerprint")
+    reply = simulate(() => approve(ann, b, fingerprint))
+
+    outcome = (listed(hal), queries_in(hal.get(as_statement(a))))
+    if reply.end is :status(204) or step(ann.get(b)) == "approved" {
+      expect outcome == ([b], ["other.to corrected"])
+    } else {
+      expect outcome == ([a], ["other.to open"])
+    }
+  })
+}
+
 const old_statement =
   `{"text":"[Inferred] The other vehicle started from the oncoming side of the road."}`
 

@@ -7,7 +7,7 @@ import server/verbs { Verbs }
 import ./access { Viewer }
 import ./interviews
 import ./state { database, Query, State }
-import ./statement
+import ./statement { Change }
 
 pub fn add_routes(edit router: http.Router<Text>) {
   router.write("POST /statements/:id/queries", ask)
@@ -84,4 +84,12 @@ fn reply(caller: SignedIn<Text>, request: Request, id: Str, query: Str, new: New
     (key, _) = error.found(state.queries.find(it => it.id, (first_id, query)))
     http.json_of(200, view(access.close_query(edit state, viewer, key, :replied(new.text))))
   })
+}
+
+// This goes in the change that approves the correction, so that it finds every query up to then.
+pub fn close_corrected(edit state: State, viewer: Viewer, first_id: Str, changes: [Change]) {
+  for change in changes {
+    key = state.open_query(first_id, change.question) else continue
+    _ = access.close_query(edit state, viewer, key, :corrected)
+  }
 }
