@@ -1086,8 +1086,9 @@ test "whatever fails, a correction supersedes and closes its queries together" w
   })
 }
 
-const old_statement =
-  `{"text":"[Inferred] The other vehicle started from the oncoming side of the road."}`
+// What an earlier release really drafted from the answers in `begin_head_on`.
+const old_statement_file: Str = embed "old_statement.json"
+const old_statement = old_statement_file.trim()
 
 // An earlier release, which drafted that statement without asking about the other vehicle's lane.
 fn earlier_release() {
@@ -1118,17 +1119,22 @@ fn either_release() -> u8 {
   0
 }
 
+// Returns Ann, Hal and the path of an interview that she approved under the earlier release.
+fn approve_long_ago() -> (TestClient, TestClient, Text) {
+  (ann, path) = begin_head_on()
+  hal = hire("hal", "handler")
+  kill()
+  start(["RELEASE=earlier"])
+  expect approve(ann, path, "").status() == 204
+  kill()
+  start(["RELEASE=this"])
+  (ann, hal, path)
+}
+
 test "an approved statement stays as it was, though its answers would now bring a question"
     with scenarios {
   scenarios.run(either_release, settings: admin_settings, () => {
-    (ann, path) = begin_head_on()
-    hal = hire("hal", "handler")
-    kill()
-    start(["RELEASE=earlier"])
-    expect approve(ann, path, "").status() == 204
-    kill()
-    start(["RELEASE=this"])
-
+    (ann, hal, path) = approve_long_ago()
     expect step(ann.get(path)) == "approved" and ann.get(path).json_at("next_question") == "null"
     for shown in [ann.get(path), hal.get(path.replace("interviews", "statements"))] {
       expect shown.json_at("statement") == old_statement
@@ -1139,8 +1145,30 @@ test "an approved statement stays as it was, though its answers would now bring 
   })
 }
 
-// A member with one approved interview and one that's under way. The next two tests find each route
-// by themselves.
+test "a statement from an earlier release is queried, and corrected under today's rules"
+    with scenarios {
+  scenarios.run(either_release, settings: admin_settings, () => {
+    (ann, hal, a) = approve_long_ago()
+    expect ask(hal, a, "other.lane").status() == 201
+    b = correct(ann, a)
+    expect step(ann.get(b)) == "other.lane" and is_conflict(approve(ann, b, ""), "not_ready")
+
+    // Today's introduction is longer, but that's no change.
+    _ = say(ann, b, "other.lane", "unsure")
+    expect changes_in(say(ann, b, "other.next_lane", "unsure")).is_empty()
+
+    _ = ann.delete("{b}/answers/other.next_lane")
+    said = say(ann, b, "other.lane", "oncoming_side")
+    expect changes_in(said) == ["other.lane: inferred oncoming_side to stated oncoming_side"]
+    expect old_statement.contains(said.json_at("statement.changes.0.before"))
+    expect approve_as_shown(ann, b).status() == 204
+    expect queries_in(ann.get(b)) == ["other.lane corrected"]
+    expect hal.get(as_statement(a)).json_at("statement") == old_statement
+  })
+}
+
+// A member with an approved interview that has queries and an open correction, and one that's under
+// way. The next two tests find each route by themselves.
 fn set_up_customer(name: Str) -> Customer {
   (member, spare) = (sign_up(name), log_in(name))
   (agent, handler) = (hire("{name}-agent", "agent"), hire("{name}-handler", "handler"))
@@ -1149,6 +1177,7 @@ fn set_up_customer(name: Str) -> Customer {
   _ = approve(member, paths[0], tell_story(member, paths[0]).text_at("fingerprint"))
   _ = ask(handler, paths[0], "other.to", "Is that right, {name}?")
   _ = reply_to(member, paths[0], ask(handler, paths[0], "other.from"), "So says {name}.")
+  _ = say(member, correct(member, paths[0]), "other.to", "east")
   _ = say(member, paths[1], "member.from", "west")
   _ = say(member, paths[1], "member.touched", "left")
   _ = member.delete("{paths[1]}/answers/member.touched")
@@ -1192,5 +1221,31 @@ test "nobody but its agent can tell that Ann has an unapproved interview" with s
       _ = ask(outsider, path, "member.from")
       _ = outsider.post("{path}/queries/1/reply", `{"text":"Yes."}`)
     }
+  })
+}
+
+test "a handler can't tell that Ann is correcting her statement, or that she gave up"
+    with scenarios {
+  set_time_limit(5m)
+  two_worlds.run(with_server, worlds => {
+    ((ann, a), hal) = (approve_pulling_out(), hire("hal", "handler"))
+    (bo, asked) = (sign_up("bo"), ask(hal, a, "other.to"))
+    secret = worlds.secretly(owner: ann, [hal, bo], () => {
+      _ = ann.delete(correct(ann, a))
+      say(ann, correct(ann, a), "other.manoeuvre", "turning_right")
+    })
+
+    for path in [a, "/interviews/{secret.text_at("interview.id")}"] {
+      for outsider in [hal, bo] {
+        for question in ["other.to", "other.manoeuvre"] { _ = ask(outsider, path, question) }
+        _ = ask_to_correct(outsider, path)
+        _ = reply_to(outsider, path, asked)
+        _ = approve(outsider, path, "a guess")
+        _ = outsider.delete("{path}/answers/other.manoeuvre")
+      }
+    }
+
+    for outsider in [hal, bo] { _ = outsider.delete("/staff/ann") }
+    worlds.also_get(["/statements?limit=1"])
   })
 }

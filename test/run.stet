@@ -2,7 +2,8 @@
 // program's path in PROGRAM, a free port in PORT, and its address in URL.
 //
 // It takes the costliest interview there is: the widest layout, the longest road names, and a
-// member who is unsure of everything, so that no movement is ever ruled out.
+// member who is unsure of everything, so that no movement is ever ruled out. Each line then gets
+// the longest query, and the statement is corrected.
 import exec
 import json { Json }
 import settings
@@ -11,7 +12,9 @@ import web
 
 data Session is Json { token: Text }
 data Named is Json { id: Text }
-data Statement is Json { text: Text }
+data Line { question: Text }
+data Statement is Json { text: Text, lines: List<Line> }
+data Query { id: Text, status: Text }
 
 data Progress is Json {
   status: Text,
@@ -20,7 +23,7 @@ data Progress is Json {
   fingerprint: Text?,
 }
 
-data Approved is Json { statement: Statement }
+data Approved is Json { statement: Statement, queries: List<Query> }
 
 const password = "a long password"
 
@@ -74,6 +77,23 @@ fn open_widest(agent: web.Client) -> Text {
   agent.post_json<Named>("/interviews", opening.finish()).id
 }
 
+// Returns the approved correction's id.
+fn query_and_correct(member: web.Client, handler: web.Client, id: Str) -> Text {
+  longest = "𝕊".repeat(500)
+  for line in handler.get_json<Approved>("/statements/{id}").statement.lines {
+    body = json.object().put("question", line.question).put("text", longest).finish()
+    query = handler.post_json<Named>("/statements/{id}/queries", body).id
+    _ = send(member, "POST", "/interviews/{id}/queries/{query}/reply", "text", longest)
+    _ = handler.post_json<Named>("/statements/{id}/queries", body)
+  }
+
+  correction = member.post_json<Named>("/interviews/{id}/correction", "\{}").id
+  fingerprint = say(member, correction, "member.motion", "forward").fingerprint
+    else panic("the correction has no statement")
+  _ = send(member, "POST", "/interviews/{correction}/approval", "fingerprint", fingerprint)
+  correction
+}
+
 fn main() {
   var server = start()
   boss = enter("/login", "boss")
@@ -95,12 +115,18 @@ fn main() {
   if views.any(view => view != progress) { panic("the same answers gave different statements") }
   _ = send(ann, "POST", "/interviews/{id}/approval", "fingerprint", fingerprint)
 
-  // The approval is really on the disk.
+  correction = query_and_correct(ann, hal, id)
+
+  // The approvals and the queries are really on the disk.
   _ = exec.stop(server, :kill, 0s)
   server = start()
   if hal.get_json<Approved>("/statements/{id}").statement != progress.statement {
     panic("the handler reads another statement")
   }
+
+  queries = hal.get_json<Approved>("/statements/{correction}").queries
+  counts = ["replied", "open", "corrected"].map(status => queries.count(it => it.status == status))
+  if counts != [18, 17, 1] { panic("the queries aren't as they were left") }
 
   if exec.stop(server, :term, 10s) is not :exited(0) { panic("the server didn't stop cleanly") }
 }
