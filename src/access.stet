@@ -4,7 +4,7 @@ import error
 import server/http
 import server/private_rows { Private }
 import server/saved_state { Tx }
-import ./state { Interview, Job, Query, QueryKey, QueryStatus, State }
+import ./state { Interview, is_closed_as, Job, Query, QueryKey, QueryStatus, State }
 
 // Who is asking. Their job is looked up for each request, so it ends as soon as it's taken away.
 pub check Viewer { pub readonly id: Text, pub readonly job: Job? }
@@ -131,7 +131,8 @@ pub fn add_query(edit state: State, viewer: Viewer, query: Query) {
 // Returns the query as it's saved. To anyone but its member, it gets 404.
 pub fn close_query(edit state: State, viewer: Viewer, key: QueryKey, status: QueryStatus) -> Query {
   claim if succeeds {
-    (old state).queries.row(key) is some(stored) and stored.owner == viewer.id
+    state.queries.differs_only_at(old state.queries, key)
+      and is_closed_as((old state).queries.row(key), state.queries.row(key), viewer.id, status)
   }
 
   stored = error.found(state.queries.get(key))

@@ -24,7 +24,8 @@ fn open(caller: SignedIn<Text>, request: Request, id: Str) -> Response {
     earlier = Earlier { id, first_id: corrected.first_id(id), approval }
     opening = Opening { ..corrected.opening, at: tx.now, corrects: earlier }
     (new_id, correction) = (tx.new_id(), Interview { opening, answers: corrected.answers })
+    summary = interviews.summary(state, new_id, correction)
     state.interviews.insert(new_id, Private(tx.user_id, correction))
-    Created(interviews.summary(state, new_id, correction)).respond()
+    Created(summary).respond()
   })
 }

@@ -6,7 +6,7 @@ import server/http { Created, Reply, Request, Response, SignedIn }
 import server/verbs { Verbs }
 import ./access { Viewer }
 import ./interviews
-import ./state { database, Query, State }
+import ./state { database, is_closed_as, Query, QueryKey, State }
 import ./statement { Change }
 
 pub fn add_routes(edit router: http.Router<Text>) {
@@ -88,8 +88,19 @@ fn reply(caller: SignedIn<Text>, request: Request, id: Str, query: Str, new: New
 
 // This goes in the change that approves the correction, so that it finds every query up to then.
 pub fn close_corrected(edit state: State, viewer: Viewer, first_id: Str, changes: [Change]) {
+  claim if succeeds { only_corrects(old state, state, viewer.id) }
+
   for change in changes {
+    invariant only_corrects(old state, state, viewer.id)
+
     key = state.open_query(first_id, change.question) else continue
     _ = access.close_query(edit state, viewer, key, :corrected)
+  }
+}
+
+spec fn only_corrects(before: State, after: State, member: Str) -> Bool {
+  after.queries.has_same_origin(before.queries) and every key: QueryKey {
+    identical(after.queries.row(key), before.queries.row(key))
+      or is_closed_as(before.queries.row(key), after.queries.row(key), member, :corrected)
   }
 }

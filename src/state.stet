@@ -75,6 +75,21 @@ pub data Query {
 // The id of a statement's first version, and the number of queries that came before this one.
 pub type QueryKey = (Text, Int)
 
+// Whether a row was an open query of the member's, and has had just its status changed.
+pub spec fn is_closed_as(
+  was: Private<Query>?,
+  now: Private<Query>?,
+  member: Str,
+  status: QueryStatus,
+) -> Bool {
+  was is some(old_row)
+    and now is some(new_row)
+    and old_row.read(private_rows.read_as(member)) is some(earlier)
+    and new_row.read(private_rows.read_as(member)) is some(later)
+    and earlier.status is :open
+    and later == Query { ..earlier, status }
+}
+
 // Each of these keys begins with the id of the first version.
 pub data QueryIndexes {
   id: store.Index<(Text, Text)>,    // each query, by its id
@@ -100,6 +115,14 @@ pub State is store.Tables
 
 // The id of a version's approved correction. It's looked up, since an approved row never changes.
 pub fn State.superseded_by(self, id: Str) -> Text? {
+  // A handler is shown this, so it never names a correction that's still open.
+  claim if result is some(later) {
+    @interviews.row(later) is some(stored)
+      and stored.read(private_rows.read_as(stored.owner)) is some(correction)
+      and correction.approval is not none
+      and correction.opening.corrects?.id == Text(id)
+  }
+
   @interviews.find(it => it.superseded, id).map(found => found.0)
 }
 
