@@ -91,8 +91,6 @@ pub fn close_corrected(edit state: State, viewer: Viewer, first_id: Str, changes
   claim if succeeds { only_corrects(old state, state, viewer.id) }
 
   for change in changes {
-    invariant only_corrects(old state, state, viewer.id)
-
     key = state.open_query(first_id, change.question) else continue
     _ = access.close_query(edit state, viewer, key, :corrected)
   }

@@ -38,6 +38,15 @@ pub data Interview {
 // All the versions of a statement go by the id of the first. `id` is this interview's own.
 pub fn Interview.first_id(self, id: Str) -> Text { @opening.corrects?.first_id else Text(id) }
 
+// Whether this is an unapproved copy of an approved interview, which says that it corrects it.
+pub fn Interview.is_new_correction_of(self, id: Str, corrected: Interview) -> Bool {
+  approval = corrected.approval else return false
+  earlier = Earlier { id, first_id: corrected.first_id(id), approval }
+  @opening == Opening { ..corrected.opening, at: @opening.at, corrects: earlier }
+    and @answers == corrected.answers
+    and @approval is none
+}
+
 pub data InterviewIndexes {
   person: store.Index<Text>,      // each interview, under its member and under its agent
   approved: store.Index<Moment>,  // those that are approved, by when
@@ -167,12 +176,7 @@ pub State is saved_state.Stored {
       stored.owner == tx.user_id
         and before.interviews.get(earlier.id) is some(row)
         and row.read(private_rows.read_as(tx.user_id)) is some(corrected)
-        and corrected.approval == earlier.approval
-        and corrected.first_id(earlier.id) == earlier.first_id
-        and correction.opening
-          == Opening { ..corrected.opening, at: correction.opening.at, corrects: earlier }
-        and correction.answers == corrected.answers
-        and correction.approval is none
+        and correction.is_new_correction_of(earlier.id, corrected)
     })
 
     kept_corrected_by_member = tx.keeps_rule(
