@@ -1,7 +1,7 @@
 # Notes
 
 ## Open questions about the spec
-None.
+- **Should a reference that's set after approval be printed with the statement?** The ticket lets the agent set one at any time, and has a statement's text begin with it. But rules 6 and 9 say that an approved statement never changes, and they win. So the text keeps the reference that the member was shown, or none, while its summary and the lookup have the current one. A handler who prints such a text has to take the reference from the summary. A cover sheet outside the approved text would serve both needs.
 
 ## Rules that must always hold
 1. Left and right mean the left and right of the vehicle that's named. Turning the junction on the map changes no conclusion.
@@ -15,6 +15,9 @@ None.
 9. A correction shows every line that differs from what I approved before, and no other. Each version still reads exactly as I approved it.
 10. A handler learns nothing of my correction, even that it exists, until I approve it.
 11. Only I can close a query, and a handler's words never enter my statement.
+12. Only the interview's agent sets its reference.
+13. Looking up a reference finds every statement in a handler's list that has it now, and no other.
+14. A reference changes no answer, next question or finding.
 
 ## Other rules
 - Each vehicle's road, manoeuvre, motion and dent are always asked for, even if they could be inferred, so that they check one another. The follow-up that's asked is the one with the most answers that still fit.
@@ -55,3 +58,8 @@ None.
 - Any handler may query a line of the latest approved version, unless that question has an open query. All the versions share their queries, and so does an open correction.
 - A query closes when the member replies, which lets handlers read the reply, or approves a correction that changes its line. It never reopens. The agent reads queries and replies, but can't reply or correct.
 - A query or a reply has 1 to 500 characters, isn't blank, and has none of Unicode's line breaks. Neither changes an answer, a next question, a status, a statement or a fingerprint.
+- A claim's reference has 1 to 30 ASCII letters, digits, `-` or `/`, and is kept as it was typed. Two statements may have the same one.
+- All the versions of a statement share one reference, and so does an open correction. The agent may set or replace it through any of them at any time, while they're still an agent, but can't clear it. It's discarded only with the first version.
+- Until it's approved, a statement that has a reference begins with the line "Claim reference, as recorded by the club's agent: MC-2027/0421.", and the rest follows on the next line. A new reference therefore changes the fingerprint, and the member has to read the statement again before approving it.
+- That line isn't one of the statement's `lines`, so it can't be queried and is never a change. A new reference alone isn't enough for a correction to be approved.
+- A lookup matches the whole of the current reference, ignoring case, whatever an approved text begins with. An empty one gets 400, like any other value that can't be a reference.
