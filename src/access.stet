@@ -4,6 +4,7 @@ import error
 import server/http
 import server/private_rows { Private }
 import server/saved_state { Tx }
+import ./reference { Reference }
 import ./state { Interview, is_closed_as, Job, Query, QueryKey, QueryStatus, State }
 
 // Who is asking. Their job is looked up for each request, so it ends as soon as it's taken away.
@@ -28,6 +29,10 @@ pub fn Viewer.check_job(self, job: Job) {
   }
 }
 
+fn Viewer.is_agent_of(self, interview: Interview) -> Bool {
+  @job is some(:agent) and @id == interview.opening.agent
+}
+
 // An interview is for its member, and for the agent who opened it while they're still an agent.
 pub fn read_interview(viewer: Viewer, stored: Private<Interview>) -> Interview? {
   claim if result is some(interview) {
@@ -38,8 +43,7 @@ pub fn read_interview(viewer: Viewer, stored: Private<Interview>) -> Interview? 
   claim if viewer.id == stored.owner { result is not none }
 
   interview = try stored.read(private_rows.read_as(stored.owner))
-  is_its_agent = viewer.job is some(:agent) and viewer.id == interview.opening.agent
-  if viewer.id == stored.owner or is_its_agent { interview } else { none }
+  if viewer.id == stored.owner or viewer.is_agent_of(interview) { interview } else { none }
 }
 
 // A claims handler reads an interview only once its member has approved it.
@@ -97,6 +101,7 @@ pub fn discard(edit state: State, viewer: Viewer, id: Str) {
   }
 
   state.interviews.remove(id)
+  state.references.remove(id)  // A correction has none of its own.
 }
 
 fn check_not_approved(interview: Interview) {
@@ -144,4 +149,28 @@ pub fn close_query(edit state: State, viewer: Viewer, key: QueryKey, status: Que
   query.status = status
   state.queries.put(key, Private(viewer.id, query))
   query
+}
+
+// A statement's current reference. It's none to anyone who may not read its first version.
+pub fn read_reference(state: State, viewer: Viewer, first_id: Str) -> Reference? {
+  claim if result is not none {
+    state.interviews.row(first_id) is some(first)
+      and (read_interview(viewer, first) is not none or read_approved(viewer, first) is not none)
+  }
+
+  stored = try state.references.get(first_id)
+  first = try state.interviews.get(first_id)
+  _ = try (read_interview(viewer, first) else read_approved(viewer, first))
+  stored.read(private_rows.read_as(first.owner))
+}
+
+// Sets the reference of all of an interview's versions. Its member gets 403.
+pub fn set_reference(edit state: State, viewer: Viewer, id: Str, reference: Reference) {
+  first_id = interview(state, viewer, id).first_id(id)
+  first = error.found(state.interviews.get(first_id))
+  if not viewer.is_agent_of(error.found(read_interview(viewer, first))) {
+    fail error.forbidden("only the interview's agent can do that", code: "not_allowed")
+  }
+
+  state.references.put(first_id, Private(first.owner, reference))
 }

@@ -26,7 +26,7 @@ fn show(caller: SignedIn<Text>, request: Request, id: Str) -> Progress {
     viewer = access.viewer_for(state, caller)
     interview = access.interview(state, viewer, id)
     progress.progress(interview, Context {
-      summary: interviews.summary(state, id, interview),
+      summary: interviews.summary(state, viewer, id, interview),
       queries: queries.views(state, viewer, interview.first_id(id)),
     })
   })

@@ -30,7 +30,8 @@ fn correction_of(id: Str, corrected: Interview, now: Moment) -> Interview {
 
 fn open(caller: SignedIn<Text>, request: Request, id: Str) -> Response {
   database.write(request, caller, (state, tx) => {
-    corrected = access.own_interview(state, access.writer_for(state, tx), id)
+    viewer = access.writer_for(state, tx)
+    corrected = access.own_interview(state, viewer, id)
     correction = correction_of(id, corrected, tx.now)
     interviews.check_not_superseded(state, id)
     if state.interviews.find(it => it.corrected, id) is not none {
@@ -38,7 +39,7 @@ fn open(caller: SignedIn<Text>, request: Request, id: Str) -> Response {
     }
 
     new_id = tx.new_id()
-    summary = interviews.summary(state, new_id, correction)
+    summary = interviews.summary(state, viewer, new_id, correction)
     state.interviews.insert(new_id, Private(tx.user_id, correction))
     Created(summary).respond()
   })

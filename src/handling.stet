@@ -23,7 +23,7 @@ fn list(caller: SignedIn<Text>, request: Request, paging: Paging) -> Statements 
     rows = state.interviews.all_by(it => it.approved).reversed()
     page = rows.page(paging.from, paging.limit, (id, stored) => {
       if state.superseded_by(id) is not none { return none }
-      interviews.summary(state, id, try access.read_approved(viewer, stored))
+      interviews.summary(state, viewer, id, try access.read_approved(viewer, stored))
     })
 
     Statements { statements: page.items, next: page.next }
@@ -43,7 +43,7 @@ fn show(caller: SignedIn<Text>, request: Request, id: Str) -> Approved {
     interview = access.approved_interview(state, viewer, id)
     approval = interview.approval else panic("a handler is given only approved interviews")
     Approved {
-      interview: interviews.summary(state, id, interview),
+      interview: interviews.summary(state, viewer, id, interview),
       statement: progress.as_json(approval.statement_json),
       fingerprint: progress.fingerprint(approval.statement_json),
       queries: queries.views(state, viewer, interview.first_id(id)),

@@ -1,11 +1,13 @@
-// The routes by which an agent opens an interview, and by which it's found again or discarded.
+// The routes by which an agent opens an interview and sets its reference, and by which it's found
+// again or discarded.
 import error
 import json { Json }
 import server/http { Created, Reply, Request, Response, SignedIn }
 import server/private_rows { Private }
 import server/verbs { Verbs }
-import ./access
+import ./access { Viewer }
 import ./junction { DrivingSide, Junction, Layout }
+import ./reference { Reference }
 import ./site { Degrees, NewRoadName, Site }
 import ./state { database, Interview, Opening, State }
 
@@ -13,6 +15,7 @@ pub fn add_routes(edit router: http.Router<Text>) {
   router.read("GET /layouts", list_layouts)
   router.write("POST /interviews", open)
   router.read("GET /interviews", list)
+  router.write("PUT /interviews/:id/reference", set_reference)
   router.write("DELETE /interviews/:id", discard)
 }
 
@@ -42,13 +45,15 @@ pub data Summary {
   corrects: Text?,
   superseded_by: Text?,
   open_queries: Int,
+  reference: Reference?,
 }
 
 pub Summary is Json { writes_null = true }
 
-pub fn summary(state: State, id: Str, interview: Interview) -> Summary {
+pub fn summary(state: State, viewer: Viewer, id: Str, interview: Interview) -> Summary {
   Opening { member_name, site, at, corrects, .. } = interview.opening
   Junction { layout, drives_on } = site.junction
+  first_id = interview.first_id(id)
   Summary {
     id,
     member: member_name,
@@ -59,7 +64,8 @@ pub fn summary(state: State, id: Str, interview: Interview) -> Summary {
     approved_at: interview.approval?.at,
     corrects: corrects?.id,
     superseded_by: state.superseded_by(id),
-    open_queries: state.count_open_queries(interview.first_id(id)),
+    open_queries: state.count_open_queries(first_id),
+    reference: access.read_reference(state, viewer, first_id),
   }
 }
 
@@ -98,12 +104,13 @@ fn NewInterview.site(self) -> Site {
 
 fn open(caller: SignedIn<Text>, request: Request, new: NewInterview) -> Response {
   database.write(request, caller, (state, tx) => {
-    access.writer_for(state, tx).check_job(:agent)
+    viewer = access.writer_for(state, tx)
+    viewer.check_job(:agent)
     member = error.check_field("member", tx.members.by_name(new.member), "isn't anyone's name")
     opening = Opening { member_name: member.name, agent: tx.user_id, site: new.site(), at: tx.now }
     (id, interview) = (tx.new_id(), Interview { opening })
     state.interviews.insert(id, Private(member.id, interview))
-    Created(summary(state, id, interview)).respond()
+    Created(summary(state, viewer, id, interview)).respond()
   })
 }
 
@@ -120,9 +127,19 @@ fn list(caller: SignedIn<Text>, request: Request, paging: Paging) -> Interviews 
     page = rows.page(
       paging.from,
       paging.limit,
-      (id, stored) => summary(state, id, try access.read_interview(viewer, stored)),
+      (id, stored) => summary(state, viewer, id, try access.read_interview(viewer, stored)),
     )
     Interviews { interviews: page.items, next: page.next }
+  })
+}
+
+data NewReference is Json { reference: Reference }
+
+fn set_reference(caller: SignedIn<Text>, request: Request, id: Str, new: NewReference) -> Response {
+  database.write(request, caller, (state, tx) => {
+    viewer = access.writer_for(state, tx)
+    access.set_reference(edit state, viewer, id, new.reference)
+    http.json_of(200, summary(state, viewer, id, access.interview(state, viewer, id)))
   })
 }
 

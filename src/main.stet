@@ -21,12 +21,14 @@ import ./queries
 import ./staff
 import ./state { admin_role, database }
 
-// A saved interview or query can be read only by these, and src/access.stet claims whom it lets in.
+// A saved interview, query or reference can be read only by these, and src/access.stet claims whom
+// it lets in.
 claim never uses private_rows.read_as except [
   access.read_interview,
   access.read_approved,
   access.queries,
   access.close_query,
+  access.read_reference,
   state.State.rules,
 ]
 

@@ -1086,6 +1086,87 @@ test "whatever fails, a correction supersedes and closes its queries together" w
   })
 }
 
+fn refer(client: TestClient, path: Str, reference: Str) -> Reply {
+  client.put("{path}/reference", json.object().put("reference", reference).finish())
+}
+
+test "the agent sets a reference, which the member sees and which answers nothing" with scenarios {
+  with_server(() => {
+    (ann, al) = (sign_up("ann"), hire("al", "agent"))
+    opened = open(al, "ann")
+    expect opened.json_at("reference") == "null"
+
+    a = "/interviews/{opened.text_at("id")}"
+    set = refer(al, a, "MC-2027/0412")
+    expect set.status() == 200
+    expect set.body == opened.body.replace(`"reference":null`, `"reference":"MC-2027/0412"`)
+    expect ann.get("/interviews").json_at("interviews.0") == set.body
+    expect ann.get(a).json_at("interview") == set.body and step(ann.get(a)) == "member.from"
+
+    // A reference doesn't keep the agent from taking the interview back.
+    expect al.delete(a).status() == 204 and refer(al, a, "MC-2027/0412").status() == 404
+  })
+}
+
+const bad_references: List<Text> = [
+  "",
+  "a".repeat(31),
+  "MC 412",
+  "É412",
+  " MC412",
+  "MC412\n",
+  "MC_412",
+  "MC.412",
+  "MC٤١٢",
+]
+
+test "a reference has 1 to 30 letters, digits, hyphens or slashes, and only the agent sets it"
+    with scenarios {
+  with_server(() => {
+    ((ann, a), al) = (begin(), log_in("al"))
+    _ = refer(al, a, "MC-2027/0412")
+    for reference in bad_references { expect refer(al, a, reference).status() == 400 }
+    for body in [`{}`, `{"reference":null}`, `{"reference":412}`] {
+      expect al.put("{a}/reference", body).status() == 400
+    }
+
+    expect refer(ann, a, "MC-1").status() == 403
+    for outsider in [sign_up("bo"), hire("amy", "agent"), hire("hal", "handler"), log_in("boss")] {
+      expect refer(outsider, a, "MC-1").status() == 404
+    }
+
+    expect refer(anonymous(), a, "MC-1").status() == 401
+    expect ann.get(a).text_at("interview.reference") == "MC-2027/0412"
+    for reference in ["a".repeat(30), "/", "azAZ09", "MC-2027/0421"] {
+      set = refer(al, a, reference)
+      expect set.status() == 200 and set.text_at("reference") == reference
+    }
+
+    expect log_in("boss").delete("/staff/al").status() == 204
+    expect refer(al, a, "MC-1").status() == 404
+  })
+}
+
+test "the versions of a statement share one reference, which can be set through any of them"
+    with scenarios {
+  with_server(() => {
+    ((ann, a), al, hal) = (approve_pulling_out(), log_in("al"), hire("hal", "handler"))
+    unrelated = "/interviews/{open(al, "ann").text_at("id")}"
+    b = approve_correction(ann, a, "other.to", "west")
+    c = correct(ann, b)
+    for at, path in [a, b, c] {
+      expect refer(al, path, "MC-{at}").text_at("id") == id_in(path)
+      expect refer(ann, path, "MC-9").status() == 403 and refer(hal, path, "MC-9").status() == 404
+      for shown in [a, b, c].map(it => ann.get(it)) + [a, b].map(it => hal.get(as_statement(it))) {
+        expect shown.text_at("interview.reference") == "MC-{at}"
+      }
+    }
+
+    expect ann.delete(c).status() == 204 and ann.get(b).text_at("interview.reference") == "MC-2"
+    expect ann.get(unrelated).json_at("interview.reference") == "null"
+  })
+}
+
 // What an earlier release really drafted from the answers in `begin_head_on`.
 const old_statement_file: Str = embed "old_statement.json"
 const old_statement = old_statement_file.trim()
@@ -1174,6 +1255,7 @@ fn set_up_customer(name: Str) -> Customer {
   (agent, handler) = (hire("{name}-agent", "agent"), hire("{name}-handler", "handler"))
   road_names = `,"road_names":{"west":"A1","south":"` + name + ` Street"}`
   paths = [0, 1].map(_ => "/interviews/{open(agent, name, road_names).text_at("id")}")
+  for path in paths { _ = refer(agent, path, "MC-{name}") }
   _ = approve(member, paths[0], tell_story(member, paths[0]).text_at("fingerprint"))
   _ = ask(handler, paths[0], "other.to", "Is that right, {name}?")
   _ = reply_to(member, paths[0], ask(handler, paths[0], "other.from"), "So says {name}.")
@@ -1184,7 +1266,7 @@ fn set_up_customer(name: Str) -> Customer {
   Customer {
     people: [member],
     staff: [log_in("boss"), agent, handler],
-    staff_only: ["/staff/*", "/statements/*", "POST /interviews"],
+    staff_only: ["/staff/*", "/statements/*", "POST /interviews", "PUT /interviews/:id/reference"],
     leavers: [(spare, spare.new_request("POST", "/logout", ""))],
   }
 }

@@ -3,6 +3,7 @@ import server/private_rows { Private }
 import server/saved_state { Tx }
 import server/store
 import ./answers { Answers }
+import ./reference { Reference }
 import ./site { Site }
 
 // The role that the server library gives the club's administrator.
@@ -118,6 +119,9 @@ pub type State {
   pub interviews: store.Table<Text, Private<Interview>, store.InMemory, InterviewIndexes> =
     store.Table(),
   pub queries: store.Table<QueryKey, Private<Query>, store.InMemory, QueryIndexes> = store.Table(),
+
+  // By the id of the first version. They're kept apart, since an approved interview never changes.
+  pub references: store.Table<Text, Private<Reference>> = store.Table(),
 }
 
 pub State is store.Tables
@@ -150,7 +154,7 @@ pub State is saved_state.Stored {
 
   fn rules(before: State, after: State, edit tx: Tx) {
     // A new table won't compile until it's listed here.
-    State { staff, interviews, queries } = after
+    State { staff, interviews, queries, references } = after
 
     by_admin = staff.all_changes(before.staff, (_, _, _) => tx.role >= admin_role)
     tx.guard_rule("only the administrator gives out jobs", by_admin)
@@ -246,5 +250,29 @@ pub State is saved_state.Stored {
     kept_closed_by_member =
       tx.keeps_rule("a query only changes when its member closes it", closed_by_member)
     proved require kept_closed_by_member
+
+    set_by_agent = references.all_changes(before.references, (first_id, _, now) => {
+      stored = now else return true
+      before.staff.get(tx.user_id) is some(:agent)
+        and before.interviews.get(first_id) is some(row)
+        and row.read(private_rows.read_as(stored.owner)) is some(first)
+        and first.opening.agent == tx.user_id
+    })
+
+    kept_set_by_agent = tx.keeps_rule("only an interview's agent sets its reference", set_by_agent)
+    proved require kept_set_by_agent
+
+    removed_together = references.all_changes(
+      before.references,
+      (id, _, now) => now is not none or not interviews.has(id),
+    )
+      and interviews.all_changes(
+        before.interviews,
+        (id, _, now) => now is not none or not references.has(id),
+      )
+
+    kept_removed_together =
+      tx.keeps_rule("a reference is removed just when its interview is", removed_together)
+    proved require kept_removed_together
   }
 }

@@ -156,3 +156,33 @@ test "a query only changes when its member closes it" {
     expect not is_allowed(before, "ann", state => save_query(edit state, later))
   }
 }
+
+fn save_reference(edit state: State, reference: Reference, owner: Str = "ann") {
+  state.references.put("1", Private(owner, reference))
+}
+
+test "only an interview's agent sets its reference" {
+  var before = club(each(blank(), approved(answered())))
+  if each(false, true) { save_reference(edit before, "MC-1") }
+  expect is_allowed(before, "al", state => save_reference(edit state, "MC-2"))
+  for user in ["ann", "amy", "hal", "bo"] {
+    expect not is_allowed(before, user, state => save_reference(edit state, "MC-2"))
+  }
+
+  expect not is_allowed(before, "al", state => save_reference(edit state, "MC-2", owner: "al"))
+  expect not is_allowed(club(), "al", state => save_reference(edit state, "MC-2"))
+  before.staff.put("al", :handler)
+  expect not is_allowed(before, "al", state => save_reference(edit state, "MC-2"))
+}
+
+test "a reference is removed just when its interview is" {
+  var before = club(blank())
+  save_reference(edit before, "MC-1")
+  user = each("ann", "al")
+  expect not is_allowed(before, user, state => state.references.remove("1"))
+  expect not is_allowed(before, user, state => state.interviews.remove("1"))
+  expect is_allowed(before, user, state => {
+    state.interviews.remove("1")
+    state.references.remove("1")
+  })
+}
