@@ -1167,6 +1167,92 @@ test "the versions of a statement share one reference, which can be set through 
   })
 }
 
+fn heading_for(reference: Str) -> Text {
+  "Claim reference, as recorded by the club's agent: {reference}.\n"
+}
+
+test "a statement begins with its reference, and is otherwise the same" with scenarios {
+  with_server(() => {
+    ((ann, a), al, hal) = (begin_pulling_out(), log_in("al"), hire("hal", "handler"))
+    plain = ann.get(a)
+    expect plain.text_at("statement.text").starts_with("The club's agent recorded the place as")
+
+    _ = refer(al, a, "MC-2027/0421")
+    shown = ann.get(a)
+    expect step(shown) == "ready"
+    expect shown.text_at("statement.text")
+      == heading_for("MC-2027/0421") + plain.text_at("statement.text")
+    for field in ["answers", "movements", "statement.lines", "statement.diagram"] {
+      expect shown.json_at(field) == plain.json_at(field)
+    }
+
+    expect approve(ann, a, shown.text_at("fingerprint")).status() == 204
+    read = hal.get(as_statement(a))
+    expect read.json_at("statement") == shown.json_at("statement")
+    expect read.text_at("interview.reference") == "MC-2027/0421"
+    expect ask(hal, a, "reference").status() == 400
+  })
+}
+
+test "the member can't approve a reference that they weren't shown" with scenarios {
+  with_server(() => {
+    ((ann, a), al) = (begin_pulling_out(), log_in("al"))
+    for reference in ["MC-1", "MC-2", "mc-2"] {
+      fingerprint = ann.get(a).text_at("fingerprint")
+      _ = refer(al, a, reference)
+      expect is_conflict(approve(ann, a, fingerprint), "changed")
+    }
+
+    fingerprint = ann.get(a).text_at("fingerprint")
+    _ = refer(al, a, "mc-2")
+    expect approve(ann, a, fingerprint).status() == 204
+  })
+}
+
+test "a reference that's set after approval changes the summary, and not what was approved"
+    with scenarios {
+  with_server(() => {
+    ((ann, a), al, hal) = (begin_pulling_out(), log_in("al"), hire("hal", "handler"))
+    if each(false, true) { _ = refer(al, a, "MC-1") }
+    approved = ann.get(a)
+    expect approve_as_shown(ann, a).status() == 204
+
+    expect refer(al, a, "MC-2").status() == 200
+    for shown in [ann.get(a), hal.get(as_statement(a))] {
+      expect shown.text_at("interview.reference") == "MC-2"
+      expect shown.json_at("statement") == approved.json_at("statement")
+      expect shown.text_at("fingerprint") == approved.text_at("fingerprint")
+    }
+
+    // A correction begins with the new one, which isn't a change.
+    b = correct(ann, a)
+    expect ann.get(b).text_at("statement.text").starts_with(heading_for("MC-2") + "The club's")
+    expect changes_in(ann.get(b)).is_empty() and is_conflict(approve_as_shown(ann, b), "unchanged")
+    expect changes_in(say(ann, b, "other.to", "west")) == ["other.to: inferred west to stated west"]
+    expect approve_as_shown(ann, b).status() == 204
+    expect hal.get(as_statement(b)).text_at("statement.text").starts_with(heading_for("MC-2"))
+    expect hal.get(as_statement(a)).json_at("statement") == approved.json_at("statement")
+  })
+}
+
+test "an approval that's sent with a new reference is taken only if it comes first" with scenarios {
+  with_server(() => {
+    ((ann, a), al) = (begin_pulling_out(), log_in("al"))
+    shown = ann.get(a)
+    replies = simulate(only: [], () => tasks.map_index(2, i => {
+      if i == 0 { approve(ann, a, shown.text_at("fingerprint")) } else { refer(al, a, "MC-1") }
+    }))
+
+    after = ann.get(a)
+    expect replies[1].status() == 200 and after.text_at("interview.reference") == "MC-1"
+    if replies[1].json_at("approved_at") == "null" {
+      expect is_conflict(replies[0], "changed") and step(after) == "ready"
+    } else {
+      expect replies[0].status() == 204 and after.json_at("statement") == shown.json_at("statement")
+    }
+  })
+}
+
 // What an earlier release really drafted from the answers in `begin_head_on`.
 const old_statement_file: Str = embed "old_statement.json"
 const old_statement = old_statement_file.trim()

@@ -101,7 +101,8 @@ pub spec fn Progress.shows(self, statement_json: Str) -> Bool {
     and identical(@statement, RawJson.read_json(statement_json))
 }
 
-// What's shown beside an interview, from other rows. None of it affects the rest of the view.
+// What's shown beside an interview, from other rows. Only the summary's reference affects the rest
+// of the view, by heading a statement that isn't approved yet.
 pub data Context { summary: Summary, queries: List<QueryView> }
 
 // Its claims say that it passes on what the other modules found, with nothing changed or dropped.
@@ -138,7 +139,8 @@ pub fn progress(interview: Interview, context: Context) -> Progress {
   }
 
   claim if result.status is :ready {
-    revision.draft(interview, fit.fit(junction, given.facts())) is some(draft)
+    revision.draft(interview, fit.fit(junction, given.facts()), context.summary.reference)
+        is some(draft)
       and result.shows(json.encode(draft))
   }
 
@@ -172,7 +174,7 @@ pub fn progress(interview: Interview, context: Context) -> Progress {
 
   shown.next_question =
     inquiry.next_question(fitting, answers).map(question => question_view(site, question))
-  if revision.draft(interview, fitting) is some(draft) {
+  if revision.draft(interview, fitting, context.summary.reference) is some(draft) {
     shown.show_statement(:ready, json.encode(draft))
   }
 
@@ -180,7 +182,7 @@ pub fn progress(interview: Interview, context: Context) -> Progress {
 }
 
 // With the same answers, two interviews are at the same step however their junction is turned, and
-// whatever their queries say.
+// whatever their queries and references say.
 pub proof fn rotation_changes_no_step(
   one: Interview,
   other: Interview,

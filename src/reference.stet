@@ -6,3 +6,9 @@ pub type Reference = Text
 fn is_reference(text: Str) -> Bool {
   1 <= text.size <= 30 and text.bytes.all(c => c is 'a'..='z' | 'A'..='Z' | '0'..='9' | '-' | '/')
 }
+
+// The line that a statement begins with. It says whose words these are, since they aren't the
+// member's.
+pub fn heading(reference: Reference) -> Text {
+  "Claim reference, as recorded by the club's agent: {reference}."
+}

@@ -1,20 +1,24 @@
-// What a correction's statement adds: how it differs from the version that it corrects.
+// What's added to the member's account: the claim's reference, and how a correction differs from
+// the version that it corrects.
 import time
 import ./fit { Fit }
+import ./reference { heading, Reference }
 import ./state { Approval, Interview }
 import ./statement { Change, Line, Statement }
 
 // An interview's whole statement, once it has one. `fitting` is what fits its answers.
-pub fn draft(interview: Interview, fitting: Fit) -> Statement? {
+pub fn draft(interview: Interview, fitting: Fit, reference: Reference?) -> Statement? {
   spec plain = statement.draft(interview.opening.site, interview.answers, fitting)
 
   claim (result is none) == (plain is none)
-  claim if interview.opening.corrects is none { identical(result, plain) }
+  claim if interview.opening.corrects is none and reference is none { identical(result, plain) }
+  claim if result is some(whole) {
+    plain is some(drafted) and whole.lines == drafted.lines and whole.diagram == drafted.diagram
+  }
+
+  claim if interview.opening.corrects is none and result is some(whole) { whole.changes is none }
   claim if interview.opening.corrects is some(earlier) and result is some(whole) {
-    plain is some(drafted)
-      and whole.lines == drafted.lines
-      and whole.diagram == drafted.diagram
-      and whole.changes == changes(statement.lines_in(earlier.approval.statement_json), whole.lines)
+    whole.changes == changes(statement.lines_in(earlier.approval.statement_json), whole.lines)
   }
 
   var whole = try statement.draft(interview.opening.site, interview.answers, fitting)
@@ -24,6 +28,7 @@ pub fn draft(interview: Interview, fitting: Fit) -> Statement? {
     whole.changes = found
   }
 
+  if reference is some(given) { whole.text = "{heading(given)}\n{whole.text}" }
   whole
 }
 

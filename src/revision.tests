@@ -34,7 +34,7 @@ fn told(site: Site, given: [Fact], earlier: Text? = none) -> Statement {
   })
 
   opening = Opening { member_name: "ann", agent: "al", site, at: at + 48h, corrects }
-  draft(Interview { opening, answers }, fitting) else panic("no statement")
+  draft(Interview { opening, answers }, fitting, none) else panic("no statement")
 }
 
 test "a correction's words, with the earlier sentences as they were approved" {
