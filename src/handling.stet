@@ -6,6 +6,7 @@ import ./access
 import ./interviews { Paging, Summary }
 import ./progress
 import ./queries { QueryView }
+import ./reference { Reference }
 import ./state { database }
 
 pub fn add_routes(edit router: http.Router<Text>) {
@@ -16,14 +17,20 @@ pub fn add_routes(edit router: http.Router<Text>) {
 data Statements { statements: List<Summary>, next: Text? }
 Statements is Json { writes_null = true }
 
-fn list(caller: SignedIn<Text>, request: Request, paging: Paging) -> Statements {
+// An empty reference is refused, and isn't taken for no filter.
+data Filter { reference: Reference? }
+Filter is http.Query { null_is_none = false }
+
+fn list(caller: SignedIn<Text>, request: Request, paging: Paging, filter: Filter) -> Statements {
   database.read(request, state => {
     viewer = access.viewer_for(state, caller)
     viewer.check_job(:handler)
     rows = state.interviews.all_by(it => it.approved).reversed()
     page = rows.page(paging.from, paging.limit, (id, stored) => {
       if state.superseded_by(id) is not none { return none }
-      interviews.summary(state, viewer, id, try access.read_approved(viewer, stored))
+      summary = interviews.summary(state, viewer, id, try access.read_approved(viewer, stored))
+      wanted = filter.reference else return summary
+      if reference.is_match(summary.reference, wanted) { summary } else { none }
     })
 
     Statements { statements: page.items, next: page.next }

@@ -479,14 +479,18 @@ fn begin_case(layout: Str, member: Str, other: Str, more: [(Str, Str)]) -> (Test
   ann = sign_up("ann")
   opening = json.object().put("member", "ann").put("layout", layout).put("drives_on", "left")
   path = "/interviews/{hire("al", "agent").post("/interviews", opening.finish()).text_at("id")}"
+  give_account(ann, path, member, other, more)
+  (ann, path)
+}
+
+fn give_account(client: TestClient, path: Str, member: Str, other: Str, more: [(Str, Str)]) {
   for (vehicle, words) in [("member", member), ("other", other)] {
     for at, topic in ["from", "manoeuvre", "motion", "touched"] {
-      expect say(ann, path, "{vehicle}.{topic}", words.words().list()[at]).status() == 200
+      expect say(client, path, "{vehicle}.{topic}", words.words().list()[at]).status() == 200
     }
   }
 
-  for (question, value) in more { expect say(ann, path, question, value).status() == 200 }
-  (ann, path)
+  for (question, value) in more { expect say(client, path, question, value).status() == 200 }
 }
 
 // The id of the question that's asked, or else the status.
@@ -658,14 +662,21 @@ fn approve_as_shown(member: TestClient, path: Str) -> Reply {
   approve(member, path, member.get(path).text_at("fingerprint"))
 }
 
-// The other vehicle pulls out of the side road to its left, or so Ann says at first.
-fn begin_pulling_out() -> (TestClient, Text) {
-  begin_case(
-    "t_junction",
+// The other vehicle pulls out of the side road to its left, or so the member says at first.
+fn tell_pulling_out(member: TestClient, path: Str) {
+  give_account(
+    member,
+    path,
     "east going_straight forward front",
     "south turning_left forward right",
     [("member.lane", "own_side"), ("other.lane", "own_side"), ("other.next_lane", "own_side")],
   )
+}
+
+fn begin_pulling_out() -> (TestClient, Text) {
+  (ann, path) = begin()
+  tell_pulling_out(ann, path)
+  (ann, path)
 }
 
 fn approve_pulling_out() -> (TestClient, Text) {
@@ -791,13 +802,15 @@ fn approve_correction(member: TestClient, path: Str, question: Str, value: Str) 
   correction
 }
 
-// Follows a handler's list to its end, a page of one at a time.
-fn listed(handler: TestClient) -> List<Text> {
-  var page = handler.get("/statements?limit=1"), paths = List<Text>()
+// Follows a handler's list to its end, a page of one at a time. `more` is any other parameters,
+// each after an ampersand.
+fn listed(handler: TestClient, more: Str = "") -> List<Text> {
+  var page = handler.get("/statements?limit=1{more}"), paths = List<Text>()
+  if page.body == `{"statements":[],"next":null}` { return paths }
   loop {
     paths.push("/interviews/{page.text_at("statements.0.id")}")
     if page.json_at("next") == "null" { return paths }
-    page = handler.get("/statements?limit=1&from={page.text_at("next").percent_encode()}")
+    page = handler.get("/statements?limit=1{more}&from={page.text_at("next").percent_encode()}")
   }
 }
 
@@ -1249,6 +1262,114 @@ test "an approval that's sent with a new reference is taken only if it comes fir
       expect is_conflict(replies[0], "changed") and step(after) == "ready"
     } else {
       expect replies[0].status() == 204 and after.json_at("statement") == shown.json_at("statement")
+    }
+  })
+}
+
+fn look_up(handler: TestClient, reference: Str) -> List<Text> {
+  listed(handler, "&reference={reference.percent_encode()}")
+}
+
+// Returns the path of the new member's approved interview.
+fn approve_for_new_member(agent: TestClient, name: Str, reference: Text?) -> Text {
+  member = sign_up(name)
+  path = "/interviews/{open(agent, name).text_at("id")}"
+  if reference is some(given) { expect refer(agent, path, given).status() == 200 }
+  tell_pulling_out(member, path)
+  expect approve_as_shown(member, path).status() == 204
+  path
+}
+
+test "a handler looks up the latest versions that have a reference, in any case" with scenarios {
+  with_server(() => {
+    ((ann, a), al, hal) = (begin_pulling_out(), log_in("al"), hire("hal", "handler"))
+    for reference in ["MC-2027/0412", "MC-2027/0421"] { _ = refer(al, a, reference) }
+    expect look_up(hal, "MC-2027/0421").is_empty()
+    expect approve_as_shown(ann, a).status() == 204
+    expect look_up(hal, "mc-2027/0421") == [a]
+    for reference in ["MC-2027/0412", "MC-2027", "0421", "MC-2027/04210"] {
+      expect look_up(hal, reference).is_empty()
+    }
+
+    for reference in bad_references {
+      expect hal.get("/statements?reference={reference.percent_encode()}").status() == 400
+    }
+
+    for client in [ann, al] {
+      expect client.get("/statements?reference=MC-2027/0421").status() == 403
+    }
+
+    c = approve_for_new_member(al, "bo", "mc-2027/0421")
+    d = approve_for_new_member(al, "cy", none)
+    expect hal.get("/statements?reference=MC-2027/0421&limit=1").text_at("statements.0.reference")
+      == "mc-2027/0421"
+    expect look_up(hal, "MC-2027/0421") == [c, a] and listed(hal) == [d, c, a]
+
+    b = correct(ann, a)
+    expect changes_in(ann.get(b)).is_empty() and look_up(hal, "MC-2027/0421") == [c, a]
+    _ = say(ann, b, "other.manoeuvre", "turning_right")
+    expect approve_as_shown(ann, b).status() == 204
+    for _ in 0..2 {
+      for shown in [ann.get(a), ann.get(b)] {
+        expect shown.text_at("interview.reference") == "MC-2027/0421"
+        expect shown.text_at("statement.text").starts_with(heading_for("MC-2027/0421"))
+      }
+
+      expect look_up(hal, "MC-2027/0421") == [b, c] and listed(hal) == [b, d, c]
+      kill()
+      start([])
+    }
+
+    // It goes by the reference that each has now, and not by the one in its text.
+    _ = refer(al, a, "MC-2027/0500")
+    _ = refer(al, d, "MC-2027/0421")
+    expect look_up(hal, "MC-2027/0421") == [d, c] and look_up(hal, "MC-2027/0500") == [b]
+    expect listed(hal) == [b, d, c]
+  })
+}
+
+// The versions of one statement, as a test keeps track of them.
+data Tracked { approved: List<Text> = [], draft: Text?, reference: Text = "" }
+
+test "after any steps, a lookup has just the listed statements with that reference" with scenarios {
+  set_time_limit(5m)
+  var rng = random.new(each(1, 2))
+  spellings: List<Text> = ["ab-1", "AB-1", "aB-1", "ab/1", "ab-12", "b-1"]
+  with_server(() => {
+    (ann, al, hal) = (sign_up("ann"), hire("al", "agent"), hire("hal", "handler"))
+    var tracked =
+      List.filled_by(3, _ => Tracked { draft: "/interviews/{open(al, "ann").text_at("id")}" })
+    for it in tracked {
+      tell_pulling_out(ann, it.draft else panic("it was just opened"))
+    }
+
+    var latest_first = List<Int>()
+    for _ in 0..30 {
+      at = rng.below(tracked.size)
+      edit one = tracked[at]
+      if rng.chance(0.5) {
+        one.reference = spellings[rng.below(spellings.size)]
+        versions = one.approved + (one.draft.map(it => List.filled(1, it)) else [])
+        expect refer(al, versions[rng.below(versions.size)], one.reference).status() == 200
+      } else if one.draft.take() is some(path) {
+        if not one.approved.is_empty() and rng.chance(0.3) {
+          expect ann.delete(path).status() == 204
+        } else {
+          _ = say(ann, path, "other.to", ["unsure", "west"][one.approved.size % 2])
+          expect approve_as_shown(ann, path).status() == 204
+          one.approved.push(path)
+          latest_first = [at] + latest_first.filter(it => it != at)
+        }
+      } else {
+        one.draft = correct(ann, one.approved[one.approved.size - 1])
+      }
+
+      for wanted in ["Ab-1", "AB/1", "AB-12", "B-1"] {
+        expect look_up(hal, wanted)
+          == latest_first
+            .filter(it => tracked[it].reference.upper_ascii() == wanted.upper_ascii())
+            .filter_map(it => tracked[it].approved.last())
+      }
     }
   })
 }

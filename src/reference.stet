@@ -12,3 +12,8 @@ fn is_reference(text: Str) -> Bool {
 pub fn heading(reference: Reference) -> Text {
   "Claim reference, as recorded by the club's agent: {reference}."
 }
+
+// Whether a statement's reference, if it has one, is the one that a handler is looking for.
+pub fn is_match(reference: Reference?, wanted: Reference) -> Bool {
+  reference is some(given) and given.equals_no_case_ascii(wanted)
+}
