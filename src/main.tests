@@ -1423,6 +1423,10 @@ test "an approved statement stays as it was, though its answers would now bring 
     with scenarios {
   scenarios.run(either_release, settings: admin_settings, () => {
     (ann, hal, path) = approve_long_ago()
+    if each(false, true) {
+      expect refer(log_in("al"), path, "MC-1").status() == 200 and look_up(hal, "MC-1") == [path]
+    }
+
     expect step(ann.get(path)) == "approved" and ann.get(path).json_at("next_question") == "null"
     for shown in [ann.get(path), hal.get(path.replace("interviews", "statements"))] {
       expect shown.json_at("statement") == old_statement
@@ -1500,7 +1504,9 @@ test "nobody but its agent can tell that Ann has an unapproved interview" with s
       anonymous(),
     ]
     secret = worlds.secretly(owner: ann, outsiders, () => {
-      tell_story(ann, "/interviews/{open(al, "ann").text_at("id")}")
+      opened = "/interviews/{open(al, "ann").text_at("id")}"
+      _ = refer(al, opened, "MC-1")
+      tell_story(ann, opened)
     })
 
     path = "/interviews/{secret.text_at("interview.id")}"
@@ -1509,7 +1515,10 @@ test "nobody but its agent can tell that Ann has an unapproved interview" with s
       _ = ask_to_correct(outsider, path)
       _ = ask(outsider, path, "member.from")
       _ = outsider.post("{path}/queries/1/reply", `{"text":"Yes."}`)
+      _ = refer(outsider, path, "MC-2")
     }
+
+    worlds.also_get(["/statements?reference=MC-1"])
   })
 }
 
@@ -1519,6 +1528,7 @@ test "a handler can't tell that Ann is correcting her statement, or that she gav
   two_worlds.run(with_server, worlds => {
     ((ann, a), hal) = (approve_pulling_out(), hire("hal", "handler"))
     (bo, asked) = (sign_up("bo"), ask(hal, a, "other.to"))
+    _ = refer(log_in("al"), a, "MC-1")
     secret = worlds.secretly(owner: ann, [hal, bo], () => {
       _ = ann.delete(correct(ann, a))
       say(ann, correct(ann, a), "other.manoeuvre", "turning_right")
@@ -1529,12 +1539,13 @@ test "a handler can't tell that Ann is correcting her statement, or that she gav
         for question in ["other.to", "other.manoeuvre"] { _ = ask(outsider, path, question) }
         _ = ask_to_correct(outsider, path)
         _ = reply_to(outsider, path, asked)
+        _ = refer(outsider, path, "MC-2")
         _ = approve(outsider, path, "a guess")
         _ = outsider.delete("{path}/answers/other.manoeuvre")
       }
     }
 
     for outsider in [hal, bo] { _ = outsider.delete("/staff/ann") }
-    worlds.also_get(["/statements?limit=1"])
+    worlds.also_get(["/statements?limit=1", "/statements?limit=1&reference=MC-1"])
   })
 }

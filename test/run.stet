@@ -1,9 +1,9 @@
 // A check of the built server, on real sockets and files. It runs in an empty folder, with the
 // program's path in PROGRAM, a free port in PORT, and its address in URL.
 //
-// It takes the costliest interview there is: the widest layout, the longest road names, and a
-// member who is unsure of everything, so that no movement is ever ruled out. Each line then gets
-// the longest query, and the statement is corrected.
+// It takes the costliest interview there is: the widest layout, the longest road names and
+// reference, and a member who is unsure of everything, so that no movement is ever ruled out. Each
+// line then gets the longest query, and the statement is corrected.
 import exec
 import json { Json }
 import settings
@@ -24,6 +24,7 @@ data Progress is Json {
 }
 
 data Approved is Json { statement: Statement, queries: List<Query> }
+data Listed is Json { statements: List<Named> }
 
 const password = "a long password"
 
@@ -101,6 +102,7 @@ fn main() {
   _ = send(boss, "PUT", "/staff/al", "job", "agent")
   _ = send(boss, "PUT", "/staff/hal", "job", "handler")
   id = open_widest(al)
+  _ = send(al, "PUT", "/interviews/{id}/reference", "reference", "M".repeat(30))
 
   // The fewer the answers, the longer each search for a conflict takes.
   _ = say(ann, id, "member.motion", "stopped")
@@ -117,7 +119,7 @@ fn main() {
 
   correction = query_and_correct(ann, hal, id)
 
-  // The approvals and the queries are really on the disk.
+  // The approvals, the queries and the reference are really on the disk.
   _ = exec.stop(server, :kill, 0s)
   server = start()
   if hal.get_json<Approved>("/statements/{id}").statement != progress.statement {
@@ -127,6 +129,9 @@ fn main() {
   queries = hal.get_json<Approved>("/statements/{correction}").queries
   counts = ["replied", "open", "corrected"].map(status => queries.count(it => it.status == status))
   if counts != [18, 17, 1] { panic("the queries aren't as they were left") }
+
+  found = hal.get_json<Listed>("/statements?reference={"m".repeat(30)}").statements
+  if found != [Named { id: correction }] { panic("the reference doesn't find the correction") }
 
   if exec.stop(server, :term, 10s) is not :exited(0) { panic("the server didn't stop cleanly") }
 }
