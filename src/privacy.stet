@@ -3,6 +3,7 @@
 import error
 import server/private_rows { Private }
 import ./access { Viewer }
+import ./reference { Reference }
 import ./state { Interview, Query, State }
 
 // The ways in src/access.stet to reach one interview. Add a case for each new one.
@@ -14,8 +15,15 @@ pub type Lookup =
   | discard
   | read_queries
   | query(Query)
+  | read_reference
+  | set_reference(Reference)
 
-type Outcome = found(Interview) | found_queries(List<Query>) | done | refused(error.Error)
+type Outcome =
+  | found(Interview)
+  | found_queries(List<Query>)
+  | found_reference(Reference?)
+  | done
+  | refused(error.Error)
 
 fn outcome_of(edit state: State, viewer: Viewer, lookup: Lookup, id: Str) -> Outcome {
   {
@@ -27,6 +35,8 @@ fn outcome_of(edit state: State, viewer: Viewer, lookup: Lookup, id: Str) -> Out
       :discard => access.discard(edit state, viewer, id)
       :read_queries => return :found_queries(access.queries(state, viewer, id))
       :query(query) => access.add_query(edit state, viewer, query)
+      :read_reference => return :found_reference(access.read_reference(state, viewer, id))
+      :set_reference(reference) => access.set_reference(edit state, viewer, id, reference)
     }
   } catch refusal {
     return :refused(refusal)
@@ -56,6 +66,7 @@ pub fn hidden_interview_changes_no_reply(
 
   // allow(lost-edit): This is the world in which the interview was never opened.
   without.interviews.remove(secret_id)
+  without.references.remove(secret_id)
   state.interviews.put(secret_id, Private(member, secret))
   expected = outcome_of(edit without, viewer, lookup, asked_id)
   actual = outcome_of(edit state, viewer, lookup, asked_id)

@@ -197,6 +197,17 @@ pub proof fn rotation_changes_no_step(
   }
 }
 
+// Whatever its reference is, an interview shows the same answers, conflicts and movements.
+pub proof fn reference_changes_no_answer(interview: Interview, contexts: (Context, Context)) {
+  claim if progress(interview, contexts.0) returns first {
+    if progress(interview, contexts.1) returns second {
+      first.answers == second.answers
+        and first.conflicts == second.conflicts
+        and first.movements == second.movements
+    }
+  }
+}
+
 fn Progress.show_statement(edit self, status: Status, statement_json: Str) {
   @status = status
   @statement = as_json(statement_json)

@@ -15,5 +15,7 @@ pub fn heading(reference: Reference) -> Text {
 
 // Whether a statement's reference, if it has one, is the one that a handler is looking for.
 pub fn is_match(reference: Reference?, wanted: Reference) -> Bool {
+  claim result == (reference is some(given) and given.lower_ascii() == wanted.lower_ascii())
+
   reference is some(given) and given.equals_no_case_ascii(wanted)
 }

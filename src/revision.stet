@@ -32,6 +32,15 @@ pub fn draft(interview: Interview, fitting: Fit, reference: Reference?) -> State
   whole
 }
 
+// A reference puts its line before the text, and changes nothing else in the statement.
+pub proof fn reference_only_adds_a_line(interview: Interview, fitting: Fit, reference: Reference) {
+  claim if draft(interview, fitting, none) returns some(without) {
+    if draft(interview, fitting, reference) returns headed {
+      headed == Statement { ..without, text: "{heading(reference)}\n{without.text}" }
+    }
+  }
+}
+
 // Two lines about one question say the same, whatever their words.
 spec fn agree(before: Line, after: Line) -> Bool {
   match (before.basis, after.basis) {
