@@ -1,6 +1,6 @@
 # Collision Statement Interview
 
-An HTTP service that helps a motorist describe a minor collision. A club's agent chooses a junction layout. The service asks the member where each vehicle came from, what it was doing and where it was touched, keeps the lane movements that fit, and asks whichever further questions separate them, or say where along them the contact was. It also asks before it infers that a vehicle was on the oncoming side. The member approves a plain statement with diagram coordinates, and a claims handler reads it. The handler can query a line, and the member can reply or approve a correction. NOTES.md has the finer rules.
+An HTTP service that helps a motorist describe a minor collision. A club's agent chooses a junction layout. The service asks the member where each vehicle came from, what it was doing and where it was touched, keeps the lane movements that fit, and asks whichever further questions separate them, or say where along them the contact was. It also asks before it infers that a vehicle was on the oncoming side. The member approves a plain statement with diagram coordinates, and a claims handler reads it. The handler can query a line, and the member can reply or approve a correction. The agent can record the insurer's claim reference, by which the handler looks a statement up. NOTES.md has the finer rules.
 
 ## Running it
 
@@ -48,6 +48,7 @@ call "$hal" GET "/statements/$id" | field statement text
 | `PUT`, `DELETE /staff/:name` | administrator | Gives someone the `job` of `agent` or `handler`, or takes it away |
 | `GET /layouts` | signed in | The T-junctions, crossroads and roundabout to choose from |
 | `POST /interviews` | agent | Takes `member`, `layout` and `drives_on`. It may have a `rotation` in degrees clockwise, and `road_names` by compass point after that rotation |
+| `PUT /interviews/:id/reference` | its agent | Sets or replaces the claim's `reference` at any time, for all of the statement's versions. Replies with the summary |
 | `GET /interviews` | member, agent | Their own, newest first |
 | `GET /interviews/:id` | its member or agent | The `answers`, the `movements` that fit, and a `status`: `asking` with a `next_question`, `conflict` with the `conflicts`, or `ready` or `approved` with a `statement` and its `fingerprint`. It also has the `queries`, oldest first |
 | `GET /interviews/:id/questions` | its member or agent | Every question of its layout, with its options |
@@ -55,14 +56,16 @@ call "$hal" GET "/statements/$id" | field statement text
 | `POST /interviews/:id/approval` | its member | Takes the `fingerprint`. Gets 409 `not_ready`, `changed` or `approved` if that statement can't be approved now, or `unchanged` if it's a correction with no changes |
 | `DELETE /interviews/:id` | its member, or its agent while it has no answers | Discards one that isn't approved |
 | `POST /interviews/:id/correction` | its member | Opens a new interview with a copy of an approved one's answers. Gets 409 `not_approved`, `superseded` or `being_corrected` |
-| `GET /statements` | handler | The latest approved version of each statement, latest first |
+| `GET /statements` | handler | The latest approved version of each statement, latest first. With `reference`, just those whose whole reference matches, ignoring case |
 | `GET /statements/:id` | handler | Any approved version, with its `fingerprint` and the `queries` |
 | `POST /statements/:id/queries` | handler | Takes the `question` of one of its lines, and a `text`. Gets 409 `superseded` or `already_open` |
 | `POST /interviews/:id/queries/:query/reply` | its member | Takes a `text`, which handlers may then read, and closes the query. Gets 409 `closed` |
 
-A list takes `limit`, and `from`, which is the previous page's `next`. An interview's summary has `corrects` and `superseded_by`, each an id or null, and counts its `open_queries`.
+A list takes `limit`, and `from`, which is the previous page's `next`. An interview's summary has `corrects` and `superseded_by`, each an id or null, counts its `open_queries`, and has the current `reference`, or null.
 
 A statement has its `text`, its `lines` (each `stated`, `inferred` or `unknown`) and a `diagram`. Coordinates are centimetres east (`x`) and north (`y`) of the junction's centre, and headings are compass bearings. The diagram has the junction, its roads, and a `sketch` with the point of `contact` and each vehicle's `centre`, `heading`, `outline` and `path`. The `sketch` is null if it can't be drawn without putting a vehicle on the oncoming side, or assuming a U-turn that the statement leaves open, and the statement then says why.
+
+A drafted statement's `text` begins with a line that gives its reference, if it has one. An approved one never changes, so if the reference is set or replaced later, the text still reads as it was approved. The summary and the lookup always have the current one.
 
 A correction's statement also has `changes`, each with the `question` and the whole line `before` and `after`. A query has its `id`, the `statement` that it was put on, its `question` and `text`, a `status` (`open`, `replied` or `corrected`) and a `reply`.
 
@@ -74,24 +77,29 @@ Three rare kinds of true account don't fit. Such an account is shown as a confli
 - A dent just outside the junction when a vehicle is turning inside it, if the member places the contact by the dent. That's about one in 500, and the question tells them to say that they're unsure at the very edge.
 - A U-turn that ends in the lane where it began.
 
+Looking up a reference goes through the handler's list, which takes about 50 ms for 20,000 statements.
+
 A member is known only by their account's name, and anyone may sign up under a name that's free.
 
 ## What's proved
 
 The numbers are those of the rules in NOTES.md. A proof covers the calls that return, and not those that panic.
 
-- **Left and right (1).** Given the same answers, an interview has the same status and next question at any rotation, whatever its queries say. The rest is proved of the plain rule for two dents, and it's only tested that the search's faster form agrees with that rule. Whether two dents fit doesn't change if the vehicles are swapped, if the plan is given a quarter turn, or if two at one point are turned by any multiple of 45°. Two stopped vehicles never fit, and nor do two left sides, or two right sides, of vehicles that point the same way.
+- **Left and right (1).** Given the same answers, an interview has the same status and next question at any rotation, whatever its queries and its reference say. The rest is proved of the plain rule for two dents, and it's only tested that the search's faster form agrees with that rule. Whether two dents fit doesn't change if the vehicles are swapped, if the plan is given a quarter turn, or if two at one point are turned by any multiple of 45°. Two stopped vehicles never fit, and nor do two left sides, or two right sides, of vehicles that point the same way.
 - **Answers (2).** Giving or withdrawing an answer changes no other. A question or an option is only found by its exact id, and an interview's view lists every answer. No route lets anyone but the member change an interview or discard its answers, or lets anyone change its layout.
 - **Conflicts (2).** An unapproved interview shows a conflict exactly when the search finds no fit. Each one is made of answers that the member gave, and has no fit by itself.
 - **The search (3).** For each vehicle it starts from every position on the layout's paths that agrees with all the answers about it, and it keeps none that goes against an answer. The proof stops there: that no path is missing, and the pairing of the two vehicles, are only tested.
 - **Follow-ups (3).** Each has different answers for two accounts that the search kept, and those differ in a lane movement, the place along it or the second vehicle's road. The exception comes only when no other question is left, and is about a lane that would be inferred to be the oncoming side, of a vehicle that the member hasn't put there. There's no statement while either kind of question is open or nothing fits.
 - **The oncoming side (8).** A statement infers it for a lane only if the member answered "unsure" to that question, or gave the oncoming side as that vehicle's other lane. What the sketch shows is only tested.
 - **Findings (4).** A statement has a line for each of the layout's questions, and no other. One counts as stated exactly when the member said it. An inferred one is true of everything that the search kept, and its sentence begins "[Inferred]". That a line's words and values say what was found is only tested.
-- **Approval (6).** The statement that's drafted for approval is the one that the interview's view shows, with that statement's fingerprint. The check on an approval passes just when the draft is of the interview as it stands and has the fingerprint that was sent, unless its list of changes is empty. No route changes or removes an approved interview, and its view shows the saved statement.
-- **Privacy (7).** A saved interview is opened only for its member, for its agent while they hold that job, or for a handler once it's approved. Anyone else who tries to read, change, discard, correct or query it by its id gets the same refusal as if it didn't exist. That trusts the library's sign-in and store, and each handler to pass on the real caller. It says nothing of timing.
+- **Approval (6).** The statement that's drafted for approval is the one that the interview's view shows, with that statement's fingerprint. The check on an approval passes just when the draft is of the interview and its reference as they stand and has the fingerprint that was sent, unless its list of changes is empty. No route changes or removes an approved interview, and its view shows the saved statement.
+- **Privacy (7).** A saved interview is opened only for its member, for its agent while they hold that job, or for a handler once it's approved. Anyone else who tries to read, change, discard, correct or query it by its id, or to set its reference, gets the same refusal as if it didn't exist. That trusts the library's sign-in and store, and each handler to pass on the real caller. It says nothing of timing.
 - **Corrections (9).** A correction is only opened by the member of an approved interview, with a copy of its answers, its junction and its approved statement. Its lines and diagram are those that its answers would give any interview. Each of its changes pairs a line that was read from that statement with the new line about the same question, and the two differ in their basis, or in a stated or inferred value. Every other line agrees with the earlier one. Reading the earlier lines, the order of the changes and the words about them are only tested.
 - **An open correction (10).** A handler can't open it, as under Privacy, and `superseded_by` only names an approved correction of that version. That nothing else gives it away is only tested.
-- **Queries (11).** Only a handler adds one, and only on an approved statement. No route removes or rewords one. Only its member closes it, and it never changes after that. Queries are read only for someone who may read the statement's first version. A drafted statement depends on the interview alone, which no handler can change.
+- **Queries (11).** Only a handler adds one, and only on an approved statement. No route removes or rewords one. Only its member closes it, and it never changes after that. Queries are read only for someone who may read the statement's first version. A drafted statement depends on the interview and its reference alone, and a handler can change neither.
+- **Who sets a reference (12).** No route lets anyone but the agent who opened the statement's first version set it, and they have to hold that job still. It's removed just when that version is discarded, and read only for someone who may read that version.
+- **Matching a reference (13).** Two match just when they're the same in small letters. The list that's made from that is only tested.
+- **What a reference changes (14).** Whatever it is, an interview shows the same answers, conflicts, movements, status and next question. It puts one line before a drafted statement's text, and leaves the rest of the text, the lines, the diagram and the changes as they were. That line's words are only tested.
 
 ## What's only tested
 
@@ -102,12 +110,13 @@ The numbers are those of the rules in NOTES.md. A proof covers the calls that re
 - **That every answer which fits a follow-up rules out a whole movement or place (3),** until one of each is left, and the order of the questions about the oncoming side that come after that.
 - **The rest of rotation (1).** Whole interviews go through the routes at two rotations, on every layout. Their options, conflicts, movements and statements have to match apart from compass points, and their diagrams have to be the same one turned.
 - **That a conflict needs each of its answers, and that the other answers fit (2),** on every layout and with follow-ups.
-- **The wording (4, 5).** The text is made of the lines, each with the right mark. Each answer's sentence has the key words of its id. Each question says the conventions that bear on it, and each statement those that it needs. Both vehicles get the same words, and swapping their answers swaps the findings. No question, sentence or note has a word from a list of blaming ones. Roads' names are the agent's own words, and aren't checked for blame.
+- **The wording (4, 5).** The text is made of the lines, each with the right mark. Each answer's sentence has the key words of its id. Each question says the conventions that bear on it, and each statement those that it needs. Both vehicles get the same words, and swapping their answers swaps the findings. No question, sentence or note has a word from a list of blaming ones. Roads' names and references are the agent's own words, and aren't checked for blame.
 - That the drawn vehicles touch at their dents and don't overlap, and that one which keeps to a lane is drawn inside it.
 - **The sketch (8).** Outside the junction, a vehicle's centre is on the oncoming half of its road only if the statement has it using that side or making a U-turn. If the statement leaves a U-turn open, the vehicle's place and heading fit a movement that isn't one. A sketch is withheld only if no position is fair. The positions that are tried are the search's own, half a lane apart and at multiples of 45°.
 - That each route calls the proved functions with what it was sent, and accepts a valid request.
 - That no list, and no other reply, tells an outsider of an unapproved interview (7), or tells a handler of a correction that's open or was discarded (10).
 - That approving a correction closes just the open queries about its changes, and takes the earlier version off the handlers' list (9, 11).
+- That all the versions of a statement show the reference that was last set, and that a lookup has just the listed statements with that reference, in order and on every page (13).
 - That a statement which an earlier release approved reads the same, with the same fingerprint, to its member and to a handler, and can be queried and corrected (6, 9).
 - Requests that overlap, and an approval's survival of crashes and disk faults (2, 6).
 
