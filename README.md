@@ -83,23 +83,31 @@ A member is known only by their account's name, and anyone may sign up under a n
 
 ## What's proved
 
-The numbers are those of the rules in NOTES.md. A proof covers the calls that return, and not those that panic.
+The numbers are those of the rules in NOTES.md. "The search" is the code that tries positions for the two vehicles, and keeps those that fit the answers. Four gaps apply throughout:
 
-- **Left and right (1).** Given the same answers, an interview has the same status and next question at any rotation, whatever its queries and its reference say. The rest is proved of the plain rule for two dents, and it's only tested that the search's faster form agrees with that rule. Whether two dents fit doesn't change if the vehicles are swapped, if the plan is given a quarter turn, or if two at one point are turned by any multiple of 45°. Two stopped vehicles never fit, and nor do two left sides, or two right sides, of vehicles that point the same way.
-- **Answers (2).** Giving or withdrawing an answer changes no other. A question or an option is only found by its exact id, and an interview's view lists every answer. No route lets anyone but the member change an interview or discard its answers, or lets anyone change its layout.
-- **Conflicts (2).** An unapproved interview shows a conflict exactly when the search finds no fit. Each one is made of answers that the member gave, and has no fit by itself.
-- **The search (3).** For each vehicle it starts from every position on the layout's paths that agrees with all the answers about it, and it keeps none that goes against an answer. The proof stops there: that no path is missing, and the pairing of the two vehicles, are only tested.
-- **Follow-ups (3).** Each has different answers for two accounts that the search kept, and those differ in a lane movement, the place along it or the second vehicle's road. The exception comes only when no other question is left, and is about a lane that would be inferred to be the oncoming side, of a vehicle that the member hasn't put there. There's no statement while either kind of question is open or nothing fits.
-- **The oncoming side (8).** A statement infers it for a lane only if the member answered "unsure" to that question, or gave the oncoming side as that vehicle's other lane. What the sketch shows is only tested.
-- **Findings (4).** A statement has a line for each of the layout's questions, and no other. One counts as stated exactly when the member said it. An inferred one is true of everything that the search kept, and its sentence begins "[Inferred]". That a line's words and values say what was found is only tested.
-- **Approval (6).** The statement that's drafted for approval is the one that the interview's view shows, with that statement's fingerprint. The check on an approval passes just when the draft is of the interview and its reference as they stand and has the fingerprint that was sent, unless its list of changes is empty. No route changes or removes an approved interview, and its view shows the saved statement.
-- **Privacy (7).** A saved interview is opened only for its member, for its agent while they hold that job, or for a handler once it's approved. Anyone else who tries to read, change, discard, correct or query it by its id, or to set its reference, gets the same refusal as if it didn't exist. That trusts the library's sign-in and store, and each handler to pass on the real caller. It says nothing of timing.
-- **Corrections (9).** A correction is only opened by the member of an approved interview, with a copy of its answers, its junction and its approved statement. Its lines and diagram are those that its answers would give any interview. Each of its changes pairs a line that was read from that statement with the new line about the same question, and the two differ in their basis, or in a stated or inferred value. Every other line agrees with the earlier one. Reading the earlier lines, the order of the changes and the words about them are only tested.
-- **An open correction (10).** A handler can't open it, as under Privacy, and `superseded_by` only names an approved correction of that version. That nothing else gives it away is only tested.
-- **Queries (11).** Only a handler adds one, and only on an approved statement. No route removes or rewords one. Only its member closes it, and it never changes after that. Queries are read only for someone who may read the statement's first version. A drafted statement depends on the interview and its reference alone, and a handler can change neither.
-- **Who sets a reference (12).** No route lets anyone but the agent who opened the statement's first version set it, and they have to hold that job still. It's removed just when that version is discarded, and read only for someone who may read that version.
-- **Matching a reference (13).** Two match just when they're the same in small letters. The list that's made from that is only tested.
-- **What a reference changes (14).** Whatever it is, an interview shows the same answers, conflicts, movements, status and next question. It puts one line before a drafted statement's text, and leaves the rest of the text, the lines, the diagram and the changes as they were. That line's words are only tested.
+- An account "fits" if the search says so. That it finds every real collision isn't proved, and it misses some: see Limits, and the cut corner in REVIEWS.md. So an inference can be false even if the member told the truth.
+- The proofs cover the functions that the routes call, and every change to saved data. It's only tested that each route passes on the real caller and what they sent, and that it accepts a valid request.
+- What's proved of a statement's contents holds for those that this release drafts. One that an earlier release approved stays as it was.
+- A proof says nothing of a call that panics.
+
+With those gaps, this is proved:
+
+- **Left and right (1).** Turning the junction on the map changes neither an interview's status nor which question comes next. That it changes no line of the statement is only tested.
+- **Two dents (1).** Whether two dents fit doesn't change if the vehicles are swapped, if the junction is given a quarter turn, or if two vehicles at one point are both turned by a multiple of 45°. Two stopped vehicles never fit. Nor do two left sides, or two right sides, of vehicles that point the same way. The search uses a faster form of this rule, and it's only tested that the two agree.
+- **Answers (2).** Giving or withdrawing an answer changes no other, and an interview shows every answer. A question or an option is only found by its exact id. Only the member can change or discard their answers, and nobody can change an interview's layout.
+- **Conflicts (2).** An unapproved interview shows a conflict exactly when nothing fits. Each conflict is made of answers that the member gave, and that don't fit even by themselves.
+- **The search (3).** For each vehicle, it starts from every position on the layout's paths that agrees with the answers about that vehicle. It keeps none that goes against an answer. That no path is missing, and that the two vehicles are paired correctly, are only tested.
+- **Follow-ups (3).** A follow-up separates two accounts that still fit, which differ in a lane movement, the place along it or the road that the second vehicle came from. There's one exception. When no other question is left, the member is asked about a lane that would be inferred to be the oncoming side, unless they've put that vehicle there themselves. There's no statement while a question is open or nothing fits.
+- **The oncoming side (8).** A new statement infers it for a lane only if the member answered "unsure" about that lane, or gave the oncoming side as that vehicle's other lane. What the sketch shows is only tested.
+- **Findings (4).** A statement's `lines` cover each of the layout's questions, and nothing else. A line counts as stated exactly when the member said it. An inferred one is true of everything that the search kept, and begins "[Inferred]". It's only tested that a line's words and values say what was found, and that the statement's `text` is made of those lines.
+- **Approval (6).** The statement that's put up for approval is the one that the member is shown. It's approved just when the member sends its fingerprint, its answers and reference haven't changed meanwhile, and it isn't a correction with no changes. An approved interview is never changed or removed, and its member and agent are shown the saved statement. It's only tested that a handler is shown it too, and that a different statement has a different fingerprint.
+- **Privacy (7).** An interview can be read only by its member, by its agent while they hold that job, and by a handler once it's approved. Anyone else who tries to read, change, discard, correct or query it by its id, or to set its reference, is refused just as if it didn't exist. That trusts the library's sign-in and store, and says nothing of timing. That the lists give nothing away is only tested.
+- **Corrections (9).** Only the member of an approved interview can open a correction, which begins as a copy of it. Its lines and diagram are those that its answers would give any interview. A line is among its `changes` just when it differs from the earlier line in being stated, inferred or unknown, or in the value that's stated or inferred. Reading the earlier statement's lines, the order of the changes and the words about them are only tested.
+- **An open correction (10).** A handler can't read it, and `superseded_by` only ever names an approved correction of that version. That nothing else gives it away is only tested.
+- **Queries (11).** Only a handler adds one, and only on an approved statement. It's never removed or reworded. Only its member closes it, and it never changes after that. Queries are shown only to someone who may read the statement's first version. A handler's words can't enter a statement, since it's drafted from the interview and its reference alone.
+- **Who sets a reference (12).** Only the agent who opened the statement's first version can set it, and only while they hold that job. It's removed just when that version is discarded, and shown only to someone who may read that version.
+- **Matching a reference (13).** Two match just when they're the same apart from case. That a lookup lists the right statements is only tested.
+- **What a reference changes (14).** It changes none of an interview's answers, conflicts or movements, nor its status or next question. It puts one line before a drafted statement's text, and changes nothing else in the statement. That line's words are only tested.
 
 ## What's only tested
 
