@@ -53,6 +53,30 @@ fn open(agent: TestClient, member: Str, more: Str = "") -> Reply {
   )
 }
 
+fn send_name(path: Str, name: Str) -> Reply {
+  anonymous()
+    .post(path, json.object().put("name", name).put("password", "a long password").finish())
+}
+
+test "a name with an @ is refused at sign-up, and makes no account" with scenarios {
+  with_server(() => {
+    for name in ["ann.smith@example.com", "ann@home", "@ann"] {
+      as_form =
+        anonymous().post("/join", "name={name.percent_encode()}&password=a+long+password", :form)
+      for refused in [send_name("/join", name), as_form] {
+        expect refused.status() == 400
+        expect refused.text_at("message").contains("choose a name without one")
+      }
+
+      expect send_name("/login", name).status() == 401
+    }
+
+    expect send_name("/join", "ann.smith").status() == 200
+    expect open(hire("al", "agent"), "ann.smith").status() == 201
+    expect log_in("boss").put("/staff/ann.smith", `{"job":"handler"}`).status() == 204
+  })
+}
+
 test "an agent opens an interview, which only they and the member can find" with scenarios {
   with_server(() => {
     (al, amy, ann, bo) = (hire("al", "agent"), hire("amy", "agent"), sign_up("ann"), sign_up("bo"))
