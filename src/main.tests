@@ -77,6 +77,25 @@ test "a name with an @ is refused at sign-up, and makes no account" with scenari
   })
 }
 
+test "whoever can sign up can be interviewed, and given a job" with scenarios {
+  set_time_limit(120s)
+  joints = "!\"#$%&'()*+,-./:;<=>?@[\\]^_`\{|}~ é\u{ff20}".char_list()
+  with_server(() => {
+    (boss, al) = (log_in("boss"), hire("al", "agent"))
+    var joined = 0
+    for name in joints.flat_map(c => ["{c}ann", "ann{c}", "ann{c}example.com"]) {
+      if send_name("/join", name).status() == 400 { continue }
+      opening =
+        json.object().put("member", name).put("layout", "crossroads").put("drives_on", "left")
+      expect al.post("/interviews", opening.finish()).text_at("member") == name
+      expect boss.put("/staff/{name.percent_encode()}", `{"job":"handler"}`).status() == 204
+      joined += 1
+    }
+
+    expect joined > 90
+  })
+}
+
 test "an agent opens an interview, which only they and the member can find" with scenarios {
   with_server(() => {
     (al, amy, ann, bo) = (hire("al", "agent"), hire("amy", "agent"), sign_up("ann"), sign_up("bo"))
