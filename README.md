@@ -79,7 +79,7 @@ Three rare kinds of true account don't fit. Such an account is shown as a confli
 
 Looking up a reference goes through the handler's list, which takes about 50 ms for 20,000 statements.
 
-A member is known only by their account's name, and anyone may sign up under a name that's free.
+A member is known only by their account's name, and anyone may sign up under a name that's free. It can't have an `@`, since the service can't tell whose an email address is, so such a sign-up gets 400 `bad_name`. An account that already has an address as its name still logs in, but can't be interviewed or given a job.
 
 ## What's proved
 
@@ -121,6 +121,7 @@ With those gaps, this is proved:
 - **The wording (4, 5).** The text is made of the lines, each with the right mark. Each answer's sentence has the key words of its id. Each question says the conventions that bear on it, and each statement those that it needs. Both vehicles get the same words, and swapping their answers swaps the findings. No question, sentence or note has a word from a list of blaming ones. Roads' names and references are the agent's own words, and aren't checked for blame.
 - That the drawn vehicles touch at their dents and don't overlap, and that one which keeps to a lane is drawn inside it.
 - **The sketch (8).** Outside the junction, a vehicle's centre is on the oncoming half of its road only if the statement has it using that side or making a U-turn. If the statement leaves a U-turn open, the vehicle's place and heading fit a movement that isn't one. A sketch is withheld only if no position is fair. The positions that are tried are the search's own, half a lane apart and at multiples of 45°.
+- That whoever can sign up can be interviewed and given a job.
 - That each route calls the proved functions with what it was sent, and accepts a valid request.
 - That no list, and no other reply, tells an outsider of an unapproved interview (7), or tells a handler of a correction that's open or was discarded (10).
 - That approving a correction closes just the open queries about its changes, and takes the earlier version off the handlers' list (9, 11).

@@ -1,4 +1,5 @@
 // Signing up, logging in and logging out.
+import error
 import server/http { Anyone, NoLimit, Request, Response, SignedIn }
 import server/members
 import server/verbs { Verbs }
@@ -16,6 +17,12 @@ pub fn add_routes(edit router: http.Router<Text>) {
 
 // server/members limits the rate of these two itself.
 fn join(_: Anyone<NoLimit>, request: Request) -> Response {
+  // The library finds nobody by an email address until it's confirmed, and nothing here can do
+  // that.
+  if members.login_in(request, "name").name.contains("@") {
+    fail error.bad_request("a name can't have an @, so choose a name without one", code: "bad_name")
+  }
+
   members.sign_up_by_name(request, database)
 }
 

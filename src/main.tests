@@ -1421,11 +1421,13 @@ test "after any steps, a lookup has just the listed statements with that referen
 const old_statement_file: Str = embed "old_statement.json"
 const old_statement = old_statement_file.trim()
 
-// An earlier release, which drafted that statement without asking about the other vehicle's lane.
+// An earlier release, which drafted that statement without asking about the other vehicle's lane,
+// and let a name have an @.
 fn earlier_release() {
   with saved_state.Store = database.open() {
     http.serve("127.0.0.1", 8090, http.Config {}, sign_in, http.coded_errors, router => {
       router.write("POST /interviews/:id/approval", approve_old_statement)
+      router.with(members.slow, group => group.write("POST /join", join_under_any_name))
     }, store: database.upkeep())
   }
 }
@@ -1442,6 +1444,10 @@ fn approve_old_statement(
 
     http.empty(204)
   })
+}
+
+fn join_under_any_name(_: http.Anyone<http.NoLimit>, request: http.Request) -> http.Response {
+  members.sign_up_by_name(request, database)
 }
 
 fn either_release() -> u8 {
@@ -1499,6 +1505,15 @@ test "a statement from an earlier release is queried, and corrected under today'
     expect approve_as_shown(ann, b).status() == 204
     expect queries_in(ann.get(b)) == ["other.lane corrected"]
     expect hal.get(as_statement(a)).json_at("statement") == old_statement
+  })
+}
+
+test "someone who signed up with an @ under an earlier release still logs in" with scenarios {
+  scenarios.run(either_release, settings: ["RELEASE=earlier"], () => {
+    expect send_name("/join", "ann@example.com").status() == 200
+    kill()
+    start(["RELEASE=this"])
+    expect send_name("/login", "ann@example.com").status() == 200
   })
 }
 
