@@ -701,6 +701,40 @@ test "a vehicle that may or may not have made a U-turn isn't sketched as if it h
   })
 }
 
+const own_sides: List<(Str, Str)> = [
+  ("member.lane", "own_side"),
+  ("member.next_lane", "own_side"),
+  ("other.lane", "own_side"),
+  ("other.next_lane", "own_side"),
+]
+
+// Answers "unsure" to each question that's still asked, and returns the last reply.
+fn finish(member: TestClient, path: Str) -> Reply {
+  var reply = member.get(path)
+  while reply.text_at("status") == "asking" { reply = say(member, path, step(reply), "unsure") }
+  reply
+}
+
+fn sketch_in(reply: Reply) -> diagram.Sketch {
+  json.decode<Diagram>(reply.json_at("statement.diagram")).sketch else panic("no sketch")
+}
+
+test "a vehicle that turns off the main road isn't sketched farther along it" with scenarios {
+  with_server(() => {
+    (ann, path) = begin_case(
+      "t_junction",
+      "east going_straight forward front_right",
+      "west turning_right forward rear_right",
+      own_sides + [("member.place", "in_junction")],
+    )
+
+    shown = finish(ann, path)
+    expect step(shown) == "ready"
+    Xy { x, y } = sketch_in(shown).other.centre
+    expect (x.abs() < 360 and y.abs() < 360) or (x < 0 and 0 < y < 360) or (y < 0 and 0 < x < 360)
+  })
+}
+
 fn approve_as_shown(member: TestClient, path: Str) -> Reply {
   approve(member, path, member.get(path).text_at("fingerprint"))
 }
