@@ -333,3 +333,47 @@ test "a vehicle is kept off the oncoming half of a road that it may have been bo
   centre = other_centre(Junction { layout: :roundabout, drives_on: :left }, given)
   expect centre.x < 720 or centre.y > 0
 }
+
+// Whether a point lies on a road or beside it, going by the diagram alone.
+fn Road.has(self, point: Xy) -> Bool {
+  [edge, end] = @centre_line else panic("a centre line has two ends")
+  (point.x - edge.x) * (end.x - edge.x) + (point.y - edge.y) * (end.y - edge.y) >= 0
+}
+
+// Whether a figure's centre is on a road that a part neither came from nor was bound for.
+fn strays(site: Site, part: Part, shape: Figure) -> Bool {
+  site.junction.layout.roads().any(direction => {
+    road(site, direction).has(shape.centre)
+      and not [part.value(:from), part.value(:to)].has(:road(direction))
+  })
+}
+
+test "no vehicle's centre is drawn on a road that it neither came from nor was bound for" {
+  set_time_limit(120s)
+  junction = any_junction()
+  var rng = random.new(19), sketched = 0
+  for _ in 0..500 {
+    site = Site { junction, rotation: pick(edit rng, [0, 17, 90, 225]) }
+    var given = any_account(junction, edit rng)
+    if rng.chance(0.5) {
+      // Any lane will do, since being on the oncoming side is no reason to be on a third road.
+      question = Question { vehicle: pick(edit rng, Vehicle.all), topic: :lane }
+      given.push(Fact { question, value: pick(edit rng, fit.options(junction, question)) })
+    }
+
+    fitting = fit.fit(junction, given)
+    drawn = diagram(site, fitting).sketch else {
+      expect_no_fair_position(junction, fitting)
+      continue
+    }
+
+    for (vehicle, shape) in [(Vehicle.member, drawn.member), (Vehicle.other, drawn.other)] {
+      expect unassuming(fitting, vehicle)
+        .any(part => could_be(site, part, shape, drawn.contact) and not strays(site, part, shape))
+    }
+
+    sketched += 1
+  }
+
+  expect sketched > 100
+}
