@@ -18,6 +18,7 @@
 12. Only the interview's agent sets its reference.
 13. Looking up a reference finds every statement in a handler's list that has it now, and no other.
 14. A reference changes no answer, next question or finding.
+15. No new sketch puts a vehicle's centre on a road that it didn't use.
 
 ## Other rules
 - Each vehicle's road, manoeuvre, motion and dent are always asked for, even if they could be inferred, so that they check one another. The follow-up that's asked is the one with the most answers that still fit.
@@ -44,7 +45,8 @@
 - The sketch never guesses a movement that uses the oncoming side. If one of the vehicles must have been there, and the answers don't say which, `sketch` is null. A vehicle that isn't in the middle of a turn or a change of lanes is drawn inside its lane.
 - Unless the statement says or infers that a vehicle used the oncoming side, its centre is never drawn outside the junction on the oncoming half of the road that it came from or was bound for, or on that road's centre line. A U-turn may be on either half of its road, but a vehicle that's changing lanes before or after one keeps to the half for the way that it's going. The rest of a body can still cross a line, a kerb or the island.
 - The sketch never assumes a U-turn that the statement leaves open, whether on a road or inside the junction.
-- If the statement leaves a vehicle's roads open, the sketch keeps its centre off any half that could be the oncoming one, where some position allows that. Otherwise it goes by the movement that it draws.
+- A vehicle's centre is never drawn on a road that it neither came from nor was bound for, even if it used the oncoming side. A road runs from the junction's edge, and from kerb to kerb, and a point on one of those lines is on it.
+- If the statement leaves a vehicle's roads open, those rules go by the movement that's drawn.
 - If every position that fits would break those rules, `sketch` is null. Whenever it's null, the statement says why.
 - Anyone may sign up as a member. A person has at most one job, and the administrator has none unless they're given one.
 - The agent picks the member by their account's name alone.

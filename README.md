@@ -63,7 +63,7 @@ call "$hal" GET "/statements/$id" | field statement text
 
 A list takes `limit`, and `from`, which is the previous page's `next`. An interview's summary has `corrects` and `superseded_by`, each an id or null, counts its `open_queries`, and has the current `reference`, or null.
 
-A statement has its `text`, its `lines` (each `stated`, `inferred` or `unknown`) and a `diagram`. Coordinates are centimetres east (`x`) and north (`y`) of the junction's centre, and headings are compass bearings. The diagram has the junction, its roads, and a `sketch` with the point of `contact` and each vehicle's `centre`, `heading`, `outline` and `path`. The `sketch` is null if it can't be drawn without putting a vehicle on the oncoming side, or assuming a U-turn that the statement leaves open, and the statement then says why.
+A statement has its `text`, its `lines` (each `stated`, `inferred` or `unknown`) and a `diagram`. Coordinates are centimetres east (`x`) and north (`y`) of the junction's centre, and headings are compass bearings. The diagram has the junction, its roads, and a `sketch` with the point of `contact` and each vehicle's `centre`, `heading`, `outline` and `path`. The `sketch` is null if it can't be drawn without putting a vehicle on the oncoming side or on a road that it didn't use, or assuming a U-turn that the statement leaves open, and the statement then says why.
 
 A drafted statement's `text` begins with a line that gives its reference, if it has one. An approved one never changes, so if the reference is set or replaced later, the text still reads as it was approved. The summary and the lookup always have the current one.
 
@@ -120,7 +120,7 @@ With those gaps, this is proved:
 - **That a conflict needs each of its answers, and that the other answers fit (2),** on every layout and with follow-ups.
 - **The wording (4, 5).** The text is made of the lines, each with the right mark. Each answer's sentence has the key words of its id. Each question says the conventions that bear on it, and each statement those that it needs. Both vehicles get the same words, and swapping their answers swaps the findings. No question, sentence or note has a word from a list of blaming ones. Roads' names and references are the agent's own words, and aren't checked for blame.
 - That the drawn vehicles touch at their dents and don't overlap, and that one which keeps to a lane is drawn inside it.
-- **The sketch (8).** Outside the junction, a vehicle's centre is on the oncoming half of its road only if the statement has it using that side or making a U-turn. If the statement leaves a U-turn open, the vehicle's place and heading fit a movement that isn't one. A sketch is withheld only if no position is fair. The positions that are tried are the search's own, half a lane apart and at multiples of 45°.
+- **The sketch (8, 15).** A vehicle's centre is never on a road that its movement doesn't use. Outside the junction, it's on the oncoming half of its road only if the statement has it using that side or making a U-turn. If the statement leaves a U-turn open, the vehicle's place and heading fit a movement that isn't one. A sketch is withheld only if no position is fair. The positions that are tried are the search's own, half a lane apart and at multiples of 45°.
 - That whoever can sign up can be interviewed and given a job.
 - That each route calls the proved functions with what it was sent, and accepts a valid request.
 - That no list, and no other reply, tells an outsider of an unapproved interview (7), or tells a handler of a correction that's open or was discarded (10).

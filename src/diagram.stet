@@ -63,28 +63,19 @@ fn sketch(site: Site, fitting: Fit) -> Sketch? {
   }
 }
 
-// A reader isn't told which movements were drawn, so it's best if a position looks fair for all
-// that the statement leaves open. Failing that, it only has to be fair for those that are drawn.
 fn position(junction: Junction, fitting: Fit) -> (Part, Part)? {
-  (member_known, other_known) = (known(fitting.member), known(fitting.other))
-  parts = fit.paired(
-    fair_to_draw(fitting.member).filter(part => not assumes_u_turn(part, member_known)),
-    fair_to_draw(fitting.other).filter(part => not assumes_u_turn(part, other_known)),
-  )
-
-  clearest(parts, (member, other) => {
-    is_fairly_placed(junction, member, other, member_known)
-      and is_fairly_placed(junction, other, member, other_known)
-  }) else clearest(parts, (member, other) => is_fair_as_drawn(junction, member, other))
+  parts = fit.paired(assuming_no_u_turn(fitting.member), assuming_no_u_turn(fitting.other))
+  clearest(parts, (member, other) => is_fairly_placed(junction, member, other))
 }
 
-fn assumes_u_turn(part: Part, given: Known) -> Bool {
-  part.movement.from == part.movement.to and not given.turned_back
-}
-
-fn is_fair_as_drawn(junction: Junction, member: Part, other: Part) -> Bool {
-  is_fairly_placed(junction, member, other, known([member]))
-    and is_fairly_placed(junction, other, member, known([other]))
+// The parts that are fair to draw, less any U-turn that the statement leaves open.
+fn assuming_no_u_turn(parts: [Part]) -> List<Part> {
+  // A statement shows a U-turn by the manoeuvre, or by giving the same road twice.
+  turned_back = parts.all(it => it.movement.manoeuvre is :turning_back)
+    or parts.all(
+      it => it.movement.from == parts[0].movement.from and it.movement.to == it.movement.from
+    )
+  fair_to_draw(parts).filter(part => turned_back or part.movement.from != part.movement.to)
 }
 
 fn clearest(parts: Fit, is_fair: fn(Part, Part) -> Bool) -> (Part, Part)? {
@@ -122,15 +113,18 @@ fn in_line_with(pose: Pose, at: Point) -> Point {
 }
 
 // What a sketch would have to guess: who was on the oncoming side, that a vehicle made a U-turn, or
-// that one was over a centre line.
-pub type Guess = side | u_turn | centre_line
+// that one was over a centre line or on a road that it didn't use.
+pub type Guess = side | u_turn | centre_line | unused_road
 
 // This is only for a diagram that has no sketch.
 pub fn why_no_sketch(junction: Junction, fitting: Fit) -> Guess {
   parts = fit.paired(fair_to_draw(fitting.member), fair_to_draw(fitting.other))
   if parts.is_empty() { return :side }
-  with_u_turns = clearest(parts, (member, other) => is_fair_as_drawn(junction, member, other))
-  if with_u_turns is none { :centre_line } else { :u_turn }
+  with_u_turns = clearest(parts, (member, other) => is_fairly_placed(junction, member, other))
+  if with_u_turns is not none { return :u_turn }
+  on_any_road =
+    clearest(parts, (member, other) => not either_is(junction, member, other, is_over_centre_line))
+  if on_any_road is none { :centre_line } else { :unused_road }
 }
 
 // Drawing a vehicle on the oncoming side would point a finger, so that's never a guess.
@@ -143,49 +137,48 @@ fn fair_to_draw(parts: [Part]) -> List<Part> {
   })
 }
 
-// What some parts of one vehicle establish. `from` and `to` have the roads that they leave open.
-data Known {
-  from: List<Direction>,
-  to: List<Direction>,
-  used_oncoming_side: Bool,
-  turned_back: Bool,
+// A vehicle is placed by its dent, so its centre can lie where its path never goes.
+fn is_fairly_placed(junction: Junction, member: Part, other: Part) -> Bool {
+  not either_is(junction, member, other, is_over_centre_line)
+    and not either_is(junction, member, other, is_on_unused_road)
 }
 
-fn known(parts: [Part]) -> Known {
-  courses = parts.chunks_by(part => part.movement).map(run => run[0].movement)
-  Known {
-    from: Direction.all.filter(road => courses.any(it => it.from == road)),
-    to: Direction.all.filter(road => courses.any(it => it.to == road)),
-    used_oncoming_side: courses.all(it => it.lane is :oncoming_side)
-      or courses.all(it => it.next_lane is :oncoming_side),
-    // A statement shows a U-turn by the manoeuvre, or by giving the same road twice.
-    turned_back: courses.all(it => it.manoeuvre is :turning_back)
-      or courses.all(it => it.from == courses[0].from and it.to == it.from),
-  }
+// Tests each vehicle's centre. The plan is unrotated, so that rounding can't change the answer.
+fn either_is(
+  junction: Junction,
+  member: Part,
+  other: Part,
+  is_misplaced: fn(Junction, Part, Xy) -> Bool,
+) -> Bool {
+  plan = Site { junction }
+  contact = point_of_contact(plan, member, other)
+  [member, other].any(part => is_misplaced(junction, part, on_body(plan, contact, part.body, 0, 0)))
 }
 
-// A vehicle is placed by its dent, so its centre can lie over a line that its path never crosses.
-fn is_fairly_placed(junction: Junction, part: Part, partner: Part, given: Known) -> Bool {
-  if given.used_oncoming_side { return true }
-
-  plan = Site { junction }  // It's unrotated, so that rounding can't change the answer.
-  centre = on_body(plan, point_of_contact(plan, part, partner), part.body, 0, 0)
-  Movement { from, to, manoeuvre, .. } = part.movement
-  junction.layout.roads().all(road => {
-    (arrives, leaves) = if road != from and road != to {
-      (given.from.has(road), given.to.has(road))
-    } else if not given.turned_back {
-      (road == from, road == to)
-    } else if manoeuvre is :turning_back {
-      return true
-    } else {
-      // One that changes lanes before or after its U-turn still has a side of its own.
-      (part.place is :before_junction, part.place is :after_junction)
-    }
-
-    not (arrives and is_on_oncoming_half(junction, centre, road, road.opposite()))
-      and not (leaves and is_on_oncoming_half(junction, centre, road, road))
+fn is_on_unused_road(junction: Junction, part: Part, centre: Xy) -> Bool {
+  junction.layout.roads().any(road => {
+    road != part.movement.from and road != part.movement.to and is_on_road(junction, centre, road)
   })
+}
+
+// Whether it's on the oncoming half of one of its roads, though its movement doesn't go there.
+fn is_over_centre_line(junction: Junction, part: Part, centre: Xy) -> Bool {
+  Movement { from, lane, manoeuvre, to, next_lane } = part.movement
+  if lane is :oncoming_side or next_lane is :oncoming_side or manoeuvre is :turning_back {
+    return false
+  }
+
+  // One that changes lanes before or after a U-turn still has a side of its own.
+  (arrives, leaves) =
+    (from != to or part.place is :before_junction, from != to or part.place is :after_junction)
+  (arrives and is_on_oncoming_half(junction, centre, from, from.opposite()))
+    or (leaves and is_on_oncoming_half(junction, centre, to, to))
+}
+
+// A point on the junction's edge or on a kerb counts, since rounding may put it over.
+fn is_on_road(junction: Junction, at: Xy, road: Direction) -> Bool {
+  at.toward(road) >= half_lane_cm * junction.layout.reach(road)
+    and at.toward(road.turned(2)).abs() <= 2 * half_lane_cm * junction.layout.lanes_each_way(road)
 }
 
 // Whether a point of the plan is on a road, and past the centre line for traffic that goes one way

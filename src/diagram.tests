@@ -222,7 +222,8 @@ fn expect_no_fair_position(junction: Junction, fitting: Fit) {
         (Fit { member: [member], other: [other] }, point_of_contact(site, member, other))
       expect Vehicle.all.any(vehicle => {
         parts = pair.parts(vehicle)
-        is_misleading(site, pair, vehicle, figure(site, contact, parts[0], parts))
+        shape = figure(site, contact, parts[0], parts)
+        is_misleading(site, pair, vehicle, shape) or strays(site, parts[0], shape)
       })
     }
   }
@@ -323,9 +324,10 @@ test "a sketch can be explained without a U-turn that the statement leaves open"
 // Whether a figure has a part's heading and dent, and is touched within half a lane of its place.
 fn could_be(site: Site, part: Part, shape: Figure, contact: Xy) -> Bool {
   at = on_map(site, part.body.pose.at)
+  (x, y) = rotated(F64(at.x - contact.x), F64(at.y - contact.y), -site.rotation)
   shape.heading == site.bearing(part.body.pose.heading)
     and shape.is_touched_at(contact, part.body.zone)
-    and max((at.x - contact.x).abs(), (at.y - contact.y).abs()) <= 180
+    and max(x.abs(), y.abs()) < 180.0 + slack
 }
 
 test "a vehicle is kept off the oncoming half of a road that it may have been bound for" {
@@ -334,10 +336,13 @@ test "a vehicle is kept off the oncoming half of a road that it may have been bo
   expect centre.x < 720 or centre.y > 0
 }
 
-// Whether a point lies on a road or beside it, going by the diagram alone.
+// Whether a point lies on a road, going by the diagram alone.
 fn Road.has(self, point: Xy) -> Bool {
   [edge, end] = @centre_line else panic("a centre line has two ends")
-  (point.x - edge.x) * (end.x - edge.x) + (point.y - edge.y) * (end.y - edge.y) >= 0
+  (east, north) = (end.x - edge.x, end.y - edge.y)
+  beyond = (point.x - edge.x) * east + (point.y - edge.y) * north
+  right = (point.x - edge.x) * north - (point.y - edge.y) * east
+  beyond >= 0 and 2 * right.abs() <= @width * (east * east + north * north).isqrt()
 }
 
 // Whether a figure's centre is on a road that a part neither came from nor was bound for.
@@ -376,4 +381,25 @@ test "no vehicle's centre is drawn on a road that it neither came from nor was b
   }
 
   expect sketched > 100
+}
+
+test "a centre that's just past the kerb of its own road isn't taken to be on another" {
+  given = account(:member, :east, :going_straight, :rear_left)
+    + account(:other, :west, :moving_left, :rear_right)
+  expect other_centre(Junction { layout: :t_junction, drives_on: :left }, given)
+    == Xy { x: -992, y: -399 }
+}
+
+test "there's no sketch if every position is on a road that a vehicle didn't use" {
+  junction = Junction { layout: :wide_t_junction, drives_on: :left }
+  fitting = fit.fit(
+    junction,
+    account(:member, :south, :turning_right, :front_left, :reversing)
+      + account(:other, :east, :going_straight, :left),
+  )
+
+  expect not fitting.is_empty()
+  expect diagram(Site { junction, rotation: each(0, 17, 225) }, fitting).sketch is none
+  expect why_no_sketch(junction, fitting) is :unused_road
+  expect_no_fair_position(junction, fitting)
 }

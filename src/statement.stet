@@ -141,5 +141,6 @@ fn diagram_note(site: Site, picture: Diagram, fitting: Fit) -> Str {
     :side => "The diagram shows only the roads, since the answers don't settle which side of the road each vehicle was on."
     :u_turn => "The diagram shows only the roads, since it could place the vehicles only by assuming a U-turn, which this statement leaves open."
     :centre_line => "The diagram shows only the roads, since each position that it could draw would put a vehicle on or over a centre line, and the answers don't show that it was there."
+    :unused_road => "The diagram shows only the roads, since it could place the vehicles only by putting one on a road that it neither came from nor was bound for."
   }
 }

@@ -176,11 +176,17 @@ test "each note about the diagram gives the true reason, and none blames or name
     fact(:other, :from, :road(:west)),
   ]
 
+  // The member's vehicle was bound for the east, but its dent would put it on the road to the west.
+  wide = Site { junction: Junction { layout: :wide_t_junction, drives_on: :left } }
+  backing_across = account(:member, :south, :turning_right, :front_left, :reversing)
+    + account(:other, :east, :going_straight, :left)
+
   notes = [
     statement_of(site, head_on + [fact(:member, :lane, :lane(:own_side))]),
     statement_of(site, head_on),
     statement_of(roundabout, backing),
     statement_of(site, caught_up),
+    statement_of(wide, backing_across),
   ].map(note_of)
 
   expect notes[0].contains("is inferred too")
@@ -188,6 +194,9 @@ test "each note about the diagram gives the true reason, and none blames or name
   expect notes[2].contains("only the roads, since each position that it could draw")
   expect notes[3].contains(
     "only the roads, since it could place the vehicles only by assuming a U-turn"
+  )
+  expect notes[4].contains(
+    "only by putting one on a road that it neither came from nor was bound for"
   )
   for note in notes {
     expect not blames(note) and not note.contains("member") and not note.contains("other")
