@@ -735,6 +735,37 @@ test "a vehicle that turns off the main road isn't sketched farther along it" wi
   })
 }
 
+// The basis and values of the statement's line about a question.
+fn line_in(reply: Reply, question: Str) -> Text {
+  line = json.decode<List<ShownLine>>(reply.json_at("statement.lines"))
+      .first_where(it => it.question == question)
+    else panic("no such line")
+  "{line.basis} {line.values.join(" ")}"
+}
+
+test "a change of lanes in order to turn may carry on inside the junction" with scenarios {
+  layout = each("wide_crossroads", "wide_t_junction", "main_road_crossroads")
+  with_server(() => {
+    (ann, path) = begin_case(
+      layout,
+      "west moving_right forward front_right",
+      "west going_straight forward left",
+      [("member.to", "south"), ("member.lane", "left_lane"), ("other.lane", "right_lane")],
+    )
+
+    expect step(ann.get(path)) == "member.place"
+    _ = say(ann, path, "member.place", "in_junction")
+    inside = finish(ann, path)
+    expect step(inside) == "ready"
+    expect line_in(inside, "other.place") != "inferred before_junction"
+    expect line_in(inside, "member.next_lane") == "inferred right_lane"
+
+    _ = say(ann, path, "member.to", "unsure")
+    bound_for = line_in(finish(ann, path), "member.to")
+    expect bound_for.starts_with("unknown") and bound_for.contains("east south")
+  })
+}
+
 fn approve_as_shown(member: TestClient, path: Str) -> Reply {
   approve(member, path, member.get(path).text_at("fingerprint"))
 }
