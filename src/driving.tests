@@ -5,7 +5,7 @@ import math { pi }
 import random { Rng }
 import ./compass { Direction }
 import ./contact { Motion, Zone }
-import ./examples { account, any_junction, fact }
+import ./examples { account, any_junction, fact, junction_without_island, swapped }
 import ./facts { Fact, Side, Vehicle }
 import ./fit
 import ./junction { Junction, Lane, Place }
@@ -172,7 +172,20 @@ fn lane_change(junction: Junction, from: Direction, to: Direction, edit rng: Rng
     (to, toward(to), edge(junction, to) + clear)
   }
 
-  across = lanes(junction, road)
+  change_along(lanes(junction, road), from, to, Stretch { heading, start, length }, edit rng)
+}
+
+// It begins at `start` ahead of the junction's centre.
+data Stretch { heading: Vector, start: F64, length: F64 }
+
+fn change_along(
+  across: [(Lane, F64)],
+  from: Direction,
+  to: Direction,
+  stretch: Stretch,
+  edit rng: Rng,
+) -> Route? {
+  Stretch { heading, start, length } = stretch
   (index, step) = (rng.below(across.size), pick(edit rng, [-1, 1]))
   ((lane, vacated), (next_lane, entered)) = (across[index], try across.get(index + step))
   slant = heading.times(length / 2.0).plus(heading.right(), entered - vacated).unit()
@@ -223,11 +236,14 @@ table sign_of(motion: Motion) -> F64 {
 
 fn random_car(junction: Junction, edit rng: Rng) -> Car {
   loop {
-    route = random_route(junction, edit rng) else continue
-    motion = pick(edit rng, [Motion.forward, :forward, :stopped, :reversing])
-    start = between(edit rng, 0.0, F64(route.path.size - 1))
-    return Car { route, start, motion, speed: sign_of(motion) * between(edit rng, 0.1, 1.0) }
+    return car_on(random_route(junction, edit rng) else continue, edit rng)
   }
+}
+
+fn car_on(take route: Route, edit rng: Rng) -> Car {
+  motion = pick(edit rng, [Motion.forward, :forward, :stopped, :reversing])
+  start = between(edit rng, 0.0, F64(route.path.size - 1))
+  Car { route, start, motion, speed: sign_of(motion) * between(edit rng, 0.1, 1.0) }
 }
 
 fn Car.progress(self, time: F64) -> F64 { @start + @speed * time }
@@ -343,25 +359,33 @@ fn Car.account(self, junction: Junction, vehicle: Vehicle, touch: Touch) -> List
   truth
 }
 
+// How each of two vehicles is touched, if they meet.
+fn touches(cars: [Car]) -> List<Touch>? {
+  time = try time_of_contact(cars[0], cars[1])
+  spots = cars.map(car => car.spot(time))
+  flat = if spots[0].gap_to(spots[1]).width > spots[1].gap_to(spots[0]).width { 0 } else { 1 }
+  way = spots[flat].gap_to(spots[1 - flat]).way
+  contact = point_of_contact(spots[flat], spots[1 - flat])
+  [0, 1].map(at => Touch {
+    time,
+    contact,
+    pressed: if at == flat { way } else { way.times(-1.0) },
+    other_road: cars[1 - at].route.movement.from,
+  })
+}
+
+// The member drives the first of the two.
+fn accounts(junction: Junction, cars: [Car], touched: [Touch]) -> List<Fact> {
+  Vehicle.all.flat_map(
+    vehicle => cars[Int(vehicle)].account(junction, vehicle, touched[Int(vehicle)])
+  )
+}
+
 // A collision, as the answer to every question that has just one true answer.
 pub fn driven_collision(junction: Junction, edit rng: Rng) -> List<Fact> {
   loop {
     cars = [random_car(junction, edit rng), random_car(junction, edit rng)]
-    time = time_of_contact(cars[0], cars[1]) else continue
-    spots = cars.map(car => car.spot(time))
-    flat = if spots[0].gap_to(spots[1]).width > spots[1].gap_to(spots[0]).width { 0 } else { 1 }
-    way = spots[flat].gap_to(spots[1 - flat]).way
-    contact = point_of_contact(spots[flat], spots[1 - flat])
-    return Vehicle.all.flat_map(vehicle => {
-      at = Int(vehicle)
-      pressed = if at == flat { way } else { way.times(-1.0) }
-      cars[at].account(junction, vehicle, Touch {
-        time,
-        contact,
-        pressed,
-        other_road: cars[1 - at].route.movement.from,
-      })
-    })
+    return accounts(junction, cars, touches(cars) else continue)
   }
 }
 
@@ -381,4 +405,48 @@ test "the true account of a driven collision always fits" {
     question => fit.options(junction, question).map(value => Fact { question, value })
   )
   expect told == Set.of(offered)
+}
+
+// Whether a vehicle that's changing lanes touches a stopped one with the side that it's moving away
+// from. That's the graze by an end that swings wide, which README.md has under Limits.
+fn Car.grazes(self, touch: Touch, other: Car) -> Bool {
+  trailing: Zone = match (@route.movement.manoeuvre, @motion) {
+    (:moving_left, :forward) | (:moving_right, :reversing) => :right
+    (:moving_right, :forward) | (:moving_left, :reversing) => :left
+    else => return false
+  }
+
+  other.motion is :stopped and @spot(touch.time).zone_facing(touch.pressed) == trailing
+}
+
+// The member is touched inside the junction, as they change lanes on their way to any road.
+pub fn late_lane_change(junction: Junction, edit rng: Rng) -> List<Fact> {
+  loop {
+    (from, to) = (pick(edit rng, junction.layout.roads()), pick(edit rng, junction.layout.roads()))
+    length = between(edit rng, 7.0, 20.0)
+    end = between(edit rng, -edge(junction, from), edge(junction, from) - half_length)
+    stretch = Stretch { heading: toward(from).times(-1.0), start: end - length, length }
+    route = change_along(lanes(junction, from), from, to, stretch, edit rng) else continue
+    cars = [car_on(route, edit rng), random_car(junction, edit rng)]
+    touched = touches(cars) else continue
+    if cars[0].place_of(junction, touched[0].contact, touched[0].time) is :in_junction
+        and not cars[0].grazes(touched[0], cars[1]) {
+      return accounts(junction, cars, touched)
+    }
+  }
+}
+
+// Either of the two may be the member, who tells it all.
+fn expect_true_accounts_fit(junction: Junction, collide: fn(edit Rng) -> List<Fact>) {
+  var rng = random.new(1)
+  for _ in 0..500 {
+    truth = collide(edit rng)
+    expect fit.can_fit(junction, truth) and fit.can_fit(junction, swapped(truth))
+  }
+}
+
+test "a change of lanes that carries on inside the junction always fits" {
+  set_time_limit(120s)
+  junction = junction_without_island()
+  expect_true_accounts_fit(junction, rng => late_lane_change(junction, edit rng))
 }

@@ -14,6 +14,13 @@ pub fn any_junction() -> Junction {
   Junction { layout: each(Layout.all), drives_on: each(DrivingSide.all) }
 }
 
+pub fn junction_without_island() -> Junction {
+  Junction {
+    layout: each(Layout.all.filter(it => it is not :roundabout)),
+    drives_on: each(DrivingSide.all),
+  }
+}
+
 pub fn fact(vehicle: Vehicle, topic: Topic, value: Value) -> Fact {
   Fact { question: Question { vehicle, topic }, value }
 }
@@ -32,6 +39,11 @@ pub fn account(
     fact(vehicle, :motion, :motion(motion)),
     fact(vehicle, :touched, :zone(zone)),
   ]
+}
+
+// The same account, with the two vehicles changed over.
+pub fn swapped(given: [Fact]) -> List<Fact> {
+  given.map(it => fact(it.question.vehicle.counterpart(), it.question.topic, it.value))
 }
 
 pub fn answers_of(given: [Fact]) -> Answers {

@@ -1,4 +1,4 @@
-import ./examples { any_junction }
+import ./examples { any_junction, junction_without_island }
 
 fn path(junction: Junction, manoeuvre: Manoeuvre) -> List<(Int, Int)> {
   track = tracks(junction).first_where(track => {
@@ -57,13 +57,6 @@ fn lane_ends(junction: Junction, road: Direction) -> List<Point> {
     2 * each_way,
     at => point_at(road, road_end(junction, road), 2 * (at - each_way) + 1),
   )
-}
-
-fn junction_without_island() -> Junction {
-  Junction {
-    layout: each(Layout.all.filter(it => it is not :roundabout)),
-    drives_on: each(DrivingSide.all),
-  }
 }
 
 test "a path leads from every lane to every lane that a vehicle can turn into" {

@@ -4,7 +4,7 @@ import ./junction { Junction, Layout }
 import ./driving { driven_collision, pick }
 import ./examples {
   account, answers_of, any_junction, blames, crossroads, fact, lane_convention, random_collision,
-  reversing_convention, with_names_swapped,
+  reversing_convention, swapped, with_names_swapped,
 }
 
 fn draft_of(site: Site, answers: Answers) -> Statement? {
@@ -112,10 +112,6 @@ fn statement_of(site: Site, given: [Fact]) -> Statement {
 
 // The statement's last line, which is about its diagram.
 fn note_of(told: Statement) -> Text { Text(told.text.cut_last('\n').1 else "") }
-
-fn swapped(given: [Fact]) -> List<Fact> {
-  given.map(it => fact(it.question.vehicle.counterpart(), it.question.topic, it.value))
-}
 
 test "swapping the two vehicles' answers swaps the statement's findings" {
   set_time_limit(120s)
