@@ -35,6 +35,7 @@
 - Speeds aren't asked, so a moving vehicle may catch up with another, or scrape along one.
 - Two vehicles that each keep to a different lane don't touch. One that's part of the way through a turn sticks out from its path by half a lane, and its ends sweep sideways, so it can touch a vehicle whose path it never meets.
 - A manoeuvre is the vehicle's way through the junction, even if it was touched before or after it. So nothing goes straight on from the side road of a T-junction. A change of lanes counts only if it was under way at the contact, and then the two lanes that are asked for are those of the change. One that had finished is described as having been in its new lane all along.
+- A change of lanes may carry on inside the junction, as far as its far side, whichever road the vehicle is bound for. Once the vehicle has begun to turn, any move across lanes is part of that turn until it has left the junction.
 - "Reversing" means backing up along the way that the vehicle had come. One that backs out of a side road is described as having driven into it.
 - A question says the conventions that bear on it. The two about lanes give the one for changes of lane, and the one about the manoeuvre says that a change counts only while it's under way. Those about the manoeuvre and the roads, including `other_side`, give the one for reversing, and tell a member who didn't see the vehicle drive in to say that they're unsure. The one about the place says to go by the dent, and to say that they're unsure at the very edge of the junction.
 - Every statement explains the lanes. It explains reversing if it says or infers that a vehicle was reversing. If any of the layout's roads has a name, it says that names in quotes are the agent's words.

@@ -169,8 +169,8 @@ fn is_over_centre_line(junction: Junction, part: Part, centre: Xy) -> Bool {
   }
 
   // One that changes lanes before or after a U-turn still has a side of its own.
-  (arrives, leaves) =
-    (from != to or part.place is :before_junction, from != to or part.place is :after_junction)
+  is_past = part.place is :after_junction
+  (arrives, leaves) = (from != to or not is_past, from != to or is_past)
   (arrives and is_on_oncoming_half(junction, centre, from, from.opposite()))
     or (leaves and is_on_oncoming_half(junction, centre, to, to))
 }

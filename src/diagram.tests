@@ -403,3 +403,16 @@ test "there's no sketch if every position is on a road that a vehicle didn't use
   expect why_no_sketch(junction, fitting) is :unused_road
   expect_no_fair_position(junction, fitting)
 }
+
+test "a vehicle that changes lanes in the junction, before a U-turn, is drawn on its own half" {
+  site = Site { junction: Junction { layout: :wide_t_junction, drives_on: :left } }
+  fitting = fit.fit(
+    site.junction,
+    account(:member, :west, :moving_left, :front_right)
+      + account(:other, :south, :turning_left, :front)
+      + [fact(:member, :to, :road(:west)), fact(:member, :place, :place(:in_junction))],
+  )
+
+  drawn = diagram(site, fitting).sketch else panic("no sketch")
+  expect not is_misleading(site, fitting, :member, drawn.member)
+}

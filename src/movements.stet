@@ -190,15 +190,11 @@ fn through_tracks(junction: Junction, from: Direction, to: Direction) -> List<Tr
   found
 }
 
-// A vehicle can change lanes on either road, and inside the junction if it's going straight over.
+// A vehicle can change lanes on either road, and inside the junction until it turns.
 fn lane_changes(junction: Junction, from: Direction, to: Direction) -> List<Track> {
-  var starts: List<(Direction, Int)> = [(from.opposite(), -road_end(junction, from))]
-  if to == from.opposite() {
-    for row in 1..road_end(junction, from) - 1 {
-      starts.push((to, 2 * row - road_end(junction, from)))
-    }
-  }
-
+  // Only one that's going straight over can carry on past the junction's far edge.
+  rows = road_cells + junction.layout.reach(from) - (if to == from.opposite() { 0 } else { 1 })
+  var starts = List.filled_by(rows, row => (from.opposite(), 2 * row - road_end(junction, from)))
   starts.push((to, road_end(junction, to) - 2))
 
   var found = List<Track>()

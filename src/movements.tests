@@ -95,12 +95,12 @@ fn is_beside(one: Point, other: Point) -> Bool {
   (one.x - other.x).abs() + (one.y - other.y).abs() == 2
 }
 
-test "no path leaves the road" {
+test "no path leaves the junction, other than by its own two roads" {
   junction = any_junction()
   layout = junction.layout
-  for track in tracks(junction) {
-    for Pose { at, travel, .. } in track.poses {
-      expect layout.place(at, travel) is :in_junction or layout.roads().any(road => {
+  for Track { movement, poses, .. } in tracks(junction) {
+    for Pose { at, travel, .. } in poses {
+      expect layout.place(at, travel) is :in_junction or [movement.from, movement.to].any(road => {
         across = road.turned(2)
         at.x * road.x + at.y * road.y > 0
           and (at.x * across.x + at.y * across.y).abs() < 2 * layout.lanes_each_way(road)
