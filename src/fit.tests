@@ -172,19 +172,23 @@ fn plain_pairing(junction: Junction, parts: [Part], others: [Part]) -> List<Part
     partners.get_or_insert((movement.from, other_side, body.pose.at), Set()).add(body)
   }
 
-  parts.filter(part => {
-    (from, at) = (part.movement.from, part.body.pose.at)
-    for road in junction.layout.roads().filter(it => plain_side(from, it) == part.other_side) {
+  // Many movements share a body, and it's tried just once for them all.
+  var starts = Set.of(parts.map(part => (part.movement.from, part.other_side, part.body)))
+  starts.retain(((from, other_side, own)) => {
+    at = own.pose.at
+    for road in junction.layout.roads().filter(it => plain_side(from, it) == other_side) {
       for x in at.x - 2..=at.x + 2 {
         for y in at.y - 2..=at.y + 2 {
           there = partners.get((road, plain_side(road, from), compass.Point { x, y })) else continue
-          if there.any(body => contact.can_touch(part.body, body)) { return true }
+          if there.any(body => contact.can_touch(own, body)) { return true }
         }
       }
     }
 
     false
   })
+
+  parts.filter(part => starts.has((part.movement.from, part.other_side, part.body)))
 }
 
 fn plain_fit(junction: Junction, parts: [Part], given: [Fact]) -> Fit {
