@@ -41,6 +41,13 @@ pub fn account(
   ]
 }
 
+// Both vehicles start from their own side of a narrow road, and are bound for it.
+pub fn own_sides() -> List<Fact> {
+  Vehicle.all.flat_map(
+    vehicle => [Topic.lane, :next_lane].map(topic => fact(vehicle, topic, :lane(:own_side)))
+  )
+}
+
 // The same account, with the two vehicles changed over.
 pub fn swapped(given: [Fact]) -> List<Fact> {
   given.map(it => fact(it.question.vehicle.counterpart(), it.question.topic, it.value))

@@ -1,7 +1,7 @@
 import random
-import ./examples { account, any_junction, crossroads, fact }
+import ./examples { account, any_junction, crossroads, fact, own_sides }
 import ./facts { all_questions }
-import ./junction { Layout }
+import ./junction { DrivingSide, Lane, Layout }
 
 test "crossing paths: the dent has to be on the side that the other came from" {
   other = account(:other, :east, :going_straight, :front)
@@ -122,9 +122,6 @@ test "two vehicles that turn past each other can touch, though their paths don't
 }
 
 test "a turning vehicle doesn't reach traffic that's a whole lane away" {
-  in_lane = Vehicle.all.flat_map(
-    vehicle => [Topic.lane, :next_lane].map(topic => fact(vehicle, topic, :lane(:own_side)))
-  )
   member = account(:member, :south, :turning_left, each(Zone.all))
   for zone in Zone.all {
     // These go along the far side of either road, and round the opposite corner.
@@ -133,7 +130,7 @@ test "a turning vehicle doesn't reach traffic that's a whole lane away" {
       (:north, :going_straight),
       (:north, :turning_left),
     ] {
-      expect not can_fit(crossroads, in_lane + member + account(:other, from, manoeuvre, zone))
+      expect not can_fit(crossroads, own_sides() + member + account(:other, from, manoeuvre, zone))
     }
   }
 }
@@ -142,6 +139,41 @@ test "a vehicle that changes lanes isn't scraped on the side that it's moving aw
   junction = Junction { layout: :wide_crossroads, drives_on: each(:left, :right) }
   member = account(:member, :west, :moving_right, each(:front_left, :left, :rear_left))
   expect not can_fit(junction, member + account(:other, :west, :going_straight, :right))
+}
+
+test "oncoming vehicles on their own sides touch only with the parts that face the centre line" {
+  (drives_on, facing) = each<(DrivingSide, List<Zone>)>(
+    (:left, [:front_right, :right, :rear_right]),
+    (:right, [:front_left, :left, :rear_left]),
+  )
+
+  for one in Zone.all {
+    for other in Zone.all {
+      given = account(:member, :west, :going_straight, one)
+        + account(:other, :east, :going_straight, other)
+      expect can_fit(Junction { layout: :t_junction, drives_on }, given + own_sides())
+        == (facing.has(one) and facing.has(other))
+    }
+  }
+}
+
+fn in_lane(vehicle: Vehicle, lane: Lane) -> List<Fact> {
+  [Topic.lane, :next_lane].map(topic => fact(vehicle, topic, :lane(lane)))
+}
+
+test "other vehicles that keep to different lanes don't touch" {
+  (layout, lane, other_from, other_lane) = each<(Layout, Lane, Direction, Lane)>(
+    (:wide_t_junction, :left_lane, :west, :right_lane),
+    (:wide_t_junction, :right_lane, :east, :right_lane),
+    (:t_junction, :own_side, :west, :oncoming_side),
+    (:t_junction, :oncoming_side, :east, :oncoming_side),
+  )
+
+  given = in_lane(:member, lane)
+    + in_lane(:other, other_lane)
+    + Vehicle.all.map(vehicle => fact(vehicle, :manoeuvre, :manoeuvre(:going_straight)))
+    + [fact(:member, :from, :road(:west)), fact(:other, :from, :road(other_from))]
+  expect not can_fit(Junction { layout, drives_on: each(:left, :right) }, given)
 }
 
 fn every_part(junction: Junction) -> List<Part> { candidates(junction, [], :member) }

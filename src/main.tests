@@ -766,6 +766,32 @@ test "a change of lanes in order to turn may carry on inside the junction" with 
   })
 }
 
+test "two oncoming vehicles can clip mirrors, each on its own side" with scenarios {
+  with_server(() => {
+    (ann, path) = begin_case(
+      "t_junction",
+      "west going_straight forward right",
+      "east going_straight forward right",
+      own_sides,
+    )
+
+    for place in ["after_junction", "in_junction", "before_junction"] {
+      expect step(say(ann, path, "member.place", place)) == "ready"
+    }
+
+    drawn = sketch_in(ann.get(path))
+    expect drawn.member.outline.all(corner => 0 <= corner.y <= 360)
+    expect drawn.other.outline.all(corner => -360 <= corner.y <= 0)
+    expect drawn.contact.x < -360 and drawn.contact.y == 0
+    expect drawn.member.centre == Xy { ..drawn.contact, y: 90 } and drawn.member.heading == 90
+    expect drawn.other.centre == Xy { ..drawn.contact, y: -90 } and drawn.other.heading == 270
+
+    _ = say(ann, path, "other.lane", "unsure")
+    expect lane_lines(say(ann, path, "other.next_lane", "unsure"))[2..]
+      == ["unknown own_side oncoming_side", "unknown own_side oncoming_side"]
+  })
+}
+
 fn approve_as_shown(member: TestClient, path: Str) -> Reply {
   approve(member, path, member.get(path).text_at("fingerprint"))
 }
