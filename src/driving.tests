@@ -340,15 +340,20 @@ fn Car.place_of(self, junction: Junction, point: Vector, time: F64) -> Place {
 // `pressed` is the way that it faces the other vehicle, which came from `other_road`.
 data Touch { time: F64, contact: Vector, pressed: Vector, other_road: Direction }
 
-fn Car.account(self, junction: Junction, vehicle: Vehicle, touch: Touch) -> List<Fact> {
+// Every answer but the place.
+fn Car.answers(self, vehicle: Vehicle, dent: Zone, other_road: Direction) -> List<Fact> {
   Movement { from, lane, manoeuvre, to, next_lane } = @route.movement
-  stands = @spot(touch.time)
-  var truth = account(vehicle, from, manoeuvre, stands.zone_facing(touch.pressed), @motion) + [
-    fact(vehicle, :other_side, :side(side_of(touch.other_road, from))),
+  account(vehicle, from, manoeuvre, dent, @motion) + [
+    fact(vehicle, :other_side, :side(side_of(other_road, from))),
     fact(vehicle, :to, :road(to)),
     fact(vehicle, :lane, :lane(lane)),
     fact(vehicle, :next_lane, :lane(next_lane)),
   ]
+}
+
+fn Car.account(self, junction: Junction, vehicle: Vehicle, touch: Touch) -> List<Fact> {
+  stands = @spot(touch.time)
+  var truth = @answers(vehicle, stands.zone_facing(touch.pressed), touch.other_road)
 
   // If the junction's edge runs between the vehicle's middle and its dent, neither answer is false.
   place = @place_of(junction, touch.contact, touch.time)
@@ -449,4 +454,45 @@ test "a change of lanes that carries on inside the junction always fits" {
   set_time_limit(120s)
   junction = junction_without_island()
   expect_true_accounts_fit(junction, rng => late_lane_change(junction, edit rng))
+}
+
+// The member comes along a narrow road, and brushes a vehicle that's leaving by it, each on its own
+// side. It's the mirrors that meet, so a driver may place the dent anywhere along that side.
+pub fn brush(junction: Junction, edit rng: Rng) -> List<Fact> {
+  loop {
+    cars = [random_car(junction, edit rng), random_car(junction, edit rng)]
+    (coming, going) = (cars[0].route.movement, cars[1].route.movement)
+    if going.to != coming.from
+        or coming.lane is not :own_side
+        or going.next_lane is not :own_side
+        or [coming, going].any(it => it.manoeuvre is :moving_left | :moving_right)
+        or cars.all(car => car.motion is :stopped) {
+      continue
+    }
+
+    pass_inside = junction.layout is not :roundabout
+      and [coming, going].all(it => it.manoeuvre is :going_straight)
+    places: List<Place> = if pass_inside and rng.chance(0.5) {
+      [:in_junction, :in_junction]
+    } else {
+      [:before_junction, :after_junction]
+    }
+
+    return Vehicle.all.flat_map(vehicle => {
+      at = Int(vehicle)
+      dent = zone_at(pick(edit rng, [1, 0, -1]), lean(-kerb(junction)))
+      cars[at].answers(vehicle, dent, cars[1 - at].route.movement.from)
+        + [fact(vehicle, :place, :place(places[at]))]
+    })
+  }
+}
+
+pub fn has_narrow_road(junction: Junction) -> Bool { junction.layout.side_lanes == 1 }
+
+test "a brush between oncoming vehicles on a narrow road always fits" {
+  set_time_limit(120s)
+  junction = any_junction()
+  if has_narrow_road(junction) {
+    expect_true_accounts_fit(junction, rng => brush(junction, edit rng))
+  }
 }
