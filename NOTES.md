@@ -33,7 +33,8 @@
 - A turn may be tight, or cut its corner as far as the junction's edges allow, and may begin anywhere inside the junction.
 - "Before", "in" and "after" the junction say where the vehicle was touched, and not where its middle was. Within half a lane of the junction's edge, a contact with a turning vehicle may fit on either side of it, or on just one.
 - Speeds aren't asked, so a moving vehicle may catch up with another, or scrape along one.
-- Two vehicles that each keep to a different lane don't touch. One that's part of the way through a turn sticks out from its path by half a lane, and its ends sweep sideways, so it can touch a vehicle whose path it never meets.
+- On a road with one lane each way, two vehicles that face opposite ways, each on its own side, can touch at the centre line. So can two that are going straight over the junction between such roads. Each dent is then on the side that faces that line, or on one of that side's corners. That holds on a roundabout's roads too, but not on its ring.
+- Otherwise, two vehicles that each keep to a different lane don't touch. One that's part of the way through a turn sticks out from its path by half a lane, and its ends sweep sideways, so it can touch a vehicle whose path it never meets.
 - A manoeuvre is the vehicle's way through the junction, even if it was touched before or after it. So nothing goes straight on from the side road of a T-junction. A change of lanes counts only if it was under way at the contact, and then the two lanes that are asked for are those of the change. One that had finished is described as having been in its new lane all along.
 - A change of lanes may carry on inside the junction, as far as its far side, whichever road the vehicle is bound for. Once the vehicle has begun to turn, any move across lanes is part of that turn until it has left the junction.
 - "Reversing" means backing up along the way that the vehicle had come. One that backs out of a side road is described as having driven into it.

@@ -50,6 +50,9 @@ pub fn Point.moved(self, direction: Direction, steps: Int) -> Point {
   point(@x + direction.x * steps, @y + direction.y * steps)
 }
 
+// How far it is from the centre in the direction of a road.
+pub fn Point.toward(self, road: Direction) -> Int { @x * road.x + @y * road.y }
+
 // The point that's `ahead` of the centre and `right` of it, for a vehicle with this heading.
 pub fn point_at(heading: Direction, ahead: Int, right: Int) -> Point {
   centre.moved(heading, ahead).moved(heading.turned(2), right)

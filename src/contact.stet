@@ -16,24 +16,41 @@ pub table Zone | angle: Eighths {
 
 pub type Motion = forward | stopped | reversing
 
+// How a vehicle lies on its path.
+pub type Stance =
+  | steady
+  // It's steady on its own side of a narrow road, whose centre line lies in this direction.
+  | beside_line(Direction)
+  // It's part of the way through a turn, so its ends stick out from its path and move sideways.
+  | swinging
+
+fn Stance.swings(self) -> Bool { self is :swinging }
+
 // `at` is a point of a vehicle's path, `heading` is where it points, and `travel` is the way that
-// its path goes there. Those two differ while it turns or moves across a lane. It `swings` if it's
-// part of the way through a turn, so that its ends stick out from its path and sweep sideways.
-pub data Pose { at: Point, heading: Direction, travel: Direction, swings: Bool = false }
+// its path goes there. Those two differ while it turns or moves across a lane.
+pub data Pose { at: Point, heading: Direction, travel: Direction, stance: Stance = :steady }
 
 // Where a vehicle can be touched. `leeway` is how far it extends from `at` along each axis.
-pub data Reach { at: Point, leeway: Point, swings: Bool }
+pub data Reach { at: Point, leeway: Point, stance: Stance }
 
 pub fn Pose.reach(self) -> Reach {
-  Reach { at: @at, leeway: point(@travel.x.abs(), @travel.y.abs()), swings: @swings }
+  Reach { at: @at, leeway: point(@travel.x.abs(), @travel.y.abs()), stance: @stance }
 }
 
 // Two paths that don't meet can still be close enough, if a vehicle on one of them swings.
 fn Reach.overlaps(self, other: Reach) -> Bool {
-  if not (@swings or other.swings) { return @at == other.at }
+  if not (@stance.swings() or other.stance.swings()) { return @at == other.at or @passes(other) }
   (x, y) = ((other.at.x - @at.x).abs(), (other.at.y - @at.y).abs())
   is_a_lane_each_way = x >= 2 and y >= 2  // That's over 5 m, which two vehicles can't span.
   x <= @leeway.x + other.leeway.x and y <= @leeway.y + other.leeway.y and not is_a_lane_each_way
+}
+
+// Whether the two are abreast, with just a narrow road's centre line between them.
+fn Reach.passes(self, other: Reach) -> Bool {
+  @stance is :beside_line(way)
+    and other.stance == :beside_line(way.opposite())
+    and other.at.x - @at.x == 2 * way.x
+    and other.at.y - @at.y == 2 * way.y
 }
 
 // Whether the other vehicle lies within 45° of the way that a surface faces.
@@ -61,7 +78,7 @@ fn Body.approach(self, direction: Direction) -> Approach {
     :reversing => @pose.travel.opposite()
   }
 
-  if @pose.swings and direction.seen_from(@pose.heading) is 2 | 6 { return :toward }
+  if @pose.stance.swings() and direction.seen_from(@pose.heading) is 2 | 6 { return :toward }
   match direction.seen_from(moving) {
     7 | 0 | 1 => :toward
     2 | 6 => :along
@@ -90,6 +107,16 @@ fn reaches(one: Body, other: Body, direction: Direction) -> Bool {
   here.overlaps(there) and here.looks_at(there, direction)
 }
 
+// It's beside a centre line, and its dent is on the side that faces it, or on a corner of that
+// side.
+spec fn Body.is_touched_at_line(self) -> Bool {
+  @pose.stance is :beside_line(way) and match way.seen_from(@pose.heading) {
+    2 => @zone is :front_right | :right | :rear_right
+    6 => @zone is :front_left | :left | :rear_left
+    else => true  // No track has the line ahead of a vehicle, or behind it.
+  }
+}
+
 pub fn can_touch(one: Body, other: Body) -> Bool {
   // Two vehicles that are standing still don't collide.
   claim if result { one.motion is not :stopped or other.motion is not :stopped }
@@ -104,8 +131,11 @@ pub fn can_touch(one: Body, other: Body) -> Bool {
     [one, other].any(body => body.motion is :reversing or body.pose.travel != body.pose.heading)
   }
 
-  // Two that keep to their lanes touch only where those lanes meet.
-  claim if result and not one.pose.swings and not other.pose.swings { one.pose.at == other.pose.at }
+  // Two that keep to their lanes touch only where those lanes meet, or at a narrow road's centre
+  // line.
+  claim if result and not one.pose.stance.swings() and not other.pose.stance.swings() {
+    one.pose.at == other.pose.at or (one.is_touched_at_line() and other.is_touched_at_line())
+  }
 
   Direction.all.any(way => touch_across(one, other, way) and reaches(one, other, way))
 }
@@ -149,7 +179,7 @@ fn masks_of(body: Body) -> Masks {
 }
 
 const every_pose: List<Pose> = Direction.all.flat_map(heading => Direction.all.flat_map(travel => {
-  [false, true].map(swings => Pose { at: compass.centre, heading, travel, swings })
+  [Stance.steady, :swinging].map(stance => Pose { at: compass.centre, heading, travel, stance })
 }))
 
 const every_body: List<Body> = every_pose.flat_map(pose => {
@@ -160,8 +190,15 @@ const every_mask: List<Masks> = every_body.map(masks_of)
 
 fn Body.masks(self) -> Masks {
   directions = Int(@pose.heading) * Direction.all.size + Int(@pose.travel)
-  pose_index = 2 * directions + (if @pose.swings { 1 } else { 0 })
+  pose_index = 2 * directions + (if @pose.stance.swings() { 1 } else { 0 })
   every_mask[(pose_index * Motion.all.size + Int(@motion)) * Zone.all.size + Int(@zone)]
+}
+
+fn Stance.turned(self, eighths: Eighths) -> Stance {
+  match self {
+    :beside_line(way) => :beside_line(way.turned(eighths))
+    :steady | :swinging => self
+  }
 }
 
 fn Body.turned(self, eighths: Eighths) -> Body {
@@ -169,6 +206,7 @@ fn Body.turned(self, eighths: Eighths) -> Body {
     ..@pose,
     heading: @pose.heading.turned(eighths),
     travel: @pose.travel.turned(eighths),
+    stance: @pose.stance.turned(eighths),
   }
 
   Body { ..self, pose }
@@ -177,7 +215,7 @@ fn Body.turned(self, eighths: Eighths) -> Body {
 // Left and right belong to the vehicle, so turning both on the spot changes nothing. For two that
 // reach each other from different points, those have to turn too, as they do in the next proof.
 pub proof fn turning_changes_nothing(one: Body, other: Body, eighths: Eighths) {
-  require one.pose.at == other.pose.at or not (one.pose.swings or other.pose.swings)
+  require meet_only_on_the_spot(one.pose, other.pose)
   claim can_touch(one.turned(eighths), other.turned(eighths)) == can_touch(one, other)
 
   // Before and after the turn, only the dents matter.
@@ -188,12 +226,18 @@ pub proof fn turning_changes_nothing(one: Body, other: Body, eighths: Eighths) {
   }
 }
 
+spec fn meet_only_on_the_spot(one: Pose, other: Pose) -> Bool {
+  one.at == other.at
+    or (one.stance is :steady and not other.stance.swings())
+    or (other.stance is :steady and not one.stance.swings())
+}
+
 spec fn dents_meet(one: Body, other: Body) -> Bool {
   any way: Direction { touch_across(one, other, way) }
 }
 
 proof fn on_the_spot(one: Body, other: Body) {
-  require one.pose.at == other.pose.at or not (one.pose.swings or other.pose.swings)
+  require meet_only_on_the_spot(one.pose, other.pose)
   claim can_touch(one, other) == (one.pose.at == other.pose.at and dents_meet(one, other))
 }
 

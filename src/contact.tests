@@ -39,8 +39,19 @@ test "vehicles in different places don't touch" {
   expect not can_touch(body(:north, :front), ahead)
 }
 
+test "a vehicle reaches across a centre line only to one that's beside it on the far side" {
+  var (northbound, southbound) = (body(:north, :right).at(-1, 0), body(:south, :right).at(1, 0))
+  northbound.pose.stance = :beside_line(:east)
+  expect not can_touch(northbound, southbound)
+
+  southbound.pose.stance = :beside_line(:west)
+  expect can_touch(northbound, southbound)
+  expect not can_touch(northbound, southbound.at(1, 2))
+  expect not can_touch(northbound, Body { ..southbound, zone: :front })
+}
+
 test "a turning vehicle reaches the next lane only with a part that faces it" {
-  turning = Pose { at: compass.centre, heading: :north, travel: :north_east, swings: true }
+  turning = Pose { at: compass.centre, heading: :north, travel: :north_east, stance: :swinging }
   (left, right) = (
     Body { pose: turning, motion: :forward, zone: :left },
     Body { pose: turning, motion: :forward, zone: :right },

@@ -290,8 +290,12 @@ test "the far half of a vehicle's road is only for a U-turn that's known" {
 
   // Nor is it drawn pointing back the way it came, with its centre still in the junction.
   site = Site { junction: crossroads }
-  expect sketch_of(site, given + [fact(:member, :touched, :zone(:front))]) is none
-  expect sketch_of(site, given) is none
+  for zone in [Zone.front, :front_left, :left, :rear_left, :rear] {
+    expect sketch_of(site, given + [fact(:member, :touched, :zone(zone))]) is none
+  }
+
+  // A dent on the right needs no U-turn, since the two may have brushed as they passed.
+  expect other_centre(crossroads, given).y > 0
   expect sketch_of(site, given.filter(it => it.question.topic is not :place)) is not none
 }
 

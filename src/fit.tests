@@ -122,15 +122,17 @@ test "two vehicles that turn past each other can touch, though their paths don't
 }
 
 test "a turning vehicle doesn't reach traffic that's a whole lane away" {
-  member = account(:member, :south, :turning_left, each(Zone.all))
+  given = own_sides() + account(:member, :south, :turning_left, each(Zone.all))
   for zone in Zone.all {
-    // These go along the far side of either road, and round the opposite corner.
-    for (from, manoeuvre) in [
-      (Direction.west, movements.Manoeuvre.going_straight),
-      (:north, :going_straight),
-      (:north, :turning_left),
-    ] {
-      expect not can_fit(crossroads, own_sides() + member + account(:other, from, manoeuvre, zone))
+    // This one goes round the opposite corner.
+    expect not can_fit(crossroads, given + account(:other, :north, :turning_left, zone))
+
+    // These go along the far side of either road, so they could brush it only outside the junction.
+    for from in [Direction.west, :north] {
+      passing = given + account(:other, from, :going_straight, zone)
+      for vehicle in Vehicle.all {
+        expect not can_fit(crossroads, passing + [fact(vehicle, :place, :place(:in_junction))])
+      }
     }
   }
 }

@@ -1,7 +1,7 @@
 // Every way through a junction, worked out from its roads and lanes. Movements that break the
 // rules of the road are included, since the service doesn't judge who was right.
 import ./compass { Direction, Point, point_at }
-import ./contact { Pose }
+import ./contact { Pose, Stance }
 import ./junction { DrivingSide, Junction, Lane, LanePosition, Layout }
 
 pub type Manoeuvre =
@@ -39,7 +39,9 @@ fn follow(junction: Junction, movement: Movement, start: Point, legs: [Leg]) -> 
   for index, Leg { travel, cells } in legs {
     if travel.is_square() {
       for cell in 0..=cells {
-        track.poses.push(Pose { at: at.moved(travel, 2 * cell), heading: travel, travel })
+        here = at.moved(travel, 2 * cell)
+        stance = stance_in_lane(junction, movement, here, travel)
+        track.poses.push(Pose { at: here, heading: travel, travel, stance })
       }
 
       // Inside the junction, a vehicle may begin a turn early or finish one late.
@@ -48,7 +50,7 @@ fn follow(junction: Junction, movement: Movement, start: Point, legs: [Leg]) -> 
         if junction.layout.place(between, travel) is not :in_junction { continue }
         for turn in [index - 1, index + 1].filter_map(it => legs.get(it)?.travel) {
           for heading in [travel, turn] {
-            track.poses.push_unique(Pose { at: between, heading, travel: turn, swings: true })
+            track.poses.push_unique(Pose { at: between, heading, travel: turn, stance: :swinging })
           }
         }
       }
@@ -59,7 +61,8 @@ fn follow(junction: Junction, movement: Movement, start: Point, legs: [Leg]) -> 
         for heading in [travel, legs[index - 1].travel, legs[index + 1].travel] {
           // One that slides across a lane with its heading unchanged stays square to the road.
           swings = heading == travel or legs[index - 1].travel != legs[index + 1].travel
-          track.poses.push_unique(Pose { at: at.moved(travel, step), heading, travel, swings })
+          stance: Stance = if swings { :swinging } else { :steady }
+          track.poses.push_unique(Pose { at: at.moved(travel, step), heading, travel, stance })
         }
       }
     }
@@ -70,6 +73,19 @@ fn follow(junction: Junction, movement: Movement, start: Point, legs: [Leg]) -> 
 
   track.path.dedup()
   track
+}
+
+// A narrow road's centre line carries on over the junction for those that go straight across it.
+fn stance_in_lane(junction: Junction, movement: Movement, at: Point, travel: Direction) -> Stance {
+  layout = junction.layout
+  has_line = layout.place(at, travel) is not :in_junction
+    or (movement.manoeuvre is :going_straight and layout is not :roundabout)
+  kerb = travel.turned(2 * junction.kerb())
+  if has_line and layout.lanes_each_way(travel) == 1 and at.toward(kerb) > 0 {
+    :beside_line(kerb.opposite())
+  } else {
+    :steady
+  }
 }
 
 // The number of cells from the first one inside the junction to the one that's `ahead` of its
