@@ -159,6 +159,28 @@ test "oncoming vehicles on their own sides touch only with the parts that face t
   }
 }
 
+test "a vehicle that cuts the corner touches the front of one that waits, and not its rear" {
+  waiting = own_sides() + [fact(:member, :place, :place(:before_junction))]
+  layout: Layout = each(:t_junction, :crossroads)
+  for (dent, other_dent) in [
+    (Zone.front_right, Zone.front_right),
+    (:front_right, :right),
+    (:front, :front_right),
+  ] {
+    given = account(:member, :south, :turning_right, dent, :stopped)
+      + account(:other, :west, :turning_right, other_dent)
+    expect can_fit(Junction { layout, drives_on: :left }, waiting + given)
+  }
+
+  on_the_right = account(:member, :south, :turning_left, :front_left, :stopped)
+    + account(:other, :east, :turning_left, :front_left)
+  expect can_fit(Junction { layout, drives_on: :right }, waiting + on_the_right)
+
+  from_behind = account(:member, :south, :going_straight, :rear, :stopped)
+    + account(:other, :west, :turning_right, :front)
+  expect not can_fit(crossroads, waiting + from_behind)
+}
+
 fn in_lane(vehicle: Vehicle, lane: Lane) -> List<Fact> {
   [Topic.lane, :next_lane].map(topic => fact(vehicle, topic, :lane(lane)))
 }

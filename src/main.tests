@@ -792,6 +792,37 @@ test "two oncoming vehicles can clip mirrors, each on its own side" with scenari
   })
 }
 
+// The member waits to turn out of the side road, and the other vehicle turns in across them.
+fn begin_cut_corner() -> (TestClient, Text) {
+  begin_case(
+    "t_junction",
+    "south turning_right stopped front_right",
+    "west turning_right forward front_right",
+    own_sides,
+  )
+}
+
+test "a member who waits behind the line can be touched by a vehicle that cuts the corner"
+    with scenarios {
+  with_server(() => {
+    (ann, path) = begin_cut_corner()
+    expect step(ann.get(path)) == "member.place"
+    _ = say(ann, path, "member.place", "before_junction")
+    waiting = finish(ann, path)
+    expect step(waiting) == "ready" and not waiting.json_at("statement.lines").contains("oncoming")
+
+    for place in ["in_junction", "after_junction"] {
+      shown = say(ann, path, "other.place", place)
+      expect step(shown) == "ready"
+      expect sketch_in(shown).member.outline.all(corner => -540 - 440 <= corner.y <= -360)
+    }
+
+    _ = say(ann, path, "other.place", "unsure")
+    expect line_in(say(ann, path, "member.place", "unsure"), "member.place")
+      .starts_with("unknown before_junction in_junction")
+  })
+}
+
 fn approve_as_shown(member: TestClient, path: Str) -> Reply {
   approve(member, path, member.get(path).text_at("fingerprint"))
 }
