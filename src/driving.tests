@@ -496,3 +496,70 @@ test "a brush between oncoming vehicles on a narrow road always fits" {
     expect_true_accounts_fit(junction, rng => brush(junction, edit rng))
   }
 }
+
+// A short stretch of a turn between own sides, as it crosses the mouth of the road that it's bound
+// for. It may point anywhere from the way that it came in to a little past the way out.
+fn across_the_mouth(junction: Junction, edit rng: Rng) -> Route? {
+  movement = (try random_route(junction, edit rng)).movement
+  Movement { from, lane, manoeuvre, to, next_lane } = movement
+  if manoeuvre is not (:turning_left | :turning_right) or [lane, next_lane].has(:oncoming_side) {
+    return none
+  }
+
+  turned = between(edit rng, 0.0, 105.0).to_radians()
+  heading =
+    toward(from).times(-1.0).turned(if manoeuvre is :turning_right { turned } else { -turned })
+  ahead = edge(junction, to) + between(edit rng, -lane_width, lane_width / 2.0)
+  right = -kerb(junction) * between(edit rng, -1.0, half_road(junction, to))
+  at = spot(toward(to), ahead, right).at
+  Route { movement, path: [-1.0, 1.0].map(it => Spot { at: at.plus(heading, it), heading }) }
+}
+
+fn half_road(junction: Junction, road: Direction) -> F64 {
+  lane_width * F64(lanes(junction, road).size / 2)
+}
+
+// How far a point is from the junction, if it's in line with the half of a road that leads in.
+fn depth_in_mouth(junction: Junction, road: Direction, point: Vector) -> F64? {
+  over_line = -kerb(junction) * point.dot(toward(road).right())
+  if over_line > 0.0 { point.dot(toward(road)) - edge(junction, road) } else { none }
+}
+
+// Whether a vehicle keeps off the kerbs, and within half a lane of the junction where it's over the
+// centre line of the road that it's bound for.
+fn Spot.only_sweeps(self, junction: Junction, road: Direction) -> Bool {
+  [(1.0, 1.0), (1.0, -1.0), (-1.0, 1.0), (-1.0, -1.0)].all(((ahead, right)) => {
+    corner = @at.plus(@heading, ahead * half_length).plus(@heading.right(), right * half_width)
+    depth = depth_in_mouth(junction, road, corner) else 0.0
+    is_on_main_road = corner.dot(toward(road)) <= edge(junction, road)
+    depth <= lane_width / 2.0
+      and (is_on_main_road or corner.dot(toward(road).right()).abs() <= half_road(junction, road))
+  })
+}
+
+// The member is in the mouth of a road, or has their nose just out of it, when they're touched by a
+// vehicle that sweeps across it. Both give their place by the dent, even at the junction's edge.
+pub fn swept_mouth(junction: Junction, edit rng: Rng) -> List<Fact> {
+  loop {
+    turning = car_on(across_the_mouth(junction, edit rng) else continue, edit rng)
+    (cars, road) = ([random_car(junction, edit rng), turning], turning.route.movement.to)
+    touched = touches(cars) else continue
+    Touch { time, contact, .. } = touched[0]
+    depth = depth_in_mouth(junction, road, contact) else continue
+    behind_line = depth_in_mouth(junction, road, cars[0].spot(time).at) else continue
+    if cars[0].grazes(touched[0], turning) { continue }
+    if behind_line > 0.0
+        and depth.abs() <= lane_width / 2.0
+        and turning.spot(time).only_sweeps(junction, road) {
+      return accounts(junction, cars, touched) + Vehicle.all.map(vehicle => {
+        fact(vehicle, :place, :place(cars[Int(vehicle)].place_of(junction, contact, time)))
+      })
+    }
+  }
+}
+
+test "a contact with a vehicle that sweeps across the mouth of a road always fits" {
+  set_time_limit(120s)
+  junction = junction_without_island()
+  expect_true_accounts_fit(junction, rng => swept_mouth(junction, edit rng))
+}
