@@ -31,6 +31,7 @@
 - Movements against the rules of the road fit too, such as turning from the wrong lane or using the oncoming side. The exception is a roundabout, where traffic keeps to its lane and goes the usual way round. A U-turn may join any two lanes of its road.
 - On a wide road, `oncoming_side` means either of the two oncoming lanes, and the diagram shows one that fits.
 - A turn may be tight, or cut its corner as far as the junction's edges allow, and may begin anywhere inside the junction.
+- At a T-junction or crossroads, a vehicle that turns left or right, from its own side and to its own side, may also sweep across the mouth of the road that it turns into. It can touch a vehicle on that road's other half, up to half a lane from the junction, or one that's just out of it. Its lanes are still its own, and its place may be "in" or "after" the junction.
 - "Before", "in" and "after" the junction say where the vehicle was touched, and not where its middle was. Within half a lane of the junction's edge, a contact with a turning vehicle may fit on either side of it, or on just one.
 - Speeds aren't asked, so a moving vehicle may catch up with another, or scrape along one.
 - On a road with one lane each way, two vehicles that face opposite ways, each on its own side, can touch at the centre line. So can two that are going straight over the junction between such roads. Each dent is then on the side that faces that line, or on one of that side's corners. That holds on a roundabout's roads too, but not on its ring.
@@ -45,7 +46,8 @@
 - A road's name has 1 to 80 characters, on one line and with no double quotes of any script. Apostrophes and single quotes are allowed.
 - The diagram is schematic, with lanes of 3.6 m and vehicles of 4.4 m by 1.8 m. Its sketch is one position that fits. A vehicle has a `path` only if a single movement fits it.
 - The sketch never guesses a movement that uses the oncoming side. If one of the vehicles must have been there, and the answers don't say which, `sketch` is null. A vehicle that isn't in the middle of a turn or a change of lanes is drawn inside its lane.
-- Unless the statement says or infers that a vehicle used the oncoming side, its centre is never drawn outside the junction on the oncoming half of the road that it came from or was bound for, or on that road's centre line. A U-turn may be on either half of its road, but a vehicle that's changing lanes before or after one keeps to the half for the way that it's going. The rest of a body can still cross a line, a kerb or the island.
+- Unless the statement says or infers that a vehicle used the oncoming side, its centre is never drawn outside the junction on the oncoming half of the road that it came from or was bound for, or on that road's centre line or that half's end. A U-turn may be on either half of its road, but a vehicle that's changing lanes before or after one keeps to the half for the way that it's going. The rest of a body can still cross a line, a kerb or the island.
+- A sweep is drawn only if no other position can be.
 - The sketch never assumes a U-turn that the statement leaves open, whether on a road or inside the junction.
 - A vehicle's centre is never drawn on a road that it neither came from nor was bound for, even if it used the oncoming side. A road runs from the junction's edge, and from kerb to kerb, and a point on one of those lines is on it.
 - If the statement leaves a vehicle's roads open, those rules go by the movement that's drawn.

@@ -23,26 +23,45 @@ pub type Stance =
   | beside_line(Direction)
   // It's part of the way through a turn, so its ends stick out from its path and move sideways.
   | swinging
+  // It swings too, and has left its lanes to cross the mouth of the road that it's turning into.
+  | sweeping(Mouth)
 
-fn Stance.swings(self) -> Bool { self is :swinging }
+fn Stance.swings(self) -> Bool { self is :swinging | :sweeping(_) }
+
+// The half of a road by which traffic enters the junction. It's toward `road` from the centre, and
+// toward `side` from that road's centre line.
+pub data Mouth { road: Direction, side: Direction }
 
 // `at` is a point of a vehicle's path, `heading` is where it points, and `travel` is the way that
 // its path goes there. Those two differ while it turns or moves across a lane.
 pub data Pose { at: Point, heading: Direction, travel: Direction, stance: Stance = :steady }
 
-// Where a vehicle can be touched. `leeway` is how far it extends from `at` along each axis.
-pub data Reach { at: Point, leeway: Point, stance: Stance }
+// Where a vehicle can be touched. It extends from `at` by a step each way along its path.
+pub data Reach { at: Point, travel: Direction, stance: Stance }
 
-pub fn Pose.reach(self) -> Reach {
-  Reach { at: @at, leeway: point(@travel.x.abs(), @travel.y.abs()), stance: @stance }
-}
+pub fn Pose.reach(self) -> Reach { Reach { at: @at, travel: @travel, stance: @stance } }
 
 // Two paths that don't meet can still be close enough, if a vehicle on one of them swings.
 fn Reach.overlaps(self, other: Reach) -> Bool {
   if not (@stance.swings() or other.stance.swings()) { return @at == other.at or @passes(other) }
   (x, y) = ((other.at.x - @at.x).abs(), (other.at.y - @at.y).abs())
   is_a_lane_each_way = x >= 2 and y >= 2  // That's over 5 m, which two vehicles can't span.
-  x <= @leeway.x + other.leeway.x and y <= @leeway.y + other.leeway.y and not is_a_lane_each_way
+  x <= @travel.x.abs() + other.travel.x.abs()
+    and y <= @travel.y.abs() + other.travel.y.abs()
+    and not is_a_lane_each_way
+    and @admits(other)
+    and other.admits(self)
+}
+
+// A sweep reaches only a vehicle whose own lane takes it through that mouth. So one that's no
+// farther in mustn't be just going past.
+fn Reach.admits(self, other: Reach) -> Bool {
+  :sweeping(Mouth { road, side }) = @stance else return true
+  farther_in = other.at.toward(road) - @at.toward(road)
+  is_going_past = other.travel.seen_from(road) is 2 | 6
+  other.stance is not :sweeping(_)
+    and other.at.toward(side) > 0
+    and (farther_in > 0 or (farther_in == 0 and not is_going_past))
 }
 
 // Whether the two are abreast, with just a narrow road's centre line between them.
@@ -197,6 +216,8 @@ fn Body.masks(self) -> Masks {
 fn Stance.turned(self, eighths: Eighths) -> Stance {
   match self {
     :beside_line(way) => :beside_line(way.turned(eighths))
+    :sweeping(mouth) =>
+      :sweeping(Mouth { road: mouth.road.turned(eighths), side: mouth.side.turned(eighths) })
     :steady | :swinging => self
   }
 }
@@ -227,7 +248,7 @@ pub proof fn turning_changes_nothing(one: Body, other: Body, eighths: Eighths) {
 }
 
 spec fn meet_only_on_the_spot(one: Pose, other: Pose) -> Bool {
-  one.at == other.at
+  (one.at == other.at and one.stance is not :sweeping(_) and other.stance is not :sweeping(_))
     or (one.stance is :steady and not other.stance.swings())
     or (other.stance is :steady and not one.stance.swings())
 }

@@ -63,10 +63,15 @@ fn sketch(site: Site, fitting: Fit) -> Sketch? {
   }
 }
 
+// A reader would hold a sweep against its driver, so one is drawn only if nothing else can be.
 fn position(junction: Junction, fitting: Fit) -> (Part, Part)? {
   parts = fit.paired(assuming_no_u_turn(fitting.member), assuming_no_u_turn(fitting.other))
-  clearest(parts, (member, other) => is_fairly_placed(junction, member, other))
+  clearest(parts, (member, other) => {
+    not sweeps(member) and not sweeps(other) and is_fairly_placed(junction, member, other)
+  }) else clearest(parts, (member, other) => is_fairly_placed(junction, member, other))
 }
+
+fn sweeps(part: Part) -> Bool { part.body.pose.stance is :sweeping(_) }
 
 // The parts that are fair to draw, less any U-turn that the statement leaves open.
 fn assuming_no_u_turn(parts: [Part]) -> List<Part> {
@@ -95,10 +100,19 @@ fn clearest(parts: Fit, is_fair: fn(Part, Part) -> Bool) -> (Part, Part)? {
 }
 
 fn point_of_contact(site: Site, one: Part, other: Part) -> Xy {
-  midway(
-    on_map(site, in_line_with(other.body.pose, one.body.pose.at)),
-    on_map(site, in_line_with(one.body.pose, other.body.pose.at)),
-  )
+  by_one = on_map(site, in_line_with(other.body.pose, one.body.pose.at))
+  by_other = on_map(site, in_line_with(one.body.pose, other.body.pose.at))
+  between = midway(by_one, by_other)
+
+  // A sweep is drawn shallow, so that a dent on its side leaves its centre in the junction.
+  match (
+    sweeps(one) and one.place is :after_junction,
+    sweeps(other) and other.place is :after_junction,
+  ) {
+    (true, false) => midway(between, by_one)
+    (false, true) => midway(between, by_other)
+    else => between
+  }
 }
 
 fn midway(one: Xy, other: Xy) -> Xy { Xy { x: (one.x + other.x) / 2, y: (one.y + other.y) / 2 } }

@@ -1,9 +1,9 @@
 import random
 import ./contact { Zone }
-import ./driving { driven_collision, pick }
-import ./examples { account, any_junction, crossroads, fact, random_collision }
+import ./driving { brush, driven_collision, has_narrow_road, late_lane_change, pick, swept_mouth }
+import ./examples { account, any_junction, crossroads, fact, own_sides, random_collision }
 import ./facts { Fact, Question, Topic, Value }
-import ./junction { DrivingSide, Junction }
+import ./junction { DrivingSide, Junction, Place }
 
 fn sketch_of(site: Site, given: [Fact]) -> Sketch? {
   diagram(site, fit.fit(site.junction, given)).sketch
@@ -171,7 +171,7 @@ fn Road.traffic_at(self, point: Xy, drives_on: DrivingSide) -> Traffic? {
   (east, north) = (end.x - edge.x, end.y - edge.y)
   beyond = (point.x - edge.x) * east + (point.y - edge.y) * north
   right = (point.x - edge.x) * north - (point.y - edge.y) * east
-  if beyond <= 0 or right == 0 { return none }
+  if beyond < 0 or right == 0 { return none }
   if (right > 0) == (drives_on is :right) { :outward } else { :inward }
 }
 
@@ -395,11 +395,11 @@ test "a centre that's just past the kerb of its own road isn't taken to be on an
 }
 
 test "there's no sketch if every position is on a road that a vehicle didn't use" {
-  junction = Junction { layout: :wide_t_junction, drives_on: :left }
+  junction = Junction { layout: :t_junction, drives_on: :left }
   fitting = fit.fit(
     junction,
-    account(:member, :south, :turning_right, :front_left, :reversing)
-      + account(:other, :east, :going_straight, :left),
+    account(:member, :east, :going_straight, :left)
+      + account(:other, :west, :turning_right, :rear_left),
   )
 
   expect not fitting.is_empty()
@@ -419,4 +419,45 @@ test "a vehicle that changes lanes in the junction, before a U-turn, is drawn on
 
   drawn = diagram(site, fitting).sketch else panic("no sketch")
   expect not is_misleading(site, fitting, :member, drawn.member)
+}
+
+test "a brush, a late change of lanes and a sweep are sketched by the same rules" {
+  set_time_limit(120s)
+  junction = any_junction()
+  var rng = random.new(20), truths = List<List<Fact>>(), sketched = 0
+  for _ in 0..100 {
+    if has_narrow_road(junction) { truths.push(brush(junction, edit rng)) }
+    if junction.layout is :roundabout { continue }
+    truths.extend([late_lane_change(junction, edit rng), swept_mouth(junction, edit rng)])
+  }
+
+  for truth in truths {
+    (site, fitting) =
+      (Site { junction, rotation: pick(edit rng, [0, 17, 90, 225]) }, fit.fit(junction, truth))
+    drawn = diagram(site, fitting).sketch else {
+      expect_no_fair_position(junction, fitting)
+      continue
+    }
+
+    expect_touching(drawn, truth)
+    for (vehicle, shape) in [(Vehicle.member, drawn.member), (Vehicle.other, drawn.other)] {
+      expect not is_misleading(site, fitting, vehicle, shape)
+      expect not strays(site, fitting.parts(vehicle)[0], shape)
+    }
+
+    sketched += 1
+  }
+
+  expect 100 * sketched >= 95 * truths.size
+}
+
+test "a sweep is drawn only if nothing else can be" {
+  site = Site { junction: crossroads }
+  given = own_sides()
+    + account(:member, :south, :turning_right, :front, :stopped)
+    + account(:other, :west, :turning_right, :right)
+  for (place, is_swept) in [(Place.before_junction, true), (Place.in_junction, false)] {
+    drawn = sketch_of(site, given + [fact(:member, :place, :place(place))]) else panic("no sketch")
+    expect (drawn.other.path else panic("no path")).has(Xy { x: 0, y: -360 }) == is_swept
+  }
 }

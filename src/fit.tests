@@ -127,14 +127,33 @@ test "a turning vehicle doesn't reach traffic that's a whole lane away" {
     // This one goes round the opposite corner.
     expect not can_fit(crossroads, given + account(:other, :north, :turning_left, zone))
 
-    // These go along the far side of either road, so they could brush it only outside the junction.
-    for from in [Direction.west, :north] {
-      passing = given + account(:other, from, :going_straight, zone)
-      for vehicle in Vehicle.all {
-        expect not can_fit(crossroads, passing + [fact(vehicle, :place, :place(:in_junction))])
-      }
+    // This one goes along the far side of the road that it came from, where they can only brush.
+    passing = given + account(:other, :north, :going_straight, zone)
+    for vehicle in Vehicle.all {
+      expect not can_fit(crossroads, passing + [fact(vehicle, :place, :place(:in_junction))])
     }
+
+    // This one comes out of the road that it turns into, and is out of its reach beyond that mouth.
+    emerging = given + account(:other, :west, :going_straight, zone)
+    expect not can_fit(crossroads, emerging + [fact(:other, :place, :place(:after_junction))])
+    expect not can_fit(crossroads, emerging + [fact(:member, :place, :place(:before_junction))])
   }
+}
+
+test "a sweep doesn't reach traffic that's going past the mouth, or leaving by its own side" {
+  junction = Junction { layout: :t_junction, drives_on: :left }
+  turning = own_sides() + account(:other, :west, :turning_right, each(Zone.all))
+  gone_past = account(:member, :east, :going_straight, each(Zone.all))
+  places = [
+    fact(:member, :place, :place(:after_junction)),
+    fact(:other, :place, :place(:in_junction)),
+  ]
+  expect not can_fit(junction, turning + gone_past + places)
+
+  pulling_out = own_sides() + account(:other, :south, :turning_right, :front)
+  expect fit(junction, pulling_out + account(:member, :west, :going_straight, :right))
+      .values(Question { vehicle: :member, topic: :place })
+    == [:place(:in_junction)]
 }
 
 test "a vehicle that changes lanes isn't scraped on the side that it's moving away from" {

@@ -834,7 +834,12 @@ fn tell_pulling_out(member: TestClient, path: Str) {
     path,
     "east going_straight forward front",
     "south turning_left forward right",
-    [("member.lane", "own_side"), ("other.lane", "own_side"), ("other.next_lane", "own_side")],
+    [
+      ("member.lane", "own_side"),
+      ("member.place", "in_junction"),
+      ("other.lane", "own_side"),
+      ("other.next_lane", "own_side"),
+    ],
   )
 }
 
@@ -929,7 +934,7 @@ test "a correction shows its changes, and can't be approved without any" with sc
 
     b = correct(ann, a)
     copied = ann.get(b)
-    expect step(copied) == "ready" and copied.int_at("answers.size") == 11
+    expect step(copied) == "ready" and copied.int_at("answers.size") == 12
     expect changes_in(copied).is_empty()
     expect is_conflict(approve_as_shown(ann, b), "unchanged")
 
@@ -1138,17 +1143,17 @@ fn reply_to(client: TestClient, path: Str, query: Reply, text: Str = "Yes.") -> 
 test "only the member replies to a query, once, and that changes nothing else" with scenarios {
   with_server(() => {
     ((ann, a), hal) = (approve_pulling_out(), hire("hal", "handler"))
-    (touched, place) = (ask(hal, a, "other.touched"), ask(hal, a, "member.place"))
+    (touched, place) = (ask(hal, a, "other.touched"), ask(hal, a, "other.place"))
     original = ann.get(a)
 
-    replied = reply_to(ann, a, place, "Yes, I had crossed the line.")
+    replied = reply_to(ann, a, place, "Yes, it had crossed the line.")
     expect replied.status() == 200 and replied.text_at("status") == "replied"
-    expect replied.text_at("reply") == "Yes, I had crossed the line."
+    expect replied.text_at("reply") == "Yes, it had crossed the line."
     for shown in [ann.get(a), log_in("al").get(a), hal.get(as_statement(a))] {
-      expect queries_in(shown) == ["other.touched open", "member.place replied"]
+      expect queries_in(shown) == ["other.touched open", "other.place replied"]
       expect shown.json_at("queries.1") == replied.body
-      expect shown.text_at("statement.lines.8.question") == "member.place"
-      expect shown.text_at("statement.lines.8.basis") == "inferred"
+      expect shown.text_at("statement.lines.17.question") == "other.place"
+      expect shown.text_at("statement.lines.17.basis") == "inferred"
       expect shown.text_at("fingerprint") == original.text_at("fingerprint")
     }
 
@@ -1163,7 +1168,7 @@ test "only the member replies to a query, once, and that changes nothing else" w
     b = correct(ann, a)
     draft = ann.get(b)
     for text in good_remarks {
-      expect reply_to(ann, b, ask(hal, a, "member.place"), text).text_at("reply") == text
+      expect reply_to(ann, b, ask(hal, a, "other.place"), text).text_at("reply") == text
     }
 
     for field in ["status", "answers", "statement", "fingerprint"] {

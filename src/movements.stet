@@ -1,7 +1,7 @@
 // Every way through a junction, worked out from its roads and lanes. Movements that break the
 // rules of the road are included, since the service doesn't judge who was right.
 import ./compass { Direction, Point, point_at }
-import ./contact { Pose, Stance }
+import ./contact { Mouth, Pose, Stance }
 import ./junction { DrivingSide, Junction, Lane, LanePosition, Layout }
 
 pub type Manoeuvre =
@@ -200,10 +200,53 @@ fn through_tracks(junction: Junction, from: Direction, to: Direction) -> List<Tr
         earlier.extend(track.poses)
         found.push(track)
       }
+
+      found.append(sweeps(junction, movement, entry, exit))
     }
   }
 
   found
+}
+
+// A turn between own sides may sweep across the mouth of the road that it turns into. There's a
+// track for each depth, from the centre line to the middle of the farthest lane.
+fn sweeps(
+  junction: Junction,
+  movement: Movement,
+  entry: LanePosition,
+  exit: LanePosition,
+) -> List<Track> {
+  Movement { from, lane, manoeuvre, to, next_lane } = movement
+  layout = junction.layout
+  is_turn = manoeuvre is :turning_left | :turning_right and layout is not :roundabout
+  if not is_turn or lane is :oncoming_side or next_lane is :oncoming_side { return [] }
+
+  (inward, edge) = (from.opposite(), layout.reach(to))
+  travel = inward.turned(if manoeuvre is :turning_right { 1 } else { -1 })
+  stance = Stance.sweeping(Mouth { road: to, side: to.turned(-2 * junction.kerb()) })
+  List.filled_by(2 * layout.lanes_each_way(to), depth => {
+    right = -depth * junction.kerb()
+    path: List<Point> = [
+      point_at(inward, -road_end(junction, from), entry.right),
+      point_at(inward, -layout.reach(from), entry.right),
+      point_at(to, edge - 1, right),
+      point_at(to, edge, 0),
+      point_at(to, edge + 1, exit.right),
+      point_at(to, road_end(junction, to), exit.right),
+    ]
+
+    // It may be touched just inside the junction, or as it leaves.
+    poses = [edge - 1, edge].flat_map(ahead => {
+      [travel, inward, to].map(heading => Pose {
+        at: point_at(to, ahead, right),
+        heading,
+        travel,
+        stance,
+      })
+    })
+
+    Track { movement, path, poses }
+  })
 }
 
 // A vehicle can change lanes on either road, and inside the junction until it turns.

@@ -30,8 +30,13 @@ test "a turn may cut its corner by any amount" {
       is Movement { from: :south, lane: :own_side, to: :east, next_lane: :own_side, .. }
   })
 
-  expect turns.map(track => track.path.map(point => (point.x, point.y)))
-    == [[(-1, -5), (-1, -1), (1, 1), (5, 1)], [(-1, -5), (-1, 1), (5, 1)]]
+  expect turns.map(track => track.path.map(point => (point.x, point.y))) == [
+    [(-1, -5), (-1, -1), (1, 1), (5, 1)],
+    [(-1, -5), (-1, 1), (5, 1)],
+    // These two sweep across the mouth of the road to the east.
+    [(-1, -5), (-1, -2), (1, 0), (2, 0), (3, 1), (5, 1)],
+    [(-1, -5), (-1, -2), (1, -1), (2, 0), (3, 1), (5, 1)],
+  ]
 
   // The tighter one may already be turning as it crosses the first lane.
   expect turns[1].poses.any(

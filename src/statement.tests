@@ -172,17 +172,17 @@ test "each note about the diagram gives the true reason, and none blames or name
     fact(:other, :from, :road(:west)),
   ]
 
-  // The member's vehicle was bound for the east, but its dent would put it on the road to the west.
-  wide = Site { junction: Junction { layout: :wide_t_junction, drives_on: :left } }
-  backing_across = account(:member, :south, :turning_right, :front_left, :reversing)
-    + account(:other, :east, :going_straight, :left)
+  // The other vehicle was bound for the south, but its dent would put it on the road to the east.
+  t_junction = Site { junction: Junction { layout: :t_junction, drives_on: :left } }
+  overshot = account(:member, :east, :going_straight, :left)
+    + account(:other, :west, :turning_right, :rear_left)
 
   notes = [
     statement_of(site, head_on + [fact(:member, :lane, :lane(:own_side))]),
     statement_of(site, head_on),
     statement_of(roundabout, backing),
     statement_of(site, caught_up),
-    statement_of(wide, backing_across),
+    statement_of(t_junction, overshot),
   ].map(note_of)
 
   expect notes[0].contains("is inferred too")
