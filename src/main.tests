@@ -1548,8 +1548,11 @@ test "after any steps, a lookup has just the listed statements with that referen
 const old_statement_file: Str = embed "old_statement.json"
 const old_statement = old_statement_file.trim()
 
-// An earlier release, which drafted that statement without asking about the other vehicle's lane,
-// and let a name have an @.
+// And what one drafted from those in `begin_cut_corner`, with the member unsure of their place.
+const old_cut_corner_file: Str = embed "old_cut_corner.json"
+const old_cut_corner = old_cut_corner_file.trim()
+
+// An earlier release, which drafted those statements, and let a name have an @.
 fn earlier_release() {
   with saved_state.Store = database.open() {
     http.serve("127.0.0.1", 8090, http.Config {}, sign_in, http.coded_errors, router => {
@@ -1566,7 +1569,9 @@ fn approve_old_statement(
 ) -> http.Response {
   database.write(request, caller, (state, tx) => {
     access.change_own(edit state, access.writer_for(state, tx), id, interview => {
-      interview.approval = Approval { statement_json: old_statement, at: tx.now }
+      is_cut_corner = interview.opening.site.junction.layout is :t_junction
+      statement_json = if is_cut_corner { old_cut_corner } else { old_statement }
+      interview.approval = Approval { statement_json, at: tx.now }
     })
 
     http.empty(204)
@@ -1587,12 +1592,16 @@ fn either_release() -> u8 {
 fn approve_long_ago() -> (TestClient, TestClient, Text) {
   (ann, path) = begin_head_on()
   hal = hire("hal", "handler")
+  approve_under_earlier_release(ann, path)
+  (ann, hal, path)
+}
+
+fn approve_under_earlier_release(member: TestClient, path: Str) {
   kill()
   start(["RELEASE=earlier"])
-  expect approve(ann, path, "").status() == 204
+  expect approve(member, path, "").status() == 204
   kill()
   start(["RELEASE=this"])
-  (ann, hal, path)
 }
 
 test "an approved statement stays as it was, though its answers would now bring a question"
@@ -1632,6 +1641,26 @@ test "a statement from an earlier release is queried, and corrected under today'
     expect approve_as_shown(ann, b).status() == 204
     expect queries_in(ann.get(b)) == ["other.lane corrected"]
     expect hal.get(as_statement(a)).json_at("statement") == old_statement
+  })
+}
+
+test "an approved inference that would no longer be made stays as it was, and can be corrected"
+    with scenarios {
+  scenarios.run(either_release, settings: admin_settings, () => {
+    ((ann, a), hal) = (begin_cut_corner(), hire("hal", "handler"))
+    _ = say(ann, a, "member.place", "unsure")
+    approve_under_earlier_release(ann, a)
+
+    b = correct(ann, a)
+    _ = say(ann, b, "member.place", "before_junction")
+    expect changes_in(finish(ann, b))
+      .has("member.place: inferred in_junction to stated before_junction")
+    expect approve_as_shown(ann, b).status() == 204
+
+    for shown in [ann.get(a), hal.get(as_statement(a))] {
+      expect shown.json_at("statement") == old_cut_corner
+      expect shown.text_at("fingerprint") == codec.hex(sha256.sha256(old_cut_corner))
+    }
   })
 }
 
