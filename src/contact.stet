@@ -36,18 +36,20 @@ pub data Mouth { road: Direction, side: Direction }
 // its path goes there. Those two differ while it turns or moves across a lane.
 pub data Pose { at: Point, heading: Direction, travel: Direction, stance: Stance = :steady }
 
-// Where a vehicle can be touched. It extends from `at` by a step each way along its path.
-pub data Reach { at: Point, travel: Direction, stance: Stance }
+// Where a vehicle can be touched. `leeway` is how far it extends from `at` along each axis.
+pub data Reach { at: Point, leeway: Point, stance: Stance }
 
-pub fn Pose.reach(self) -> Reach { Reach { at: @at, travel: @travel, stance: @stance } }
+pub fn Pose.reach(self) -> Reach {
+  Reach { at: @at, leeway: point(@travel.x.abs(), @travel.y.abs()), stance: @stance }
+}
 
 // Two paths that don't meet can still be close enough, if a vehicle on one of them swings.
 fn Reach.overlaps(self, other: Reach) -> Bool {
   if not (@stance.swings() or other.stance.swings()) { return @at == other.at or @passes(other) }
   (x, y) = ((other.at.x - @at.x).abs(), (other.at.y - @at.y).abs())
   is_a_lane_each_way = x >= 2 and y >= 2  // That's over 5 m, which two vehicles can't span.
-  x <= @travel.x.abs() + other.travel.x.abs()
-    and y <= @travel.y.abs() + other.travel.y.abs()
+  x <= @leeway.x + other.leeway.x
+    and y <= @leeway.y + other.leeway.y
     and not is_a_lane_each_way
     and @admits(other)
     and other.admits(self)
@@ -58,7 +60,7 @@ fn Reach.overlaps(self, other: Reach) -> Bool {
 fn Reach.admits(self, other: Reach) -> Bool {
   :sweeping(Mouth { road, side }) = @stance else return true
   farther_in = other.at.toward(road) - @at.toward(road)
-  is_going_past = other.travel.seen_from(road) is 2 | 6
+  is_going_past = other.leeway.toward(road) == 0
   other.stance is not :sweeping(_)
     and other.at.toward(side) > 0
     and (farther_in > 0 or (farther_in == 0 and not is_going_past))

@@ -65,10 +65,13 @@ fn sketch(site: Site, fitting: Fit) -> Sketch? {
 
 // A reader would hold a sweep against its driver, so one is drawn only if nothing else can be.
 fn position(junction: Junction, fitting: Fit) -> (Part, Part)? {
-  parts = fit.paired(assuming_no_u_turn(fitting.member), assuming_no_u_turn(fitting.other))
-  clearest(parts, (member, other) => {
-    not sweeps(member) and not sweeps(other) and is_fairly_placed(junction, member, other)
-  }) else clearest(parts, (member, other) => is_fairly_placed(junction, member, other))
+  (member, other) = (assuming_no_u_turn(fitting.member), assuming_no_u_turn(fitting.other))
+  in_lanes = fit.paired(member.filter(it => not sweeps(it)), other.filter(it => not sweeps(it)))
+  clearest_fair(junction, in_lanes) else clearest_fair(junction, fit.paired(member, other))
+}
+
+fn clearest_fair(junction: Junction, parts: Fit) -> (Part, Part)? {
+  clearest(parts, (member, other) => is_fairly_placed(junction, member, other))
 }
 
 fn sweeps(part: Part) -> Bool { part.body.pose.stance is :sweeping(_) }
@@ -134,8 +137,7 @@ pub type Guess = side | u_turn | centre_line | unused_road
 pub fn why_no_sketch(junction: Junction, fitting: Fit) -> Guess {
   parts = fit.paired(fair_to_draw(fitting.member), fair_to_draw(fitting.other))
   if parts.is_empty() { return :side }
-  with_u_turns = clearest(parts, (member, other) => is_fairly_placed(junction, member, other))
-  if with_u_turns is not none { return :u_turn }
+  if clearest_fair(junction, parts) is not none { return :u_turn }
   on_any_road =
     clearest(parts, (member, other) => not either_is(junction, member, other, is_over_centre_line))
   if on_any_road is none { :centre_line } else { :unused_road }
