@@ -17,8 +17,7 @@ pub fn add_routes(edit router: http.Router<Text>) {
 
 // server/members limits the rate of these two itself.
 fn join(_: Anyone<NoLimit>, request: Request) -> Response {
-  // The library finds nobody by an email address until it's confirmed, and nothing here can do
-  // that.
+  // The library finds nobody by an unconfirmed email address, and nothing here can confirm one.
   if members.login_in(request, "name").name.contains("@") {
     fail error.bad_request("a name can't have an @, so choose a name without one", code: "bad_name")
   }

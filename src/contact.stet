@@ -60,7 +60,7 @@ fn Reach.overlaps(self, other: Reach) -> Bool {
 fn Reach.admits(self, other: Reach) -> Bool {
   :sweeping(Mouth { road, side }) = @stance else return true
   farther_in = other.at.toward(road) - @at.toward(road)
-  is_going_past = other.leeway.toward(road) == 0
+  is_going_past = (road.x == 0 or other.leeway.x == 0) and (road.y == 0 or other.leeway.y == 0)
   other.stance is not :sweeping(_)
     and other.at.toward(side) > 0
     and (farther_in > 0 or (farther_in == 0 and not is_going_past))
@@ -128,8 +128,7 @@ fn reaches(one: Body, other: Body, direction: Direction) -> Bool {
   here.overlaps(there) and here.looks_at(there, direction)
 }
 
-// It's beside a centre line, and its dent is on the side that faces it, or on a corner of that
-// side.
+// It's beside a centre line, and its dent is on the side that faces it, or on that side's corner.
 spec fn Body.is_touched_at_line(self) -> Bool {
   @pose.stance is :beside_line(way) and match way.seen_from(@pose.heading) {
     2 => @zone is :front_right | :right | :rear_right

@@ -108,14 +108,9 @@ fn point_of_contact(site: Site, one: Part, other: Part) -> Xy {
   between = midway(by_one, by_other)
 
   // A sweep is drawn shallow, so that a dent on its side leaves its centre in the junction.
-  match (
-    sweeps(one) and one.place is :after_junction,
-    sweeps(other) and other.place is :after_junction,
-  ) {
-    (true, false) => midway(between, by_one)
-    (false, true) => midway(between, by_other)
-    else => between
-  }
+  if sweeps(one) and one.place is :after_junction { return midway(between, by_one) }
+  if sweeps(other) and other.place is :after_junction { return midway(between, by_other) }
+  between
 }
 
 fn midway(one: Xy, other: Xy) -> Xy { Xy { x: (one.x + other.x) / 2, y: (one.y + other.y) / 2 } }
