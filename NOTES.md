@@ -1,7 +1,7 @@
 # Notes
 
 ## Open questions about the spec
-- **Should a reference that's set after approval be printed with the statement?** The ticket lets the agent set one at any time, and has a statement's text begin with it. But rules 6 and 9 say that an approved statement never changes, and they win. So the text keeps the reference that the member was shown, or none, while its summary and the lookup have the current one. A handler who prints such a text has to take the reference from the summary. A cover sheet outside the approved text would serve both needs.
+- **Should a turn toward the kerb sweep across a mouth too?** The ticket's cases all turn across the traffic, but its rule says "a turning vehicle", so one that swings wide on the near side sweeps as well. The cost is that fewer muddled dents are caught between it and a vehicle that's coming out of that road.
 
 ## Rules that must always hold
 1. Left and right mean the left and right of the vehicle that's named. Turning the junction on the map changes no conclusion.
@@ -19,6 +19,7 @@
 13. Looking up a reference finds every statement in a handler's list that has it now, and no other.
 14. A reference changes no answer, next question or finding.
 15. No new sketch puts a vehicle's centre on a road that it didn't use.
+16. If I truthfully describe a cut corner, a change of lanes that carries on into the junction, or clipped mirrors, I get no conflict and no false inference. The only exceptions are the rare kinds under Limits in README.md.
 
 ## Other rules
 - Each vehicle's road, manoeuvre, motion and dent are always asked for, even if they could be inferred, so that they check one another. The follow-up that's asked is the one with the most answers that still fit.
@@ -67,5 +68,6 @@
 - A claim's reference has 1 to 30 ASCII letters, digits, `-` or `/`, and is kept as it was typed. Two statements may have the same one.
 - All the versions of a statement share one reference, and so does an open correction. The agent may set or replace it through any of them at any time, while they're still an agent, but can't clear it. It's discarded only with the first version.
 - Until it's approved, a statement that has a reference begins with the line "Claim reference, as recorded by the club's agent: MC-2027/0421.", and the rest follows on the next line. A new reference therefore changes the fingerprint, and the member has to read the statement again before approving it.
-- That line isn't one of the statement's `lines`, so it can't be queried and is never a change. A new reference alone isn't enough for a correction to be approved.
+- An approved text keeps the reference that the member was shown, or none. One that's set later is only in the summary and the lookup.
+- The reference's line isn't one of the statement's `lines`, so it can't be queried and is never a change. A new reference alone isn't enough for a correction to be approved.
 - A lookup matches the whole of the current reference, ignoring case, whatever an approved text begins with. An empty one gets 400, like any other value that can't be a reference.

@@ -73,7 +73,7 @@ A correction's statement also has `changes`, each with the `question` and the wh
 
 Three rare kinds of true account don't fit. Such an account is shown as a conflict, and part of one could lead to a wrong inference.
 
-- A graze by an end that swings wide, nearly always against a vehicle that's standing still. That's about one simulated collision in a million.
+- A graze by an end that swings wide, nearly always against a vehicle that's standing still. That's about one simulated collision in a million, or one in 15,000 of those with a sweep across a road's mouth or a change of lanes inside the junction.
 - A dent just outside the junction when a vehicle is turning inside it, if the member places the contact by the dent. That's about one in 500, and the question tells them to say that they're unsure at the very edge.
 - A U-turn that ends in the lane where it began.
 
@@ -85,7 +85,7 @@ A member is known only by their account's name, and anyone may sign up under a n
 
 The numbers are those of the rules in NOTES.md. "The search" is the code that tries positions for the two vehicles, and keeps those that fit the answers. Four gaps apply throughout:
 
-- An account "fits" if the search says so. That it finds every real collision isn't proved, and it misses some: see Limits, and the cut corner in REVIEWS.md. So an inference can be false even if the member told the truth.
+- An account "fits" if the search says so. That it finds every real collision isn't proved, and it misses some: see Limits. So an inference can be false even if the member told the truth.
 - The proofs cover the functions that the routes call, and every change to saved data. It's only tested that each route passes on the real caller and what they sent, and that it accepts a valid request.
 - What's proved of a statement's contents holds for those that this release drafts. One that an earlier release approved stays as it was.
 - A proof says nothing of a call that panics.
@@ -93,7 +93,7 @@ The numbers are those of the rules in NOTES.md. "The search" is the code that tr
 With those gaps, this is proved:
 
 - **Left and right (1).** Turning the junction on the map changes neither an interview's status nor which question comes next. That it changes no line of the statement is only tested.
-- **Two dents (1).** Whether two dents fit doesn't change if the vehicles are swapped, if the junction is given a quarter turn, or if two vehicles at one point are both turned by a multiple of 45°. Two stopped vehicles never fit. Nor do two left sides, or two right sides, of vehicles that point the same way. The search uses a faster form of this rule, and it's only tested that the two agree.
+- **Two dents (1).** Whether two dents fit doesn't change if the vehicles are swapped, if the junction is given a quarter turn, or if two vehicles at one point are both turned by a multiple of 45°, unless one is sweeping across a road's mouth. Two stopped vehicles never fit. Nor do two left sides, or two right sides, of vehicles that point the same way. Two that keep to their lanes touch only at a point that they share, or with each dent on the side toward a centre line that it's beside. Which positions are beside one is only tested. The search uses a faster form of this rule, and it's only tested that the two agree.
 - **Answers (2).** Giving or withdrawing an answer changes no other, and an interview shows every answer. A question or an option is only found by its exact id. Only the member can change or discard their answers, and nobody can change an interview's layout.
 - **Conflicts (2).** An unapproved interview shows a conflict exactly when nothing fits. Each conflict is made of answers that the member gave, and that don't fit even by themselves.
 - **The search (3).** For each vehicle, it starts from every position on the layout's paths that agrees with the answers about that vehicle. It keeps none that goes against an answer. That no path is missing, and that the two vehicles are paired correctly, are only tested.
@@ -112,8 +112,9 @@ With those gaps, this is proved:
 ## What's only tested
 
 - **That real collisions fit (3, 4).** src/driving.tests drives two rectangles along smooth paths until they touch, with none of the program's geometry, and 48,000 true accounts have to fit. In a run of 12 million, 12 didn't. Those accounts leave the place out if the junction's edge runs between a vehicle's middle and its dent. With the dent's place put in, about one in 500 doesn't fit. Both kinds are under Limits. The vehicles use every lane, but keep to the road, turn inside the junction and don't skid. Nobody who handles claims has checked it against real cases.
+- **Cut corners, late changes of lane and clipped mirrors (16).** On each layout and driving side that can have them, 500 true accounts of each kind have to fit, whichever driver is the member. The first two are driven as above, less a change of lanes that grazes a stopped vehicle with its side. In larger runs, 9 of 100,000 cut corners and 11 of 300,000 changes of lane didn't fit, all of kinds under Limits. Clipped mirrors aren't driven, but drawn from every pair of movements that pass on a narrow road.
 - **That no path is missing (3).** Apart from on the roundabout, the paths are compared with every pair of lanes that the roads are wide enough for.
-- **That impossible collisions don't fit (2).** This rests on everyday examples. The search errs toward allowing a contact, so a muddled left or right often isn't caught. With only the main answers, a dent on the wrong side conflicted in about 8% of driven collisions.
+- **That impossible collisions don't fit (2).** This rests on everyday examples. The search errs toward allowing a contact, so a muddled left or right often isn't caught. With only the main answers, a dent on the wrong side conflicted in about 7% of driven collisions.
 - **The pairing of the two vehicles (3).** It's compared with a plain search, and with rotated and mirrored junctions.
 - **That every answer which fits a follow-up rules out a whole movement or place (3),** until one of each is left, and the order of the questions about the oncoming side that come after that.
 - **The rest of rotation (1).** Whole interviews go through the routes at two rotations, on every layout. Their options, conflicts, movements and statements have to match apart from compass points, and their diagrams have to be the same one turned.
