@@ -93,7 +93,7 @@ The numbers are those of the rules in NOTES.md. "The search" is the code that tr
 With those gaps, this is proved:
 
 - **Left and right (1).** Turning the junction on the map changes neither an interview's status nor which question comes next. That it changes no line of the statement is only tested.
-- **Two dents (1).** Whether two dents fit doesn't change if the vehicles are swapped, if the junction is given a quarter turn, or if two vehicles at one point are both turned by a multiple of 45°, unless one is sweeping across a road's mouth. Two stopped vehicles never fit. Nor do two left sides, or two right sides, of vehicles that point the same way. Two that keep to their lanes touch only at a point that they share, or with each dent on the side toward a centre line that it's beside. Which positions are beside one is only tested. The search uses a faster form of this rule, and it's only tested that the two agree.
+- **Two dents (1).** Whether two dents fit doesn't change if the vehicles are swapped, if the junction is given a quarter turn, or if two vehicles at one point are both turned by a multiple of 45°, unless one is sweeping across a road's mouth. Two stopped vehicles never fit. Nor do two left sides, or two right sides, of vehicles that point the same way. Two that keep to their lanes touch only at a point that they share, or when each is beside a centre line, and dented on the side or a corner that faces it. Which positions are beside one is only tested. The search uses a faster form of this rule, and it's only tested that the two agree.
 - **Answers (2).** Giving or withdrawing an answer changes no other, and an interview shows every answer. A question or an option is only found by its exact id. Only the member can change or discard their answers, and nobody can change an interview's layout.
 - **Conflicts (2).** An unapproved interview shows a conflict exactly when nothing fits. Each conflict is made of answers that the member gave, and that don't fit even by themselves.
 - **The search (3).** For each vehicle, it starts from every position on the layout's paths that agrees with the answers about that vehicle. It keeps none that goes against an answer. That no path is missing, and that the two vehicles are paired correctly, are only tested.
