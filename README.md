@@ -106,13 +106,13 @@ With those gaps, this is proved:
 - **An open correction (10).** A handler can't read it, and `superseded_by` only ever names an approved correction of that version. That nothing else gives it away is only tested.
 - **Queries (11).** Only a handler adds one, and only on an approved statement. It's never removed or reworded. Only its member closes it, and it never changes after that. Queries are shown only to someone who may read the statement's first version. A handler's words can't enter a statement, since it's drafted from the interview and its reference alone.
 - **Who sets a reference (12).** Only the agent who opened the statement's first version can set it, and only while they hold that job. It's removed just when that version is discarded, and shown only to someone who may read that version.
-- **Matching a reference (13).** Two match just when they're the same apart from case. That a lookup lists the right statements is only tested.
-- **What a reference changes (14).** It changes none of an interview's answers, conflicts or movements, nor its status or next question. It puts one line before a drafted statement's text, and changes nothing else in the statement. That line's words are only tested.
+- **Matching a reference (12).** Two match just when they're the same apart from case. That a lookup lists the right statements is only tested.
+- **What a reference changes (12).** It changes none of an interview's answers, conflicts or movements, nor its status or next question. It puts one line before a drafted statement's text, and changes nothing else in the statement. That line's words are only tested.
 
 ## What's only tested
 
 - **That real collisions fit (3, 4).** src/driving.tests drives two rectangles along smooth paths until they touch, with none of the program's geometry, and 48,000 true accounts have to fit. In a run of 12 million, 12 didn't. Those accounts leave the place out if the junction's edge runs between a vehicle's middle and its dent. With the dent's place put in, about one in 500 doesn't fit. Both kinds are under Limits. The vehicles use every lane, but keep to the road, turn inside the junction and don't skid. Nobody who handles claims has checked it against real cases.
-- **Cut corners, late changes of lane and clipped mirrors (16).** On each layout and driving side that can have them, 500 true accounts of each kind have to fit, whichever driver is the member. The first two are driven as above, less a change of lanes that grazes a stopped vehicle with its side. In larger runs, 9 of 100,000 cut corners and 11 of 300,000 changes of lane didn't fit, all of kinds under Limits. Clipped mirrors aren't driven, but drawn from every pair of movements that pass on a narrow road.
+- **Cut corners, late changes of lane and clipped mirrors (13).** On each layout and driving side that can have them, 500 true accounts of each kind have to fit, whichever driver is the member. The first two are driven as above, less a change of lanes that grazes a stopped vehicle with its side. In larger runs, 9 of 100,000 cut corners and 11 of 300,000 changes of lane didn't fit, all of kinds under Limits. Clipped mirrors aren't driven, but drawn from every pair of movements that pass on a narrow road.
 - **That no path is missing (3).** Apart from on the roundabout, the paths are compared with every pair of lanes that the roads are wide enough for.
 - **That impossible collisions don't fit (2).** This rests on everyday examples. The search errs toward allowing a contact, so a muddled left or right often isn't caught. With only the main answers, a dent on the wrong side conflicted in about 7% of driven collisions.
 - **The pairing of the two vehicles (3).** It's compared with a plain search, and with rotated and mirrored junctions.
@@ -121,12 +121,12 @@ With those gaps, this is proved:
 - **That a conflict needs each of its answers, and that the other answers fit (2),** on every layout and with follow-ups.
 - **The wording (4, 5).** The text is made of the lines, each with the right mark. Each answer's sentence has the key words of its id. Each question says the conventions that bear on it, and each statement those that it needs. Both vehicles get the same words, and swapping their answers swaps the findings. No question, sentence or note has a word from a list of blaming ones. Roads' names and references are the agent's own words, and aren't checked for blame.
 - That the drawn vehicles touch at their dents and don't overlap, and that one which keeps to a lane is drawn inside it.
-- **The sketch (8, 15).** A vehicle's centre is never on a road that its movement doesn't use. Outside the junction, it's on the oncoming half of its road only if the statement has it using that side or making a U-turn. If the statement leaves a U-turn open, the vehicle's place and heading fit a movement that isn't one. A sketch is withheld only if no position is fair. The positions that are tried are the search's own, half a lane apart and at multiples of 45°.
+- **The sketch (8).** A vehicle's centre is never on a road that its movement doesn't use. Outside the junction, it's on the oncoming half of its road only if the statement has it using that side or making a U-turn. If the statement leaves a U-turn open, the vehicle's place and heading fit a movement that isn't one. A sketch is withheld only if no position is fair. The positions that are tried are the search's own, half a lane apart and at multiples of 45°.
 - That whoever can sign up can be interviewed and given a job.
 - That each route calls the proved functions with what it was sent, and accepts a valid request.
 - That no list, and no other reply, tells an outsider of an unapproved interview (7), or tells a handler of a correction that's open or was discarded (10).
 - That approving a correction closes just the open queries about its changes, and takes the earlier version off the handlers' list (9, 11).
-- That all the versions of a statement show the reference that was last set, and that a lookup has just the listed statements with that reference, in order and on every page (13).
+- That all the versions of a statement show the reference that was last set, and that a lookup has just the listed statements with that reference, in order and on every page (12).
 - That a statement which an earlier release approved reads the same, with the same fingerprint, to its member and to a handler, and can be queried and corrected (6, 9).
 - Requests that overlap, and an approval's survival of crashes and disk faults (2, 6).
 
