@@ -71,15 +71,27 @@ A correction's statement also has `changes`, each with the `question` and the wh
 
 ## Limits
 
-Three rare kinds of true account don't fit. Such an account is shown as a conflict, and part of one could lead to a wrong inference.
+Three rare kinds of true account don't fit. Such an account is shown as a conflict, and part of one could lead to a wrong inference. Allowing more contacts would catch fewer muddled lefts and rights.
 
-- A graze by an end that swings wide, nearly always against a vehicle that's standing still. That's about one simulated collision in a million, or one in 15,000 of those with a sweep across a road's mouth or a change of lanes inside the junction.
-- A dent just outside the junction when a vehicle is turning inside it, if the member places the contact by the dent. That's about one in 500, and the question tells them to say that they're unsure at the very edge.
-- A U-turn that ends in the lane where it began.
+- An end that swings wide may graze a vehicle, nearly always one that's standing still. That's about one simulated collision in a million, or one in 15,000 of those with a cut corner or a change of lanes inside the junction.
+- A vehicle that's turning inside the junction may be dented just outside it. That's about one in 500, so the question tells the member to say that they're unsure at the very edge.
+- A U-turn may end in the lane where it began.
 
-Looking up a reference goes through the handler's list, which takes about 50 ms for 20,000 statements.
+A statement can mislead in these ways:
 
-A member is known only by their account's name, and anyone may sign up under a name that's free. It can't have an `@`, since the service can't tell whose an email address is, so such a sign-up gets 400 `bad_name`. An account that already has an address as its name still logs in, but can't be interviewed or given a job.
+- A vehicle that made a U-turn short of the junction can be inferred to have been touched in it.
+- Near the junction's edge, a statement can give the two vehicles different places.
+- A sketch can put a vehicle's centre on the island or just past a kerb.
+
+The service has these limits too:
+
+- A member is known only by their account's name, and anyone may sign up under a name that's free. A name with an `@` gets 400 `bad_name`, since the service can't tell whose an email address is. An older account with such a name still logs in, but can't be interviewed or given a job.
+- No route changes a password.
+- Staff can act on their own collision.
+- Nobody can set a reference while its agent is dismissed.
+- A misspelt lookup parameter, such as `?ref=`, lists every statement.
+- A lookup goes through the handler's whole list, which takes about 50 ms for 20,000 statements.
+- A query may contain control characters, so whatever shows it must escape them.
 
 ## What's proved
 
