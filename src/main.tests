@@ -45,13 +45,25 @@ fn hire(name: Str, job: Str) -> TestClient {
   client
 }
 
-// `more` is any other members of the request's JSON, each after a comma.
-fn open(agent: TestClient, member: Str, more: Str = "") -> Reply {
-  agent.post(
-    "/interviews",
-    `{"member":"` + member + `","layout":"t_junction","drives_on":"left"` + more + "}",
-  )
+// The body of a request to open an interview. A field that's none is left out.
+data Opening is json.Json {
+  member: Text = "ann",
+  layout: Text = "t_junction",
+  drives_on: Text = "left",
+  rotation: Int? = none,
+  road_names: Map<Text, Text>? = none,
 }
+
+fn road_named(compass_point: Str, name: Str) -> Map<Text, Text> {
+  Map.of_pairs([(Text(compass_point), Text(name))])
+}
+
+fn open(agent: TestClient, opening: Opening = Opening {}) -> Reply {
+  agent.post("/interviews", json.encode(opening))
+}
+
+// The path of the interview that a reply has just opened.
+fn path_of(opened: Reply) -> Text { "/interviews/{opened.text_at("id")}" }
 
 fn send_name(path: Str, name: Str) -> Reply {
   anonymous()
@@ -72,7 +84,7 @@ test "a name with an @ is refused at sign-up, and makes no account" with scenari
     }
 
     expect send_name("/join", "ann.smith").status() == 200
-    expect open(hire("al", "agent"), "ann.smith").status() == 201
+    expect open(hire("al", "agent"), Opening { member: "ann.smith" }).status() == 201
     expect log_in("boss").put("/staff/ann.smith", `{"job":"handler"}`).status() == 204
   })
 }
@@ -85,9 +97,7 @@ test "whoever can sign up can be interviewed, and given a job" with scenarios {
     var joined = 0
     for name in joints.flat_map(c => ["{c}ann", "ann{c}", "ann{c}example.com"]) {
       if send_name("/join", name).status() == 400 { continue }
-      opening =
-        json.object().put("member", name).put("layout", "crossroads").put("drives_on", "left")
-      expect al.post("/interviews", opening.finish()).text_at("member") == name
+      expect open(al, Opening { member: name, layout: "crossroads" }).text_at("member") == name
       expect boss.put("/staff/{name.percent_encode()}", `{"job":"handler"}`).status() == 204
       joined += 1
     }
@@ -100,10 +110,10 @@ test "an agent opens an interview, which only they and the member can find" with
   with_server(() => {
     (al, amy, ann, bo) = (hire("al", "agent"), hire("amy", "agent"), sign_up("ann"), sign_up("bo"))
     expect al.get("/layouts").text_at("layouts.0.id") == "t_junction"
-    expect open(bo, "ann").status() == 403
-    expect open(hire("hal", "handler"), "ann").status() == 403
+    expect open(bo).status() == 403
+    expect open(hire("hal", "handler")).status() == 403
 
-    id = open(al, "ann").text_at("id")
+    id = open(al).text_at("id")
     for client in [al, ann] {
       expect client.get("/interviews").text_at("interviews.0.id") == id
     }
@@ -114,15 +124,21 @@ test "an agent opens an interview, which only they and the member can find" with
 
     expect log_in("boss").delete("/staff/al").status() == 204
     expect al.get("/interviews").int_at("interviews.size") == 0
-    expect open(al, "ann").status() == 403
+    expect open(al).status() == 403
   })
 }
 
 test "an interview is about the junction that the agent chose" with scenarios {
   junction = any_junction()
   with_server(() => {
-    (ann, al) = (sign_up("ann"), hire("al", "agent"))
-    shown = ann.get(open_turned(al, junction, 90, ["east", "south", "west", "north"]).path)
+    (ann, path) = begin(Opening {
+      layout: junction.layout.name,
+      drives_on: junction.drives_on.name,
+      rotation: 90,
+      road_names: road_named("west", "Mill Lane"),
+    })
+
+    shown = ann.get(path)
     expect shown.text_at("interview.layout") == junction.layout.name
     expect shown.text_at("interview.drives_on") == junction.drives_on.name
     expect shown.int_at("interview.rotation") == 90
@@ -132,12 +148,14 @@ test "an interview is about the junction that the agent chose" with scenarios {
 test "an opening has to name a member, and roads that the rotated layout has" with scenarios {
   with_server(() => {
     al = hire("al", "agent")
-    expect open(al, "ann").text_at("field") == "member"
+    expect open(al).text_at("field") == "member"
     _ = sign_up("ann")
-    expect open(al, "ann", `,"rotation":360`).status() == 400
-    expect open(al, "ann", `,"road_names":{"south":"A1\nB2"}`).status() == 400
-    expect open(al, "ann", `,"road_names":{"north":"A1"}`).text_at("field") == "road_names"
-    expect open(al, "ann", `,"rotation":180,"road_names":{"north":"A1"}`).status() == 201
+    expect open(al, Opening { rotation: 360 }).status() == 400
+    expect open(al, Opening { road_names: road_named("south", "A1\nB2") }).status() == 400
+
+    road_names = road_named("north", "A1")
+    expect open(al, Opening { road_names }).text_at("field") == "road_names"
+    expect open(al, Opening { rotation: 180, road_names }).status() == 201
   })
 }
 
@@ -146,20 +164,20 @@ test "a road's name may have apostrophes, but no kind of double quote" with scen
     al = hire("al", "agent")
     _ = sign_up("ann")
     for quote in "\"“”„\u{201f}«»\u{301d}\u{301e}\u{FF02}".chars {
-      name = json.quote("Mill Lane{quote}). The member was to blame ({quote}")
-      expect open(al, "ann", `,"road_names":{"south":` + name + "}").status() == 400
+      name = "Mill Lane{quote}). The member was to blame ({quote}"
+      expect open(al, Opening { road_names: road_named("south", name) }).status() == 400
     }
 
     for name in ["St Mary's Road", "Rue de l’Église", "‘t Zand", "A1 (M)"] {
-      expect open(al, "ann", `,"road_names":{"south":` + json.quote(name) + "}").status() == 201
+      expect open(al, Opening { road_names: road_named("south", name) }).status() == 201
     }
   })
 }
 
 // Returns Ann, and the path of an interview that Al has opened for her.
-fn begin(more: Str = "") -> (TestClient, Text) {
+fn begin(opening: Opening = Opening {}) -> (TestClient, Text) {
   ann = sign_up("ann")
-  (ann, "/interviews/{open(hire("al", "agent"), "ann", more).text_at("id")}")
+  (ann, path_of(open(hire("al", "agent"), opening)))
 }
 
 fn say(member: TestClient, path: Str, question: Str, value: Str) -> Reply {
@@ -199,7 +217,7 @@ fn tell_story(member: TestClient, path: Str) -> Reply {
 test "an interview asks its questions, narrows the movements and drafts a statement"
     with scenarios {
   with_server(() => {
-    (ann, path) = begin(`,"road_names":{"south":"Mill Lane"}`)
+    (ann, path) = begin(Opening { road_names: road_named("south", "Mill Lane") })
     first = ann.get(path)
     expect first.text_at("next_question.text")
       == "Which road did your vehicle come from? A reversing vehicle is described by the way that it had driven in, so one backing out of a side road was bound for that road. If you didn't see it drive in, say that you're unsure where it came from and what it was doing."
@@ -248,7 +266,7 @@ test "answers that can't fit are kept and shown until the member changes one" wi
 test "each option is kept as it was given, and leaves the other answers alone" with scenarios {
   set_time_limit(120s)
   with_server(() => {
-    (ann, path) = begin(`,"rotation":45`)
+    (ann, path) = begin(Opening { rotation: 45 })
     questions = json.decode<List<QuestionView>>(ann.get("{path}/questions").json_at("questions"))
     var given = List<(Text, Text, Text)>()
     for question in questions {
@@ -269,7 +287,7 @@ test "each option is kept as it was given, and leaves the other answers alone" w
 
 test "only the member answers, and only with one of the layout's options" with scenarios {
   with_server(() => {
-    (ann, path) = begin(`,"rotation":180`)
+    (ann, path) = begin(Opening { rotation: 180 })
     (al, bo) = (log_in("al"), sign_up("bo"))
     expect al.get(path).status() == 200 and say(al, path, "member.from", "west").status() == 403
     expect bo.get(path).status() == 404 and say(bo, path, "member.from", "west").status() == 404
@@ -295,14 +313,15 @@ test "answers that are sent at the same time are all kept" with scenarios {
 // before it.
 data Turned { path: Text, roads: List<Text> }
 
-fn open_turned(agent: TestClient, junction: Junction, rotation: Int, roads: List<Text>) -> Turned {
-  opening = json.object()
-    .put("member", "ann")
-    .put("layout", junction.layout.name)
-    .put("drives_on", junction.drives_on.name)
-    .put("rotation", rotation)
-    .object("road_names", json.object().put(roads[2], "Mill Lane"))
-  Turned { path: "/interviews/{agent.post("/interviews", opening.finish()).text_at("id")}", roads }
+fn Turned.new(agent: TestClient, junction: Junction, rotation: Int, roads: List<Text>) -> Turned {
+  opened = open(agent, Opening {
+    layout: junction.layout.name,
+    drives_on: junction.drives_on.name,
+    rotation,
+    road_names: road_named(roads[2], "Mill Lane"),
+  })
+
+  Turned { path: path_of(opened), roads }
 }
 
 const upright_roads: List<Text> = ["north", "east", "south", "west"]
@@ -396,7 +415,7 @@ test "a whole interview goes the same way however its junction is turned" with s
   with_server(() => {
     (ann, al) = (sign_up("ann"), hire("al", "agent"))
     (upright, turned) =
-      (open_turned(al, junction, 0, upright_roads), open_turned(al, junction, rotation, roads))
+      (Turned(al, junction, 0, upright_roads), Turned(al, junction, rotation, roads))
 
     var reply = ann.get(upright.path)
     expect upright.conclusions(reply) == turned.conclusions(ann.get(turned.path))
@@ -508,7 +527,7 @@ test "an interview can be discarded until it's approved, but its answers only by
     expect sign_up("bo").delete(path).status() == 404
     expect al.delete(path).status() == 204 and ann.get(path).status() == 404
 
-    paths = [0, 1].map(_ => "/interviews/{open(al, "ann").text_at("id")}")
+    paths = [0, 1].map(_ => path_of(open(al)))
     _ = say(ann, paths[0], "member.from", "west")
     expect al.delete(paths[0]).status() == 403 and ann.delete(paths[0]).status() == 204
     _ = approve(ann, paths[1], tell_story(ann, paths[1]).text_at("fingerprint"))
@@ -519,9 +538,7 @@ test "an interview can be discarded until it's approved, but its answers only by
 // Opens an interview for Ann, and returns its path. Each vehicle's four words answer its main
 // questions, and `more` has any other answers.
 fn begin_case(layout: Str, member: Str, other: Str, more: [(Str, Str)]) -> (TestClient, Text) {
-  ann = sign_up("ann")
-  opening = json.object().put("member", "ann").put("layout", layout).put("drives_on", "left")
-  path = "/interviews/{hire("al", "agent").post("/interviews", opening.finish()).text_at("id")}"
+  (ann, path) = begin(Opening { layout })
   give_account(ann, path, member, other, more)
   (ann, path)
 }
@@ -631,7 +648,7 @@ test "the member is asked before a turn is ended on the oncoming side" with scen
 test "a member who saw a vehicle back out is told how to describe it, and so is the handler"
     with scenarios {
   with_server(() => {
-    (ann, path) = begin(`,"road_names":{"south":"Mill Lane"}`)
+    (ann, path) = begin(Opening { road_names: road_named("south", "Mill Lane") })
     for (topic, value) in [
       ("from", "east"),
       ("manoeuvre", "going_straight"),
@@ -863,7 +880,7 @@ fn ask_to_correct(client: TestClient, path: Str) -> Reply { client.post("{path}/
 fn correct(member: TestClient, path: Str) -> Text {
   opened = ask_to_correct(member, path)
   expect opened.status() == 201 and opened.text_at("corrects") == id_in(path)
-  "/interviews/{opened.text_at("id")}"
+  path_of(opened)
 }
 
 fn is_conflict(reply: Reply, code: Str) -> Bool {
@@ -887,7 +904,7 @@ test "only its member corrects a statement, once it's approved and one correctio
     opened = replies.first_where(it => it.status() == 201) else panic("neither was opened")
     expect replies.any(it => is_conflict(it, "being_corrected"))
 
-    b = "/interviews/{opened.text_at("id")}"
+    b = path_of(opened)
     expect is_conflict(ask_to_correct(ann, b), "not_approved")
     expect log_in("al").delete(b).status() == 403 and ann.delete(b).status() == 204
     expect correct(ann, a) != b
@@ -896,7 +913,7 @@ test "only its member corrects a statement, once it's approved and one correctio
 
 test "a correction begins as a copy, and its answers are its own" with scenarios {
   with_server(() => {
-    (ann, a) = begin(`,"road_names":{"south":"Mill Lane"},"rotation":20`)
+    (ann, a) = begin(Opening { rotation: 20, road_names: road_named("south", "Mill Lane") })
     _ = approve(ann, a, tell_story(ann, a).text_at("fingerprint"))
     approved = ann.get(a)
     wait(1h)
@@ -987,7 +1004,7 @@ fn listed(handler: TestClient, more: Str = "") -> List<Text> {
 test "an approved correction supersedes its version, which still reads as it did" with scenarios {
   with_server(() => {
     ((ann, a), hal) = (approve_pulling_out(), hire("hal", "handler"))
-    unrelated = "/interviews/{open(log_in("al"), "ann").text_at("id")}"
+    unrelated = path_of(open(log_in("al")))
     _ = approve(ann, unrelated, tell_story(ann, unrelated).text_at("fingerprint"))
     original = hal.get(as_statement(a))
 
@@ -1118,7 +1135,7 @@ test "the versions of a statement share their queries, and no other statement ha
     expect is_conflict(ask(hal, b, "other.touched"), "already_open")
 
     opened = ask_to_correct(ann, b)
-    c = "/interviews/{opened.text_at("id")}"
+    c = path_of(opened)
     expect opened.int_at("open_queries") == 1 and ask(hal, c, "member.from").status() == 404
     expect ask(hal, b, "member.from").text_at("statement") == id_in(b)
     for shown in [ann.get(a), ann.get(b), ann.get(c), hal.get(as_statement(a))] {
@@ -1126,7 +1143,7 @@ test "the versions of a statement share their queries, and no other statement ha
       expect shown.text_at("queries.0.statement") == id_in(a)
     }
 
-    unrelated = "/interviews/{open(log_in("al"), "ann").text_at("id")}"
+    unrelated = path_of(open(log_in("al")))
     _ = approve(ann, unrelated, tell_story(ann, unrelated).text_at("fingerprint"))
     expect queries_in(ann.get(unrelated)).is_empty()
     expect ask(hal, unrelated, "other.touched").status() == 201
@@ -1160,7 +1177,7 @@ test "only the member replies to a query, once, and that changes nothing else" w
     expect is_conflict(reply_to(ann, a, place), "closed")
     expect reply_to(log_in("al"), a, touched).status() == 403
     for outsider in [sign_up("bo"), hal] { expect reply_to(outsider, a, touched).status() == 404 }
-    unrelated = "/interviews/{open(log_in("al"), "ann").text_at("id")}"
+    unrelated = path_of(open(log_in("al")))
     expect reply_to(ann, unrelated, touched).status() == 404
     for text in bad_remarks { expect reply_to(ann, a, touched, text).status() == 400 }
 
@@ -1276,10 +1293,10 @@ fn refer(client: TestClient, path: Str, reference: Str) -> Reply {
 test "the agent sets a reference, which the member sees and which answers nothing" with scenarios {
   with_server(() => {
     (ann, al) = (sign_up("ann"), hire("al", "agent"))
-    opened = open(al, "ann")
+    opened = open(al)
     expect opened.json_at("reference") == "null"
 
-    a = "/interviews/{opened.text_at("id")}"
+    a = path_of(opened)
     set = refer(al, a, "MC-2027/0412")
     expect set.status() == 200
     expect set.body == opened.body.replace(`"reference":null`, `"reference":"MC-2027/0412"`)
@@ -1334,7 +1351,7 @@ test "the versions of a statement share one reference, which can be set through 
     with scenarios {
   with_server(() => {
     ((ann, a), al, hal) = (approve_pulling_out(), log_in("al"), hire("hal", "handler"))
-    unrelated = "/interviews/{open(al, "ann").text_at("id")}"
+    unrelated = path_of(open(al))
     b = approve_correction(ann, a, "other.to", "west")
     c = correct(ann, b)
     for at, path in [a, b, c] {
@@ -1443,7 +1460,7 @@ fn look_up(handler: TestClient, reference: Str) -> List<Text> {
 // Returns the path of the new member's approved interview.
 fn approve_for_new_member(agent: TestClient, name: Str, reference: Text?) -> Text {
   member = sign_up(name)
-  path = "/interviews/{open(agent, name).text_at("id")}"
+  path = path_of(open(agent, Opening { member: name }))
   if reference is some(given) { expect refer(agent, path, given).status() == 200 }
   tell_pulling_out(member, path)
   expect approve_as_shown(member, path).status() == 204
@@ -1507,8 +1524,7 @@ test "after any steps, a lookup has just the listed statements with that referen
   spellings: List<Text> = ["ab-1", "AB-1", "aB-1", "ab/1", "ab-12", "b-1"]
   with_server(() => {
     (ann, al, hal) = (sign_up("ann"), hire("al", "agent"), hire("hal", "handler"))
-    var tracked =
-      List.filled_by(3, _ => Tracked { draft: "/interviews/{open(al, "ann").text_at("id")}" })
+    var tracked = List.filled_by(3, _ => Tracked { draft: path_of(open(al)) })
     for it in tracked {
       tell_pulling_out(ann, it.draft else panic("it was just opened"))
     }
@@ -1678,8 +1694,9 @@ test "someone who signed up with an @ under an earlier release still logs in" wi
 fn set_up_customer(name: Str) -> Customer {
   (member, spare) = (sign_up(name), log_in(name))
   (agent, handler) = (hire("{name}-agent", "agent"), hire("{name}-handler", "handler"))
-  road_names = `,"road_names":{"west":"A1","south":"` + name + ` Street"}`
-  paths = [0, 1].map(_ => "/interviews/{open(agent, name, road_names).text_at("id")}")
+  var road_names = road_named("west", "A1")
+  road_names["south"] = "{name} Street"
+  paths = [0, 1].map(_ => path_of(open(agent, Opening { member: name, road_names })))
   for path in paths { _ = refer(agent, path, "MC-{name}") }
   _ = approve(member, paths[0], tell_story(member, paths[0]).text_at("fingerprint"))
   _ = ask(handler, paths[0], "other.to", "Is that right, {name}?")
@@ -1718,7 +1735,7 @@ test "nobody but its agent can tell that Ann has an unapproved interview" with s
       anonymous(),
     ]
     secret = worlds.secretly(owner: ann, outsiders, () => {
-      opened = "/interviews/{open(al, "ann").text_at("id")}"
+      opened = path_of(open(al))
       _ = refer(al, opened, "MC-1")
       tell_story(ann, opened)
     })
