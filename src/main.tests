@@ -184,34 +184,87 @@ fn say(member: TestClient, path: Str, question: Str, value: Str) -> Reply {
   member.put("{path}/answers/{question}", json.object().put("value", value).finish())
 }
 
-// The other vehicle pulls out of the side road, and meets the member's right side.
-const story: List<(Text, Text)> = [
-  ("member.from", "west"),
-  ("member.manoeuvre", "going_straight"),
-  ("member.motion", "forward"),
-  ("member.touched", "right"),
-  ("other.from", "south"),
-  ("other.manoeuvre", "turning_right"),
-  ("other.motion", "forward"),
-  ("other.touched", "front"),
-  ("member.lane", "own_side"),
-  ("other.lane", "unsure"),
-]
+// A member's account. Each vehicle's four words are its `from`, `manoeuvre`, `motion` and
+// `touched`, and `more` has any other questions and their answers.
+data Story { layout: Text, member: Text, other: Text, more: List<(Text, Text)> = [] }
 
-// Answers each question that the service asks, and returns the last reply.
-fn tell_story(member: TestClient, path: Str) -> Reply {
-  var reply = member.get(path)
-  while reply.text_at("status") == "asking" {
-    question = reply.text_at("next_question.id")
-    reply = say(
-      member,
-      path,
-      question,
-      Map.of_pairs(story).get(question) else panic("it asked {question}"),
-    )
+fn Story.answers(self) -> List<(Text, Text)> {
+  var answers = List<(Text, Text)>()
+  for (vehicle, words) in [("member", @member[..]), ("other", @other[..])] {
+    for at, topic in ["from", "manoeuvre", "motion", "touched"] {
+      answers.push(("{vehicle}.{topic}", words.words().list()[at]))
+    }
   }
 
-  reply
+  answers + @more
+}
+
+const own_sides: List<(Text, Text)> = [
+  ("member.lane", "own_side"),
+  ("member.next_lane", "own_side"),
+  ("other.lane", "own_side"),
+  ("other.next_lane", "own_side"),
+]
+
+// The other vehicle turns out of the side road, and meets the member's right side. These are just
+// the questions that the service asks, in its order.
+const side_impact = Story {
+  layout: "t_junction",
+  member: "west going_straight forward right",
+  other: "south turning_right forward front",
+  more: [("member.lane", "own_side"), ("other.lane", "unsure")],
+}
+
+// The other vehicle pulls out of the side road to its left, or so the member says at first.
+const pulling_out = Story {
+  layout: "t_junction",
+  member: "east going_straight forward front",
+  other: "south turning_left forward right",
+  more: [
+    ("member.lane", "own_side"),
+    ("member.place", "in_junction"),
+    ("other.lane", "own_side"),
+    ("other.next_lane", "own_side"),
+  ],
+}
+
+// Only the oncoming side fits the other vehicle, which the member hasn't been asked about yet.
+const head_on = Story {
+  layout: "crossroads",
+  member: "west going_straight forward front",
+  other: "east going_straight forward front",
+  more: [("member.place", "before_junction"), ("member.lane", "own_side")],
+}
+
+// The member waits to turn out of the side road, and the other vehicle turns in across them.
+const cut_corner = Story {
+  layout: "t_junction",
+  member: "south turning_right stopped front_right",
+  other: "west turning_right forward front_right",
+  more: own_sides,
+}
+
+// Gives each of a story's answers, and returns the interview as it's then shown.
+fn tell(member: TestClient, path: Str, story: Story) -> Reply {
+  for (question, value) in story.answers() {
+    expect say(member, path, question, value).status() == 200
+  }
+
+  member.get(path)
+}
+
+// Like `begin`, but Ann has told her story.
+fn begin_told(story: Story) -> (TestClient, Text) {
+  (ann, path) = begin(Opening { layout: story.layout })
+  _ = tell(ann, path, story)
+  (ann, path)
+}
+
+// Like `begin`, but Ann has told her story and approved its statement.
+fn begin_approved(story: Story) -> (TestClient, Text) {
+  (ann, path) = begin_told(story)
+  expect approve_as_shown(ann, path).status() == 204
+  (ann, path)
 }
 
 test "an interview asks its questions, narrows the movements and drafts a statement"
@@ -226,8 +279,13 @@ test "an interview asks its questions, narrows the movements and drafts a statem
     expect first.text_at("next_question.options.3.value") == "unsure"
     expect ann.get("{path}/questions").int_at("questions.size") == 18
 
-    done = tell_story(ann, path)
-    expect done.text_at("status") == "ready" and done.int_at("answers.size") == story.size
+    var done = first
+    for (question, value) in side_impact.answers() {
+      expect step(done) == question
+      done = say(ann, path, question, value)
+    }
+
+    expect step(done) == "ready" and done.int_at("answers.size") == side_impact.answers().size
     expect done.int_at("movements.member.size") == 1 and done.int_at("movements.other.size") == 2
     expect done.text_at("statement.text")
       .contains("[Inferred] The member's vehicle was touched in the junction.")
@@ -246,13 +304,12 @@ test "an interview asks its questions, narrows the movements and drafts a statem
 
 test "answers that can't fit are kept and shown until the member changes one" with scenarios {
   with_server(() => {
-    (ann, path) = begin()
-    _ = tell_story(ann, path)
+    (ann, path) = begin_told(side_impact)
     muddled = say(ann, path, "member.touched", "left")
     expect muddled.text_at("status") == "conflict" and muddled.json_at("statement") == "null"
     expect muddled.json_at("conflicts.0").contains("Your vehicle was touched on its left side.")
     expect muddled.text_at("answers.3.value") == "left"
-      and muddled.int_at("answers.size") == story.size
+      and muddled.int_at("answers.size") == side_impact.answers().size
 
     kill()
     start([])
@@ -302,8 +359,9 @@ test "only the member answers, and only with one of the layout's options" with s
 test "answers that are sent at the same time are all kept" with scenarios {
   with_server(() => {
     (ann, path) = begin()
+    given = side_impact.answers()
     replies =
-      simulate(only: [], () => tasks.map_index(3, i => say(ann, path, story[i].0, story[i].1)))
+      simulate(only: [], () => tasks.map_index(3, i => say(ann, path, given[i].0, given[i].1)))
     expect replies.all(reply => reply.status() == 200)
     expect ann.get(path).int_at("answers.size") == 3
   })
@@ -446,7 +504,7 @@ test "the member approves just what they were shown, and it's then final" with s
   with_server(() => {
     (ann, path) = begin()
     expect approve(ann, path, "").text_at("error") == "not_ready"
-    earlier = tell_story(ann, path).text_at("fingerprint")
+    earlier = tell(ann, path, side_impact).text_at("fingerprint")
     _ = say(ann, path, "member.touched", "left")
     expect approve(ann, path, earlier).text_at("error") == "not_ready"
     _ = say(ann, path, "member.touched", "right")
@@ -467,7 +525,7 @@ test "the member approves just what they were shown, and it's then final" with s
 test "of an approval and a new answer that are sent together, only one is taken" with scenarios {
   with_server(() => {
     (ann, path) = begin()
-    shown = tell_story(ann, path)
+    shown = tell(ann, path, side_impact)
     statuses = simulate(only: [], () => tasks.map_index(2, i => {
       if i == 0 {
         approve(ann, path, shown.text_at("fingerprint")).status()
@@ -490,7 +548,7 @@ test "whatever fails, an acknowledged approval is kept and a retry is safe" with
   set_time_limit(120s)
   with_server(() => {
     (ann, path) = begin()
-    shown = tell_story(ann, path)
+    shown = tell(ann, path, side_impact)
     (keyed, fingerprint) = (ann.with_header("idempotency-key", "k"), shown.text_at("fingerprint"))
     reply = simulate(() => approve(keyed, path, fingerprint))
     if reply.end is :status(204) { expect ann.get(path).text_at("status") == "approved" }
@@ -503,7 +561,7 @@ test "a claims handler reads a statement once it's approved, and nothing before"
   with_server(() => {
     (ann, path) = begin()
     (hal, for_handler) = (hire("hal", "handler"), path.replace("interviews", "statements"))
-    shown = tell_story(ann, path)
+    shown = tell(ann, path, side_impact)
     expect hal.get(path).status() == 404 and hal.get(for_handler).status() == 404
     expect hal.get("/statements").int_at("statements.size") == 0
 
@@ -530,27 +588,9 @@ test "an interview can be discarded until it's approved, but its answers only by
     paths = [0, 1].map(_ => path_of(open(al)))
     _ = say(ann, paths[0], "member.from", "west")
     expect al.delete(paths[0]).status() == 403 and ann.delete(paths[0]).status() == 204
-    _ = approve(ann, paths[1], tell_story(ann, paths[1]).text_at("fingerprint"))
+    _ = approve(ann, paths[1], tell(ann, paths[1], side_impact).text_at("fingerprint"))
     expect ann.delete(paths[1]).text_at("error") == "approved"
   })
-}
-
-// Opens an interview for Ann, and returns its path. Each vehicle's four words answer its main
-// questions, and `more` has any other answers.
-fn begin_case(layout: Str, member: Str, other: Str, more: [(Str, Str)]) -> (TestClient, Text) {
-  (ann, path) = begin(Opening { layout })
-  give_account(ann, path, member, other, more)
-  (ann, path)
-}
-
-fn give_account(client: TestClient, path: Str, member: Str, other: Str, more: [(Str, Str)]) {
-  for (vehicle, words) in [("member", member), ("other", other)] {
-    for at, topic in ["from", "manoeuvre", "motion", "touched"] {
-      expect say(client, path, "{vehicle}.{topic}", words.words().list()[at]).status() == 200
-    }
-  }
-
-  for (question, value) in more { expect say(client, path, question, value).status() == 200 }
 }
 
 // The id of the question that's asked, or else the status.
@@ -567,18 +607,9 @@ fn lane_lines(reply: Reply) -> List<Text> {
     .map(line => "{line.basis} {line.values.join(" ")}")
 }
 
-fn begin_head_on() -> (TestClient, Text) {
-  begin_case(
-    "crossroads",
-    "west going_straight forward front",
-    "east going_straight forward front",
-    [("member.place", "before_junction"), ("member.lane", "own_side")],
-  )
-}
-
 test "an overtaker is asked before the other vehicle is put on the oncoming side" with scenarios {
   with_server(() => {
-    (ann, path) = begin_head_on()
+    (ann, path) = begin_told(head_on)
     asking = ann.get(path)
     expect step(asking) == "other.lane" and asking.json_at("statement") == "null"
     expect ann.get("{path}/questions")
@@ -600,7 +631,7 @@ test "an overtaker is asked before the other vehicle is put on the oncoming side
 
 test "the oncoming side is inferred once the member has said so, or is unsure" with scenarios {
   with_server(() => {
-    (ann, path) = begin_head_on()
+    (ann, path) = begin_told(head_on)
     said = say(ann, path, "other.lane", "oncoming_side")
     expect step(said) == "ready"
     expect lane_lines(said)[2..] == ["stated oncoming_side", "inferred oncoming_side"]
@@ -616,12 +647,12 @@ test "the oncoming side is inferred once the member has said so, or is unsure" w
 
 test "a muddled dent doesn't start a U-turn from the oncoming side" with scenarios {
   with_server(() => {
-    (ann, path) = begin_case(
-      "crossroads",
-      "west going_straight forward front",
-      "west turning_back forward left",
-      [("member.lane", "own_side"), ("member.place", "in_junction")],
-    )
+    (ann, path) = begin_told(Story {
+      layout: "crossroads",
+      member: "west going_straight forward front",
+      other: "west turning_back forward left",
+      more: [("member.lane", "own_side"), ("member.place", "in_junction")],
+    })
 
     expect step(ann.get(path)) == "other.lane"
     expect step(say(ann, path, "other.lane", "own_side")) == "conflict"
@@ -634,12 +665,16 @@ test "a muddled dent doesn't start a U-turn from the oncoming side" with scenari
 
 test "the member is asked before a turn is ended on the oncoming side" with scenarios {
   with_server(() => {
-    (ann, path) = begin_case(
-      "wide_t_junction",
-      "east going_straight forward front_left",
-      "east turning_left forward rear_right",
-      [("member.lane", "left_lane"), ("member.place", "in_junction"), ("other.lane", "right_lane")],
-    )
+    (ann, path) = begin_told(Story {
+      layout: "wide_t_junction",
+      member: "east going_straight forward front_left",
+      other: "east turning_left forward rear_right",
+      more: [
+        ("member.lane", "left_lane"),
+        ("member.place", "in_junction"),
+        ("other.lane", "right_lane"),
+      ],
+    })
 
     expect step(ann.get(path)) == "other.next_lane"
   })
@@ -677,17 +712,17 @@ test "a member who saw a vehicle back out is told how to describe it, and so is 
 
 test "a vehicle that pulls out to its left isn't sketched in the oncoming lane" with scenarios {
   with_server(() => {
-    (ann, path) = begin_case(
-      "t_junction",
-      "east going_straight forward front_left",
-      "south turning_left forward front_right",
-      [
+    (ann, path) = begin_told(Story {
+      layout: "t_junction",
+      member: "east going_straight forward front_left",
+      other: "south turning_left forward front_right",
+      more: [
         ("member.place", "in_junction"),
         ("member.lane", "own_side"),
         ("other.lane", "own_side"),
         ("other.next_lane", "own_side"),
       ],
-    )
+    })
 
     shown = ann.get(path)
     expect step(shown) == "ready"
@@ -704,12 +739,12 @@ test "a vehicle that pulls out to its left isn't sketched in the oncoming lane" 
 
 test "a vehicle that may or may not have made a U-turn isn't sketched as if it had" with scenarios {
   with_server(() => {
-    (ann, path) = begin_case(
-      "crossroads",
-      "east going_straight forward front",
-      "west unsure unsure unsure",
-      [("member.lane", "own_side"), ("member.place", "after_junction")],
-    )
+    (ann, path) = begin_told(Story {
+      layout: "crossroads",
+      member: "east going_straight forward front",
+      other: "west unsure unsure unsure",
+      more: [("member.lane", "own_side"), ("member.place", "after_junction")],
+    })
 
     var reply = ann.get(path)
     while reply.text_at("status") == "asking" { reply = say(ann, path, step(reply), "unsure") }
@@ -717,13 +752,6 @@ test "a vehicle that may or may not have made a U-turn isn't sketched as if it h
     expect reply.text_at("statement.text").contains("only by assuming a U-turn")
   })
 }
-
-const own_sides: List<(Str, Str)> = [
-  ("member.lane", "own_side"),
-  ("member.next_lane", "own_side"),
-  ("other.lane", "own_side"),
-  ("other.next_lane", "own_side"),
-]
 
 // Answers "unsure" to each question that's still asked, and returns the last reply.
 fn finish(member: TestClient, path: Str) -> Reply {
@@ -738,12 +766,12 @@ fn sketch_in(reply: Reply) -> diagram.Sketch {
 
 test "a vehicle that turns off the main road isn't sketched farther along it" with scenarios {
   with_server(() => {
-    (ann, path) = begin_case(
-      "t_junction",
-      "east going_straight forward front_right",
-      "west turning_right forward rear_right",
-      own_sides + [("member.place", "in_junction")],
-    )
+    (ann, path) = begin_told(Story {
+      layout: "t_junction",
+      member: "east going_straight forward front_right",
+      other: "west turning_right forward rear_right",
+      more: own_sides + [("member.place", "in_junction")],
+    })
 
     shown = finish(ann, path)
     expect step(shown) == "ready"
@@ -763,12 +791,12 @@ fn line_in(reply: Reply, question: Str) -> Text {
 test "a change of lanes in order to turn may carry on inside the junction" with scenarios {
   layout = each("wide_crossroads", "wide_t_junction", "main_road_crossroads")
   with_server(() => {
-    (ann, path) = begin_case(
+    (ann, path) = begin_told(Story {
       layout,
-      "west moving_right forward front_right",
-      "west going_straight forward left",
-      [("member.to", "south"), ("member.lane", "left_lane"), ("other.lane", "right_lane")],
-    )
+      member: "west moving_right forward front_right",
+      other: "west going_straight forward left",
+      more: [("member.to", "south"), ("member.lane", "left_lane"), ("other.lane", "right_lane")],
+    })
 
     expect step(ann.get(path)) == "member.place"
     _ = say(ann, path, "member.place", "in_junction")
@@ -785,12 +813,12 @@ test "a change of lanes in order to turn may carry on inside the junction" with 
 
 test "two oncoming vehicles can clip mirrors, each on its own side" with scenarios {
   with_server(() => {
-    (ann, path) = begin_case(
-      "t_junction",
-      "west going_straight forward right",
-      "east going_straight forward right",
-      own_sides,
-    )
+    (ann, path) = begin_told(Story {
+      layout: "t_junction",
+      member: "west going_straight forward right",
+      other: "east going_straight forward right",
+      more: own_sides,
+    })
 
     for place in ["after_junction", "in_junction", "before_junction"] {
       expect step(say(ann, path, "member.place", place)) == "ready"
@@ -809,20 +837,10 @@ test "two oncoming vehicles can clip mirrors, each on its own side" with scenari
   })
 }
 
-// The member waits to turn out of the side road, and the other vehicle turns in across them.
-fn begin_cut_corner() -> (TestClient, Text) {
-  begin_case(
-    "t_junction",
-    "south turning_right stopped front_right",
-    "west turning_right forward front_right",
-    own_sides,
-  )
-}
-
 test "a member who waits behind the line can be touched by a vehicle that cuts the corner"
     with scenarios {
   with_server(() => {
-    (ann, path) = begin_cut_corner()
+    (ann, path) = begin_told(cut_corner)
     expect step(ann.get(path)) == "member.place"
     _ = say(ann, path, "member.place", "before_junction")
     waiting = finish(ann, path)
@@ -844,34 +862,6 @@ fn approve_as_shown(member: TestClient, path: Str) -> Reply {
   approve(member, path, member.get(path).text_at("fingerprint"))
 }
 
-// The other vehicle pulls out of the side road to its left, or so the member says at first.
-fn tell_pulling_out(member: TestClient, path: Str) {
-  give_account(
-    member,
-    path,
-    "east going_straight forward front",
-    "south turning_left forward right",
-    [
-      ("member.lane", "own_side"),
-      ("member.place", "in_junction"),
-      ("other.lane", "own_side"),
-      ("other.next_lane", "own_side"),
-    ],
-  )
-}
-
-fn begin_pulling_out() -> (TestClient, Text) {
-  (ann, path) = begin()
-  tell_pulling_out(ann, path)
-  (ann, path)
-}
-
-fn approve_pulling_out() -> (TestClient, Text) {
-  (ann, path) = begin_pulling_out()
-  expect approve_as_shown(ann, path).status() == 204
-  (ann, path)
-}
-
 fn id_in(path: Str) -> Text { path.trim_prefix("/interviews/") }
 
 fn ask_to_correct(client: TestClient, path: Str) -> Reply { client.post("{path}/correction", "") }
@@ -890,7 +880,7 @@ fn is_conflict(reply: Reply, code: Str) -> Bool {
 test "only its member corrects a statement, once it's approved and one correction at a time"
     with scenarios {
   with_server(() => {
-    (ann, a) = begin_pulling_out()
+    (ann, a) = begin_told(pulling_out)
     expect is_conflict(ask_to_correct(ann, a), "not_approved")
     expect approve_as_shown(ann, a).status() == 204
     expect ann.get(a).json_at("interview.corrects") == "null"
@@ -914,7 +904,7 @@ test "only its member corrects a statement, once it's approved and one correctio
 test "a correction begins as a copy, and its answers are its own" with scenarios {
   with_server(() => {
     (ann, a) = begin(Opening { rotation: 20, road_names: road_named("south", "Mill Lane") })
-    _ = approve(ann, a, tell_story(ann, a).text_at("fingerprint"))
+    _ = approve(ann, a, tell(ann, a, side_impact).text_at("fingerprint"))
     approved = ann.get(a)
     wait(1h)
 
@@ -944,7 +934,7 @@ fn changes_in(reply: Reply) -> List<Text> {
 
 test "a correction shows its changes, and can't be approved without any" with scenarios {
   with_server(() => {
-    (ann, a) = approve_pulling_out()
+    (ann, a) = begin_approved(pulling_out)
     original = ann.get(a)
     expect not original.json_at("statement").contains("changes")
     wait(24h)
@@ -1003,9 +993,9 @@ fn listed(handler: TestClient, more: Str = "") -> List<Text> {
 
 test "an approved correction supersedes its version, which still reads as it did" with scenarios {
   with_server(() => {
-    ((ann, a), hal) = (approve_pulling_out(), hire("hal", "handler"))
+    ((ann, a), hal) = (begin_approved(pulling_out), hire("hal", "handler"))
     unrelated = path_of(open(log_in("al")))
-    _ = approve(ann, unrelated, tell_story(ann, unrelated).text_at("fingerprint"))
+    _ = approve(ann, unrelated, tell(ann, unrelated, side_impact).text_at("fingerprint"))
     original = hal.get(as_statement(a))
 
     b = correct(ann, a)
@@ -1048,7 +1038,7 @@ fn queries_in(reply: Reply) -> List<Text> {
 test "a handler queries the lines of an approved statement, which stays as it was" with scenarios {
   with_server(() => {
     ((ann, a), hal, hattie) =
-      (begin_pulling_out(), hire("hal", "handler"), hire("hattie", "handler"))
+      (begin_told(pulling_out), hire("hal", "handler"), hire("hattie", "handler"))
     expect ask(hal, a, "other.to").status() == 404 and queries_in(ann.get(a)).is_empty()
     _ = approve_as_shown(ann, a)
     original = hal.get(as_statement(a))
@@ -1089,14 +1079,13 @@ test "a handler queries the lines of an approved statement, which stays as it wa
 
 test "a question that the layout doesn't have can't be queried" with scenarios {
   with_server(() => {
-    (ann, a) = begin_case(
-      "roundabout",
-      "east going_straight forward front",
-      "east going_straight stopped rear",
-      [("member.place", "before_junction")],
-    )
+    (_, a) = begin_approved(Story {
+      layout: "roundabout",
+      member: "east going_straight forward front",
+      other: "east going_straight stopped rear",
+      more: [("member.place", "before_junction")],
+    })
 
-    expect approve_as_shown(ann, a).status() == 204
     expect ask(hire("hal", "handler"), a, "member.lane").text_at("field") == "question"
   })
 }
@@ -1117,10 +1106,10 @@ const good_remarks: List<Text> = ["?", "𝕊".repeat(500), " \"Left\"\tor right?
 
 test "a query has 1 to 500 characters, on one line and not blank" with scenarios {
   with_server(() => {
-    ((_, a), hal) = (approve_pulling_out(), hire("hal", "handler"))
+    ((_, a), hal) = (begin_approved(pulling_out), hire("hal", "handler"))
     for text in bad_remarks { expect ask(hal, a, "other.to", text).status() == 400 }
     for at, text in good_remarks {
-      expect ask(hal, a, story[at].0, text).text_at("text") == text
+      expect ask(hal, a, pulling_out.answers()[at].0, text).text_at("text") == text
     }
   })
 }
@@ -1128,7 +1117,7 @@ test "a query has 1 to 500 characters, on one line and not blank" with scenarios
 test "the versions of a statement share their queries, and no other statement has them"
     with scenarios {
   with_server(() => {
-    ((ann, a), hal) = (approve_pulling_out(), hire("hal", "handler"))
+    ((ann, a), hal) = (begin_approved(pulling_out), hire("hal", "handler"))
     _ = ask(hal, a, "other.touched")
     b = approve_correction(ann, a, "other.to", "west")
     expect is_conflict(ask(hal, a, "member.from"), "superseded")
@@ -1144,7 +1133,7 @@ test "the versions of a statement share their queries, and no other statement ha
     }
 
     unrelated = path_of(open(log_in("al")))
-    _ = approve(ann, unrelated, tell_story(ann, unrelated).text_at("fingerprint"))
+    _ = approve(ann, unrelated, tell(ann, unrelated, side_impact).text_at("fingerprint"))
     expect queries_in(ann.get(unrelated)).is_empty()
     expect ask(hal, unrelated, "other.touched").status() == 201
   })
@@ -1159,7 +1148,7 @@ fn reply_to(client: TestClient, path: Str, query: Reply, text: Str = "Yes.") -> 
 
 test "only the member replies to a query, once, and that changes nothing else" with scenarios {
   with_server(() => {
-    ((ann, a), hal) = (approve_pulling_out(), hire("hal", "handler"))
+    ((ann, a), hal) = (begin_approved(pulling_out), hire("hal", "handler"))
     (touched, place) = (ask(hal, a, "other.touched"), ask(hal, a, "other.place"))
     original = ann.get(a)
 
@@ -1203,7 +1192,7 @@ test "only the member replies to a query, once, and that changes nothing else" w
 test "approving a correction closes the open queries about its changes, and no other"
     with scenarios {
   with_server(() => {
-    ((ann, a), hal) = (approve_pulling_out(), hire("hal", "handler"))
+    ((ann, a), hal) = (begin_approved(pulling_out), hire("hal", "handler"))
     asked = ["other.to", "other.touched", "member.place"].map(question => ask(hal, a, question))
     _ = reply_to(ann, a, asked[2], "Yes, I had crossed the line.")
     handlers_view = [hal.get("/statements").body, hal.get(as_statement(a)).body]
@@ -1248,7 +1237,7 @@ test "a query and a reply that are sent with a correction's approval leave nothi
     with scenarios {
   set_time_limit(120s)
   with_server(() => {
-    ((ann, a), hal) = (approve_pulling_out(), hire("hal", "handler"))
+    ((ann, a), hal) = (begin_approved(pulling_out), hire("hal", "handler"))
     (asked, b) = (ask(hal, a, "other.to"), correct(ann, a))
     fingerprint = say(ann, b, "other.manoeuvre", "turning_right").text_at("fingerprint")
     replies = simulate(only: [], () => tasks.map_index(3, i => match i {
@@ -1271,7 +1260,7 @@ test "a query and a reply that are sent with a correction's approval leave nothi
 test "whatever fails, a correction supersedes and closes its queries together" with scenarios {
   set_time_limit(120s)
   with_server(() => {
-    ((ann, a), hal) = (approve_pulling_out(), hire("hal", "handler"))
+    ((ann, a), hal) = (begin_approved(pulling_out), hire("hal", "handler"))
     _ = ask(hal, a, "other.to")
     b = correct(ann, a)
     fingerprint = say(ann, b, "other.to", "west").text_at("fingerprint")
@@ -1350,7 +1339,7 @@ test "a reference has 1 to 30 letters, digits, hyphens or slashes, and only the 
 test "the versions of a statement share one reference, which can be set through any of them"
     with scenarios {
   with_server(() => {
-    ((ann, a), al, hal) = (approve_pulling_out(), log_in("al"), hire("hal", "handler"))
+    ((ann, a), al, hal) = (begin_approved(pulling_out), log_in("al"), hire("hal", "handler"))
     unrelated = path_of(open(al))
     b = approve_correction(ann, a, "other.to", "west")
     c = correct(ann, b)
@@ -1373,7 +1362,7 @@ fn heading_for(reference: Str) -> Text {
 
 test "a statement begins with its reference, and is otherwise the same" with scenarios {
   with_server(() => {
-    ((ann, a), al, hal) = (begin_pulling_out(), log_in("al"), hire("hal", "handler"))
+    ((ann, a), al, hal) = (begin_told(pulling_out), log_in("al"), hire("hal", "handler"))
     plain = ann.get(a)
     expect plain.text_at("statement.text").starts_with("The club's agent recorded the place as")
 
@@ -1396,7 +1385,7 @@ test "a statement begins with its reference, and is otherwise the same" with sce
 
 test "the member can't approve a reference that they weren't shown" with scenarios {
   with_server(() => {
-    ((ann, a), al) = (begin_pulling_out(), log_in("al"))
+    ((ann, a), al) = (begin_told(pulling_out), log_in("al"))
     for reference in ["MC-1", "MC-2", "mc-2"] {
       fingerprint = ann.get(a).text_at("fingerprint")
       _ = refer(al, a, reference)
@@ -1412,7 +1401,7 @@ test "the member can't approve a reference that they weren't shown" with scenari
 test "a reference that's set after approval changes the summary, and not what was approved"
     with scenarios {
   with_server(() => {
-    ((ann, a), al, hal) = (begin_pulling_out(), log_in("al"), hire("hal", "handler"))
+    ((ann, a), al, hal) = (begin_told(pulling_out), log_in("al"), hire("hal", "handler"))
     if each(false, true) { _ = refer(al, a, "MC-1") }
     approved = ann.get(a)
     expect approve_as_shown(ann, a).status() == 204
@@ -1437,7 +1426,7 @@ test "a reference that's set after approval changes the summary, and not what wa
 
 test "an approval that's sent with a new reference is taken only if it comes first" with scenarios {
   with_server(() => {
-    ((ann, a), al) = (begin_pulling_out(), log_in("al"))
+    ((ann, a), al) = (begin_told(pulling_out), log_in("al"))
     shown = ann.get(a)
     replies = simulate(only: [], () => tasks.map_index(2, i => {
       if i == 0 { approve(ann, a, shown.text_at("fingerprint")) } else { refer(al, a, "MC-1") }
@@ -1462,14 +1451,14 @@ fn approve_for_new_member(agent: TestClient, name: Str, reference: Text?) -> Tex
   member = sign_up(name)
   path = path_of(open(agent, Opening { member: name }))
   if reference is some(given) { expect refer(agent, path, given).status() == 200 }
-  tell_pulling_out(member, path)
+  _ = tell(member, path, pulling_out)
   expect approve_as_shown(member, path).status() == 204
   path
 }
 
 test "a handler looks up the latest versions that have a reference, in any case" with scenarios {
   with_server(() => {
-    ((ann, a), al, hal) = (begin_pulling_out(), log_in("al"), hire("hal", "handler"))
+    ((ann, a), al, hal) = (begin_told(pulling_out), log_in("al"), hire("hal", "handler"))
     for reference in ["MC-2027/0412", "MC-2027/0421"] { _ = refer(al, a, reference) }
     expect look_up(hal, "MC-2027/0421").is_empty()
     expect approve_as_shown(ann, a).status() == 204
@@ -1526,7 +1515,7 @@ test "after any steps, a lookup has just the listed statements with that referen
     (ann, al, hal) = (sign_up("ann"), hire("al", "agent"), hire("hal", "handler"))
     var tracked = List.filled_by(3, _ => Tracked { draft: path_of(open(al)) })
     for it in tracked {
-      tell_pulling_out(ann, it.draft else panic("it was just opened"))
+      _ = tell(ann, it.draft else panic("it was just opened"), pulling_out)
     }
 
     var latest_first = List<Int>()
@@ -1560,11 +1549,11 @@ test "after any steps, a lookup has just the listed statements with that referen
   })
 }
 
-// What an earlier release really drafted from the answers in `begin_head_on`.
+// What an earlier release really drafted from the answers in `head_on`.
 const old_statement_file: Str = embed "old_statement.json"
 const old_statement = old_statement_file.trim()
 
-// And what one drafted from those in `begin_cut_corner`, with the member unsure of their place.
+// And what one drafted from those in `cut_corner`, with the member unsure of their place.
 const old_cut_corner_file: Str = embed "old_cut_corner.json"
 const old_cut_corner = old_cut_corner_file.trim()
 
@@ -1606,7 +1595,7 @@ fn either_release() -> u8 {
 
 // Returns Ann, Hal and the path of an interview that she approved under the earlier release.
 fn approve_long_ago() -> (TestClient, TestClient, Text) {
-  (ann, path) = begin_head_on()
+  (ann, path) = begin_told(head_on)
   hal = hire("hal", "handler")
   approve_under_earlier_release(ann, path)
   (ann, hal, path)
@@ -1663,7 +1652,7 @@ test "a statement from an earlier release is queried, and corrected under today'
 test "an approved inference that would no longer be made stays as it was, and can be corrected"
     with scenarios {
   scenarios.run(either_release, settings: admin_settings, () => {
-    ((ann, a), hal) = (begin_cut_corner(), hire("hal", "handler"))
+    ((ann, a), hal) = (begin_told(cut_corner), hire("hal", "handler"))
     _ = say(ann, a, "member.place", "unsure")
     approve_under_earlier_release(ann, a)
 
@@ -1698,7 +1687,7 @@ fn set_up_customer(name: Str) -> Customer {
   road_names["south"] = "{name} Street"
   paths = [0, 1].map(_ => path_of(open(agent, Opening { member: name, road_names })))
   for path in paths { _ = refer(agent, path, "MC-{name}") }
-  _ = approve(member, paths[0], tell_story(member, paths[0]).text_at("fingerprint"))
+  _ = approve(member, paths[0], tell(member, paths[0], side_impact).text_at("fingerprint"))
   _ = ask(handler, paths[0], "other.to", "Is that right, {name}?")
   _ = reply_to(member, paths[0], ask(handler, paths[0], "other.from"), "So says {name}.")
   _ = say(member, correct(member, paths[0]), "other.to", "east")
@@ -1737,7 +1726,7 @@ test "nobody but its agent can tell that Ann has an unapproved interview" with s
     secret = worlds.secretly(owner: ann, outsiders, () => {
       opened = path_of(open(al))
       _ = refer(al, opened, "MC-1")
-      tell_story(ann, opened)
+      tell(ann, opened, side_impact)
     })
 
     path = "/interviews/{secret.text_at("interview.id")}"
@@ -1757,7 +1746,7 @@ test "a handler can't tell that Ann is correcting her statement, or that she gav
     with scenarios {
   set_time_limit(5m)
   two_worlds.run(with_server, worlds => {
-    ((ann, a), hal) = (approve_pulling_out(), hire("hal", "handler"))
+    ((ann, a), hal) = (begin_approved(pulling_out), hire("hal", "handler"))
     (bo, asked) = (sign_up("bo"), ask(hal, a, "other.to"))
     _ = refer(log_in("al"), a, "MC-1")
     secret = worlds.secretly(owner: ann, [hal, bo], () => {
