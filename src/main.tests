@@ -262,8 +262,8 @@ fn begin_told(story: Story) -> (TestClient, Text) {
 
 // Like `begin`, but Ann has told her story and approved its statement.
 fn begin_approved(story: Story) -> (TestClient, Text) {
-  (ann, path) = begin_told(story)
-  expect approve_as_shown(ann, path).status() == 204
+  (ann, path) = begin(Opening { layout: story.layout })
+  tell_and_approve(ann, path, story)
   (ann, path)
 }
 
@@ -296,7 +296,7 @@ test "an interview asks its questions, narrows the movements and drafts a statem
     expect done.text_at("statement.lines.15.question") == "other.lane"
     expect done.json_at("statement.lines.15.values") == `["own_side","oncoming_side"]`
 
-    roads = json.decode<Diagram>(done.json_at("statement.diagram")).roads
+    roads = diagram_in(done).roads
     expect roads.filter_map(road => road.name.map(name => (road.id, name)))
       == [("south", "Mill Lane")]
   })
@@ -419,7 +419,7 @@ fn say_in_both(
 }
 
 fn points_of(reply: Reply) -> List<Xy> {
-  Diagram { junction, roads, sketch, .. } = json.decode<Diagram>(reply.json_at("statement.diagram"))
+  Diagram { junction, roads, sketch, .. } = diagram_in(reply)
   var points = junction + roads.flat_map(road => road.centre_line)
   if sketch is some(drawn) {
     points.push(drawn.contact)
@@ -503,18 +503,18 @@ fn approve(member: TestClient, path: Str, fingerprint: Str) -> Reply {
 test "the member approves just what they were shown, and it's then final" with scenarios {
   with_server(() => {
     (ann, path) = begin()
-    expect approve(ann, path, "").text_at("error") == "not_ready"
+    expect is_refused(approve(ann, path, ""), "not_ready")
     earlier = tell(ann, path, side_impact).text_at("fingerprint")
     _ = say(ann, path, "member.touched", "left")
-    expect approve(ann, path, earlier).text_at("error") == "not_ready"
+    expect is_refused(approve(ann, path, earlier), "not_ready")
     _ = say(ann, path, "member.touched", "right")
     shown = say(ann, path, "other.motion", "unsure")
-    expect approve(ann, path, earlier).text_at("error") == "changed"
+    expect is_refused(approve(ann, path, earlier), "changed")
 
     expect approve(log_in("al"), path, shown.text_at("fingerprint")).status() == 403
     expect approve(ann, path, shown.text_at("fingerprint")).status() == 204
-    expect say(ann, path, "other.motion", "forward").text_at("error") == "approved"
-    expect ann.delete("{path}/answers/other.motion").text_at("error") == "approved"
+    expect is_refused(say(ann, path, "other.motion", "forward"), "approved")
+    expect is_refused(ann.delete("{path}/answers/other.motion"), "approved")
 
     final = ann.get(path)
     expect final.text_at("status") == "approved"
@@ -560,7 +560,7 @@ test "whatever fails, an acknowledged approval is kept and a retry is safe" with
 test "a claims handler reads a statement once it's approved, and nothing before" with scenarios {
   with_server(() => {
     (ann, path) = begin()
-    (hal, for_handler) = (hire("hal", "handler"), path.replace("interviews", "statements"))
+    (hal, for_handler) = (hire("hal", "handler"), as_statement(path))
     shown = tell(ann, path, side_impact)
     expect hal.get(path).status() == 404 and hal.get(for_handler).status() == 404
     expect hal.get("/statements").int_at("statements.size") == 0
@@ -588,23 +588,14 @@ test "an interview can be discarded until it's approved, but its answers only by
     paths = [0, 1].map(_ => path_of(open(al)))
     _ = say(ann, paths[0], "member.from", "west")
     expect al.delete(paths[0]).status() == 403 and ann.delete(paths[0]).status() == 204
-    _ = approve(ann, paths[1], tell(ann, paths[1], side_impact).text_at("fingerprint"))
-    expect ann.delete(paths[1]).text_at("error") == "approved"
+    tell_and_approve(ann, paths[1], side_impact)
+    expect is_refused(ann.delete(paths[1]), "approved")
   })
 }
 
 // The id of the question that's asked, or else the status.
 fn step(reply: Reply) -> Text {
   reply.text_at(if reply.text_at("status") == "asking" { "next_question.id" } else { "status" })
-}
-
-data ShownLine is json.Json { question: Text, basis: Text, values: List<Text> }
-
-// The basis and values of the statement's lines about lanes, with the member's vehicle first.
-fn lane_lines(reply: Reply) -> List<Text> {
-  json.decode<List<ShownLine>>(reply.json_at("statement.lines"))
-    .filter(line => line.question.ends_with("lane"))
-    .map(line => "{line.basis} {line.values.join(" ")}")
 }
 
 test "an overtaker is asked before the other vehicle is put on the oncoming side" with scenarios {
@@ -615,8 +606,7 @@ test "an overtaker is asked before the other vehicle is put on the oncoming side
     expect ann.get("{path}/questions")
       .json_at("questions")
       .contains(asking.json_at("next_question"))
-    refused = approve(ann, path, "")
-    expect refused.status() == 409 and refused.text_at("error") == "not_ready"
+    expect is_refused(approve(ann, path, ""), "not_ready")
 
     denied = say(ann, path, "other.lane", "own_side")
     expect step(denied) == "conflict"
@@ -701,8 +691,8 @@ test "a member who saw a vehicle back out is told how to describe it, and so is 
       _ = say(ann, path, "other.{topic}", value)
     }
 
-    var reply = say(ann, path, "member.lane", "own_side")
-    while reply.text_at("status") == "asking" { reply = say(ann, path, step(reply), "unsure") }
+    _ = say(ann, path, "member.lane", "own_side")
+    reply = finish(ann, path)
     expect step(reply) == "ready"
     text = reply.text_at("statement.text")
     expect text.contains("finished change of lanes") and text.contains("backing out")
@@ -730,7 +720,7 @@ test "a vehicle that pulls out to its left isn't sketched in the oncoming lane" 
     expect text.contains("finished change of lanes")
     expect not text.contains("reversing") and not text.contains("in quotes")
 
-    drawn = json.decode<Diagram>(shown.json_at("statement.diagram")).sketch else panic("no sketch")
+    drawn = sketch_in(shown)
     centre = drawn.other.centre
     expect centre.x < 0 or (centre.x < 360 and centre.y.abs() < 360)
     expect drawn.member.outline[0] == drawn.contact and drawn.other.outline[1] == drawn.contact
@@ -746,8 +736,7 @@ test "a vehicle that may or may not have made a U-turn isn't sketched as if it h
       more: [("member.lane", "own_side"), ("member.place", "after_junction")],
     })
 
-    var reply = ann.get(path)
-    while reply.text_at("status") == "asking" { reply = say(ann, path, step(reply), "unsure") }
+    reply = finish(ann, path)
     expect step(reply) == "ready" and reply.json_at("statement.diagram.sketch") == "null"
     expect reply.text_at("statement.text").contains("only by assuming a U-turn")
   })
@@ -760,9 +749,8 @@ fn finish(member: TestClient, path: Str) -> Reply {
   reply
 }
 
-fn sketch_in(reply: Reply) -> diagram.Sketch {
-  json.decode<Diagram>(reply.json_at("statement.diagram")).sketch else panic("no sketch")
-}
+fn diagram_in(reply: Reply) -> Diagram { json.decode<Diagram>(reply.json_at("statement.diagram")) }
+fn sketch_in(reply: Reply) -> diagram.Sketch { diagram_in(reply).sketch else panic("no sketch") }
 
 test "a vehicle that turns off the main road isn't sketched farther along it" with scenarios {
   with_server(() => {
@@ -778,14 +766,6 @@ test "a vehicle that turns off the main road isn't sketched farther along it" wi
     Xy { x, y } = sketch_in(shown).other.centre
     expect (x.abs() < 360 and y.abs() < 360) or (x < 0 and 0 < y < 360) or (y < 0 and 0 < x < 360)
   })
-}
-
-// The basis and values of the statement's line about a question.
-fn line_in(reply: Reply, question: Str) -> Text {
-  line = json.decode<List<ShownLine>>(reply.json_at("statement.lines"))
-      .first_where(it => it.question == question)
-    else panic("no such line")
-  "{line.basis} {line.values.join(" ")}"
 }
 
 test "a change of lanes in order to turn may carry on inside the junction" with scenarios {
@@ -862,6 +842,11 @@ fn approve_as_shown(member: TestClient, path: Str) -> Reply {
   approve(member, path, member.get(path).text_at("fingerprint"))
 }
 
+fn tell_and_approve(member: TestClient, path: Str, story: Story) {
+  _ = tell(member, path, story)
+  expect approve_as_shown(member, path).status() == 204
+}
+
 fn id_in(path: Str) -> Text { path.trim_prefix("/interviews/") }
 
 fn ask_to_correct(client: TestClient, path: Str) -> Reply { client.post("{path}/correction", "") }
@@ -873,7 +858,8 @@ fn correct(member: TestClient, path: Str) -> Text {
   path_of(opened)
 }
 
-fn is_conflict(reply: Reply, code: Str) -> Bool {
+// Whether it got 409, with this code.
+fn is_refused(reply: Reply, code: Str) -> Bool {
   reply.status() == 409 and reply.text_at("error") == code
 }
 
@@ -881,7 +867,7 @@ test "only its member corrects a statement, once it's approved and one correctio
     with scenarios {
   with_server(() => {
     (ann, a) = begin_told(pulling_out)
-    expect is_conflict(ask_to_correct(ann, a), "not_approved")
+    expect is_refused(ask_to_correct(ann, a), "not_approved")
     expect approve_as_shown(ann, a).status() == 204
     expect ann.get(a).json_at("interview.corrects") == "null"
 
@@ -892,10 +878,10 @@ test "only its member corrects a statement, once it's approved and one correctio
 
     replies = simulate(only: [], () => tasks.map_index(2, _ => ask_to_correct(ann, a)))
     opened = replies.first_where(it => it.status() == 201) else panic("neither was opened")
-    expect replies.any(it => is_conflict(it, "being_corrected"))
+    expect replies.any(it => is_refused(it, "being_corrected"))
 
     b = path_of(opened)
-    expect is_conflict(ask_to_correct(ann, b), "not_approved")
+    expect is_refused(ask_to_correct(ann, b), "not_approved")
     expect log_in("al").delete(b).status() == 403 and ann.delete(b).status() == 204
     expect correct(ann, a) != b
   })
@@ -904,7 +890,7 @@ test "only its member corrects a statement, once it's approved and one correctio
 test "a correction begins as a copy, and its answers are its own" with scenarios {
   with_server(() => {
     (ann, a) = begin(Opening { rotation: 20, road_names: road_named("south", "Mill Lane") })
-    _ = approve(ann, a, tell(ann, a, side_impact).text_at("fingerprint"))
+    tell_and_approve(ann, a, side_impact)
     approved = ann.get(a)
     wait(1h)
 
@@ -923,13 +909,28 @@ test "a correction begins as a copy, and its answers are its own" with scenarios
   })
 }
 
+data ShownLine is json.Json { question: Text, basis: Text, values: List<Text> }
 data ShownChange is json.Json { question: Text, before: ShownLine, after: ShownLine }
 
+// Its basis and values, as in "unknown own_side oncoming_side".
+fn ShownLine.finding(self) -> Text { "{@basis} {@values.join(" ")}" }
+
+// The finding on the statement's line about a question.
+fn line_in(reply: Reply, question: Str) -> Text {
+  lines = json.decode<List<ShownLine>>(reply.json_at("statement.lines"))
+  (lines.first_where(it => it.question == question) else panic("no such line")).finding()
+}
+
+// The findings about the four lanes, with the member's vehicle first.
+fn lane_lines(reply: Reply) -> List<Text> {
+  questions: List<Str> = ["member.lane", "member.next_lane", "other.lane", "other.next_lane"]
+  questions.map(question => line_in(reply, question))
+}
+
+// Each of a correction's changes, as in "other.to: inferred west to stated west".
 fn changes_in(reply: Reply) -> List<Text> {
-  json.decode<List<ShownChange>>(reply.json_at("statement.changes")).map(it => {
-    sides = [it.before, it.after].map(line => "{line.basis} {line.values.join(" ")}")
-    "{it.question}: {sides.join(" to ")}"
-  })
+  json.decode<List<ShownChange>>(reply.json_at("statement.changes"))
+    .map(it => "{it.question}: {it.before.finding()} to {it.after.finding()}")
 }
 
 test "a correction shows its changes, and can't be approved without any" with scenarios {
@@ -943,7 +944,7 @@ test "a correction shows its changes, and can't be approved without any" with sc
     copied = ann.get(b)
     expect step(copied) == "ready" and copied.int_at("answers.size") == 12
     expect changes_in(copied).is_empty()
-    expect is_conflict(approve_as_shown(ann, b), "unchanged")
+    expect is_refused(approve_as_shown(ann, b), "unchanged")
 
     turned = say(ann, b, "other.manoeuvre", "turning_right")
     expect changes_in(turned) == [
@@ -955,7 +956,7 @@ test "a correction shows its changes, and can't be approved without any" with sc
     expect turned.json_at("statement.changes.1.after") == turned.json_at("statement.lines.14")
     expect turned.text_at("statement.text").contains("approved on 2027-03-01 (UTC)")
     expect turned.text_at("fingerprint") == codec.hex(sha256.sha256(turned.json_at("statement")))
-    expect is_conflict(approve(ann, b, copied.text_at("fingerprint")), "changed")
+    expect is_refused(approve(ann, b, copied.text_at("fingerprint")), "changed")
     expect approve(ann, b, turned.text_at("fingerprint")).status() == 204
     expect ann.get(b).json_at("statement") == turned.json_at("statement")
 
@@ -968,14 +969,11 @@ test "a correction shows its changes, and can't be approved without any" with sc
 
 fn as_statement(path: Str) -> Text { "/statements/{id_in(path)}" }
 
-// Returns the correction's path.
+// Corrects one answer and approves that. Returns the correction's path.
 fn approve_correction(member: TestClient, path: Str, question: Str, value: Str) -> Text {
   correction = correct(member, path)
-  expect approve(
-    member,
-    correction,
-    say(member, correction, question, value).text_at("fingerprint"),
-  ).status() == 204
+  _ = say(member, correction, question, value)
+  expect approve_as_shown(member, correction).status() == 204
   correction
 }
 
@@ -995,7 +993,7 @@ test "an approved correction supersedes its version, which still reads as it did
   with_server(() => {
     ((ann, a), hal) = (begin_approved(pulling_out), hire("hal", "handler"))
     unrelated = path_of(open(log_in("al")))
-    _ = approve(ann, unrelated, tell(ann, unrelated, side_impact).text_at("fingerprint"))
+    tell_and_approve(ann, unrelated, side_impact)
     original = hal.get(as_statement(a))
 
     b = correct(ann, a)
@@ -1016,7 +1014,7 @@ test "an approved correction supersedes its version, which still reads as it did
     expect hal.get(as_statement(b)).text_at("interview.superseded_by") == id_in(c)
     _ = correct(ann, c)
     for earlier in [a, b] {
-      expect is_conflict(ask_to_correct(ann, earlier), "superseded")
+      expect is_refused(ask_to_correct(ann, earlier), "superseded")
     }
   })
 }
@@ -1055,7 +1053,7 @@ test "a handler queries the lines of an approved statement, which stays as it wa
       expect ask(hal, a, question).status() == 201
     }
 
-    expect is_conflict(ask(hattie, a, "other.to"), "already_open")
+    expect is_refused(ask(hattie, a, "other.to"), "already_open")
     expect ask(hal, a, "other.speed").status() == 400
     for client in [ann, log_in("al"), sign_up("bo")] {
       expect ask(client, a, "member.from").status() == 403
@@ -1073,7 +1071,7 @@ test "a handler queries the lines of an approved statement, which stays as it wa
     replies =
       simulate(only: [], () => tasks.map_index(2, i => ask([hal, hattie][i], a, "member.from")))
     expect replies.any(it => it.status() == 201)
-      and replies.any(it => is_conflict(it, "already_open"))
+      and replies.any(it => is_refused(it, "already_open"))
   })
 }
 
@@ -1120,8 +1118,8 @@ test "the versions of a statement share their queries, and no other statement ha
     ((ann, a), hal) = (begin_approved(pulling_out), hire("hal", "handler"))
     _ = ask(hal, a, "other.touched")
     b = approve_correction(ann, a, "other.to", "west")
-    expect is_conflict(ask(hal, a, "member.from"), "superseded")
-    expect is_conflict(ask(hal, b, "other.touched"), "already_open")
+    expect is_refused(ask(hal, a, "member.from"), "superseded")
+    expect is_refused(ask(hal, b, "other.touched"), "already_open")
 
     opened = ask_to_correct(ann, b)
     c = path_of(opened)
@@ -1133,7 +1131,7 @@ test "the versions of a statement share their queries, and no other statement ha
     }
 
     unrelated = path_of(open(log_in("al")))
-    _ = approve(ann, unrelated, tell(ann, unrelated, side_impact).text_at("fingerprint"))
+    tell_and_approve(ann, unrelated, side_impact)
     expect queries_in(ann.get(unrelated)).is_empty()
     expect ask(hal, unrelated, "other.touched").status() == 201
   })
@@ -1163,7 +1161,7 @@ test "only the member replies to a query, once, and that changes nothing else" w
       expect shown.text_at("fingerprint") == original.text_at("fingerprint")
     }
 
-    expect is_conflict(reply_to(ann, a, place), "closed")
+    expect is_refused(reply_to(ann, a, place), "closed")
     expect reply_to(log_in("al"), a, touched).status() == 403
     for outsider in [sign_up("bo"), hal] { expect reply_to(outsider, a, touched).status() == 404 }
     unrelated = path_of(open(log_in("al")))
@@ -1184,7 +1182,7 @@ test "only the member replies to a query, once, and that changes nothing else" w
     replies =
       simulate(only: [], () => tasks.map_index(2, i => reply_to(ann, [a, b][i], touched, "{i}")))
     taken = replies.first_where(it => it.status() == 200) else panic("neither was taken")
-    expect replies.any(it => is_conflict(it, "closed"))
+    expect replies.any(it => is_refused(it, "closed"))
     expect hal.get(as_statement(a)).json_at("queries.0") == taken.body
   })
 }
@@ -1211,9 +1209,9 @@ test "approving a correction closes the open queries about its changes, and no o
       }
 
       expect listed(hal) == [b] and ann.get(a).text_at("interview.superseded_by") == id_in(b)
-      expect is_conflict(ask(hal, a, "member.from"), "superseded")
-      expect is_conflict(ask_to_correct(ann, a), "superseded")
-      expect is_conflict(reply_to(ann, b, asked[0]), "closed")
+      expect is_refused(ask(hal, a, "member.from"), "superseded")
+      expect is_refused(ask_to_correct(ann, a), "superseded")
+      expect is_refused(reply_to(ann, b, asked[0]), "closed")
       kill()
       start([])
     }
@@ -1247,8 +1245,8 @@ test "a query and a reply that are sent with a correction's approval leave nothi
     }))
 
     expect replies[0].status() == 204
-    expect replies[1].status() == 200 or is_conflict(replies[1], "closed")
-    expect replies[2].status() == 201 or is_conflict(replies[2], "superseded")
+    expect replies[1].status() == 200 or is_refused(replies[1], "closed")
+    expect replies[2].status() == 201 or is_refused(replies[2], "superseded")
     var expected: List<Text> = [
       if replies[1].status() == 200 { "other.to replied" } else { "other.to corrected" },
     ]
@@ -1389,7 +1387,7 @@ test "the member can't approve a reference that they weren't shown" with scenari
     for reference in ["MC-1", "MC-2", "mc-2"] {
       fingerprint = ann.get(a).text_at("fingerprint")
       _ = refer(al, a, reference)
-      expect is_conflict(approve(ann, a, fingerprint), "changed")
+      expect is_refused(approve(ann, a, fingerprint), "changed")
     }
 
     fingerprint = ann.get(a).text_at("fingerprint")
@@ -1416,7 +1414,7 @@ test "a reference that's set after approval changes the summary, and not what wa
     // A correction begins with the new one, which isn't a change.
     b = correct(ann, a)
     expect ann.get(b).text_at("statement.text").starts_with(heading_for("MC-2") + "The club's")
-    expect changes_in(ann.get(b)).is_empty() and is_conflict(approve_as_shown(ann, b), "unchanged")
+    expect changes_in(ann.get(b)).is_empty() and is_refused(approve_as_shown(ann, b), "unchanged")
     expect changes_in(say(ann, b, "other.to", "west")) == ["other.to: inferred west to stated west"]
     expect approve_as_shown(ann, b).status() == 204
     expect hal.get(as_statement(b)).text_at("statement.text").starts_with(heading_for("MC-2"))
@@ -1435,7 +1433,7 @@ test "an approval that's sent with a new reference is taken only if it comes fir
     after = ann.get(a)
     expect replies[1].status() == 200 and after.text_at("interview.reference") == "MC-1"
     if replies[1].json_at("approved_at") == "null" {
-      expect is_conflict(replies[0], "changed") and step(after) == "ready"
+      expect is_refused(replies[0], "changed") and step(after) == "ready"
     } else {
       expect replies[0].status() == 204 and after.json_at("statement") == shown.json_at("statement")
     }
@@ -1451,8 +1449,7 @@ fn approve_for_new_member(agent: TestClient, name: Str, reference: Text?) -> Tex
   member = sign_up(name)
   path = path_of(open(agent, Opening { member: name }))
   if reference is some(given) { expect refer(agent, path, given).status() == 200 }
-  _ = tell(member, path, pulling_out)
-  expect approve_as_shown(member, path).status() == 204
+  tell_and_approve(member, path, pulling_out)
   path
 }
 
@@ -1557,7 +1554,8 @@ const old_statement = old_statement_file.trim()
 const old_cut_corner_file: Str = embed "old_cut_corner.json"
 const old_cut_corner = old_cut_corner_file.trim()
 
-// An earlier release, which drafted those statements, and let a name have an @.
+// Stands in for an earlier release, which let a name have an @. It can't draft as that one did, so
+// an approval's body is the statement to save.
 fn earlier_release() {
   with saved_state.Store = database.open() {
     http.serve("127.0.0.1", 8090, http.Config {}, sign_in, http.coded_errors, router => {
@@ -1571,11 +1569,11 @@ fn approve_old_statement(
   caller: http.SignedIn<Text>,
   request: http.Request,
   id: Str,
+  body: http.Body,
 ) -> http.Response {
+  statement_json = body.bytes.utf8() else panic("a statement is text")
   database.write(request, caller, (state, tx) => {
     access.change_own(edit state, access.writer_for(state, tx), id, interview => {
-      is_cut_corner = interview.opening.site.junction.layout is :t_junction
-      statement_json = if is_cut_corner { old_cut_corner } else { old_statement }
       interview.approval = Approval { statement_json, at: tx.now }
     })
 
@@ -1597,14 +1595,14 @@ fn either_release() -> u8 {
 fn approve_long_ago() -> (TestClient, TestClient, Text) {
   (ann, path) = begin_told(head_on)
   hal = hire("hal", "handler")
-  approve_under_earlier_release(ann, path)
+  approve_under_earlier_release(ann, path, old_statement)
   (ann, hal, path)
 }
 
-fn approve_under_earlier_release(member: TestClient, path: Str) {
+fn approve_under_earlier_release(member: TestClient, path: Str, statement_json: Str) {
   kill()
   start(["RELEASE=earlier"])
-  expect approve(member, path, "").status() == 204
+  expect member.post("{path}/approval", statement_json).status() == 204
   kill()
   start(["RELEASE=this"])
 }
@@ -1618,12 +1616,12 @@ test "an approved statement stays as it was, though its answers would now bring 
     }
 
     expect step(ann.get(path)) == "approved" and ann.get(path).json_at("next_question") == "null"
-    for shown in [ann.get(path), hal.get(path.replace("interviews", "statements"))] {
+    for shown in [ann.get(path), hal.get(as_statement(path))] {
       expect shown.json_at("statement") == old_statement
       expect shown.text_at("fingerprint") == codec.hex(sha256.sha256(old_statement))
     }
 
-    expect say(ann, path, "other.lane", "own_side").text_at("error") == "approved"
+    expect is_refused(say(ann, path, "other.lane", "own_side"), "approved")
   })
 }
 
@@ -1633,7 +1631,7 @@ test "a statement from an earlier release is queried, and corrected under today'
     (ann, hal, a) = approve_long_ago()
     expect ask(hal, a, "other.lane").status() == 201
     b = correct(ann, a)
-    expect step(ann.get(b)) == "other.lane" and is_conflict(approve(ann, b, ""), "not_ready")
+    expect step(ann.get(b)) == "other.lane" and is_refused(approve(ann, b, ""), "not_ready")
 
     // Today's introduction is longer, but that's no change.
     _ = say(ann, b, "other.lane", "unsure")
@@ -1654,7 +1652,7 @@ test "an approved inference that would no longer be made stays as it was, and ca
   scenarios.run(either_release, settings: admin_settings, () => {
     ((ann, a), hal) = (begin_told(cut_corner), hire("hal", "handler"))
     _ = say(ann, a, "member.place", "unsure")
-    approve_under_earlier_release(ann, a)
+    approve_under_earlier_release(ann, a, old_cut_corner)
 
     b = correct(ann, a)
     _ = say(ann, b, "member.place", "before_junction")
@@ -1687,7 +1685,7 @@ fn set_up_customer(name: Str) -> Customer {
   road_names["south"] = "{name} Street"
   paths = [0, 1].map(_ => path_of(open(agent, Opening { member: name, road_names })))
   for path in paths { _ = refer(agent, path, "MC-{name}") }
-  _ = approve(member, paths[0], tell(member, paths[0], side_impact).text_at("fingerprint"))
+  tell_and_approve(member, paths[0], side_impact)
   _ = ask(handler, paths[0], "other.to", "Is that right, {name}?")
   _ = reply_to(member, paths[0], ask(handler, paths[0], "other.from"), "So says {name}.")
   _ = say(member, correct(member, paths[0]), "other.to", "east")
