@@ -5,8 +5,11 @@ import random
 import sha256
 import tasks
 import server/access_test { Customer }
+import server/http
+import server/members
 import server/request_search
-import server/scenarios { Reply, TestClient, anonymous, as_user, kill, start, wait }
+import server/saved_state
+import server/scenarios { Reply, TestClient, anonymous, kill, start, wait }
 import server/two_worlds
 import server/verbs { Verbs }
 import ./diagram { Diagram, Xy }
@@ -17,17 +20,18 @@ import ./progress { QuestionView }
 import ./site { Site }
 import ./state { Approval }
 import ./wording
-
-const admin_settings = ["ADMIN_NAME=boss", "ADMIN_PASSWORD=boss password"]
-
-fn with_server(scene: fn()) { scenarios.run(main, settings: admin_settings, scene) }
-
-fn enter(path: Str, name: Str) -> TestClient {
-  as_user(name).with_login(anonymous().post(path, "name={name}&password={name}+password", :form))
+import ./scenes/replies {
+  changes_in, diagram_in, is_refused, lane_lines, line_in, path_of, queries_in, sketch_in, step,
 }
-
-fn sign_up(name: Str) -> TestClient { enter("/join", name) }
-fn log_in(name: Str) -> TestClient { enter("/login", name) }
+import ./scenes/steps {
+  admin_settings, approve, approve_as_shown, approve_correction, as_statement, ask, ask_to_correct,
+  begin, correct, finish, hire, id_in, listed, log_in, look_up, open, Opening, refer, reply_to,
+  road_named, say, send_name, sign_up, with_server,
+}
+import ./scenes/stories {
+  begin_approved, begin_told, cut_corner, head_on, own_sides, pulling_out, side_impact, Story, tell,
+  tell_and_approve,
+}
 
 test "only the administrator appoints staff" with scenarios {
   with_server(() => {
@@ -37,37 +41,6 @@ test "only the administrator appoints staff" with scenarios {
     expect boss.put("/staff/ann", `{"job":"judge"}`).status() == 400
     expect boss.put("/staff/ann", `{"job":"handler"}`).status() == 204
   })
-}
-
-fn hire(name: Str, job: Str) -> TestClient {
-  client = sign_up(name)
-  expect log_in("boss").put("/staff/{name}", json.object().put("job", job).finish()).status() == 204
-  client
-}
-
-// The body of a request to open an interview. A field that's none is left out.
-data Opening is json.Json {
-  member: Text = "ann",
-  layout: Text = "t_junction",
-  drives_on: Text = "left",
-  rotation: Int? = none,
-  road_names: Map<Text, Text>? = none,
-}
-
-fn road_named(compass_point: Str, name: Str) -> Map<Text, Text> {
-  Map.of_pairs([(Text(compass_point), Text(name))])
-}
-
-fn open(agent: TestClient, opening: Opening = Opening {}) -> Reply {
-  agent.post("/interviews", json.encode(opening))
-}
-
-// The path of the interview that a reply has just opened.
-fn path_of(opened: Reply) -> Text { "/interviews/{opened.text_at("id")}" }
-
-fn send_name(path: Str, name: Str) -> Reply {
-  anonymous()
-    .post(path, json.object().put("name", name).put("password", "a long password").finish())
 }
 
 test "a name with an @ is refused at sign-up, and makes no account" with scenarios {
@@ -172,99 +145,6 @@ test "a road's name may have apostrophes, but no kind of double quote" with scen
       expect open(al, Opening { road_names: road_named("south", name) }).status() == 201
     }
   })
-}
-
-// Returns Ann, and the path of an interview that Al has opened for her.
-fn begin(opening: Opening = Opening {}) -> (TestClient, Text) {
-  ann = sign_up("ann")
-  (ann, path_of(open(hire("al", "agent"), opening)))
-}
-
-fn say(member: TestClient, path: Str, question: Str, value: Str) -> Reply {
-  member.put("{path}/answers/{question}", json.object().put("value", value).finish())
-}
-
-// A member's account. Each vehicle's four words are its `from`, `manoeuvre`, `motion` and
-// `touched`, and `more` has any other questions and their answers.
-data Story { layout: Text, member: Text, other: Text, more: List<(Text, Text)> = [] }
-
-fn Story.answers(self) -> List<(Text, Text)> {
-  var answers = List<(Text, Text)>()
-  for (vehicle, words) in [("member", @member[..]), ("other", @other[..])] {
-    for at, topic in ["from", "manoeuvre", "motion", "touched"] {
-      answers.push(("{vehicle}.{topic}", words.words().list()[at]))
-    }
-  }
-
-  answers + @more
-}
-
-const own_sides: List<(Text, Text)> = [
-  ("member.lane", "own_side"),
-  ("member.next_lane", "own_side"),
-  ("other.lane", "own_side"),
-  ("other.next_lane", "own_side"),
-]
-
-// The other vehicle turns out of the side road, and meets the member's right side. These are just
-// the questions that the service asks, in its order.
-const side_impact = Story {
-  layout: "t_junction",
-  member: "west going_straight forward right",
-  other: "south turning_right forward front",
-  more: [("member.lane", "own_side"), ("other.lane", "unsure")],
-}
-
-// The other vehicle pulls out of the side road to its left, or so the member says at first.
-const pulling_out = Story {
-  layout: "t_junction",
-  member: "east going_straight forward front",
-  other: "south turning_left forward right",
-  more: [
-    ("member.lane", "own_side"),
-    ("member.place", "in_junction"),
-    ("other.lane", "own_side"),
-    ("other.next_lane", "own_side"),
-  ],
-}
-
-// Only the oncoming side fits the other vehicle, which the member hasn't been asked about yet.
-const head_on = Story {
-  layout: "crossroads",
-  member: "west going_straight forward front",
-  other: "east going_straight forward front",
-  more: [("member.place", "before_junction"), ("member.lane", "own_side")],
-}
-
-// The member waits to turn out of the side road, and the other vehicle turns in across them.
-const cut_corner = Story {
-  layout: "t_junction",
-  member: "south turning_right stopped front_right",
-  other: "west turning_right forward front_right",
-  more: own_sides,
-}
-
-// Gives each of a story's answers, and returns the interview as it's then shown.
-fn tell(member: TestClient, path: Str, story: Story) -> Reply {
-  for (question, value) in story.answers() {
-    expect say(member, path, question, value).status() == 200
-  }
-
-  member.get(path)
-}
-
-// Like `begin`, but Ann has told her story.
-fn begin_told(story: Story) -> (TestClient, Text) {
-  (ann, path) = begin(Opening { layout: story.layout })
-  _ = tell(ann, path, story)
-  (ann, path)
-}
-
-// Like `begin`, but Ann has told her story and approved its statement.
-fn begin_approved(story: Story) -> (TestClient, Text) {
-  (ann, path) = begin(Opening { layout: story.layout })
-  tell_and_approve(ann, path, story)
-  (ann, path)
 }
 
 test "an interview asks its questions, narrows the movements and drafts a statement"
@@ -496,10 +376,6 @@ test "a whole interview goes the same way however its junction is turned" with s
   })
 }
 
-fn approve(member: TestClient, path: Str, fingerprint: Str) -> Reply {
-  member.post("{path}/approval", json.object().put("fingerprint", fingerprint).finish())
-}
-
 test "the member approves just what they were shown, and it's then final" with scenarios {
   with_server(() => {
     (ann, path) = begin()
@@ -591,11 +467,6 @@ test "an interview can be discarded until it's approved, but its answers only by
     tell_and_approve(ann, paths[1], side_impact)
     expect is_refused(ann.delete(paths[1]), "approved")
   })
-}
-
-// The id of the question that's asked, or else the status.
-fn step(reply: Reply) -> Text {
-  reply.text_at(if reply.text_at("status") == "asking" { "next_question.id" } else { "status" })
 }
 
 test "an overtaker is asked before the other vehicle is put on the oncoming side" with scenarios {
@@ -742,16 +613,6 @@ test "a vehicle that may or may not have made a U-turn isn't sketched as if it h
   })
 }
 
-// Answers "unsure" to each question that's still asked, and returns the last reply.
-fn finish(member: TestClient, path: Str) -> Reply {
-  var reply = member.get(path)
-  while reply.text_at("status") == "asking" { reply = say(member, path, step(reply), "unsure") }
-  reply
-}
-
-fn diagram_in(reply: Reply) -> Diagram { json.decode<Diagram>(reply.json_at("statement.diagram")) }
-fn sketch_in(reply: Reply) -> diagram.Sketch { diagram_in(reply).sketch else panic("no sketch") }
-
 test "a vehicle that turns off the main road isn't sketched farther along it" with scenarios {
   with_server(() => {
     (ann, path) = begin_told(Story {
@@ -838,31 +699,6 @@ test "a member who waits behind the line can be touched by a vehicle that cuts t
   })
 }
 
-fn approve_as_shown(member: TestClient, path: Str) -> Reply {
-  approve(member, path, member.get(path).text_at("fingerprint"))
-}
-
-fn tell_and_approve(member: TestClient, path: Str, story: Story) {
-  _ = tell(member, path, story)
-  expect approve_as_shown(member, path).status() == 204
-}
-
-fn id_in(path: Str) -> Text { path.trim_prefix("/interviews/") }
-
-fn ask_to_correct(client: TestClient, path: Str) -> Reply { client.post("{path}/correction", "") }
-
-// Returns the correction's path.
-fn correct(member: TestClient, path: Str) -> Text {
-  opened = ask_to_correct(member, path)
-  expect opened.status() == 201 and opened.text_at("corrects") == id_in(path)
-  path_of(opened)
-}
-
-// Whether it got 409, with this code.
-fn is_refused(reply: Reply, code: Str) -> Bool {
-  reply.status() == 409 and reply.text_at("error") == code
-}
-
 test "only its member corrects a statement, once it's approved and one correction at a time"
     with scenarios {
   with_server(() => {
@@ -909,30 +745,6 @@ test "a correction begins as a copy, and its answers are its own" with scenarios
   })
 }
 
-data ShownLine is json.Json { question: Text, basis: Text, values: List<Text> }
-data ShownChange is json.Json { question: Text, before: ShownLine, after: ShownLine }
-
-// Its basis and values, as in "unknown own_side oncoming_side".
-fn ShownLine.finding(self) -> Text { "{@basis} {@values.join(" ")}" }
-
-// The finding on the statement's line about a question.
-fn line_in(reply: Reply, question: Str) -> Text {
-  lines = json.decode<List<ShownLine>>(reply.json_at("statement.lines"))
-  (lines.first_where(it => it.question == question) else panic("no such line")).finding()
-}
-
-// The findings about the four lanes, with the member's vehicle first.
-fn lane_lines(reply: Reply) -> List<Text> {
-  questions: List<Str> = ["member.lane", "member.next_lane", "other.lane", "other.next_lane"]
-  questions.map(question => line_in(reply, question))
-}
-
-// Each of a correction's changes, as in "other.to: inferred west to stated west".
-fn changes_in(reply: Reply) -> List<Text> {
-  json.decode<List<ShownChange>>(reply.json_at("statement.changes"))
-    .map(it => "{it.question}: {it.before.finding()} to {it.after.finding()}")
-}
-
 test "a correction shows its changes, and can't be approved without any" with scenarios {
   with_server(() => {
     (ann, a) = begin_approved(pulling_out)
@@ -967,28 +779,6 @@ test "a correction shows its changes, and can't be approved without any" with sc
   })
 }
 
-fn as_statement(path: Str) -> Text { "/statements/{id_in(path)}" }
-
-// Corrects one answer and approves that. Returns the correction's path.
-fn approve_correction(member: TestClient, path: Str, question: Str, value: Str) -> Text {
-  correction = correct(member, path)
-  _ = say(member, correction, question, value)
-  expect approve_as_shown(member, correction).status() == 204
-  correction
-}
-
-// Follows a handler's list to its end, a page of one at a time. `more` is any other parameters,
-// each after an ampersand.
-fn listed(handler: TestClient, more: Str = "") -> List<Text> {
-  var page = handler.get("/statements?limit=1{more}"), paths = List<Text>()
-  if page.body == `{"statements":[],"next":null}` { return paths }
-  loop {
-    paths.push("/interviews/{page.text_at("statements.0.id")}")
-    if page.json_at("next") == "null" { return paths }
-    page = handler.get("/statements?limit=1{more}&from={page.text_at("next").percent_encode()}")
-  }
-}
-
 test "an approved correction supersedes its version, which still reads as it did" with scenarios {
   with_server(() => {
     ((ann, a), hal) = (begin_approved(pulling_out), hire("hal", "handler"))
@@ -1017,20 +807,6 @@ test "an approved correction supersedes its version, which still reads as it did
       expect is_refused(ask_to_correct(ann, earlier), "superseded")
     }
   })
-}
-
-fn ask(handler: TestClient, path: Str, question: Str, text: Str = "See the photographs.") -> Reply {
-  body = json.object().put("question", question).put("text", text).finish()
-  handler.post("{as_statement(path)}/queries", body)
-}
-
-data ShownQuery is json.Json { question: Text, status: Text }
-
-// Each query's question and status. The summary has to count those that are open.
-fn queries_in(reply: Reply) -> List<Text> {
-  shown = json.decode<List<ShownQuery>>(reply.json_at("queries"))
-  expect reply.int_at("interview.open_queries") == shown.count(it => it.status == "open")
-  shown.map(it => "{it.question} {it.status}")
 }
 
 test "a handler queries the lines of an approved statement, which stays as it was" with scenarios {
@@ -1135,13 +911,6 @@ test "the versions of a statement share their queries, and no other statement ha
     expect queries_in(ann.get(unrelated)).is_empty()
     expect ask(hal, unrelated, "other.touched").status() == 201
   })
-}
-
-fn reply_to(client: TestClient, path: Str, query: Reply, text: Str = "Yes.") -> Reply {
-  client.post(
-    "{path}/queries/{query.text_at("id")}/reply",
-    json.object().put("text", text).finish(),
-  )
 }
 
 test "only the member replies to a query, once, and that changes nothing else" with scenarios {
@@ -1271,10 +1040,6 @@ test "whatever fails, a correction supersedes and closes its queries together" w
       expect outcome == ([a], ["other.to open"])
     }
   })
-}
-
-fn refer(client: TestClient, path: Str, reference: Str) -> Reply {
-  client.put("{path}/reference", json.object().put("reference", reference).finish())
 }
 
 test "the agent sets a reference, which the member sees and which answers nothing" with scenarios {
@@ -1438,10 +1203,6 @@ test "an approval that's sent with a new reference is taken only if it comes fir
       expect replies[0].status() == 204 and after.json_at("statement") == shown.json_at("statement")
     }
   })
-}
-
-fn look_up(handler: TestClient, reference: Str) -> List<Text> {
-  listed(handler, "&reference={reference.percent_encode()}")
 }
 
 // Returns the path of the new member's approved interview.
