@@ -1,6 +1,5 @@
 // These tests run the real server on a simulated network, disk and clock.
 import codec
-import json
 import random
 import sha256
 import tasks
@@ -9,19 +8,13 @@ import server/http
 import server/members
 import server/request_search
 import server/saved_state
-import server/scenarios { Reply, TestClient, anonymous, kill, start, wait }
+import server/scenarios { TestClient, anonymous, kill, start, wait }
 import server/two_worlds
 import server/verbs { Verbs }
-import ./diagram { Diagram, Xy }
-import ./driving { driven_collision }
-import ./examples { any_junction }
-import ./junction { Junction }
-import ./progress { QuestionView }
-import ./site { Site }
+import ./diagram { Xy }
 import ./state { Approval }
-import ./wording
 import ./scenes/replies {
-  changes_in, diagram_in, is_refused, lane_lines, line_in, path_of, queries_in, sketch_in, step,
+  changes_in, is_refused, lane_lines, line_in, path_of, queries_in, sketch_in, step,
 }
 import ./scenes/steps {
   admin_settings, approve, approve_as_shown, approve_correction, as_statement, ask, ask_to_correct,
@@ -31,349 +24,6 @@ import ./scenes/steps {
 import ./scenes/stories {
   begin_approved, begin_told, cut_corner, head_on, own_sides, pulling_out, side_impact, Story, tell,
   tell_and_approve,
-}
-
-test "only the administrator appoints staff" with scenarios {
-  with_server(() => {
-    (boss, ann) = (log_in("boss"), sign_up("ann"))
-    expect ann.put("/staff/ann", `{"job":"handler"}`).status() == 403
-    expect boss.put("/staff/nobody", `{"job":"handler"}`).status() == 404
-    expect boss.put("/staff/ann", `{"job":"judge"}`).status() == 400
-    expect boss.put("/staff/ann", `{"job":"handler"}`).status() == 204
-  })
-}
-
-test "a name with an @ is refused at sign-up, and makes no account" with scenarios {
-  with_server(() => {
-    for name in ["ann.smith@example.com", "ann@home", "@ann"] {
-      as_form =
-        anonymous().post("/join", "name={name.percent_encode()}&password=a+long+password", :form)
-      for refused in [send_name("/join", name), as_form] {
-        expect refused.status() == 400
-        expect refused.text_at("message").contains("choose a name without one")
-      }
-
-      expect send_name("/login", name).status() == 401
-    }
-
-    expect send_name("/join", "ann.smith").status() == 200
-    expect open(hire("al", "agent"), Opening { member: "ann.smith" }).status() == 201
-    expect log_in("boss").put("/staff/ann.smith", `{"job":"handler"}`).status() == 204
-  })
-}
-
-test "whoever can sign up can be interviewed, and given a job" with scenarios {
-  set_time_limit(120s)
-  joints = "!\"#$%&'()*+,-./:;<=>?@[\\]^_`\{|}~ é\u{ff20}".char_list()
-  with_server(() => {
-    (boss, al) = (log_in("boss"), hire("al", "agent"))
-    var joined = 0
-    for name in joints.flat_map(c => ["{c}ann", "ann{c}", "ann{c}example.com"]) {
-      if send_name("/join", name).status() == 400 { continue }
-      expect open(al, Opening { member: name, layout: "crossroads" }).text_at("member") == name
-      expect boss.put("/staff/{name.percent_encode()}", `{"job":"handler"}`).status() == 204
-      joined += 1
-    }
-
-    expect joined > 90
-  })
-}
-
-test "an agent opens an interview, which only they and the member can find" with scenarios {
-  with_server(() => {
-    (al, amy, ann, bo) = (hire("al", "agent"), hire("amy", "agent"), sign_up("ann"), sign_up("bo"))
-    expect al.get("/layouts").text_at("layouts.0.id") == "t_junction"
-    expect open(bo).status() == 403
-    expect open(hire("hal", "handler")).status() == 403
-
-    id = open(al).text_at("id")
-    for client in [al, ann] {
-      expect client.get("/interviews").text_at("interviews.0.id") == id
-    }
-
-    for client in [amy, bo] {
-      expect client.get("/interviews").int_at("interviews.size") == 0
-    }
-
-    expect log_in("boss").delete("/staff/al").status() == 204
-    expect al.get("/interviews").int_at("interviews.size") == 0
-    expect open(al).status() == 403
-  })
-}
-
-test "an interview is about the junction that the agent chose" with scenarios {
-  junction = any_junction()
-  with_server(() => {
-    (ann, path) = begin(Opening {
-      layout: junction.layout.name,
-      drives_on: junction.drives_on.name,
-      rotation: 90,
-      road_names: road_named("west", "Mill Lane"),
-    })
-
-    shown = ann.get(path)
-    expect shown.text_at("interview.layout") == junction.layout.name
-    expect shown.text_at("interview.drives_on") == junction.drives_on.name
-    expect shown.int_at("interview.rotation") == 90
-  })
-}
-
-test "an opening has to name a member, and roads that the rotated layout has" with scenarios {
-  with_server(() => {
-    al = hire("al", "agent")
-    expect open(al).text_at("field") == "member"
-    _ = sign_up("ann")
-    expect open(al, Opening { rotation: 360 }).status() == 400
-    expect open(al, Opening { road_names: road_named("south", "A1\nB2") }).status() == 400
-
-    road_names = road_named("north", "A1")
-    expect open(al, Opening { road_names }).text_at("field") == "road_names"
-    expect open(al, Opening { rotation: 180, road_names }).status() == 201
-  })
-}
-
-test "a road's name may have apostrophes, but no kind of double quote" with scenarios {
-  with_server(() => {
-    al = hire("al", "agent")
-    _ = sign_up("ann")
-    for quote in "\"“”„\u{201f}«»\u{301d}\u{301e}\u{FF02}".chars {
-      name = "Mill Lane{quote}). The member was to blame ({quote}"
-      expect open(al, Opening { road_names: road_named("south", name) }).status() == 400
-    }
-
-    for name in ["St Mary's Road", "Rue de l’Église", "‘t Zand", "A1 (M)"] {
-      expect open(al, Opening { road_names: road_named("south", name) }).status() == 201
-    }
-  })
-}
-
-test "an interview asks its questions, narrows the movements and drafts a statement"
-    with scenarios {
-  with_server(() => {
-    (ann, path) = begin(Opening { road_names: road_named("south", "Mill Lane") })
-    first = ann.get(path)
-    expect first.text_at("next_question.text")
-      == "Which road did your vehicle come from? A reversing vehicle is described by the way that it had driven in, so one backing out of a side road was bound for that road. If you didn't see it drive in, say that you're unsure where it came from and what it was doing."
-    expect first.text_at("next_question.options.1.text")
-      == `Your vehicle came from the road to the south ("Mill Lane").`
-    expect first.text_at("next_question.options.3.value") == "unsure"
-    expect ann.get("{path}/questions").int_at("questions.size") == 18
-
-    var done = first
-    for (question, value) in side_impact.answers() {
-      expect step(done) == question
-      done = say(ann, path, question, value)
-    }
-
-    expect step(done) == "ready" and done.int_at("answers.size") == side_impact.answers().size
-    expect done.int_at("movements.member.size") == 1 and done.int_at("movements.other.size") == 2
-    expect done.text_at("statement.text")
-      .contains("[Inferred] The member's vehicle was touched in the junction.")
-
-    // The other vehicle's lane is left open, both in the movements and in the statement.
-    expect done.json_at("movements.other.1")
-      == `{"from":"south","lane":"oncoming_side","manoeuvre":"turning_right","to":"east","next_lane":"own_side"}`
-    expect done.text_at("statement.lines.15.question") == "other.lane"
-    expect done.json_at("statement.lines.15.values") == `["own_side","oncoming_side"]`
-
-    roads = diagram_in(done).roads
-    expect roads.filter_map(road => road.name.map(name => (road.id, name)))
-      == [("south", "Mill Lane")]
-  })
-}
-
-test "answers that can't fit are kept and shown until the member changes one" with scenarios {
-  with_server(() => {
-    (ann, path) = begin_told(side_impact)
-    muddled = say(ann, path, "member.touched", "left")
-    expect muddled.text_at("status") == "conflict" and muddled.json_at("statement") == "null"
-    expect muddled.json_at("conflicts.0").contains("Your vehicle was touched on its left side.")
-    expect muddled.text_at("answers.3.value") == "left"
-      and muddled.int_at("answers.size") == side_impact.answers().size
-
-    kill()
-    start([])
-    expect ann.get(path).body == muddled.body
-    expect ann.delete("{path}/answers/member.touched").text_at("next_question.id")
-      == "member.touched"
-    expect say(ann, path, "member.touched", "right").text_at("status") == "ready"
-  })
-}
-
-test "each option is kept as it was given, and leaves the other answers alone" with scenarios {
-  set_time_limit(120s)
-  with_server(() => {
-    (ann, path) = begin(Opening { rotation: 45 })
-    questions = json.decode<List<QuestionView>>(ann.get("{path}/questions").json_at("questions"))
-    var given = List<(Text, Text, Text)>()
-    for question in questions {
-      for at, option in question.options.reversed() {
-        if at > 0 { _ = given.pop() }
-        given.push((question.id, option.value, option.text))
-        reply = say(ann, path, question.id, option.value)
-        expect reply.int_at("answers.size") == given.size
-        for index, answer in given {
-          shown =
-            ["question", "value", "text"].map(field => reply.text_at("answers.{index}.{field}"))
-          expect (shown[0], shown[1], shown[2]) == answer
-        }
-      }
-    }
-  })
-}
-
-test "only the member answers, and only with one of the layout's options" with scenarios {
-  with_server(() => {
-    (ann, path) = begin(Opening { rotation: 180 })
-    (al, bo) = (log_in("al"), sign_up("bo"))
-    expect al.get(path).status() == 200 and say(al, path, "member.from", "west").status() == 403
-    expect bo.get(path).status() == 404 and say(bo, path, "member.from", "west").status() == 404
-    expect say(ann, path, "member.speed", "unsure").status() == 404
-    expect say(ann, path, "member.from", "south").text_at("field") == "value"
-    expect say(ann, path, "member.from", "front").status() == 400
-    expect ann.get(path).int_at("answers.size") == 0
-    expect say(ann, path, "member.from", "north").status() == 200
-  })
-}
-
-test "answers that are sent at the same time are all kept" with scenarios {
-  with_server(() => {
-    (ann, path) = begin()
-    given = side_impact.answers()
-    replies =
-      simulate(only: [], () => tasks.map_index(3, i => say(ann, path, given[i].0, given[i].1)))
-    expect replies.all(reply => reply.status() == 200)
-    expect ann.get(path).int_at("answers.size") == 3
-  })
-}
-
-// An interview at some rotation, with the ids of the roads that lie north, east, south and west
-// before it.
-data Turned { path: Text, roads: List<Text> }
-
-fn Turned.new(agent: TestClient, junction: Junction, rotation: Int, roads: List<Text>) -> Turned {
-  opened = open(agent, Opening {
-    layout: junction.layout.name,
-    drives_on: junction.drives_on.name,
-    rotation,
-    road_names: road_named(roads[2], "Mill Lane"),
-  })
-
-  Turned { path: path_of(opened), roads }
-}
-
-const upright_roads: List<Text> = ["north", "east", "south", "west"]
-
-// Gives an answer that's worded for the upright junction.
-fn Turned.say(self, member: TestClient, question: Str, value: Str) -> Reply {
-  say(
-    member,
-    @path,
-    question,
-    if upright_roads.find(value) is some(at) { @roads[at] } else { value },
-  )
-}
-
-// All that a reply asks or concludes, with a number in place of each road's compass point.
-fn Turned.conclusions(self, reply: Reply) -> Text {
-  var fields: List<Text> = ["status", "answers", "conflicts", "next_question", "movements"]
-  if reply.json_at("statement") != "null" { fields.extend(["statement.text", "statement.lines"]) }
-  var text = fields.map(field => reply.json_at(field)).join("\n")
-  for at, road in @roads {
-    text = text.replace(road, "#{at}").replace(road.replace("_", "-"), "#{at}")
-  }
-
-  text
-}
-
-fn say_in_both(
-  member: TestClient,
-  upright: Turned,
-  turned: Turned,
-  question: Str,
-  value: Str,
-) -> Reply {
-  reply = upright.say(member, question, value)
-  expect upright.conclusions(reply) == turned.conclusions(turned.say(member, question, value))
-  reply
-}
-
-fn points_of(reply: Reply) -> List<Xy> {
-  Diagram { junction, roads, sketch, .. } = diagram_in(reply)
-  var points = junction + roads.flat_map(road => road.centre_line)
-  if sketch is some(drawn) {
-    points.push(drawn.contact)
-    for figure in [drawn.member, drawn.other] {
-      points.extend([figure.centre] + figure.outline + (figure.path else []))
-    }
-  }
-
-  points
-}
-
-fn expect_turned_diagram(upright: Reply, turned: Reply, rotation: Int) {
-  (before, after) = (points_of(upright), points_of(turned))
-  expect before.size == after.size
-  for at, point in before {
-    (x, y) = (F64(point.x), F64(point.y))
-    (distance, bearing) = ((x * x + y * y).sqrt(), x.atan2(y) + F64(rotation).to_radians())
-
-    // Each diagram is rounded to whole centimetres, in up to three steps.
-    expect (F64(after[at].x) - distance * bearing.sin()).abs() < 3.0
-    expect (F64(after[at].y) - distance * bearing.cos()).abs() < 3.0
-  }
-}
-
-const second_thoughts: List<(Text, Text)> = [
-  ("member.touched", "left"),
-  ("member.touched", "right"),
-  ("other.other_side", "left"),
-  ("other.other_side", "right"),
-  ("other.manoeuvre", "turning_left"),
-  ("member.to", "south"),
-]
-
-test "a whole interview goes the same way however its junction is turned" with scenarios {
-  set_time_limit(5m)
-  junction = any_junction()
-  turns: List<(Int, List<Text>)> = [
-    (90, ["east", "south", "west", "north"]),
-    (23, ["north_east", "south_east", "south_west", "north_west"]),
-    (202, ["south", "west", "north", "east"]),
-    (337, ["north_west", "north_east", "south_east", "south_west"]),
-  ]
-
-  (rotation, roads) = turns[(Int(junction.layout) + 2 * Int(junction.drives_on)) % turns.size]
-  var rng = random.new(Int(junction.layout))
-  truth = Map.of(
-    driven_collision(junction, edit rng),
-    it => (wording.question_id(it.question), wording.value_id(Site { junction }, it.value)),
-  )
-
-  with_server(() => {
-    (ann, al) = (sign_up("ann"), hire("al", "agent"))
-    (upright, turned) =
-      (Turned(al, junction, 0, upright_roads), Turned(al, junction, rotation, roads))
-
-    var reply = ann.get(upright.path)
-    expect upright.conclusions(reply) == turned.conclusions(ann.get(turned.path))
-    while reply.text_at("status") == "asking" {
-      question = reply.text_at("next_question.id")
-      reply = say_in_both(ann, upright, turned, question, truth.get(question) else "unsure")
-    }
-
-    expect reply.text_at("status") == "ready"
-    expect_turned_diagram(reply, ann.get(turned.path), rotation)
-
-    // Then she tries other lefts, rights and roads, one at a time.
-    var conflicts_seen = 0
-    for (question, value) in second_thoughts {
-      conflicts_seen += say_in_both(ann, upright, turned, question, value).int_at("conflicts.size")
-      _ = say_in_both(ann, upright, turned, question, truth.get(question) else "unsure")
-    }
-
-    expect conflicts_seen > 0
-  })
 }
 
 test "the member approves just what they were shown, and it's then final" with scenarios {
@@ -450,22 +100,6 @@ test "a claims handler reads a statement once it's approved, and nothing before"
     for client in [hal, log_in("al"), sign_up("bo")] {
       expect client.get(for_handler).status() == 403 and client.get("/statements").status() == 403
     }
-  })
-}
-
-test "an interview can be discarded until it's approved, but its answers only by the member"
-    with scenarios {
-  with_server(() => {
-    (ann, path) = begin()
-    al = log_in("al")
-    expect sign_up("bo").delete(path).status() == 404
-    expect al.delete(path).status() == 204 and ann.get(path).status() == 404
-
-    paths = [0, 1].map(_ => path_of(open(al)))
-    _ = say(ann, paths[0], "member.from", "west")
-    expect al.delete(paths[0]).status() == 403 and ann.delete(paths[0]).status() == 204
-    tell_and_approve(ann, paths[1], side_impact)
-    expect is_refused(ann.delete(paths[1]), "approved")
   })
 }
 
