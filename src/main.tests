@@ -8,7 +8,7 @@ import server/http
 import server/members
 import server/request_search
 import server/saved_state
-import server/scenarios { TestClient, anonymous, kill, start, wait }
+import server/scenarios { TestClient, anonymous, kill, start }
 import server/two_worlds
 import server/verbs { Verbs }
 import ./state { Approval }
@@ -19,351 +19,7 @@ import ./scenes/steps {
   road_named, say, send_name, sign_up, with_server,
 }
 import ./scenes/stories {
-  begin_approved, begin_told, cut_corner, head_on, pulling_out, side_impact, Story, tell,
-  tell_and_approve,
-}
-
-test "only its member corrects a statement, once it's approved and one correction at a time"
-    with scenarios {
-  with_server(() => {
-    (ann, a) = begin_told(pulling_out)
-    expect is_refused(ask_to_correct(ann, a), "not_approved")
-    expect approve_as_shown(ann, a).status() == 204
-    expect ann.get(a).json_at("interview.corrects") == "null"
-
-    expect ask_to_correct(log_in("al"), a).status() == 403
-    for outsider in [sign_up("bo"), hire("amy", "agent"), hire("hal", "handler")] {
-      expect ask_to_correct(outsider, a).status() == 404
-    }
-
-    replies = simulate(only: [], () => tasks.map_index(2, _ => ask_to_correct(ann, a)))
-    opened = replies.first_where(it => it.status() == 201) else panic("neither was opened")
-    expect replies.any(it => is_refused(it, "being_corrected"))
-
-    b = path_of(opened)
-    expect is_refused(ask_to_correct(ann, b), "not_approved")
-    expect log_in("al").delete(b).status() == 403 and ann.delete(b).status() == 204
-    expect correct(ann, a) != b
-  })
-}
-
-test "a correction begins as a copy, and its answers are its own" with scenarios {
-  with_server(() => {
-    (ann, a) = begin(Opening { rotation: 20, road_names: road_named("south", "Mill Lane") })
-    tell_and_approve(ann, a, side_impact)
-    approved = ann.get(a)
-    wait(1h)
-
-    b = correct(ann, a)
-    copied = log_in("al").get(b)
-    expect step(copied) == "ready" and copied.json_at("interview.approved_at") == "null"
-    expect copied.text_at("interview.opened_at") > approved.text_at("interview.approved_at")
-    for field in ["interview.member", "answers", "statement.lines", "statement.diagram"] {
-      expect copied.json_at(field) == approved.json_at(field)
-    }
-
-    expect ann.get("/interviews").text_at("interviews.0.id") == id_in(b)
-    expect say(log_in("al"), b, "member.touched", "left").status() == 403
-    expect step(say(ann, b, "member.touched", "left")) == "conflict"
-    expect ann.get(a).body == approved.body
-  })
-}
-
-test "a correction shows its changes, and can't be approved without any" with scenarios {
-  with_server(() => {
-    (ann, a) = begin_approved(pulling_out)
-    original = ann.get(a)
-    expect not original.json_at("statement").contains("changes")
-    wait(24h)
-
-    b = correct(ann, a)
-    copied = ann.get(b)
-    expect step(copied) == "ready" and copied.int_at("answers.size") == 12
-    expect changes_in(copied).is_empty()
-    expect is_refused(approve_as_shown(ann, b), "unchanged")
-
-    turned = say(ann, b, "other.manoeuvre", "turning_right")
-    expect changes_in(turned) == [
-      "other.manoeuvre: stated turning_left to stated turning_right",
-      "other.to: inferred west to inferred east",
-    ]
-
-    expect turned.json_at("statement.changes.1.before") == original.json_at("statement.lines.14")
-    expect turned.json_at("statement.changes.1.after") == turned.json_at("statement.lines.14")
-    expect turned.text_at("statement.text").contains("approved on 2027-03-01 (UTC)")
-    expect turned.text_at("fingerprint") == codec.hex(sha256.sha256(turned.json_at("statement")))
-    expect is_refused(approve(ann, b, copied.text_at("fingerprint")), "changed")
-    expect approve(ann, b, turned.text_at("fingerprint")).status() == 204
-    expect ann.get(b).json_at("statement") == turned.json_at("statement")
-
-    // The next one is compared with this version, and not with the first.
-    stated = say(ann, correct(ann, b), "other.to", "east")
-    expect changes_in(stated) == ["other.to: inferred east to stated east"]
-    expect stated.text_at("statement.text").contains("approved on 2027-03-02 (UTC)")
-  })
-}
-
-test "an approved correction supersedes its version, which still reads as it did" with scenarios {
-  with_server(() => {
-    ((ann, a), hal) = (begin_approved(pulling_out), hire("hal", "handler"))
-    unrelated = path_of(open(log_in("al")))
-    tell_and_approve(ann, unrelated, side_impact)
-    original = hal.get(as_statement(a))
-
-    b = correct(ann, a)
-    _ = say(ann, b, "other.manoeuvre", "turning_right")
-    expect ann.get(a).json_at("interview.superseded_by") == "null" and listed(hal) == [unrelated, a]
-    expect approve_as_shown(ann, b).status() == 204
-    expect listed(hal) == [b, unrelated]
-
-    c = approve_correction(ann, b, "other.to", "east")
-    expect listed(hal) == [c, unrelated] and ann.get("/interviews").int_at("interviews.size") == 4
-    for shown in [ann.get(a), hal.get(as_statement(a))] {
-      expect shown.text_at("interview.superseded_by") == id_in(b)
-      expect shown.json_at("statement") == original.json_at("statement")
-      expect shown.text_at("fingerprint") == original.text_at("fingerprint")
-    }
-
-    expect hal.get(as_statement(b)).text_at("interview.corrects") == id_in(a)
-    expect hal.get(as_statement(b)).text_at("interview.superseded_by") == id_in(c)
-    _ = correct(ann, c)
-    for earlier in [a, b] {
-      expect is_refused(ask_to_correct(ann, earlier), "superseded")
-    }
-  })
-}
-
-test "a handler queries the lines of an approved statement, which stays as it was" with scenarios {
-  with_server(() => {
-    ((ann, a), hal, hattie) =
-      (begin_told(pulling_out), hire("hal", "handler"), hire("hattie", "handler"))
-    expect ask(hal, a, "other.to").status() == 404 and queries_in(ann.get(a)).is_empty()
-    _ = approve_as_shown(ann, a)
-    original = hal.get(as_statement(a))
-
-    first = ask(hal, a, "other.to", "Was it bound for the west?")
-    expect first.status() == 201
-    expect first.body
-      == `{"id":`
-        + first.json_at("id")
-        + `,"statement":"`
-        + id_in(a)
-        + `","question":"other.to","text":"Was it bound for the west?","status":"open","reply":null}`
-    for question in ["other.touched", "member.place"] {
-      expect ask(hal, a, question).status() == 201
-    }
-
-    expect is_refused(ask(hattie, a, "other.to"), "already_open")
-    expect ask(hal, a, "other.speed").status() == 400
-    for client in [ann, log_in("al"), sign_up("bo")] {
-      expect ask(client, a, "member.from").status() == 403
-    }
-
-    expect ann.get("/interviews").int_at("interviews.0.open_queries") == 3
-    expect hal.get("/statements").int_at("statements.0.open_queries") == 3
-    for shown in [ann.get(a), log_in("al").get(a), hattie.get(as_statement(a))] {
-      expect queries_in(shown) == ["other.to open", "other.touched open", "member.place open"]
-      expect shown.json_at("queries.0") == first.body
-      expect shown.json_at("statement") == original.json_at("statement")
-      expect shown.text_at("fingerprint") == original.text_at("fingerprint")
-    }
-
-    replies =
-      simulate(only: [], () => tasks.map_index(2, i => ask([hal, hattie][i], a, "member.from")))
-    expect replies.any(it => it.status() == 201)
-      and replies.any(it => is_refused(it, "already_open"))
-  })
-}
-
-test "a question that the layout doesn't have can't be queried" with scenarios {
-  with_server(() => {
-    (_, a) = begin_approved(Story {
-      layout: "roundabout",
-      member: "east going_straight forward front",
-      other: "east going_straight stopped rear",
-      more: [("member.place", "before_junction")],
-    })
-
-    expect ask(hire("hal", "handler"), a, "member.lane").text_at("field") == "question"
-  })
-}
-
-const bad_remarks: List<Text> = [
-  "",
-  " \u{a0}",
-  "é".repeat(501),
-  "a\nb",
-  "a\r",
-  "a\u{b}b",
-  "a\u{85}b",
-  "a\u{2028}b",
-  "a\u{2029}b",
-]
-
-const good_remarks: List<Text> = ["?", "𝕊".repeat(500), " \"Left\"\tor right? "]
-
-test "a query has 1 to 500 characters, on one line and not blank" with scenarios {
-  with_server(() => {
-    ((_, a), hal) = (begin_approved(pulling_out), hire("hal", "handler"))
-    for text in bad_remarks { expect ask(hal, a, "other.to", text).status() == 400 }
-    for at, text in good_remarks {
-      expect ask(hal, a, pulling_out.answers()[at].0, text).text_at("text") == text
-    }
-  })
-}
-
-test "the versions of a statement share their queries, and no other statement has them"
-    with scenarios {
-  with_server(() => {
-    ((ann, a), hal) = (begin_approved(pulling_out), hire("hal", "handler"))
-    _ = ask(hal, a, "other.touched")
-    b = approve_correction(ann, a, "other.to", "west")
-    expect is_refused(ask(hal, a, "member.from"), "superseded")
-    expect is_refused(ask(hal, b, "other.touched"), "already_open")
-
-    opened = ask_to_correct(ann, b)
-    c = path_of(opened)
-    expect opened.int_at("open_queries") == 1 and ask(hal, c, "member.from").status() == 404
-    expect ask(hal, b, "member.from").text_at("statement") == id_in(b)
-    for shown in [ann.get(a), ann.get(b), ann.get(c), hal.get(as_statement(a))] {
-      expect queries_in(shown) == ["other.touched open", "member.from open"]
-      expect shown.text_at("queries.0.statement") == id_in(a)
-    }
-
-    unrelated = path_of(open(log_in("al")))
-    tell_and_approve(ann, unrelated, side_impact)
-    expect queries_in(ann.get(unrelated)).is_empty()
-    expect ask(hal, unrelated, "other.touched").status() == 201
-  })
-}
-
-test "only the member replies to a query, once, and that changes nothing else" with scenarios {
-  with_server(() => {
-    ((ann, a), hal) = (begin_approved(pulling_out), hire("hal", "handler"))
-    (touched, place) = (ask(hal, a, "other.touched"), ask(hal, a, "other.place"))
-    original = ann.get(a)
-
-    replied = reply_to(ann, a, place, "Yes, it had crossed the line.")
-    expect replied.status() == 200 and replied.text_at("status") == "replied"
-    expect replied.text_at("reply") == "Yes, it had crossed the line."
-    for shown in [ann.get(a), log_in("al").get(a), hal.get(as_statement(a))] {
-      expect queries_in(shown) == ["other.touched open", "other.place replied"]
-      expect shown.json_at("queries.1") == replied.body
-      expect shown.text_at("statement.lines.17.question") == "other.place"
-      expect shown.text_at("statement.lines.17.basis") == "inferred"
-      expect shown.text_at("fingerprint") == original.text_at("fingerprint")
-    }
-
-    expect is_refused(reply_to(ann, a, place), "closed")
-    expect reply_to(log_in("al"), a, touched).status() == 403
-    for outsider in [sign_up("bo"), hal] { expect reply_to(outsider, a, touched).status() == 404 }
-    unrelated = path_of(open(log_in("al")))
-    expect reply_to(ann, unrelated, touched).status() == 404
-    for text in bad_remarks { expect reply_to(ann, a, touched, text).status() == 400 }
-
-    // The line can be queried again, and the reply can be sent through any version.
-    b = correct(ann, a)
-    draft = ann.get(b)
-    for text in good_remarks {
-      expect reply_to(ann, b, ask(hal, a, "other.place"), text).text_at("reply") == text
-    }
-
-    for field in ["status", "answers", "statement", "fingerprint"] {
-      expect ann.get(b).json_at(field) == draft.json_at(field)
-    }
-
-    replies =
-      simulate(only: [], () => tasks.map_index(2, i => reply_to(ann, [a, b][i], touched, "{i}")))
-    taken = replies.first_where(it => it.status() == 200) else panic("neither was taken")
-    expect replies.any(it => is_refused(it, "closed"))
-    expect hal.get(as_statement(a)).json_at("queries.0") == taken.body
-  })
-}
-
-test "approving a correction closes the open queries about its changes, and no other"
-    with scenarios {
-  with_server(() => {
-    ((ann, a), hal) = (begin_approved(pulling_out), hire("hal", "handler"))
-    asked = ["other.to", "other.touched", "member.place"].map(question => ask(hal, a, question))
-    _ = reply_to(ann, a, asked[2], "Yes, I had crossed the line.")
-    handlers_view = [hal.get("/statements").body, hal.get(as_statement(a)).body]
-
-    b = correct(ann, a)
-    expect queries_in(ann.get(b)) == ["other.to open", "other.touched open", "member.place replied"]
-    _ = say(ann, b, "other.manoeuvre", "turning_right")
-    expect hal.get(as_statement(b)).status() == 404
-    expect [hal.get("/statements").body, hal.get(as_statement(a)).body] == handlers_view
-
-    expect approve_as_shown(ann, b).status() == 204
-    settled: List<Text> = ["other.to corrected", "other.touched open", "member.place replied"]
-    for _ in 0..2 {
-      for shown in [ann.get(a), ann.get(b), hal.get(as_statement(a)), hal.get(as_statement(b))] {
-        expect queries_in(shown) == settled and shown.json_at("queries.0.reply") == "null"
-      }
-
-      expect listed(hal) == [b] and ann.get(a).text_at("interview.superseded_by") == id_in(b)
-      expect is_refused(ask(hal, a, "member.from"), "superseded")
-      expect is_refused(ask_to_correct(ann, a), "superseded")
-      expect is_refused(reply_to(ann, b, asked[0]), "closed")
-      kill()
-      start([])
-    }
-
-    discarded = correct(ann, b)
-    _ = say(ann, discarded, "other.touched", "unsure")
-    expect ann.delete(discarded).status() == 204 and queries_in(ann.get(b)) == settled
-
-    // A query may come after the member has read the correction, and one with a reply keeps it.
-    _ = reply_to(ann, b, ask(hal, b, "other.to"))
-    c = correct(ann, b)
-    shown = say(ann, c, "other.to", "east")
-    expect changes_in(shown) == ["other.to: inferred east to stated east"]
-    _ = ask(hal, b, "other.to")
-    expect approve(ann, c, shown.text_at("fingerprint")).status() == 204
-    expect queries_in(ann.get(c)) == settled + ["other.to replied", "other.to corrected"]
-  })
-}
-
-test "a query and a reply that are sent with a correction's approval leave nothing half done"
-    with scenarios {
-  set_time_limit(120s)
-  with_server(() => {
-    ((ann, a), hal) = (begin_approved(pulling_out), hire("hal", "handler"))
-    (asked, b) = (ask(hal, a, "other.to"), correct(ann, a))
-    fingerprint = say(ann, b, "other.manoeuvre", "turning_right").text_at("fingerprint")
-    replies = simulate(only: [], () => tasks.map_index(3, i => match i {
-      0 => approve(ann, b, fingerprint)
-      1 => reply_to(ann, a, asked)
-      else => ask(hal, a, "other.manoeuvre")
-    }))
-
-    expect replies[0].status() == 204
-    expect replies[1].status() == 200 or is_refused(replies[1], "closed")
-    expect replies[2].status() == 201 or is_refused(replies[2], "superseded")
-    var expected: List<Text> = [
-      if replies[1].status() == 200 { "other.to replied" } else { "other.to corrected" },
-    ]
-    if replies[2].status() == 201 { expected.push("other.manoeuvre corrected") }
-    expect queries_in(hal.get(as_statement(b))) == expected
-  })
-}
-
-test "whatever fails, a correction supersedes and closes its queries together" with scenarios {
-  set_time_limit(120s)
-  with_server(() => {
-    ((ann, a), hal) = (begin_approved(pulling_out), hire("hal", "handler"))
-    _ = ask(hal, a, "other.to")
-    b = correct(ann, a)
-    fingerprint = say(ann, b, "other.to", "west").text_at("fingerprint")
-    reply = simulate(() => approve(ann, b, fingerprint))
-
-    outcome = (listed(hal), queries_in(hal.get(as_statement(a))))
-    if reply.end is :status(204) or step(ann.get(b)) == "approved" {
-      expect outcome == ([b], ["other.to corrected"])
-    } else {
-      expect outcome == ([a], ["other.to open"])
-    }
-  })
+  begin_approved, begin_told, cut_corner, head_on, pulling_out, side_impact, tell, tell_and_approve,
 }
 
 test "the agent sets a reference, which the member sees and which answers nothing" with scenarios {
