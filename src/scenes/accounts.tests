@@ -1,6 +1,6 @@
 // Signing up, logging in and out, and giving out jobs.
 import server/scenarios { anonymous }
-import ./steps { hire, log_in, open, Opening, send_name, sign_up, with_server }
+import ./steps { begin, hire, log_in, open, Opening, refer, say, send_name, sign_up, with_server }
 
 test "only the administrator appoints staff" with scenarios {
   with_server(() => {
@@ -45,5 +45,31 @@ test "whoever can sign up can be interviewed, and given a job" with scenarios {
     }
 
     expect joined > 90
+  })
+}
+
+test "a dismissed agent loses their interviews, until they're made an agent again" with scenarios {
+  with_server(() => {
+    ((ann, path), al, boss) = (begin(), log_in("al"), log_in("boss"))
+    expect boss.delete("/staff/al").status() == 204
+    expect al.get(path).status() == 404
+    expect say(ann, path, "member.from", "west").status() == 200
+
+    expect boss.put("/staff/al", `{"job":"agent"}`).status() == 204
+    shown = al.get(path)
+    expect shown.text_at("answers.0.question") == "member.from"
+    expect shown.text_at("answers.0.value") == "west"
+    expect refer(al, path, "MC-1").text_at("reference") == "MC-1"
+  })
+}
+
+test "logging out ends one session, and the health check needs none" with scenarios {
+  with_server(() => {
+    _ = sign_up("ann")
+    (one, other) = (log_in("ann"), log_in("ann"))
+    expect one.post("/logout", "").status() == 204
+    expect one.get("/interviews").status() == 401 and other.get("/interviews").status() == 200
+    expect anonymous().get("/healthz").status() == 200
+    expect anonymous().get("/layouts").status() == 401
   })
 }

@@ -1,7 +1,7 @@
 // What's asked, inferred and sketched for particular collisions.
 import server/scenarios
 import ../diagram { Xy }
-import ./replies { is_refused, lane_lines, line_in, sketch_in, step }
+import ./replies { diagram_in, is_refused, lane_lines, line_in, sketch_in, step }
 import ./steps { approve, begin, finish, Opening, road_named, say, with_server }
 import ./stories { begin_told, cut_corner, head_on, own_sides, Story }
 
@@ -232,5 +232,44 @@ test "a member who waits behind the line can be touched by a vehicle that cuts t
     _ = say(ann, path, "other.place", "unsure")
     expect line_in(say(ann, path, "member.place", "unsure"), "member.place")
       .starts_with("unknown before_junction in_junction")
+  })
+}
+
+test "a vehicle that swings wide toward the kerb can touch the front of one that waits"
+    with scenarios {
+  with_server(() => {
+    (ann, path) = begin_told(Story {
+      layout: "t_junction",
+      member: "south turning_right stopped front",
+      other: "east turning_left forward front_right",
+      more: own_sides + [("member.place", "before_junction")],
+    })
+
+    shown = finish(ann, path)
+    expect step(shown) == "ready"
+    expect line_in(shown, "other.place") == "unknown in_junction after_junction"
+
+    drawn = sketch_in(shown)
+    expect drawn.contact == Xy { x: -180, y: -360 }
+    expect drawn.other.centre == Xy { x: -90, y: -140 } and drawn.other.heading == 180
+    expect step(say(ann, path, "member.touched", "rear")) == "conflict"
+  })
+}
+
+test "mirrors can be clipped on a roundabout's road, but not on its ring" with scenarios {
+  with_server(() => {
+    (ann, path) = begin_told(Story {
+      layout: "roundabout",
+      member: "west going_straight forward right",
+      other: "east going_straight forward right",
+      more: [("member.place", "before_junction")],
+    })
+
+    shown = finish(ann, path)
+    expect step(shown) == "ready" and shown.int_at("statement.lines.size") == 14
+    expect line_in(shown, "other.place") == "inferred after_junction"
+    expect sketch_in(shown).contact == Xy { x: -900, y: 0 }
+    expect diagram_in(shown).island_radius == 360
+    expect step(say(ann, path, "member.place", "in_junction")) == "conflict"
   })
 }

@@ -88,3 +88,33 @@ test "an interview can be discarded until it's approved, but its answers only by
     expect is_refused(ann.delete(paths[1]), "approved")
   })
 }
+
+test "an unsure answer keeps the agent from discarding an interview, until it's withdrawn"
+    with scenarios {
+  with_server(() => {
+    ((ann, path), al) = (begin(), log_in("al"))
+    _ = say(ann, path, "member.from", "unsure")
+    expect al.delete(path).status() == 403
+    _ = ann.delete("{path}/answers/member.from")
+    expect al.delete(path).status() == 204
+  })
+}
+
+test "a list comes in pages of 1 to 200, newest first" with scenarios {
+  with_server(() => {
+    (ann, al, hal) = (sign_up("ann"), hire("al", "agent"), hire("hal", "handler"))
+    ids = List.filled_by(3, _ => open(al).text_at("id"))
+    first = ann.get("/interviews?limit=2")
+    expect first.int_at("interviews.size") == 2
+    expect first.text_at("interviews.0.id") == ids[2] and first.text_at("interviews.1.id") == ids[1]
+
+    last = ann.get("/interviews?limit=2&from={first.text_at("next").percent_encode()}")
+    expect last.int_at("interviews.size") == 1 and last.text_at("interviews.0.id") == ids[0]
+    expect last.json_at("next") == "null"
+
+    for (limit, status) in [(0, 400), (200, 200), (201, 400)] {
+      expect ann.get("/interviews?limit={limit}").status() == status
+      expect hal.get("/statements?limit={limit}").status() == status
+    }
+  })
+}

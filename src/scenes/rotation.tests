@@ -1,14 +1,16 @@
 // Turning a junction on the map changes its compass points and coordinates, and nothing else.
+import json
 import random
 import server/scenarios { Reply, TestClient }
 import ../diagram { Diagram, Xy }
 import ../driving { driven_collision }
 import ../examples { any_junction }
 import ../junction { Junction }
+import ../progress { QuestionView }
 import ../site { Site }
 import ../wording
 import ./replies { diagram_in, path_of }
-import ./steps { hire, open, Opening, road_named, say, sign_up, with_server }
+import ./steps { begin, hire, open, Opening, road_named, say, sign_up, with_server }
 
 // An interview at some rotation, with the ids of the roads that lie north, east, south and west
 // before it.
@@ -136,5 +138,21 @@ test "a whole interview goes the same way however its junction is turned" with s
     }
 
     expect conflicts_seen > 0
+  })
+}
+
+test "each road is offered by its nearest compass point" with scenarios {
+  (rotation, offered) = each(
+    (22, "east south west unsure"),
+    (338, "east south west unsure"),
+    (23, "south_east south_west north_west unsure"),
+    (337, "north_east south_east south_west unsure"),
+  )
+
+  with_server(() => {
+    (ann, path) = begin(Opening { rotation })
+    question = json.decode<QuestionView>(ann.get(path).json_at("next_question"))
+    expect question.id == "member.from"
+    expect question.options.map(option => option.value).join(" ") == offered
   })
 }
