@@ -1,18 +1,11 @@
-// The coordinates of a diagram, in centimetres east and north of the junction's centre.
+// A statement's diagram: the junction, its roads and a sketch of the two vehicles.
 import json { Json }
-import ./compass { Direction, Point, point_at }
-import ./contact { Body, Pose }
-import ./facts { Vehicle }
-import ./fit { Fit, Part }
+import ./compass { Direction, point_at }
+import ./coordinates { half_lane_cm, on_body, on_map, point_of_contact, Xy }
+import ./fit { Fit, Part, Position }
 import ./junction { Junction }
 import ./movements { Movement }
 import ./site { Site }
-
-const half_lane_cm = 180
-const half_length_cm = 220
-const half_width_cm = 90
-
-pub data Xy is Json { x: Int, y: Int }
 
 // `centre_line` runs outward from the junction's edge.
 pub data Road { id: Text, name: Text?, centre_line: List<Xy>, lanes_each_way: Int, width: Int }
@@ -55,7 +48,7 @@ fn road(site: Site, direction: Direction) -> Road {
 
 fn sketch(site: Site, fitting: Fit) -> Sketch? {
   (member, other) = try position(site.junction, fitting)
-  contact = point_of_contact(site, member, other)
+  contact = point_of_contact(site, Position { member, other })
   Sketch {
     contact,
     member: figure(site, contact, member, fitting.member),
@@ -66,15 +59,14 @@ fn sketch(site: Site, fitting: Fit) -> Sketch? {
 // A reader would hold a sweep against its driver, so one is drawn only if nothing else can be.
 fn position(junction: Junction, fitting: Fit) -> (Part, Part)? {
   (member, other) = (assuming_no_u_turn(fitting.member), assuming_no_u_turn(fitting.other))
-  in_lanes = fit.paired(member.filter(it => not sweeps(it)), other.filter(it => not sweeps(it)))
+  in_lanes =
+    fit.paired(member.filter(it => not it.is_sweeping()), other.filter(it => not it.is_sweeping()))
   clearest_fair(junction, in_lanes) else clearest_fair(junction, fit.paired(member, other))
 }
 
 fn clearest_fair(junction: Junction, parts: Fit) -> (Part, Part)? {
   clearest(parts, (member, other) => is_fairly_placed(junction, member, other))
 }
-
-fn sweeps(part: Part) -> Bool { part.body.pose.stance is :sweeping(_) }
 
 // The parts that are fair to draw, less any U-turn that the statement leaves open.
 fn assuming_no_u_turn(parts: [Part]) -> List<Part> {
@@ -100,28 +92,6 @@ fn clearest(parts: Fit, is_fair: fn(Part, Part) -> Bool) -> (Part, Part)? {
   }
 
   none
-}
-
-fn point_of_contact(site: Site, one: Part, other: Part) -> Xy {
-  by_one = on_map(site, in_line_with(other.body.pose, one.body.pose.at))
-  by_other = on_map(site, in_line_with(one.body.pose, other.body.pose.at))
-  between = midway(by_one, by_other)
-
-  // A sweep is drawn shallow, so that a dent on its side leaves its centre in the junction.
-  if sweeps(one) and one.place is :after_junction { return midway(between, by_one) }
-  if sweeps(other) and other.place is :after_junction { return midway(between, by_other) }
-  between
-}
-
-fn midway(one: Xy, other: Xy) -> Xy { Xy { x: (one.x + other.x) / 2, y: (one.y + other.y) / 2 } }
-
-// A vehicle that keeps to a lane is touched in that lane, since it's the other that sticks out.
-fn in_line_with(pose: Pose, at: Point) -> Point {
-  match pose.travel {
-    :north | :south => Point { x: pose.at.x, y: at.y }
-    :east | :west => Point { x: at.x, y: pose.at.y }
-    else => at
-  }
 }
 
 // What a sketch would have to guess: who was on the oncoming side, that a vehicle made a U-turn, or
@@ -162,7 +132,7 @@ fn either_is(
   is_misplaced: fn(Junction, Part, Xy) -> Bool,
 ) -> Bool {
   plan = Site { junction }
-  contact = point_of_contact(plan, member, other)
+  contact = point_of_contact(plan, Position { member, other })
   [member, other].any(part => is_misplaced(junction, part, on_body(plan, contact, part.body, 0, 0)))
 }
 
@@ -199,8 +169,6 @@ fn is_on_oncoming_half(junction: Junction, at: Xy, road: Direction, travel: Dire
   at.toward(road) >= half_lane_cm * junction.layout.reach(road) and at.toward(kerb) <= 0
 }
 
-fn Xy.toward(self, direction: Direction) -> Int { @x * direction.x + @y * direction.y }
-
 // The clearest picture has a vehicle point along its path, close to the junction.
 fn awkwardness(part: Part) -> (Bool, Int) {
   pose = part.body.pose
@@ -225,33 +193,4 @@ fn path(site: Site, part: Part) -> List<Xy> {
   track = tracks.first_where(it => it.movement == part.movement and it.poses.has(part.body.pose))
     else panic("every part comes from a track")
   track.path.map(point => on_map(site, point))
-}
-
-// A point of a vehicle, in half lengths ahead of its centre and half widths to its right. The
-// vehicle is placed so that the middle of its touched zone is on the point of contact.
-fn on_body(site: Site, contact: Xy, body: Body, ahead: Int, right: Int) -> Xy {
-  zone = Direction.north.turned(body.zone.angle)
-  (x, y) = rotated(
-    F64((right - zone.x) * half_width_cm),
-    F64((ahead - zone.y) * half_length_cm),
-    site.bearing(body.pose.heading),
-  )
-
-  Xy { x: contact.x + whole(x), y: contact.y + whole(y) }
-}
-
-fn on_map(site: Site, point: Point) -> Xy {
-  (x, y) =
-    rotated(F64(Int(point.x) * half_lane_cm), F64(Int(point.y) * half_lane_cm), site.rotation)
-  Xy { x: whole(x), y: whole(y) }
-}
-
-// Turns a point clockwise about the origin.
-fn rotated(x: F64, y: F64, degrees: Int) -> (F64, F64) {
-  angle = F64(degrees).to_radians()
-  (x * angle.cos() + y * angle.sin(), y * angle.cos() - x * angle.sin())
-}
-
-fn whole(cm: F64) -> Int {
-  cm.round().to_int() else panic("a diagram is only metres wide")
 }

@@ -1,8 +1,9 @@
 import random
 import ./contact { Zone }
+import ./coordinates { rotated }
 import ./driving { brush, driven_collision, has_narrow_road, late_lane_change, pick, swept_mouth }
 import ./examples { account, any_junction, crossroads, fact, own_sides, random_collision }
-import ./facts { Fact, Question, Topic, Value }
+import ./facts { Fact, Question, Topic, Value, Vehicle }
 import ./junction { DrivingSide, Junction, Place }
 
 fn sketch_of(site: Site, given: [Fact]) -> Sketch? {
@@ -218,8 +219,10 @@ fn expect_no_fair_position(junction: Junction, fitting: Fit) {
   (site, others) = (Site { junction }, unassuming(fitting, :other))
   for member in unassuming(fitting, :member) {
     for other in fit.paired([member], others).other {
-      (pair, contact) =
-        (Fit { member: [member], other: [other] }, point_of_contact(site, member, other))
+      (pair, contact) = (
+        Fit { member: [member], other: [other] },
+        point_of_contact(site, Position { member, other }),
+      )
       expect Vehicle.all.any(vehicle => {
         parts = pair.parts(vehicle)
         shape = figure(site, contact, parts[0], parts)

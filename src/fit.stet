@@ -28,6 +28,15 @@ pub fn Part.value(self, topic: Topic) -> Value {
 // The road that the second vehicle came from.
 pub fn Part.other_road(self) -> Direction { @movement.from.opposite().turned(@other_side.angle) }
 
+pub fn Part.is_sweeping(self) -> Bool { @body.pose.stance is :sweeping(_) }
+
+// Two parts that pair, and so are one way in which the collision could have happened.
+pub data Position { member: Part, other: Part }
+
+pub fn Position.part(self, vehicle: Vehicle) -> Part {
+  if vehicle is :member { @member } else { @other }
+}
+
 // The parts that each vehicle can have had.
 pub data Fit { member: List<Part>, other: List<Part> }
 

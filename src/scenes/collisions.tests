@@ -1,6 +1,6 @@
 // What's asked, inferred and sketched for particular collisions.
 import server/scenarios
-import ../diagram { Xy }
+import ../coordinates { Xy }
 import ./replies { diagram_in, is_refused, lane_lines, line_in, sketch_in, step }
 import ./steps { approve, begin, finish, Opening, road_named, say, with_server }
 import ./stories { begin_told, cut_corner, head_on, own_sides, Story }

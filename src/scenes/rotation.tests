@@ -2,7 +2,8 @@
 import json
 import random
 import server/scenarios { Reply, TestClient }
-import ../diagram { Diagram, Xy }
+import ../coordinates { Xy }
+import ../diagram { Diagram }
 import ../driving { driven_collision }
 import ../examples { any_junction }
 import ../junction { Junction }
