@@ -4,6 +4,7 @@ import ./coordinates { rotated }
 import ./driving { brush, driven_collision, has_narrow_road, late_lane_change, pick, swept_mouth }
 import ./examples { account, any_junction, crossroads, fact, own_sides, random_collision }
 import ./facts { Fact, Question, Topic, Value, Vehicle }
+import ./fit { Position }
 import ./junction { DrivingSide, Junction, Place }
 
 fn sketch_of(site: Site, given: [Fact]) -> Sketch? {
@@ -191,9 +192,15 @@ fn tells_of_u_turn(fitting: Fit, vehicle: Vehicle) -> Bool {
 
 // One vehicle's parts that guess neither at the oncoming side nor at a U-turn.
 fn unassuming(fitting: Fit, vehicle: Vehicle) -> List<Part> {
+  oncoming = Value.lane(:oncoming_side)
+  open_lanes = [Topic.lane, :next_lane].filter(
+    topic => fitting.values(Question { vehicle, topic }) != [oncoming]
+  )
   may_turn_back = tells_of_u_turn(fitting, vehicle)
-  fair_to_draw(fitting.parts(vehicle))
-    .filter(part => may_turn_back or part.value(:from) != part.value(:to))
+  fitting.parts(vehicle).filter(part => {
+    open_lanes.all(topic => part.value(topic) != oncoming)
+      and (may_turn_back or part.value(:from) != part.value(:to))
+  })
 }
 
 // Whether a reader would see a vehicle against the traffic, though the statement doesn't say so.
@@ -407,7 +414,7 @@ test "there's no sketch if every position is on a road that a vehicle didn't use
 
   expect not fitting.is_empty()
   expect diagram(Site { junction, rotation: each(0, 17, 225) }, fitting).sketch is none
-  expect why_no_sketch(junction, fitting) is :unused_road
+  expect sketch_rules.why_none(junction, fitting).contains("neither came from nor was bound for")
   expect_no_fair_position(junction, fitting)
 }
 

@@ -226,7 +226,8 @@ fn Part.roads(self) -> Roads { Roads { own: @movement.from, other: @other_road()
 // Parts come in runs that have the same roads and pose, so each run needs just one lookup.
 fn Part.run_key(self) -> (Side, Direction, Pose) { (@other_side, @movement.from, @body.pose) }
 
-fn with_a_partner(parts: [Part], partners: [Part]) -> List<Part> {
+// Those of one vehicle's parts that pair with any of `partners`, which are the other vehicle's.
+pub fn with_a_partner(parts: [Part], partners: [Part]) -> List<Part> {
   claim every part in result { parts.has(part) }
 
   if partners.is_empty() { return [] }

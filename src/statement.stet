@@ -6,6 +6,7 @@ import ./facts { Fact, Question, Vehicle }
 import ./fit { Fit }
 import ./inquiry { Finding }
 import ./site { Site }
+import ./sketch_rules
 import ./wording
 
 pub type Basis = stated | inferred | unknown
@@ -132,15 +133,10 @@ fn was_reversing(fitting: Fit, vehicle: Vehicle) -> Bool {
   fitting.parts(vehicle).all(part => part.body.motion is :reversing)
 }
 
-fn diagram_note(site: Site, picture: Diagram, fitting: Fit) -> Str {
+fn diagram_note(site: Site, picture: Diagram, fitting: Fit) -> Text {
   if picture.sketch is not none {
     return "The diagram is inferred too. It shows one position that fits the answers, isn't measured, and settles nothing that isn't known above."
   }
 
-  match diagram.why_no_sketch(site.junction, fitting) {
-    :side => "The diagram shows only the roads, since the answers don't settle which side of the road each vehicle was on."
-    :u_turn => "The diagram shows only the roads, since it could place the vehicles only by assuming a U-turn, which this statement leaves open."
-    :centre_line => "The diagram shows only the roads, since each position that it could draw would put a vehicle on or over a centre line, and the answers don't show that it was there."
-    :unused_road => "The diagram shows only the roads, since it could place the vehicles only by putting one on a road that it neither came from nor was bound for."
-  }
+  "The diagram shows only the roads, since {sketch_rules.why_none(site.junction, fitting)}."
 }
