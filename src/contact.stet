@@ -1,6 +1,10 @@
 // Whether two dents fit together. A vehicle is a rectangle, and two can touch only if the touched
 // parts face each other and the vehicles' movement could have brought them together.
+// `can_touch` is the rule. The parts have the faster form that the search uses, and the proofs that
+// it favours no direction and neither vehicle.
 import ./compass { Direction, Eighths, Point, point }
+
+part contact/surfaces, contact/symmetry
 
 // A part of a vehicle's body. `angle` is where it lies, clockwise from that vehicle's own heading.
 pub table Zone | angle: Eighths {
@@ -158,154 +162,4 @@ pub fn can_touch(one: Body, other: Body) -> Bool {
   }
 
   Direction.all.any(way => touch_across(one, other, way) and reaches(one, other, way))
-}
-
-// Sums up any number of bodies, so that one test tells whether any of them can be touched.
-// It has a bit for each direction that one of them faces and way that it moves there.
-pub type Surfaces { bits: u32 }
-
-pub fn Surfaces.new() -> Surfaces { Surfaces { bits: 0 } }
-
-pub fn Surfaces.add(edit self, body: Body) { @bits |= body.masks().offers }
-
-// Adds those surfaces of the bodies `there` that are turned toward a vehicle `here`, and near it.
-pub fn Surfaces.add_near(edit self, here: Reach, there: Reach, theirs: Surfaces) {
-  // Most have nothing new to add, and that's the quickest thing to test.
-  if (theirs.bits & ~@bits) == 0 or not there.overlaps(here) { return }
-  for way in Direction.all {
-    if there.looks_at(here, way) { @bits |= theirs.bits & every_approach(way) }
-  }
-}
-
-pub fn Surfaces.meet(self, body: Body) -> Bool { (@bits & body.masks().accepts) != 0 }
-
-// A body's own bits, and those of the bodies that it can touch.
-data Masks { offers: u32 = 0, accepts: u32 = 0 }
-
-fn bit(way: Direction, approach: Approach) -> u32 { u32(1) << (4 * way.eighths + Int(approach)) }
-
-fn every_approach(way: Direction) -> u32 { u32(0b1111) << (4 * way.eighths) }
-
-fn masks_of(body: Body) -> Masks {
-  var masks = Masks {}
-  for way in Direction.all.filter(it => body.faces(it)) {
-    masks.offers |= bit(way, body.approach(way))
-    for approach in Approach.all {
-      if can_meet(body.approach(way), approach) { masks.accepts |= bit(way.opposite(), approach) }
-    }
-  }
-
-  masks
-}
-
-const every_pose: List<Pose> = Direction.all.flat_map(heading => Direction.all.flat_map(travel => {
-  [Stance.steady, :swinging].map(stance => Pose { at: compass.centre, heading, travel, stance })
-}))
-
-const every_body: List<Body> = every_pose.flat_map(pose => {
-  Motion.all.flat_map(motion => Zone.all.map(zone => Body { pose, motion, zone }))
-})
-
-const every_mask: List<Masks> = every_body.map(masks_of)
-
-fn Body.masks(self) -> Masks {
-  directions = Int(@pose.heading) * Direction.all.size + Int(@pose.travel)
-  pose_index = 2 * directions + (if @pose.stance.swings() { 1 } else { 0 })
-  every_mask[(pose_index * Motion.all.size + Int(@motion)) * Zone.all.size + Int(@zone)]
-}
-
-fn Stance.turned(self, eighths: Eighths) -> Stance {
-  match self {
-    :beside_line(way) => :beside_line(way.turned(eighths))
-    :sweeping(mouth) =>
-      :sweeping(Mouth { road: mouth.road.turned(eighths), side: mouth.side.turned(eighths) })
-    :steady | :swinging => self
-  }
-}
-
-fn Body.turned(self, eighths: Eighths) -> Body {
-  pose = Pose {
-    ..@pose,
-    heading: @pose.heading.turned(eighths),
-    travel: @pose.travel.turned(eighths),
-    stance: @pose.stance.turned(eighths),
-  }
-
-  Body { ..self, pose }
-}
-
-// Left and right belong to the vehicle, so turning both on the spot changes nothing. For two that
-// reach each other from different points, those have to turn too, as they do in the next proof.
-pub proof fn turning_changes_nothing(one: Body, other: Body, eighths: Eighths) {
-  require meet_only_on_the_spot(one.pose, other.pose)
-  claim can_touch(one.turned(eighths), other.turned(eighths)) == can_touch(one, other)
-
-  // Before and after the turn, only the dents matter.
-  on_the_spot(one, other)
-  on_the_spot(one.turned(eighths), other.turned(eighths))
-  prove dents_meet(one.turned(eighths), other.turned(eighths)) == dents_meet(one, other) by {
-    turns_with_bodies(one, other, eighths)
-  }
-}
-
-spec fn meet_only_on_the_spot(one: Pose, other: Pose) -> Bool {
-  (one.at == other.at and one.stance is not :sweeping(_) and other.stance is not :sweeping(_))
-    or (one.stance is :steady and not other.stance.swings())
-    or (other.stance is :steady and not one.stance.swings())
-}
-
-spec fn dents_meet(one: Body, other: Body) -> Bool {
-  any way: Direction { touch_across(one, other, way) }
-}
-
-proof fn on_the_spot(one: Body, other: Body) {
-  require meet_only_on_the_spot(one.pose, other.pose)
-  claim can_touch(one, other) == (one.pose.at == other.pose.at and dents_meet(one, other))
-}
-
-fn Body.moved_round(self) -> Body {
-  var moved = @turned(2)
-  moved.pose.at = Point { x: @pose.at.y, y: -@pose.at.x }
-  moved
-}
-
-// Nor does a quarter turn of the whole plan.
-pub proof fn moving_round_changes_nothing(one: Body, other: Body) {
-  claim can_touch(one.moved_round(), other.moved_round()) == can_touch(one, other)
-
-  prove every way: Direction {
-    reaches(one.moved_round(), other.moved_round(), way.turned(2)) == reaches(one, other, way)
-  } by {
-    cases way
-  }
-
-  prove every way: Direction {
-    touch_across(one.moved_round(), other.moved_round(), way)
-      == touch_across(one.turned(2), other.turned(2), way)
-  }
-
-  turns_with_bodies(one, other, 2)
-}
-
-proof fn turns_with_bodies(one: Body, other: Body, eighths: Eighths) {
-  claim every way: Direction {
-    touch_across(one.turned(eighths), other.turned(eighths), way.turned(eighths))
-      == touch_across(one, other, way)
-  } by {
-    turns_with_body(one, way, eighths)
-    turns_with_body(other, way.opposite(), eighths)
-    prove way.turned(eighths).opposite() == way.opposite().turned(eighths)
-  }
-
-  claim every way: Direction { way.turned(-eighths).turned(eighths) == way }
-}
-
-proof fn turns_with_body(body: Body, way: Direction, eighths: Eighths) {
-  claim body.turned(eighths).faces(way.turned(eighths)) == body.faces(way)
-  claim body.turned(eighths).approach(way.turned(eighths)) == body.approach(way)
-}
-
-// The member's vehicle and the other are judged alike.
-pub proof fn neither_is_favoured(one: Body, other: Body) {
-  claim can_touch(one, other) == can_touch(other, one)
 }
