@@ -44,34 +44,43 @@ pub data Pose { at: Point, heading: Direction, travel: Direction, stance: Stance
 pub data Reach { at: Point, leeway: Point, stance: Stance }
 
 pub fn Pose.reach(self) -> Reach {
-  Reach { at: @at, leeway: point(@travel.x.abs(), @travel.y.abs()), stance: @stance }
+  Reach { at: @at, leeway: leeway_along(@travel), stance: @stance }
+}
+
+// A vehicle extends half a lane along its path, both ahead and behind.
+fn leeway_along(travel: Direction) -> Point { point(travel.x.abs(), travel.y.abs()) }
+
+// Whether two vehicles are near enough to touch. That depends on how each lies on its path.
+fn Reach.overlaps(self, other: Reach) -> Bool {
+  match (@stance, other.stance) {
+    (:sweeping(_), :sweeping(_)) => false
+    (:sweeping(mouth), _) => @sweeps_over(other, mouth)
+    (_, :sweeping(mouth)) => other.sweeps_over(self, mouth)
+    (:swinging, _) | (_, :swinging) => @is_within_swing(other)
+    else => @at == other.at or @is_across_line_from(other)  // Both keep to their lanes.
+  }
 }
 
 // Two paths that don't meet can still be close enough, if a vehicle on one of them swings.
-fn Reach.overlaps(self, other: Reach) -> Bool {
-  if not (@stance.swings() or other.stance.swings()) { return @at == other.at or @passes(other) }
+fn Reach.is_within_swing(self, other: Reach) -> Bool {
   (x, y) = ((other.at.x - @at.x).abs(), (other.at.y - @at.y).abs())
   is_a_lane_each_way = x >= 2 and y >= 2  // That's over 5 m, which two vehicles can't span.
-  x <= @leeway.x + other.leeway.x
-    and y <= @leeway.y + other.leeway.y
-    and not is_a_lane_each_way
-    and @admits(other)
-    and other.admits(self)
+  x <= @leeway.x + other.leeway.x and y <= @leeway.y + other.leeway.y and not is_a_lane_each_way
 }
 
-// A sweep reaches only a vehicle whose own lane takes it through that mouth. So one that's no
-// farther in mustn't be just going past.
-fn Reach.admits(self, other: Reach) -> Bool {
-  :sweeping(Mouth { road, side }) = @stance else return true
-  farther_in = other.at.toward(road) - @at.toward(road)
-  is_going_past = (road.x == 0 or other.leeway.x == 0) and (road.y == 0 or other.leeway.y == 0)
-  other.stance is not :sweeping(_)
-    and other.at.toward(side) > 0
-    and (farther_in > 0 or (farther_in == 0 and not is_going_past))
+// A sweep reaches only a vehicle that's using the mouth. That one is on the mouth's side of the
+// centre line, and either farther up its road than the sweep is, or level with the sweep. One
+// that's level but driving at right angles to that road is just going past the end of it.
+fn Reach.sweeps_over(self, other: Reach, mouth: Mouth) -> Bool {
+  farther_up = other.at.toward(mouth.road) - @at.toward(mouth.road)
+  is_at_right_angles = other.leeway == leeway_along(mouth.road.turned(2))
+  @is_within_swing(other)
+    and other.at.toward(mouth.side) > 0
+    and (farther_up > 0 or (farther_up == 0 and not is_at_right_angles))
 }
 
 // Whether the two are abreast, with just a narrow road's centre line between them.
-fn Reach.passes(self, other: Reach) -> Bool {
+fn Reach.is_across_line_from(self, other: Reach) -> Bool {
   @stance is :beside_line(way)
     and other.stance == :beside_line(way.opposite())
     and other.at.x - @at.x == 2 * way.x
