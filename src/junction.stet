@@ -39,6 +39,10 @@ pub fn Layout.lanes_each_way(self, road: Direction) -> Int {
   if road is :east | :west { @main_lanes } else { @side_lanes }
 }
 
+// Whether a vehicle that travels this way is on a road with one lane each way. Opposite roads are
+// equally wide, so it doesn't matter whether it's nearing the junction or leaving it.
+pub fn Layout.is_narrow_along(self, travel: Direction) -> Bool { @lanes_each_way(travel) == 1 }
+
 // How far the junction reaches from its centre toward a road.
 pub fn Layout.reach(self, road: Direction) -> Int {
   if self is :roundabout { 4 } else { 2 * @lanes_each_way(road.turned(2)) }

@@ -25,54 +25,83 @@ pub data Movement {
 // apart from those that an earlier track of the same movement has.
 pub data Track { movement: Movement, path: List<Point>, poses: List<Pose> }
 
-// A straight stretch of a path. A diagonal one of no length is a tight turn.
+// Every path but a sweep's is made of legs, which are straight stretches from cell to cell of a
+// grid whose cells are one lane wide. Square legs and diagonal ones take turns, and a diagonal one
+// of no length is a tight turn.
 data Leg { travel: Direction, cells: Int }
 
 fn leg(travel: Direction, cells: Int) -> Leg { Leg { travel, cells } }
 
-// Paths go from cell to cell of a grid whose cells are one lane wide. They begin and end this many
-// cells outside the junction.
+// Each road is this many cells long, from the junction's edge.
 const road_cells = 2
 
 fn follow(junction: Junction, movement: Movement, start: Point, legs: [Leg]) -> Track {
   var track = Track { movement, path: [start], poses: [] }, at = start
-  for index, Leg { travel, cells } in legs {
-    if travel.is_square() {
-      for cell in 0..=cells {
-        here = at.moved(travel, 2 * cell)
-        stance = stance_in_lane(junction, movement, here, travel)
-        track.poses.push(Pose { at: here, heading: travel, travel, stance })
-      }
-
-      // Inside the junction, a vehicle may begin a turn early or finish one late.
-      for cell in 0..cells {
-        between = at.moved(travel, 2 * cell + 1)
-        if junction.layout.place(between, travel) is not :in_junction { continue }
-        for turn in [index - 1, index + 1].filter_map(it => legs.get(it)?.travel) {
-          for heading in [travel, turn] {
-            track.poses.push_unique(Pose { at: between, heading, travel: turn, stance: :swinging })
-          }
-        }
-      }
+  for index, stretch in legs {
+    poses = if stretch.travel.is_square() {
+      turns = [index - 1, index + 1].filter_map(it => legs.get(it)?.travel)
+      poses_in_lane(junction, movement, at, stretch)
+        + poses_turning_early_or_late(junction.layout, at, stretch, turns)
     } else {
-      // Diagonals also cross at the corners of cells. On one, a vehicle may have any amount of its
-      // turn still to make.
-      for step in 0..=2 * cells {
-        for heading in [travel, legs[index - 1].travel, legs[index + 1].travel] {
-          // One that slides across a lane with its heading unchanged stays square to the road.
-          swings = heading == travel or legs[index - 1].travel != legs[index + 1].travel
-          stance: Stance = if swings { :swinging } else { :steady }
-          track.poses.push_unique(Pose { at: at.moved(travel, step), heading, travel, stance })
-        }
-      }
+      poses_on_diagonal(at, stretch, legs[index - 1].travel, legs[index + 1].travel)
     }
 
-    at = at.moved(travel, 2 * cells)
+    track.poses.append(poses)
+    at = at.moved(stretch.travel, 2 * stretch.cells)
     track.path.push(at)
   }
 
   track.path.dedup()
   track
+}
+
+// There's one in the middle of each cell of a square leg.
+fn poses_in_lane(junction: Junction, movement: Movement, start: Point, stretch: Leg) -> List<Pose> {
+  Leg { travel, cells } = stretch
+  List.filled_by(cells + 1, cell => {
+    at = start.moved(travel, 2 * cell)
+    Pose { at, heading: travel, travel, stance: stance_in_lane(junction, movement, at, travel) }
+  })
+}
+
+// Between two cells inside the junction, a vehicle may begin a turn early or finish one late.
+// `turns` has the directions of the diagonals at this square leg's ends.
+fn poses_turning_early_or_late(
+  layout: Layout,
+  start: Point,
+  stretch: Leg,
+  turns: [Direction],
+) -> List<Pose> {
+  Leg { travel, cells } = stretch
+  between_cells = List.filled_by(cells, cell => start.moved(travel, 2 * cell + 1))
+  between_cells.filter(at => layout.place(at, travel) is :in_junction).flat_map(at => {
+    turns.flat_map(turn => [travel, turn].map(heading => Pose {
+      at,
+      heading,
+      travel: turn,
+      stance: :swinging,
+    }))
+  })
+}
+
+// Diagonals also cross at the corners of cells, so there are poses there too. At each point, a
+// vehicle may have any amount still to make of its turn from the direction `before` to `after`.
+fn poses_on_diagonal(
+  start: Point,
+  stretch: Leg,
+  before: Direction,
+  after: Direction,
+) -> List<Pose> {
+  Leg { travel, cells } = stretch
+  var headings: List<Direction> = [travel, before]
+  headings.push_unique(after)
+  List.filled_by(2 * cells + 1, step => start.moved(travel, step)).flat_map(at => {
+    headings.map(heading => {
+      // One that slides across a lane with its heading unchanged stays square to the road.
+      is_sliding = before == after and heading != travel
+      Pose { at, heading, travel, stance: if is_sliding { :steady } else { :swinging } }
+    })
+  })
 }
 
 // A narrow road's centre line carries on over the junction for those that go straight across it.
@@ -81,7 +110,7 @@ fn stance_in_lane(junction: Junction, movement: Movement, at: Point, travel: Dir
   has_line = layout.place(at, travel) is not :in_junction
     or (movement.manoeuvre is :going_straight and layout is not :roundabout)
   kerb = travel.turned(2 * junction.kerb())
-  if has_line and layout.lanes_each_way(travel) == 1 and at.toward(kerb) > 0 {
+  if has_line and layout.is_narrow_along(travel) and at.toward(kerb) > 0 {
     :beside_line(kerb.opposite())
   } else {
     :steady
@@ -178,7 +207,7 @@ fn derived_tracks(junction: Junction) -> List<Track> {
   for from in junction.layout.roads() {
     for to in junction.layout.roads() {
       found.append(through_tracks(junction, from, to))
-      found.append(lane_changes(junction, from, to))
+      found.append(lane_change_tracks(junction, from, to))
     }
   }
 
@@ -201,7 +230,7 @@ fn through_tracks(junction: Junction, from: Direction, to: Direction) -> List<Tr
         found.push(track)
       }
 
-      found.append(sweeps(junction, movement, entry, exit))
+      found.append(sweep_tracks(junction, movement, entry, exit))
     }
   }
 
@@ -209,8 +238,9 @@ fn through_tracks(junction: Junction, from: Direction, to: Direction) -> List<Tr
 }
 
 // A turn between own sides may sweep across the mouth of the road that it turns into. There's a
-// track for each depth, from the centre line to the middle of the farthest lane.
-fn sweeps(
+// track for each depth, from the centre line to the middle of the farthest lane. Its path leaves
+// the grid, so it's given by its points and not by legs.
+fn sweep_tracks(
   junction: Junction,
   movement: Movement,
   entry: LanePosition,
@@ -250,16 +280,19 @@ fn sweeps(
 }
 
 // A vehicle can change lanes on either road, and inside the junction until it turns.
-fn lane_changes(junction: Junction, from: Direction, to: Direction) -> List<Track> {
+fn lane_change_tracks(junction: Junction, from: Direction, to: Direction) -> List<Track> {
   // Only one that's going straight over can carry on past the junction's far edge.
   rows = road_cells + junction.layout.reach(from) - (if to == from.opposite() { 0 } else { 1 })
-  var starts = List.filled_by(rows, row => (from.opposite(), 2 * row - road_end(junction, from)))
-  starts.push((to, road_end(junction, to) - 2))
+
+  // Each start has a road, the vehicle's heading along it, and how far ahead of the centre it is.
+  var starts =
+    List.filled_by(rows, row => (from, from.opposite(), 2 * row - road_end(junction, from)))
+  starts.push((to, to, road_end(junction, to) - 2))
 
   var found = List<Track>()
-  for (heading, ahead) in starts {
-    for vacated in junction.lanes(heading) {
-      for entered in junction.lanes(heading) {
+  for (road, heading, ahead) in starts {
+    for vacated in junction.lanes(road) {
+      for entered in junction.lanes(road) {
         side = (entered.right - vacated.right) / 2
         if side.abs() != 1 { continue }
         manoeuvre: Manoeuvre = if side > 0 { :moving_right } else { :moving_left }
