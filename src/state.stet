@@ -1,10 +1,12 @@
-// The stored data, and the rules that every change to it has to pass.
+// The stored data. src/state_rules.stet has the rules that every change to it has to pass.
 import server/private_rows { Private }
 import server/saved_state { Tx }
 import server/store
 import ./answers { Answers }
 import ./reference { Reference }
 import ./site { Site }
+
+part state_rules
 
 // The role that the server library gives the club's administrator.
 pub const admin_role = 1
@@ -148,131 +150,3 @@ pub fn State.count_open_queries(self, first_id: Str) -> Int {
 }
 
 pub const database = saved_state.Database<State>.new()
-
-pub State is saved_state.Stored {
-  keeps_members = true
-
-  fn rules(before: State, after: State, edit tx: Tx) {
-    // A new table won't compile until it's listed here.
-    State { staff, interviews, queries, references } = after
-
-    by_admin = staff.all_changes(before.staff, (_, _, _) => tx.role >= admin_role)
-    tx.guard_rule("only the administrator gives out jobs", by_admin)
-
-    opened_by_agent = interviews.all_changes(before.interviews, (_, was, now) => {
-      (none, some(stored)) = (was, now) else return true
-      interview = stored.read(private_rows.read_as(stored.owner)) else return false
-      interview.opening.corrects is not none
-        or (before.staff.get(tx.user_id) is some(:agent)
-          and interview.opening.agent == tx.user_id
-          and interview.answers.is_empty()
-          and interview.approval is none)
-    })
-
-    kept_opened_by_agent =
-      tx.keeps_rule("an agent opens a first interview, with no answers in it", opened_by_agent)
-    proved require kept_opened_by_agent
-
-    corrected_by_member = interviews.all_changes(before.interviews, (_, was, now) => {
-      (none, some(stored)) = (was, now) else return true
-      correction = stored.read(private_rows.read_as(stored.owner)) else return false
-      earlier = correction.opening.corrects else return true
-      stored.owner == tx.user_id
-        and before.interviews.get(earlier.id) is some(row)
-        and row.read(private_rows.read_as(tx.user_id)) is some(corrected)
-        and correction.is_new_correction_of(earlier.id, corrected)
-    })
-
-    kept_corrected_by_member = tx.keeps_rule(
-      "a member opens a correction, as a copy of what they approved",
-      corrected_by_member,
-    )
-    proved require kept_corrected_by_member
-
-    edited_by_member = interviews.all_changes(before.interviews, (_, was, now) => {
-      (some(old_row), some(new_row)) = (was, now) else return true
-      member = private_rows.read_as(tx.user_id)
-      old_row == new_row
-        or (old_row.read(member) is some(earlier)
-          and new_row.read(member) is some(later)
-          and earlier.opening == later.opening)
-    })
-
-    kept_edited_by_member =
-      tx.keeps_rule("only the member changes an interview, and never its opening", edited_by_member)
-    proved require kept_edited_by_member
-
-    discarded_by_member = interviews.all_old_rows(before.interviews, stored => {
-      stored.owner == tx.user_id
-        or (stored.read(private_rows.read_as(stored.owner)) is some(interview)
-          and interview.answers.is_empty())
-    })
-
-    kept_discarded_by_member =
-      tx.keeps_rule("only the member discards their answers", discarded_by_member)
-    proved require kept_discarded_by_member
-
-    approved_is_final = interviews.all_old_rows(before.interviews, stored => {
-      stored.read(private_rows.read_as(stored.owner)) is some(interview)
-        and interview.approval is none
-    })
-
-    kept_approved_is_final =
-      tx.keeps_rule("an approved interview is never changed or removed", approved_is_final)
-    proved require kept_approved_is_final
-
-    queried_by_handler = queries.all_changes(before.queries, (key, was, now) => {
-      (none, some(stored)) = (was, now) else return true
-      member = private_rows.read_as(stored.owner)
-      before.staff.get(tx.user_id) is some(:handler)
-        and stored.read(member) is some(query)
-        and query.status is :open
-        and before.interviews.get(query.statement) is some(row)
-        and row.read(member) is some(queried)
-        and queried.approval is not none
-        and queried.first_id(query.statement) == key.0
-    })
-
-    kept_queried_by_handler =
-      tx.keeps_rule("a handler puts an open query on an approved statement", queried_by_handler)
-    proved require kept_queried_by_handler
-
-    closed_by_member = queries.all_changes(before.queries, (_, was, now) => {
-      old_row = was else return true
-      member = private_rows.read_as(tx.user_id)
-      now is some(new_row)
-        and (old_row == new_row
-          or (old_row.read(member) is some(earlier)
-            and new_row.read(member) is some(later)
-            and earlier == Query { ..later, status: :open }))
-    })
-
-    kept_closed_by_member =
-      tx.keeps_rule("a query only changes when its member closes it", closed_by_member)
-    proved require kept_closed_by_member
-
-    set_by_agent = references.all_changes(before.references, (first_id, _, now) => {
-      stored = now else return true
-      before.staff.get(tx.user_id) is some(:agent)
-        and before.interviews.get(first_id) is some(row)
-        and row.read(private_rows.read_as(stored.owner)) is some(first)
-        and first.opening.agent == tx.user_id
-    })
-
-    kept_set_by_agent = tx.keeps_rule("only an interview's agent sets its reference", set_by_agent)
-    proved require kept_set_by_agent
-
-    removed_together = references.all_changes(
-      before.references,
-      (id, _, now) => now is not none or not interviews.has(id),
-    )
-      and interviews.all_changes(
-        before.interviews,
-        (id, _, now) => now is not none or not references.has(id),
-      )
-
-    kept_removed_together =
-      tx.keeps_rule("a reference is removed just when its interview is", removed_together)
-    proved require kept_removed_together
-  }
-}
