@@ -1,6 +1,6 @@
 import random
 import ./driving { driven_collision }
-import ./examples { account, any_junction, crossroads, fact }
+import ./examples { account, any_junction, crossroads, fact, pick }
 
 test "answers that fit have no conflict" {
   given = account(:member, :south, :going_straight, :right)
@@ -46,7 +46,7 @@ fn muddled_account(junction: Junction, edit rng: random.Rng) -> List<Fact> {
   var given = driven_collision(junction, edit rng).filter(_ => rng.chance(0.8))
   for edit it in given {
     options = fit.options(junction, it.question)
-    if rng.chance(0.15) { it.value = options[rng.below(options.size)] }
+    if rng.chance(0.15) { it.value = pick(edit rng, options) }
   }
 
   given

@@ -1,8 +1,10 @@
 import random
 import ./contact { Zone }
 import ./coordinates { rotated }
-import ./driving { brush, driven_collision, has_narrow_road, late_lane_change, pick, swept_mouth }
-import ./examples { account, any_junction, crossroads, fact, own_sides, random_collision }
+import ./driving { brush, driven_collision, has_narrow_road, late_lane_change, swept_mouth }
+import ./examples {
+  account, any_junction, crossroads, fact, own_sides, pick, random_collision, with_gaps,
+}
 import ./facts { Fact, Question, Topic, Value, Vehicle }
 import ./fit { Position }
 import ./junction { DrivingSide, Junction, Place }
@@ -156,8 +158,8 @@ test "a vehicle that isn't turning or changing lanes is drawn inside its own lan
 // A true account with gaps in it, or main answers that are picked blindly and may not fit.
 fn any_account(junction: Junction, edit rng: random.Rng) -> List<Fact> {
   if rng.chance(0.3) {
-    return driven_collision(junction, edit rng)
-      .filter(it => rng.chance(if it.question.topic.is_main { 0.9 } else { 0.4 }))
+    truth = driven_collision(junction, edit rng)
+    return with_gaps(truth, edit rng, main: 0.9, follow_up: 0.4)
   }
 
   facts.all_questions

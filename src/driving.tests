@@ -5,7 +5,7 @@ import math { pi }
 import random { Rng }
 import ./compass { Direction }
 import ./contact { Motion, Zone }
-import ./examples { account, any_junction, fact, junction_without_island, swapped }
+import ./examples { account, any_junction, fact, junction_without_island, pick, swapped }
 import ./facts { Fact, Side, Vehicle }
 import ./fit
 import ./junction { Junction, Lane, Place }
@@ -37,7 +37,6 @@ fn Vector.turned(self, clockwise: F64) -> Vector {
 }
 
 fn between(edit rng: Rng, low: F64, high: F64) -> F64 { low + rng.float() * (high - low) }
-pub fn pick<T: Copy>(edit rng: Rng, choices: [T]) -> T { choices[rng.below(choices.size)] }
 
 // Where a vehicle's centre is, and which way it points.
 data Spot { at: Vector, heading: Vector }

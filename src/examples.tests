@@ -3,6 +3,7 @@ import random
 import ./answers { Answers }
 import ./facts { all_questions, Fact, Question, Topic, Value, Vehicle }
 import ./fit
+import ./inquiry
 import ./junction { DrivingSide, Junction, Layout }
 import ./compass { Direction }
 import ./contact { Motion, Zone }
@@ -20,6 +21,8 @@ pub fn junction_without_island() -> Junction {
     drives_on: each(DrivingSide.all),
   }
 }
+
+pub fn pick<T: Copy>(edit rng: random.Rng, choices: [T]) -> T { choices[rng.below(choices.size)] }
 
 pub fn fact(vehicle: Vehicle, topic: Topic, value: Value) -> Fact {
   Fact { question: Question { vehicle, topic }, value }
@@ -59,12 +62,25 @@ pub fn answers_of(given: [Fact]) -> Answers {
   answers
 }
 
+// Like `answers_of`, but the member is unsure of whatever else they're asked.
+pub fn finished(junction: Junction, given: [Fact]) -> Answers {
+  var answers = answers_of(given)
+  fitting = fit.fit(junction, given)
+  while inquiry.next_question(fitting, answers) is some(question) { answers.set(question, :unsure) }
+  answers
+}
+
+// What a driver tells of the truth, given their chance of answering each kind of question.
+pub fn with_gaps(truth: [Fact], edit rng: random.Rng, main: F64, follow_up: F64) -> List<Fact> {
+  truth.filter(it => rng.chance(if it.question.topic.is_main { main } else { follow_up }))
+}
+
 // A collision, as the true answer to every question.
 pub fn random_collision(junction: Junction, edit rng: random.Rng) -> List<Fact> {
   var truth = List<Fact>()
   for question in all_questions {
     values = fit.fit(junction, truth).values(question)
-    truth.push(Fact { question, value: values[rng.below(values.size)] })
+    truth.push(Fact { question, value: pick(edit rng, values) })
   }
 
   truth

@@ -1,5 +1,5 @@
 import random
-import ./examples { account, any_junction, crossroads, fact, own_sides }
+import ./examples { account, any_junction, crossroads, fact, own_sides, pick }
 import ./facts { all_questions }
 import ./junction { DrivingSide, Lane, Layout }
 
@@ -223,7 +223,7 @@ fn every_part(junction: Junction) -> List<Part> { candidates(junction, [], :memb
 
 // Up to `count` facts, each of which is true of some part, though they may not fit together.
 fn random_facts(parts: [Part], count: Int, edit rng: random.Rng) -> List<Fact> {
-  (member, other) = (parts[rng.below(parts.size)], parts[rng.below(parts.size)])
+  (member, other) = (pick(edit rng, parts), pick(edit rng, parts))
   var questions = copy all_questions
   rng.shuffle(edit questions)
   questions.first_items(count).map(question => {

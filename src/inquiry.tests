@@ -1,6 +1,8 @@
 import random
 import ./driving { driven_collision }
-import ./examples { account, answers_of, any_junction, crossroads, fact, random_collision }
+import ./examples {
+  account, answers_of, any_junction, crossroads, fact, pick, random_collision, with_gaps,
+}
 import ./facts { Fact, Topic, Vehicle }
 import ./junction { Place }
 import ./movements { Movement }
@@ -139,7 +141,7 @@ test "each answer to a follow-up rules out a movement or a place, until one of e
         }
       }
 
-      given = answered[rng.below(answered.size)]
+      given = pick(edit rng, answered)
       fitting = fit.fit(junction, given)
     }
 
@@ -153,8 +155,7 @@ test "nothing false is inferred about a driven collision, whatever its driver is
   var rng = random.new(3)
   for _ in 0..20 {
     truth = driven_collision(junction, edit rng)
-    answers =
-      answers_of(truth.filter(it => rng.chance(if it.question.topic.is_main { 0.9 } else { 0.3 })))
+    answers = answers_of(with_gaps(truth, edit rng, main: 0.9, follow_up: 0.3))
     fitting = fit.fit(junction, answers.facts())
     for Fact { question, value } in truth {
       match finding(fitting, answers, question) {

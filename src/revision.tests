@@ -1,9 +1,8 @@
 import json
 import random
 import ./driving { driven_collision }
-import ./examples { account, answers_of, any_junction, blames, crossroads, fact }
+import ./examples { account, any_junction, blames, crossroads, fact, finished }
 import ./facts { Fact }
-import ./inquiry
 import ./site { Site }
 import ./state { Earlier, Opening }
 import ./statement { Basis }
@@ -22,10 +21,6 @@ test "a line changes with its basis, or with a value that's stated or inferred" 
 
 // The member is unsure of whatever else they're asked. `earlier` is the JSON that it corrects.
 fn told(site: Site, given: [Fact], earlier: Text? = none) -> Statement {
-  var answers = answers_of(given)
-  fitting = fit.fit(site.junction, given)
-  while inquiry.next_question(fitting, answers) is some(question) { answers.set(question, :unsure) }
-
   at = time.parse("2026-12-31T23:59:59Z") else panic("that's a time")
   corrects = earlier.map(it => Earlier {
     id: "1",
@@ -34,7 +29,8 @@ fn told(site: Site, given: [Fact], earlier: Text? = none) -> Statement {
   })
 
   opening = Opening { member_name: "ann", agent: "al", site, at: at + 48h, corrects }
-  draft(Interview { opening, answers }, fitting, none) else panic("no statement")
+  interview = Interview { opening, answers: finished(site.junction, given) }
+  draft(interview, fit.fit(site.junction, given), none) else panic("no statement")
 }
 
 test "a correction's words, with the earlier sentences as they were approved" {

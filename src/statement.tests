@@ -1,22 +1,14 @@
 import random
 import ./compass { Direction }
 import ./junction { Junction, Layout }
-import ./driving { driven_collision, pick }
+import ./driving { driven_collision }
 import ./examples {
-  account, answers_of, any_junction, blames, crossroads, fact, lane_convention, random_collision,
-  reversing_convention, swapped, with_names_swapped,
+  account, answers_of, any_junction, blames, crossroads, fact, finished, lane_convention, pick,
+  random_collision, reversing_convention, swapped, with_gaps, with_names_swapped,
 }
 
 fn draft_of(site: Site, answers: Answers) -> Statement? {
   draft(site, answers, fit.fit(site.junction, answers.facts()))
-}
-
-// Answers "unsure" to each question that's still to be asked.
-fn finished(site: Site, given: [Fact]) -> Answers {
-  var answers = answers_of(given)
-  fitting = fit.fit(site.junction, given)
-  while inquiry.next_question(fitting, answers) is some(question) { answers.set(question, :unsure) }
-  answers
 }
 
 test "a statement, word for word" {
@@ -28,7 +20,7 @@ test "a statement, word for word" {
     fact(:other, :touched, :zone(:front)),
   ]
 
-  drafted = draft_of(site, finished(site, given)) else panic("no statement")
+  drafted = draft_of(site, finished(site.junction, given)) else panic("no statement")
   expect drafted.text == """
     The club's agent recorded the place as a T-junction with one lane each way, where traffic drives on the left.
     This is the member's account of movements and contact. It makes no finding about responsibility.
@@ -65,13 +57,15 @@ test "there's no statement while a question is open, or while answers conflict" 
   other = account(:other, :east, :going_straight, :front)
   expect draft_of(site, answers_of(account(:member, :south, :going_straight, :right) + other))
     is none
-  expect draft_of(site, finished(site, account(:member, :south, :going_straight, :left) + other))
-    is none
+  expect draft_of(
+    site,
+    finished(site.junction, account(:member, :south, :going_straight, :left) + other),
+  ) is none
 }
 
 test "a member who is unsure of everything has nothing inferred" {
   site = Site { junction: crossroads }
-  drafted = draft_of(site, finished(site, [])) else panic("no statement")
+  drafted = draft_of(site, finished(site.junction, [])) else panic("no statement")
   expect drafted.lines.all(it => it.basis is :unknown)
 }
 
@@ -80,8 +74,10 @@ test "rotating the junction changes only the names of its roads" {
   junction = any_junction()
   var rng = random.new(8)
   site = Site { junction }
-  answers =
-    finished(site, random_collision(junction, edit rng).filter(it => it.question.topic.is_main))
+  answers = finished(
+    site.junction,
+    random_collision(junction, edit rng).filter(it => it.question.topic.is_main),
+  )
   upright = draft_of(site, answers) else panic("no statement")
   for (rotation, eighths) in [(20, 0), (90, 2), (140, 3), (340, 0)] {
     turned = draft_of(Site { junction, rotation }, answers) else panic("no statement")
@@ -102,12 +98,12 @@ test "rotating the junction changes only the names of its roads" {
 
 // What a driver tells of a collision, if they're unsure of some of it.
 fn partial_account(junction: Junction, edit rng: random.Rng) -> List<Fact> {
-  driven_collision(junction, edit rng)
-    .filter(it => rng.chance(if it.question.topic.is_main { 0.85 } else { 0.3 }))
+  truth = driven_collision(junction, edit rng)
+  with_gaps(truth, edit rng, main: 0.85, follow_up: 0.3)
 }
 
 fn statement_of(site: Site, given: [Fact]) -> Statement {
-  draft_of(site, finished(site, given)) else panic("no statement")
+  draft_of(site, finished(site.junction, given)) else panic("no statement")
 }
 
 // The statement's last line, which is about its diagram.
@@ -210,7 +206,7 @@ test "whatever the member muddles, no sentence puts a vehicle on the oncoming si
     edit muddled = given[rng.below(given.size)]
     muddled.value = pick(edit rng, fit.options(site.junction, muddled.question))
 
-    answers = finished(site, given)
+    answers = finished(site.junction, given)
     told = draft_of(site, answers) else continue
     for shown in told.lines.filter(it => it.text.contains("oncoming") and it.basis is :inferred) {
       question = wording.question_with_id(shown.question) else panic("no such question")

@@ -2,6 +2,7 @@
 import random
 import tasks
 import server/scenarios { TestClient, anonymous, kill, start }
+import ../examples { pick }
 import ./replies { changes_in, is_refused, path_of, step }
 import ./steps {
   approve, approve_as_shown, approve_correction, as_statement, ask, begin, correct, hire, id_in,
@@ -248,9 +249,9 @@ test "after any steps, a lookup has just the listed statements with that referen
       at = rng.below(tracked.size)
       edit one = tracked[at]
       if rng.chance(0.5) {
-        one.reference = spellings[rng.below(spellings.size)]
+        one.reference = pick(edit rng, spellings)
         versions = one.approved + (one.draft.map(it => List.filled(1, it)) else [])
-        expect refer(al, versions[rng.below(versions.size)], one.reference).status() == 200
+        expect refer(al, pick(edit rng, versions), one.reference).status() == 200
       } else if one.draft.take() is some(path) {
         if not one.approved.is_empty() and rng.chance(0.3) {
           expect ann.delete(path).status() == 204
