@@ -167,14 +167,30 @@ fn any_account(junction: Junction, edit rng: random.Rng) -> List<Fact> {
     .map(question => Fact { question, value: pick(edit rng, fit.options(junction, question)) })
 }
 
-// Which way the traffic goes where a point lies on a road, going by the diagram alone.
+// How far a point is beyond a road's inner end and to the right of its centre line, looking outward
+// and going by the diagram alone. Both are multiplied by the road's `length`, to stay exact.
+data Offset { beyond: Int, right: Int, length: Int }
+
+fn Road.offset_of(self, point: Xy) -> Offset {
+  [edge, end] = @centre_line else panic("a centre line has two ends")
+  (east, north) = (end.x - edge.x, end.y - edge.y)
+  Offset {
+    beyond: (point.x - edge.x) * east + (point.y - edge.y) * north,
+    right: (point.x - edge.x) * north - (point.y - edge.y) * east,
+    length: (east * east + north * north).isqrt(),
+  }
+}
+
+fn Road.has(self, point: Xy) -> Bool {
+  Offset { beyond, right, length } = @offset_of(point)
+  beyond >= 0 and 2 * right.abs() <= @width * length
+}
+
+// Which way the traffic goes where a point lies on a road.
 type Traffic = inward | outward
 
 fn Road.traffic_at(self, point: Xy, drives_on: DrivingSide) -> Traffic? {
-  [edge, end] = @centre_line else panic("a centre line has two ends")
-  (east, north) = (end.x - edge.x, end.y - edge.y)
-  beyond = (point.x - edge.x) * east + (point.y - edge.y) * north
-  right = (point.x - edge.x) * north - (point.y - edge.y) * east
+  Offset { beyond, right, .. } = @offset_of(point)
   if beyond < 0 or right == 0 { return none }
   if (right > 0) == (drives_on is :right) { :outward } else { :inward }
 }
@@ -223,6 +239,23 @@ fn is_misleading(site: Site, fitting: Fit, vehicle: Vehicle, shape: Figure) -> B
   })
 }
 
+// Whether a figure has a part's heading and dent, and is touched within `leeway` cm of its place.
+fn could_be(site: Site, part: Part, shape: Figure, contact: Xy, leeway: F64) -> Bool {
+  at = on_map(site, part.body.pose.at)
+  (x, y) = rotated(F64(at.x - contact.x), F64(at.y - contact.y), -site.rotation)
+  shape.heading == site.bearing(part.body.pose.heading)
+    and shape.is_touched_at(contact, part.body.zone)
+    and max(x.abs(), y.abs()) < leeway + slack
+}
+
+// Whether a figure's centre is on a road that a part neither came from nor was bound for.
+fn strays(site: Site, part: Part, shape: Figure) -> Bool {
+  site.junction.layout.roads().any(direction => {
+    road(site, direction).has(shape.centre)
+      and not [part.value(:from), part.value(:to)].has(:road(direction))
+  })
+}
+
 // Tries every pair of parts that doesn't guess at the oncoming side or at a U-turn.
 fn expect_no_fair_position(junction: Junction, fitting: Fit) {
   (site, others) = (Site { junction }, unassuming(fitting, :other))
@@ -241,23 +274,40 @@ fn expect_no_fair_position(junction: Junction, fitting: Fit) {
   }
 }
 
+// Checks an account's sketch against all the rules, or else that no position could keep them.
+// Returns whether there's a sketch. `leeway` is for `could_be`, and is usually half a lane.
+fn expect_fair_sketch(site: Site, given: [Fact], leeway: F64 = 180.0) -> Bool {
+  fitting = fit.fit(site.junction, given)
+  drawn = diagram(site, fitting).sketch else {
+    expect_no_fair_position(site.junction, fitting)
+    return false
+  }
+
+  expect_touching(drawn, given)
+  for (vehicle, shape) in [(Vehicle.member, drawn.member), (Vehicle.other, drawn.other)] {
+    expect not is_misleading(site, fitting, vehicle, shape)
+    expect unassuming(fitting, vehicle).any(part => {
+      could_be(site, part, shape, drawn.contact, leeway) and not strays(site, part, shape)
+    })
+  }
+
+  true
+}
+
+fn turned_at_random(junction: Junction, edit rng: random.Rng) -> Site {
+  Site { junction, rotation: pick(edit rng, [0, 17, 90, 225]) }
+}
+
 test "no vehicle's centre is drawn on the oncoming half of its road, unless that's known of it" {
   set_time_limit(120s)
   junction = any_junction()
   var rng = random.new(17), sketched = 0
   for _ in 0..800 {
-    site = Site { junction, rotation: pick(edit rng, [0, 17, 90, 225]) }
-    given = any_account(junction, edit rng)
-    fitting = fit.fit(junction, given)
-    drawn = diagram(site, fitting).sketch else {
-      expect_no_fair_position(junction, fitting)
-      continue
-    }
+    site = turned_at_random(junction, edit rng)
 
-    expect_touching(drawn, given)
-    expect not is_misleading(site, fitting, :member, drawn.member)
-    expect not is_misleading(site, fitting, :other, drawn.other)
-    sketched += 1
+    // One of these has a sweep a whole lane from the other vehicle. It's drawn shallow, which puts
+    // the contact three quarters of the way across.
+    if expect_fair_sketch(site, any_account(junction, edit rng), leeway: 270.0) { sketched += 1 }
   }
 
   expect sketched > 200
@@ -318,32 +368,16 @@ test "a sketch can be explained without a U-turn that the statement leaves open"
   for _ in 0..100 {
     given = driven_collision(site.junction, edit rng)
       .filter(it => it.question.topic is not :manoeuvre and rng.chance(0.6))
-    fitting = fit.fit(site.junction, given)
-    drawn = diagram(site, fitting).sketch else {
-      expect_no_fair_position(site.junction, fitting)
-      continue
-    }
+    if not expect_fair_sketch(site, given) { continue }
 
-    for (vehicle, shape) in [(Vehicle.member, drawn.member), (Vehicle.other, drawn.other)] {
-      expect not is_misleading(site, fitting, vehicle, shape)
-      expect unassuming(fitting, vehicle).any(part => could_be(site, part, shape, drawn.contact))
-      if not tells_of_u_turn(fitting, vehicle)
-          and fitting.parts(vehicle).any(part => part.value(:from) == part.value(:to)) {
-        open_u_turns += 1
-      }
-    }
+    fitting = fit.fit(site.junction, given)
+    open_u_turns += Vehicle.all.count(vehicle => {
+      not tells_of_u_turn(fitting, vehicle)
+        and fitting.parts(vehicle).any(part => part.value(:from) == part.value(:to))
+    })
   }
 
   expect open_u_turns > 10
-}
-
-// Whether a figure has a part's heading and dent, and is touched within half a lane of its place.
-fn could_be(site: Site, part: Part, shape: Figure, contact: Xy) -> Bool {
-  at = on_map(site, part.body.pose.at)
-  (x, y) = rotated(F64(at.x - contact.x), F64(at.y - contact.y), -site.rotation)
-  shape.heading == site.bearing(part.body.pose.heading)
-    and shape.is_touched_at(contact, part.body.zone)
-    and max(x.abs(), y.abs()) < 180.0 + slack
 }
 
 test "a vehicle is kept off the oncoming half of a road that it may have been bound for" {
@@ -352,29 +386,12 @@ test "a vehicle is kept off the oncoming half of a road that it may have been bo
   expect centre.x < 720 or centre.y > 0
 }
 
-// Whether a point lies on a road, going by the diagram alone.
-fn Road.has(self, point: Xy) -> Bool {
-  [edge, end] = @centre_line else panic("a centre line has two ends")
-  (east, north) = (end.x - edge.x, end.y - edge.y)
-  beyond = (point.x - edge.x) * east + (point.y - edge.y) * north
-  right = (point.x - edge.x) * north - (point.y - edge.y) * east
-  beyond >= 0 and 2 * right.abs() <= @width * (east * east + north * north).isqrt()
-}
-
-// Whether a figure's centre is on a road that a part neither came from nor was bound for.
-fn strays(site: Site, part: Part, shape: Figure) -> Bool {
-  site.junction.layout.roads().any(direction => {
-    road(site, direction).has(shape.centre)
-      and not [part.value(:from), part.value(:to)].has(:road(direction))
-  })
-}
-
 test "no vehicle's centre is drawn on a road that it neither came from nor was bound for" {
   set_time_limit(120s)
   junction = any_junction()
   var rng = random.new(19), sketched = 0
   for _ in 0..500 {
-    site = Site { junction, rotation: pick(edit rng, [0, 17, 90, 225]) }
+    site = turned_at_random(junction, edit rng)
     var given = any_account(junction, edit rng)
     if rng.chance(0.5) {
       // Any lane will do, since being on the oncoming side is no reason to be on a third road.
@@ -382,18 +399,7 @@ test "no vehicle's centre is drawn on a road that it neither came from nor was b
       given.push(Fact { question, value: pick(edit rng, fit.options(junction, question)) })
     }
 
-    fitting = fit.fit(junction, given)
-    drawn = diagram(site, fitting).sketch else {
-      expect_no_fair_position(junction, fitting)
-      continue
-    }
-
-    for (vehicle, shape) in [(Vehicle.member, drawn.member), (Vehicle.other, drawn.other)] {
-      expect unassuming(fitting, vehicle)
-        .any(part => could_be(site, part, shape, drawn.contact) and not strays(site, part, shape))
-    }
-
-    sketched += 1
+    if expect_fair_sketch(site, given) { sketched += 1 }
   }
 
   expect sketched > 100
@@ -444,20 +450,7 @@ test "a brush, a late change of lanes and a sweep are sketched by the same rules
   }
 
   for truth in truths {
-    (site, fitting) =
-      (Site { junction, rotation: pick(edit rng, [0, 17, 90, 225]) }, fit.fit(junction, truth))
-    drawn = diagram(site, fitting).sketch else {
-      expect_no_fair_position(junction, fitting)
-      continue
-    }
-
-    expect_touching(drawn, truth)
-    for (vehicle, shape) in [(Vehicle.member, drawn.member), (Vehicle.other, drawn.other)] {
-      expect not is_misleading(site, fitting, vehicle, shape)
-      expect not strays(site, fitting.parts(vehicle)[0], shape)
-    }
-
-    sketched += 1
+    if expect_fair_sketch(turned_at_random(junction, edit rng), truth) { sketched += 1 }
   }
 
   expect 100 * sketched >= 95 * truths.size
