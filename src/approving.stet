@@ -4,11 +4,11 @@ import json { Json }
 import server/http { Request, Response, SignedIn }
 import server/verbs { Verbs }
 import ./access
+import ./drafting
 import ./fit
 import ./progress { Context }
 import ./queries
 import ./reference { Reference }
-import ./revision
 import ./state { Approval, database, Interview }
 import ./statement { Change }
 
@@ -26,7 +26,7 @@ data Drafted {
 
 fn drafted(interview: Interview, reference: Reference?) -> Drafted {
   fitting = fit.fit(interview.opening.site.junction, interview.answers.facts())
-  draft = revision.draft(interview, fitting, reference)
+  draft = drafting.draft(interview, fitting, reference)
   Drafted {
     interview,
     reference,

@@ -4,6 +4,7 @@ import json { Json, RawJson }
 import sha256
 import ./answers { Answer }
 import ./conflicts
+import ./drafting
 import ./facts { all_questions, Fact, Question, Vehicle }
 import ./fit { Fit }
 import ./inquiry
@@ -11,7 +12,6 @@ import ./interviews { Summary }
 import ./junction { Lane }
 import ./movements { Manoeuvre }
 import ./queries { QueryView }
-import ./revision
 import ./site { Site }
 import ./state { Interview }
 import ./wording
@@ -139,7 +139,7 @@ pub fn progress(interview: Interview, context: Context) -> Progress {
   }
 
   claim if result.status is :ready {
-    revision.draft(interview, fit.fit(junction, given.facts()), context.summary.reference)
+    drafting.draft(interview, fit.fit(junction, given.facts()), context.summary.reference)
         is some(draft)
       and result.shows(json.encode(draft))
   }
@@ -174,7 +174,7 @@ pub fn progress(interview: Interview, context: Context) -> Progress {
 
   shown.next_question =
     inquiry.next_question(fitting, answers).map(question => question_view(site, question))
-  if revision.draft(interview, fitting, context.summary.reference) is some(draft) {
+  if drafting.draft(interview, fitting, context.summary.reference) is some(draft) {
     shown.show_statement(:ready, json.encode(draft))
   }
 

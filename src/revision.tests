@@ -1,11 +1,13 @@
 import json
 import random
+import ./drafting
 import ./driving { driven_collision }
 import ./examples { account, any_junction, blames, crossroads, fact, finished }
 import ./facts { Fact }
+import ./fit
 import ./site { Site }
-import ./state { Earlier, Opening }
-import ./statement { Basis }
+import ./state { Earlier, Interview, Opening }
+import ./statement { Basis, Statement }
 
 fn line(basis: Basis, values: List<Text>, text: Str = "Words.") -> Line {
   Line { question: "other.to", basis, values, text }
@@ -30,7 +32,7 @@ fn told(site: Site, given: [Fact], earlier: Text? = none) -> Statement {
 
   opening = Opening { member_name: "ann", agent: "al", site, at: at + 48h, corrects }
   interview = Interview { opening, answers: finished(site.junction, given) }
-  draft(interview, fit.fit(site.junction, given), none) else panic("no statement")
+  drafting.draft(interview, fit.fit(site.junction, given), none) else panic("no statement")
 }
 
 test "a correction's words, with the earlier sentences as they were approved" {

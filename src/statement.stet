@@ -17,7 +17,7 @@ pub data Line { question: Text, basis: Basis, values: List<Text>, text: Text }
 pub data Change { question: Text, before: Line, after: Line }
 
 // `text` is the whole statement, and `lines` has its sentences about the vehicles one by one. Only
-// a correction has `changes`, which src/revision.stet adds.
+// a correction has `changes`, which src/drafting.stet adds.
 pub data Statement {
   text: Text,
   lines: List<Line>,
