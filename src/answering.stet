@@ -89,6 +89,8 @@ fn change_then_show(
   if saved.status == 204 { http.json_of(200, show(caller, request, id)) } else { saved }
 }
 
+// This exists for its claim. The proof that no route changes an interview's opening needs to be
+// told that `change`, whatever it is, leaves that alone.
 fn change_answers(
   edit interview: Interview,
   change: pure fn(Site, edit Answers) fails error.Error,

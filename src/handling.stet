@@ -48,11 +48,10 @@ fn show(caller: SignedIn<Text>, request: Request, id: Str) -> Approved {
   database.read(request, state => {
     viewer = access.viewer_for(state, caller)
     interview = access.approved_interview(state, viewer, id)
-    approval = interview.approval else panic("a handler is given only approved interviews")
     Approved {
       interview: interviews.summary(state, viewer, id, interview),
-      statement: progress.as_json(approval.statement_json),
-      fingerprint: progress.fingerprint(approval.statement_json),
+      statement: progress.as_json(interview.approved_json()),
+      fingerprint: progress.fingerprint(interview.approved_json()),
       queries: queries.views(state, viewer, interview.first_id(id)),
     }
   })

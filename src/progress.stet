@@ -1,4 +1,6 @@
-// An interview as its member and agent see it. All but the answers is worked out afresh each time.
+// An interview as its member and agent see it. Its answers, its queries, its reference and an
+// approved statement are saved. The conflicts, the movements, the next question and a draft are
+// worked out afresh each time.
 import codec
 import json { Json, RawJson }
 import sha256
@@ -181,9 +183,9 @@ pub fn progress(interview: Interview, context: Context) -> Progress {
   shown
 }
 
-// With the same answers, two interviews are at the same step however their junction is turned, and
-// whatever their queries and references say.
-pub proof fn rotation_changes_no_step(
+// With the same junction and answers, two unapproved interviews have the same status and next
+// question. So neither depends on the rotation, the queries or the reference.
+pub proof fn only_junction_and_answers_decide_step(
   one: Interview,
   other: Interview,
   contexts: (Context, Context),

@@ -58,10 +58,9 @@ fn ask(caller: SignedIn<Text>, request: Request, id: Str, new: NewQuery) -> Resp
     interview = access.approved_interview(state, viewer, id)
     interviews.check_not_superseded(state, id)
 
-    approval = interview.approval else panic("a handler is given only approved interviews")
     line = error.check_field(
       "question",
-      statement.lines_in(approval.statement_json).first_where(it => it.question == new.question),
+      statement.lines_in(interview.approved_json()).first_where(it => it.question == new.question),
       "has no line in that statement",
     )
 

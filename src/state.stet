@@ -41,6 +41,13 @@ pub data Interview {
 // All the versions of a statement go by the id of the first. `id` is this interview's own.
 pub fn Interview.first_id(self, id: Str) -> Text { @opening.corrects?.first_id else Text(id) }
 
+// The saved statement of an interview that's known to be approved, such as any that a handler
+// reads.
+pub fn Interview.approved_json(self) -> Str {
+  approval = @approval else panic("the interview isn't approved")
+  approval.statement_json
+}
+
 // Whether this is an unapproved copy of an approved interview, which says that it corrects it.
 pub fn Interview.is_new_correction_of(self, id: Str, corrected: Interview) -> Bool {
   approval = corrected.approval else return false
