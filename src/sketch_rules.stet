@@ -1,5 +1,5 @@
 // Chooses the position that a sketch shows. A reader takes what's drawn for what happened, so of
-// the positions that fit, it has to be one that says no more than the statement does.
+// the positions that fit, it takes one that puts no vehicle at odds with the statement.
 import ./compass { Direction }
 import ./coordinates { half_lane_cm, on_body, point_of_contact, Xy }
 import ./facts { Vehicle }
